@@ -1,0 +1,45 @@
+// The list of job types that careers are made of. Everyone reads it, and coordinators keep it.
+import calls
+import unicode
+import server/backend { Staff, Tx, User }
+import ./access
+import ./state { JobType, State }
+
+pub type Label = state.Label
+
+pub data Naming { name: Label, field: Label }
+pub data ListedType { key id: Text, name: Label, field: Label, is_retired: Bool }
+
+// The types are in order of their field, and then their name.
+export query list(user: User, db: State) -> List<ListedType> {
+  listed = access.job_types(db, user).map(((id, saved)) => ListedType {
+    id,
+    name: saved.name,
+    field: saved.field,
+    is_retired: saved.is_retired,
+  })
+
+  listed.sorted_by(it => (unicode.name_key(it.field), unicode.name_key(it.name)))
+}
+
+export mutation add(_: Staff, edit db: State, edit tx: Tx, naming: Naming) -> Text {
+  id = tx.new_id()
+  Naming { name, field } = checked(db, id, naming)
+  db.job_types.insert(id, JobType { name, field })
+  id
+}
+
+// Trims the names for the type `id`, and refuses if another type has that name.
+fn checked(db: State, id: Str, naming: Naming) -> Naming {
+  name = trimmed(naming.name, "name")
+  if db.job_types.find(it => it.name, unicode.name_key(name)) is some((other_id, other))
+      and other_id != id {
+    fail calls.invalid("“{other.name}” is already on the list.", field: "name")
+  }
+
+  Naming { name, field: trimmed(naming.field, "field") }
+}
+
+fn trimmed(label: Label, form_field: Str) -> Label {
+  Label.of(unicode.trim(label)) else fail calls.invalid("Enter a name.", field: form_field)
+}
