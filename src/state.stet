@@ -53,12 +53,25 @@ pub State is saved_state.Stored {
   keeps_jobs = true
   staff_role = Role.coordinator.rank()  // The lowest rank for an export that takes `Staff`.
 
-  // This runs after every change. If a rule is broken, nothing is saved.
+  // This runs after every change. If a rule is broken, nothing is saved. Each `proved require` has
+  // `stet prove` show that no mutation can break its rule, including one that's added later.
   fn rules(before: State, after: State, edit tx: saved_state.Tx) {
     // A new table won't compile until it's listed here, as a reminder to give it a rule.
     State { names: _, job_types: _ } = after
 
-    rules.for_people(before, after, edit tx)
-    rules.for_job_types(before, after, edit tx)
+    own_name = tx.keeps_rule(
+      "only an admin can set someone else's name",
+      rules.only_own_name(before, after, tx),
+    )
+    proved require own_name
+
+    by_coordinator = tx.keeps_rule(
+      "only a coordinator changes the job types",
+      rules.types_by_coordinator(before, after, tx),
+    )
+    proved require by_coordinator
+
+    types_stay = tx.keeps_rule("a job type is never deleted", rules.no_type_deleted(before, after))
+    proved require types_stay
   }
 }
