@@ -41,7 +41,7 @@ fn set_up_users(name: Str) -> Customer {
   Customer {
     people: [user],
     staff: [copy admin, copy clerk],
-    staff_only: ["/_calls/people/*", "/_calls/job_types/add"],
+    staff_only: ["/_calls/people/*", "/_calls/job_types/* except /_calls/job_types/list"],
     refused: [(signed_out, "/_calls/account/me"), (clerk, "/_calls/people/*")],
     leavers: [(leaver, admin.new_call(Server.people.set_disabled(leaver_id, true)))],
   }

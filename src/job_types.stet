@@ -1,14 +1,18 @@
 // The list of job types that careers are made of. Everyone reads it, and coordinators keep it.
-import calls
+import calls { Edit }
+import fields
 import unicode
 import server/backend { Staff, Tx, User }
 import ./access
+import ./common_jobs
 import ./state { JobType, State }
 
 pub type Label = state.Label
 
 pub data Naming { name: Label, field: Label }
 pub data ListedType { key id: Text, name: Label, field: Label, is_retired: Bool }
+
+pub ListedType is fields.Fields
 
 // The types are in order of their field, and then their name.
 export query list(user: User, db: State) -> List<ListedType> {
@@ -29,11 +33,36 @@ export mutation add(_: Staff, edit db: State, edit tx: Tx, naming: Naming) -> Te
   id
 }
 
+// Adds each of the common types that isn't on the list yet.
+export mutation add_common(_: Staff, edit db: State, edit tx: Tx) {
+  for (field, names) in common_jobs.by_field {
+    for name in names {
+      if named(db, name) is none { db.job_types.insert(tx.new_id(), JobType { name, field }) }
+    }
+  }
+}
+
+export mutation rename(staff: Staff, edit db: State, id: Text, change: Edit<Naming>) -> Naming {
+  saved = access.job_type_to_change(db, staff, id)
+  naming = checked(db, id, change.over(Naming { name: saved.name, field: saved.field }))
+  db.job_types.put(id, JobType { ..saved, name: naming.name, field: naming.field })
+  naming
+}
+
+// A type is retired and not deleted, since careers and requests may refer to it.
+export mutation set_retired(staff: Staff, edit db: State, id: Text, is_retired: Bool) {
+  saved = access.job_type_to_change(db, staff, id)
+  db.job_types.put(id, JobType { ..saved, is_retired })
+}
+
+fn named(db: State, name: Str) -> (Text, JobType)? {
+  db.job_types.find(it => it.name, unicode.name_key(name))
+}
+
 // Trims the names for the type `id`, and refuses if another type has that name.
 fn checked(db: State, id: Str, naming: Naming) -> Naming {
   name = trimmed(naming.name, "name")
-  if db.job_types.find(it => it.name, unicode.name_key(name)) is some((other_id, other))
-      and other_id != id {
+  if named(db, name) is some((other_id, other)) and other_id != id {
     fail calls.invalid("“{other.name}” is already on the list.", field: "name")
   }
 

@@ -8,22 +8,59 @@ test "a coordinator adds job types, but no name twice" with scenarios, test_tabs
   play(() => {
     tab = invited("cora", :coordinator).0.open_tab("/job-types")
     for name in ["Teacher", " Lecturer ", "TEACHER"] {
-      tab.type("Job type", name)
-      tab.type("Field", "Education")
+      tab.click("New job type")
+      tab.type("Name", name)
+      tab.type("In the field", "Education")
       tab.click("Add")
     }
 
     expect tab.is_visible("“Teacher” is already on the list.")
+    tab.click("Cancel")
     expect tab.texts(css(".type-name")) == ["Lecturer", "Teacher"]
+  })
+}
+
+test "a coordinator starts from the common types, and renames and retires one"
+    with scenarios, test_tabs {
+  play(() => {
+    tab = signed_in("admin").open_tab("/job-types")
+    tab.click("Start with some common ones")
+    tab.click("Rename Accountant")
+    tab.type("Name", "nurse")
+    tab.click("Save")
+    expect tab.is_visible("“Nurse” is already on the list.")
+    tab.type("Name", "Auditor")
+    tab.click("Save")
+    expect tab.texts(css(".type-name"))[..2] == ["Auditor", "Consultant"]
+
+    tab.click("Retire Auditor")
+    expect tab.is_visible("Retired")
+    tab.click("Restore Auditor")
+    expect not tab.is_visible("Retired")
+  })
+}
+
+test "the common types leave alone those that are there already" with scenarios {
+  play(() => {
+    admin = signed_in("admin")
+    _ = admin.send(Server.job_types.add(Naming { name: "nurse", field: "Care" }))
+    for _ in 0..2 { admin.send(Server.job_types.add_common()) }
+    listed = admin.send(Server.job_types.list())
+    expect listed.size == 31 and listed.count(it => it.field == "Care") == 1
   })
 }
 
 test "a member reads the list, but can't change it" with scenarios {
   play(() => {
     (admin, ann) = (signed_in("admin"), joined("ann"))
-    _ = admin.send(Server.job_types.add(Naming { name: "Nurse", field: "Health" }))
-    chef = Naming { name: "Chef", field: "Food" }
+    (nurse, chef) =
+      (Naming { name: "Nurse", field: "Health" }, Naming { name: "Chef", field: "Food" })
+    id = admin.send(Server.job_types.add(nurse))
     expect ann.send(Server.job_types.add(chef)) fails e and e.kind is :forbidden
+    expect ann.send(Server.job_types.add_common()) fails e and e.kind is :forbidden
+    expect ann.send(Server.job_types.rename(id, Edit.of(nurse, chef))) fails e
+      and e.kind is :forbidden
+    expect ann.send(Server.job_types.set_retired(id, true)) fails e and e.kind is :forbidden
     expect ann.send(Server.job_types.list()).map(it => it.name) == ["Nurse"]
   })
 }
