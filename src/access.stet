@@ -3,7 +3,7 @@
 import calls
 import server/backend { Staff, User }
 import ./roles { Role }
-import ./state { JobType, State }
+import ./state { JobType, Mentor, State }
 
 pub fn is_coordinator(user: User) -> Bool { user.role >= Role.coordinator.rank() }
 pub fn is_admin(user: User) -> Bool { user.role >= Role.admin.rank() }
@@ -16,3 +16,7 @@ pub fn job_types(db: State, _user: User) -> List<(Text, JobType)> { db.job_types
 pub fn job_type_to_change(db: State, _coordinator: Staff, id: Str) -> JobType {
   db.job_types.get(id) else fail calls.not_found("There's no such job type.")
 }
+
+// ## Mentors
+
+pub fn own_mentor(db: State, user: User) -> Mentor? { db.mentors.get(user.id) }

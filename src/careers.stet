@@ -4,8 +4,9 @@ pub const max_jobs = 20
 
 pub type Year = Int where 1930 <= it <= 9999, "Enter a year from 1930 on, such as 2015."
 
-// `until` is none for a job that the mentor still has.
-pub data Job { type_id: Text, since: Year, until: Year? = none }
+// `until` is none for a job that the mentor still has. `entry_id` tells a career's jobs apart while
+// it's being edited.
+pub data Job { type_id: Text, since: Year, until: Year? = none, entry_id: Int = 0 }
 
 pub type Career = List<Job> where is_career(it)
 

@@ -20,3 +20,17 @@ pub fn types_by_coordinator(before: State, after: State, tx: Tx) -> Bool {
 pub fn no_type_deleted(before: State, after: State) -> Bool {
   after.job_types.all_changes(before.job_types, (_, _, saved) => saved is not none)
 }
+
+// ## Mentors
+
+pub fn only_own_profile(before: State, after: State, tx: Tx) -> Bool {
+  after.mentors.all_changes(before.mentors, (id, _, _) => id == tx.user_id)
+}
+
+pub fn careers_use_known_types(before: State, after: State) -> Bool {
+  after.mentors.all_new_values(
+    before.mentors,
+    mentor => mentor.career,
+    career => career.all(job => after.job_types.has(job.type_id)),
+  )
+}

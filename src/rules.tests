@@ -1,11 +1,21 @@
 // These tests break each rule on purpose. The mutations never do, so nothing else would notice if a
 // rule were weakened or removed.
-import ./state { JobType }
+import ./careers { Job }
+import ./state { JobType, Mentor }
 
 fn sample_state() -> State {
   var db = State {}
   for name in ["nurse", "analyst"] { db.job_types.insert(name, JobType { name, field: "Work" }) }
+  db.mentors.insert("mia", mentor())
   db
+}
+
+fn mentor(places: Int = 2, last_job: Str = "analyst") -> Mentor {
+  career: List<Job> = [
+    Job { type_id: "nurse", since: 2010 },
+    Job { type_id: last_job, since: 2018 },
+  ]
+  Mentor { introduction: "", career, places, is_listed: true }
 }
 
 // Returns the name of the rule that `user_id` would break by this edit, or "" if there's none.
@@ -29,4 +39,18 @@ test "only a coordinator changes the job types, and nobody deletes one" {
   expect broken_by("cy", :coordinator, db => db.job_types.put(id, chef)) == ""
   expect broken_by("cy", db => db.job_types.put(id, chef)).contains("only a coordinator")
   expect broken_by("cy", :admin, db => db.job_types.remove("nurse")).contains("never deleted")
+}
+
+test "only a mentor changes their own profile" {
+  expect broken_by("mia", db => db.mentors.put("mia", mentor(places: 9))) == ""
+  expect broken_by(
+    "bo",
+    each(Role.member, Role.admin),
+    db => db.mentors.put("mia", mentor(places: 9)),
+  ).contains("their own profile")
+}
+
+test "a career uses only job types from the list" {
+  expect broken_by("mia", db => db.mentors.put("mia", mentor(last_job: "chef")))
+    .contains("from the list")
 }

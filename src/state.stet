@@ -4,6 +4,7 @@ import unicode
 import server/members
 import server/saved_state
 import server/store
+import ./careers { Career }
 import ./roles { Role }
 import ./rules
 
@@ -27,12 +28,21 @@ pub JobTypeIndexes is store.Indexes<Text, JobType> {
   }
 }
 
+// ## Mentors
+
+pub type Introduction = Text where it.char_count() <= 600, "Keep this to 600 characters."
+pub type Places = Int where 1 <= it <= 20, "Choose from 1 to 20 mentees."
+
+// `places` is the most mentees that they'll have at once. `is_listed` is false during a break.
+pub data Mentor { introduction: Introduction, career: Career, places: Places, is_listed: Bool }
+
 // ## The store
 
 pub type State {
   // By user id. Show these to others, and not email addresses.
   pub names: store.Table<Text, UserName> = store.Table(),
   pub job_types: store.Table<Text, JobType, store.InMemory, JobTypeIndexes> = store.Table(),
+  pub mentors: store.Table<Text, Mentor> = store.Table(),  // by user id
 }
 
 pub State is store.Tables
@@ -57,7 +67,7 @@ pub State is saved_state.Stored {
   // `stet prove` show that no mutation can break its rule, including one that's added later.
   fn rules(before: State, after: State, edit tx: saved_state.Tx) {
     // A new table won't compile until it's listed here, as a reminder to give it a rule.
-    State { names: _, job_types: _ } = after
+    State { names: _, job_types: _, mentors: _ } = after
 
     own_name = tx.keeps_rule(
       "only an admin can set someone else's name",
@@ -73,5 +83,17 @@ pub State is saved_state.Stored {
 
     types_stay = tx.keeps_rule("a job type is never deleted", rules.no_type_deleted(before, after))
     proved require types_stay
+
+    own_profile = tx.keeps_rule(
+      "only a mentor changes their own profile",
+      rules.only_own_profile(before, after, tx),
+    )
+    proved require own_profile
+
+    known_types = tx.keeps_rule(
+      "a career uses only job types from the list",
+      rules.careers_use_known_types(before, after),
+    )
+    proved require known_types
   }
 }

@@ -1,0 +1,47 @@
+// Helpers that set up an association for a scene. They name job types as people do, and not by id.
+import calls { Edit }
+import server/scenarios { TestClient }
+import ./account { signed_in }
+import ./job_types
+import ./people { invited }
+import ./profile { JobEntry, Profile }
+
+pub fn add_job_types() { signed_in("admin").send(Server.job_types.add_common()) }
+
+pub fn type_id(member: TestClient, name: Str) -> Text {
+  listed = member.send(Server.job_types.list())
+  listed.first_where(it => it.name == name)?.id else panic("there's no such job type")
+}
+
+// Each job is a type's name and its first year, and lasts until the next one starts.
+pub fn entries(member: TestClient, jobs: [(Str, Int)]) -> List<JobEntry> {
+  List.filled_by(jobs.size, at => JobEntry {
+    id: at,
+    type_id: type_id(member, jobs[at].0),
+    since: jobs[at].1,
+    until: if at + 1 < jobs.size { jobs[at + 1].1 } else { none },
+  })
+}
+
+pub fn edit_profile(member: TestClient, make_edit: fn(edit Profile) fails calls.CallError) {
+  saved = member.send(Server.profile.mine())
+  var edited = copy saved
+  make_edit(edit edited)
+  _ = member.send(Server.profile.save(Edit.of(saved, edited)))
+}
+
+pub data TestMentor { client: TestClient, id: Text }
+
+pub fn new_mentor(name: Str, jobs: [(Str, Int)], places: Int = 2) -> TestMentor {
+  (client, id) = invited(name)
+  edit_profile(client, it => {
+    it = Profile { introduction: "Hello from {name}.", jobs: entries(client, jobs), places }
+  })
+
+  TestMentor { client, id }
+}
+
+// A mentor for scenes in which the career doesn't matter.
+pub fn nurse_turned_analyst(name: Str, places: Int = 2) -> TestMentor {
+  new_mentor(name, [("Nurse", 2010), ("Data analyst", 2018)], places: places)
+}

@@ -1,0 +1,81 @@
+// A mentor's own career and availability. Saving these for the first time makes someone a mentor.
+import calls { Edit }
+import time
+import server/backend { Now, User }
+import ./access
+import ./careers { Career, Job, max_jobs, Year }
+import ./state { Introduction, Mentor, Places, State }
+
+// A job as it is in the form, where its type may not have been chosen yet.
+pub data JobEntry { key id: Int, type_id: Text?, since: Year, until: Year? }
+
+pub data Profile {
+  introduction: Introduction = "",
+  jobs: List<JobEntry> = [],
+  places: Places = 2,
+  is_listed: Bool = true,
+}
+
+fn profile_of(saved: Mentor?) -> Profile {
+  mentor = saved else return Profile {}
+  Profile {
+    introduction: mentor.introduction,
+    jobs: mentor.career.map(job => JobEntry {
+      id: job.entry_id,
+      type_id: job.type_id,
+      since: job.since,
+      until: job.until,
+    }),
+    places: mentor.places,
+    is_listed: mentor.is_listed,
+  }
+}
+
+// Someone who isn't a mentor yet gets a profile with no jobs.
+export query mine(user: User, db: State) -> Profile { profile_of(access.own_mentor(db, user)) }
+
+export mutation save(user: User, edit db: State, now: Now, change: Edit<Profile>) -> Profile {
+  saved = profile_of(access.own_mentor(db, user))
+  Profile { introduction, jobs, places, is_listed } = change.over(saved)
+
+  career = checked_career(db, jobs, saved.jobs, latest_year(now))
+  mentor = Mentor { introduction, career, places, is_listed }
+  db.mentors.put(user.id, mentor)
+  profile_of(mentor)
+}
+
+// A new year begins 14 hours earlier in some places than it does in UTC.
+fn latest_year(now: Moment) -> Int { time.date(now + 14h).year }
+
+fn checked_career(db: State, entries: [JobEntry], saved: [JobEntry], this_year: Int) -> Career {
+  jobs = entries.map(entry => Job {
+    entry_id: entry.id,
+    type_id: entry.type_id else "",
+    since: entry.since,
+    until: entry.until,
+  })
+
+  for at, job in jobs {
+    if type_problem(db, job.type_id, saved) is some(problem) { refuse_job(at, problem) }
+    if (job.until else job.since) > this_year { refuse_job(at, "has a year that's still to come.") }
+    if careers.problem_at(jobs, at) is some(problem) { refuse_job(at, problem) }
+  }
+
+  if Set.of(jobs.map(job => job.entry_id)).size < jobs.size {
+    fail calls.invalid("The same job was sent twice. Reload the page and try again.")
+  }
+
+  Career.of(jobs) else fail calls.invalid("A career needs from 2 to {max_jobs} jobs.")
+}
+
+// A retired type may stay in a career that already has it.
+fn type_problem(db: State, type_id: Str, saved: [JobEntry]) -> Text? {
+  job_type = db.job_types.get(type_id) else return "needs a job type from the list."
+  if job_type.is_retired and not saved.any(entry => entry.type_id == type_id) {
+    return "can't be “{job_type.name}”, which the coordinator has retired."
+  }
+
+  none
+}
+
+fn refuse_job(at: Int, problem: Str) { fail calls.invalid("Job {at + 1} {problem}") }
