@@ -1,5 +1,6 @@
 // Helpers that set up an association for a scene. They name job types as people do, and not by id.
 import calls { Edit }
+import test_tabs { BrowserTab }
 import server/scenarios { TestClient }
 import ./account { signed_in }
 import ./job_types
@@ -44,4 +45,10 @@ pub fn new_mentor(name: Str, jobs: [(Str, Int)], places: Int = 2) -> TestMentor 
 // A mentor for scenes in which the career doesn't matter.
 pub fn nurse_turned_analyst(name: Str, places: Int = 2) -> TestMentor {
   new_mentor(name, [("Nurse", 2010), ("Data analyst", 2018)], places: places)
+}
+
+// Picks the first job type that a field offers for what's typed.
+pub fn pick(tab: BrowserTab, field: Str, typed: Str) {
+  tab.type(field, typed)
+  tab.press_in(field, "enter")
 }

@@ -1,6 +1,7 @@
+import test_tabs { BrowserTab, css }
 import server/scenarios { TestClient }
 import ./account { joined, signed_in }
-import ./association { add_job_types, edit_profile, entries, nurse_turned_analyst, type_id }
+import ./association { add_job_types, edit_profile, entries, nurse_turned_analyst, pick, type_id }
 import ./main { play }
 import ./job_types
 
@@ -47,4 +48,61 @@ test "a retired type stays in a career that has it, but can't be added to one" w
 test "a year counts once it has begun anywhere" {
   expect time.parse("2027-12-31T09:59:59Z").map(it => latest_year(it)) == 2027
   expect time.parse("2027-12-31T10:00:00Z").map(it => latest_year(it)) == 2028
+}
+
+// ## Through the page
+
+fn fill_job(tab: BrowserTab, number: Int, typed: Str, since: Str, until: Str) {
+  pick(tab, "Job {number}", typed)
+  tab.type("Job {number} from", since)
+  tab.type("Job {number} until", until)
+}
+
+test "a member enters a career, sees it drawn to scale, and finds it there later"
+    with scenarios, test_tabs {
+  play(() => {
+    add_job_types()
+    tab = joined("ann").open_tab("/career")
+    expect tab.is_visible("Become a mentor")
+    fill_job(tab, 1, "teach", "2007", "2012")
+    fill_job(tab, 2, "train", "2014", "2017")
+    tab.click("Add a job")
+    fill_job(tab, 3, "ux des", "2017", "")
+    tab.type("Most mentees at a time", "0")
+    tab.click("Save")
+    expect tab.is_visible("Choose from 1 to 20 mentees.")
+    tab.type("Most mentees at a time", "3")
+    tab.click("Save")
+
+    tab.reload()
+    expect not tab.is_visible("Become a mentor")
+    expect tab.value("Job 2") == "Trainer" and tab.value("Most mentees at a time") == "3"
+    expect tab.texts(css(".timeline p"))
+      == ["Teacher 2007–2012", "Trainer 2014–2017", "UX designer 2017–now"]
+
+    // The career spans 20 years, and the second job has the 3 that follow the first 7.
+    bar = tab.attribute(css(".timeline li:nth-child(2) .bar"), "style") else ""
+    expect bar.contains("margin-inline-start: 35%") and bar.contains("width: 15%")
+  })
+}
+
+test "a mentor adds an earlier job, moves it into place, and removes another"
+    with scenarios, test_tabs {
+  play(() => {
+    add_job_types()
+    ann = nurse_turned_analyst("ann").client
+    tab = ann.open_tab("/career")
+    tab.click("Add a job")
+    fill_job(tab, 3, "clinical", "2015", "2018")
+    tab.click("Save")
+    expect tab.has_text(css("main"), "Job 3 starts before the one above it.")
+
+    tab.click("Move job 3")
+    tab.press("up")
+    tab.press("enter")
+    tab.click("Remove job 1")
+    tab.click("Save")
+    expect ann.send(Server.profile.mine()).jobs.map(it => it.since) == [2015, 2018]
+    expect tab.value("Job 1") == "Clinical researcher"
+  })
 }

@@ -7,6 +7,7 @@ import ./account_screen
 import ./find_screen
 import ./job_types_screen
 import ./people_screen
+import ./profile_screen
 import ./reset_screens
 import ./sign_in { SignInForm }
 

@@ -38,6 +38,9 @@ pub view Shell(children: view()) in Layout {
       <a class="brand" href="/"><Icon name={icons.route}/>{app_name}</a>
       <nav aria-label="Main">
         <NavLink section="" href="/"><Icon name={icons.search}/>"Find"</NavLink>
+        <NavLink section="career" href="/career">
+          <Icon name={icons.milestone}/>"Your career"
+        </NavLink>
         if @me.is_coordinator {
           <NavLink section="job-types" href="/job-types">
             <Icon name={icons.tags}/>"Job types"
