@@ -23,6 +23,16 @@ main { overflow-wrap: break-word }
 .own-name { max-width: 10rem; overflow: hidden; text-overflow: ellipsis }
 input.short { max-width: 7rem }
 
+/* Text that someone typed keeps its line breaks. */
+.written { max-width: 75ch; white-space: pre-line; overflow-wrap: anywhere }
+
+.cards { display: grid; grid-template-columns: minmax(0, 1fr); gap: 1rem; padding: 0; list-style: none }
+.cards > li { margin: 0 }
+.card-head { display: flex; flex-wrap: wrap; gap: 0.75rem; align-items: center }
+.card-head > hgroup { flex: 1 1 12rem; gap: 0; min-width: 0 }
+.card-head > hgroup > * { margin: 0 }
+.card-head > .avatar { width: 2.8rem; height: 2.8rem; font-size: 1rem }
+
 .with-aside { display: grid; grid-template-columns: minmax(0, 1fr) 22rem; gap: 1.5rem; align-items: start; max-width: none }
 
 @media (max-width: 60rem) {

@@ -20,3 +20,8 @@ pub fn job_type_to_change(db: State, _coordinator: Staff, id: Str) -> JobType {
 // ## Mentors
 
 pub fn own_mentor(db: State, user: User) -> Mentor? { db.mentors.get(user.id) }
+
+// The mentors whom this user can find, with their ids. That's everyone else who isn't on a break.
+pub fn findable_mentors(db: State, user: User) -> List<(Text, Mentor)> {
+  db.mentors.all().to_list().filter(((id, mentor)) => mentor.is_listed and id != user.id)
+}

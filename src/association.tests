@@ -52,3 +52,27 @@ pub fn pick(tab: BrowserTab, field: Str, typed: Str) {
   tab.type(field, typed)
   tab.press_in(field, "enter")
 }
+
+pub fn open_search(member: TestClient, from: Str, to: Str) -> BrowserTab {
+  tab = member.open_tab("/")
+  pick(tab, "Where I am now", from)
+  pick(tab, "Where I hope to go", to)
+  tab
+}
+
+// Five mentors went from teaching to UX design, and Fay went the other way. Their best order isn't
+// that of their names, of their joining, or of any one of their years.
+pub fn add_teachers_and_designers() {
+  add_job_types()
+  _ = new_mentor("abe", [
+    ("Teacher", 2020), ("Student", 2023), ("Freelancer", 2024), ("UX designer", 2026),
+  ])
+  _ = new_mentor("bea", [("Teacher", 2010), ("Trainer", 2014), ("UX designer", 2016)])
+  _ = new_mentor("cal", [
+    ("Student", 2000), ("Teacher", 2004), ("Trainer", 2019), ("UX designer", 2022),
+    ("Founder", 2025),
+  ])
+  _ = new_mentor("dev", [("Teacher", 2005), ("UX designer", 2012)])
+  _ = new_mentor("eve", [("Teacher", 2015), ("Journalist", 2020), ("UX designer", 2020)])
+  _ = new_mentor("fay", [("UX designer", 2010), ("Teacher", 2024)])
+}

@@ -10,9 +10,13 @@ import ./state { JobType, State }
 pub type Label = state.Label
 
 pub data Naming { name: Label, field: Label }
-pub data ListedType { key id: Text, name: Label, field: Label, is_retired: Bool }
+pub data ListedType { key id: Text, name: Label, field: Label, is_retired: Bool, mentor_count: Int }
 
 pub ListedType is fields.Fields
+
+pub fn name_of(db: State, id: Str) -> Text {
+  db.job_types.get(id)?.name else panic("a job type is never deleted")
+}
 
 // The types are in order of their field, and then their name.
 export query list(user: User, db: State) -> List<ListedType> {
@@ -21,6 +25,7 @@ export query list(user: User, db: State) -> List<ListedType> {
     name: saved.name,
     field: saved.field,
     is_retired: saved.is_retired,
+    mentor_count: db.mentors.count_by(it => it.job_type, id),
   })
 
   listed.sorted_by(it => (unicode.name_key(it.field), unicode.name_key(it.name)))

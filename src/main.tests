@@ -1,7 +1,6 @@
 // Scenes run the real main on a simulated network, disk and clock.
 import server/scenarios
-import ./account { joined, signed_in }  // These two imports are for `stet eval`.
-import ./association
+import ./account { joined }  // This is for `stet eval`.
 
 // Starts the server and runs a scene.
 pub fn play(scene: fn()) {

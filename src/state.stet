@@ -36,13 +36,24 @@ pub type Places = Int where 1 <= it <= 20, "Choose from 1 to 20 mentees."
 // `places` is the most mentees that they'll have at once. `is_listed` is false during a break.
 pub data Mentor { introduction: Introduction, career: Career, places: Places, is_listed: Bool }
 
+// `job_type` finds the listed mentors who have held a type of job.
+pub data MentorIndexes { job_type: store.Index<Text> }
+
+pub MentorIndexes is store.Indexes<Text, Mentor> {
+  fn add_keys(edit self, _id: Text, mentor: Mentor) {
+    if not mentor.is_listed { return }
+    for job in mentor.career { @job_type.add(job.type_id) }
+  }
+}
+
 // ## The store
 
 pub type State {
   // By user id. Show these to others, and not email addresses.
   pub names: store.Table<Text, UserName> = store.Table(),
   pub job_types: store.Table<Text, JobType, store.InMemory, JobTypeIndexes> = store.Table(),
-  pub mentors: store.Table<Text, Mentor> = store.Table(),  // by user id
+  // by user id
+  pub mentors: store.Table<Text, Mentor, store.InMemory, MentorIndexes> = store.Table(),
 }
 
 pub State is store.Tables

@@ -10,6 +10,7 @@ import ./layout { Field, Shell }
 const columns = [
   data_table.column("name", "Job type"),
   data_table.column("field", "Field", filter: true),
+  data_table.column("mentor_count", "Mentors"),
   data_table.actions_column("Actions", width: 190),
 ]
 

@@ -1,0 +1,88 @@
+import test_tabs { css }
+import server/scenarios { anonymous }
+import ./account { joined, signed_in }
+import ./association {
+  add_job_types, add_teachers_and_designers, edit_profile, nurse_turned_analyst, open_search, pick,
+  type_id,
+}
+import ./main { play }
+
+test "a member sees who made the move, best first, with the steps between"
+    with scenarios, test_tabs {
+  play(() => {
+    add_teachers_and_designers()
+    tab = open_search(joined("ann"), "Teacher", "UX designer")
+    expect tab.is_visible("5 mentors made this move")
+    expect tab.texts(css(".mentor h3")) == ["dev", "cal", "eve", "bea", "abe"]
+    expect tab.texts(css(".mentor hgroup p")) == [
+      "1 step · arrived in 2012",
+      "2 steps · arrived in 2022",
+      "2 steps · arrived in 2020",
+      "2 steps · arrived in 2016",
+      "3 steps · arrived in 2026",
+    ]
+
+    // The route leaves out the jobs before and after the move, and the whole career has them.
+    cal = ".mentor:nth-child(2)"
+    expect tab.texts(css("{cal} .route li"))
+      == ["Teacher 2004–2019", "Trainer 2019–2022", "UX designer 2022–2025"]
+    tab.click(css("{cal} summary"))
+    expect tab.texts(css("{cal} .outside b")) == ["Student", "Founder"]
+    expect tab.texts(css("{cal} .goal b")) == ["UX designer"]
+
+    tab.click("Swap the two jobs")
+    tab.reload()
+    expect tab.value("Where I am now") == "UX designer" and tab.texts(css(".mentor h3")) == ["fay"]
+  })
+}
+
+test "a search with no answer says why" with scenarios, test_tabs {
+  play(() => {
+    ann = joined("ann")
+    expect ann.open_tab("/").is_visible("The coordinator hasn't listed any job types yet.")
+    add_job_types()
+    _ = nurse_turned_analyst("mia")
+    tab = open_search(ann, "Data analyst", "Nurse")
+    expect tab.is_visible("No mentor has made that move yet.")
+    pick(tab, "Where I am now", "Nurse")
+    expect tab.is_visible("Choose two different jobs.")
+  })
+}
+
+test "a long list of mentors is shown ten at a time" with scenarios, test_tabs {
+  play(() => {
+    add_job_types()
+    for number in 1..=11 { _ = nurse_turned_analyst("mentor{number}") }
+    tab = open_search(joined("ann"), "Nurse", "Data analyst")
+    expect tab.count(css(".mentor")) == 10
+    tab.click("Show more mentors")
+    expect tab.texts(css(".mentor h3")) == List.filled_by(11, i => "mentor{i + 1}")
+    expect not tab.is_visible("Show more mentors")
+  })
+}
+
+test "a retired type can be searched for only while a mentor has it" with scenarios, test_tabs {
+  play(() => {
+    add_job_types()
+    (_, admin) = (nurse_turned_analyst("mia"), signed_in("admin"))
+    for name in ["Data analyst", "Data scientist"] {
+      admin.send(Server.job_types.set_retired(type_id(admin, name), true))
+    }
+
+    tab = joined("ann").open_tab("/")
+    tab.type("Where I hope to go", "data")
+    expect tab.texts(css("[role=option]")) == ["Data analyst"]
+  })
+}
+
+test "a mentor isn't found by a visitor, by themselves, or during a break" with scenarios {
+  play(() => {
+    add_job_types()
+    (mia, ann) = (nurse_turned_analyst("mia").client, joined("ann"))
+    searching = Server.search.mentors(type_id(ann, "Nurse"), type_id(ann, "Data analyst"))
+    expect ann.send(searching).size == 1 and mia.send(searching).is_empty()
+    expect anonymous().send(searching) fails e and e.kind is :signed_out
+    edit_profile(mia, it => { it.is_listed = false })
+    expect ann.send(searching).is_empty()
+  })
+}
