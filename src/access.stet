@@ -3,7 +3,7 @@
 import calls
 import server/backend { Staff, User }
 import ./roles { Role }
-import ./state { JobType, Mentor, State }
+import ./state { JobType, Mentor, Request, State }
 
 pub fn is_coordinator(user: User) -> Bool { user.role >= Role.coordinator.rank() }
 pub fn is_admin(user: User) -> Bool { user.role >= Role.admin.rank() }
@@ -24,4 +24,15 @@ pub fn own_mentor(db: State, user: User) -> Mentor? { db.mentors.get(user.id) }
 // The mentors whom this user can find, with their ids. That's everyone else who isn't on a break.
 pub fn findable_mentors(db: State, user: User) -> List<(Text, Mentor)> {
   db.mentors.all().to_list().filter(((id, mentor)) => mentor.is_listed and id != user.id)
+}
+
+pub fn listed_mentor(db: State, _user: User, id: Str) -> Mentor {
+  if db.mentors.get(id) is some(mentor) and mentor.is_listed { return mentor }
+  fail calls.not_found("That mentor isn't taking requests.")
+}
+
+// ## Requests
+
+pub fn sent_requests(db: State, user: User) -> List<(Text, Request)> {
+  db.requests.all_with_key(it => it.member, user.id).to_list()
 }

@@ -1,8 +1,9 @@
 // Helpers that set up an association for a scene. They name job types as people do, and not by id.
-import calls { Edit }
+import calls { Edit, ExportCall }
 import test_tabs { BrowserTab }
 import server/scenarios { TestClient }
 import ./account { signed_in }
+import ./asking
 import ./job_types
 import ./people { invited }
 import ./profile { JobEntry, Profile }
@@ -75,4 +76,10 @@ pub fn add_teachers_and_designers() {
   _ = new_mentor("dev", [("Teacher", 2005), ("UX designer", 2012)])
   _ = new_mentor("eve", [("Teacher", 2015), ("Journalist", 2020), ("UX designer", 2020)])
   _ = new_mentor("fay", [("UX designer", 2010), ("Teacher", 2024)])
+}
+
+// The call that asks a `nurse_turned_analyst` about their move.
+pub fn ask_call(mentor: TestMentor, question: Str = "How did you start?") -> ExportCall<Text> {
+  (from, to) = (type_id(mentor.client, "Nurse"), type_id(mentor.client, "Data analyst"))
+  Server.asking.ask(mentor.id, from, to, question)
 }

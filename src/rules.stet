@@ -1,6 +1,7 @@
 // The rules about saved data. Each function says whether a change from `before` to `after` keeps
 // one of them. state.stet names them, and applies them to every change.
 import server/saved_state { Tx }
+import ./moves
 import ./roles { Role }
 import ./state { State }
 
@@ -33,4 +34,25 @@ pub fn careers_use_known_types(before: State, after: State) -> Bool {
     mentor => mentor.career,
     career => career.all(job => after.job_types.has(job.type_id)),
   )
+}
+
+// ## Requests
+
+pub fn requests_begin_fairly(before: State, after: State, tx: Tx) -> Bool {
+  after.requests.all_changes(before.requests, (_, earlier, saved) => {
+    if earlier is not none { return true }
+    request = saved else return true
+    mentor = after.mentors.get(request.mentor_id) else return false
+    request.member_id == tx.user_id
+      and request.mentor_id != tx.user_id
+      and request.status is :waiting
+      and moves.best_move(mentor.career, request.from, request.to) is not none
+  })
+}
+
+pub fn only_own_messages(before: State, after: State, tx: Tx) -> Bool {
+  after.messages.all_changes(before.messages, (id, _, _) => {
+    request = after.requests.get(id) else return false
+    tx.user_id == request.member_id or tx.user_id == request.mentor_id
+  })
 }

@@ -1,13 +1,32 @@
 // These tests break each rule on purpose. The mutations never do, so nothing else would notice if a
 // rule were weakened or removed.
+import server/private_rows { Private }
 import ./careers { Job }
-import ./state { JobType, Mentor }
+import ./state { JobType, Mentor, Messages, Request, Status }
 
+// Mia has two places. Ann and Bo are her mentees, and Cy is waiting. She has declined Di.
 fn sample_state() -> State {
   var db = State {}
   for name in ["nurse", "analyst"] { db.job_types.insert(name, JobType { name, field: "Work" }) }
   db.mentors.insert("mia", mentor())
+  db.requests.insert("ann", request("ann", :accepted))
+  db.requests.insert("bo", request("bo", :accepted))
+  db.requests.insert("cy", request("cy", :waiting))
+  db.requests.insert("di", request("di", :declined))
   db
+}
+
+fn request(member_id: Str, status: Status) -> Request {
+  at = Moment.epoch()
+  Request {
+    member_id,
+    mentor_id: "mia",
+    from: "nurse",
+    to: "analyst",
+    status,
+    asked_at: at,
+    changed_at: at,
+  }
 }
 
 fn mentor(places: Int = 2, last_job: Str = "analyst") -> Mentor {
@@ -53,4 +72,25 @@ test "only a mentor changes their own profile" {
 test "a career uses only job types from the list" {
   expect broken_by("mia", db => db.mentors.put("mia", mentor(last_job: "chef")))
     .contains("from the list")
+}
+
+test "a member asks in their own name, of someone else who made the move" {
+  fair = request("ed", :waiting)
+  expect broken_by("ed", db => db.requests.put("new", fair)) == ""
+  expect broken_by("mia", db => db.requests.put("new", request("mia", :waiting)))
+    .contains("own name")
+  for unfair in [
+    request("flo", :waiting),
+    request("ed", :finished),
+    Request { ..fair, mentor_id: "ann" },
+    Request { ..fair, from: "analyst", to: "nurse" },
+  ] {
+    expect broken_by("ed", db => db.requests.put("new", unfair)).contains("own name")
+  }
+}
+
+test "only the two people in a request write its messages" {
+  messages = Private("cy", Messages { question: "Hello" })
+  expect broken_by(each("cy", "mia"), db => db.messages.put("cy", messages)) == ""
+  expect broken_by("ann", :admin, db => db.messages.put("cy", messages)).contains("its messages")
 }

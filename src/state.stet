@@ -2,6 +2,7 @@
 // the reply is sent. rules.stet has the rules that every change has to follow.
 import unicode
 import server/members
+import server/private_rows { Private }
 import server/saved_state
 import server/store
 import ./careers { Career }
@@ -46,14 +47,65 @@ pub MentorIndexes is store.Indexes<Text, Mentor> {
   }
 }
 
+// ## Requests
+
+// A member is a mentee for as long as their request is `accepted`.
+pub type Status = waiting | accepted | declined | withdrawn | finished
+
+// `from` and `to` are the ids of job types, and `changed_at` is when it got its present status.
+pub data Request {
+  member_id: Text,
+  mentor_id: Text,
+  from: Text,
+  to: Text,
+  status: Status,
+  asked_at: Moment,
+  changed_at: Moment,
+}
+
+pub fn Request.is_open(self) -> Bool { @status is :waiting | :accepted }
+
+pub data RequestIndexes {
+  member: store.Index<Text>,
+  mentor: store.Index<Text>,
+  accepted_by: store.Index<Text>,
+  open_pair: store.Index<(Text, Text)>,
+}
+
+pub RequestIndexes is store.Indexes<Text, Request> {
+  fn add_keys(edit self, _id: Text, request: Request) {
+    @member.add(request.member_id)
+    @mentor.add(request.mentor_id)
+    if request.status is :accepted { @accepted_by.add(request.mentor_id) }
+    if request.is_open() {
+      @open_pair.add_unique((request.member_id, request.mentor_id))
+    }
+  }
+}
+
+pub type Question = Text
+  where not it.is_blank() and it.char_count() <= 1_000, "Write a message of up to 1,000 characters."
+
+pub type Reply = Text where it.char_count() <= 1_000, "Keep this to 1,000 characters."
+
+// What the two people in a request wrote to each other.
+pub data Messages { question: Question, reply: Reply = "" }
+
 // ## The store
 
+// A row about a person has their user id as its key.
 pub type State {
-  // By user id. Show these to others, and not email addresses.
   pub names: store.Table<Text, UserName> = store.Table(),
   pub job_types: store.Table<Text, JobType, store.InMemory, JobTypeIndexes> = store.Table(),
-  // by user id
   pub mentors: store.Table<Text, Mentor, store.InMemory, MentorIndexes> = store.Table(),
+  pub requests: store.Table<Text, Request, store.InMemory, RequestIndexes> = store.Table(),
+
+  // Each row's key and owner are both the id of its request.
+  pub messages: store.Table<Text, Private<Messages>> = store.Table(),
+}
+
+pub fn State.mentee_count(self, mentor_id: Str) -> Int {
+  @requests.count_by(it => it.accepted_by, mentor_id)
 }
 
 pub State is store.Tables
@@ -78,7 +130,7 @@ pub State is saved_state.Stored {
   // `stet prove` show that no mutation can break its rule, including one that's added later.
   fn rules(before: State, after: State, edit tx: saved_state.Tx) {
     // A new table won't compile until it's listed here, as a reminder to give it a rule.
-    State { names: _, job_types: _, mentors: _ } = after
+    State { names: _, job_types: _, mentors: _, requests: _, messages: _ } = after
 
     own_name = tx.keeps_rule(
       "only an admin can set someone else's name",
@@ -106,5 +158,17 @@ pub State is saved_state.Stored {
       rules.careers_use_known_types(before, after),
     )
     proved require known_types
+
+    fair_asking = tx.keeps_rule(
+      "a member asks in their own name, of someone else who made the move",
+      rules.requests_begin_fairly(before, after, tx),
+    )
+    proved require fair_asking
+
+    own_messages = tx.keeps_rule(
+      "only the two people in a request write its messages",
+      rules.only_own_messages(before, after, tx),
+    )
+    proved require own_messages
   }
 }

@@ -1,0 +1,88 @@
+// A member asks a mentor for a conversation.
+import calls
+import server/backend { Tx, User }
+import server/private_rows { Private }
+import ./access
+import ./account
+import ./moves
+import ./state { Mentor, Messages, Request, State }
+
+pub type Question = state.Question
+
+const wait_after_decline = 24h * 30
+const max_requests_a_day = 5
+
+// Whether a member can ask a mentor, or else why not.
+pub type Standing = may_ask | waiting | accepted | declined(ask_again_at: Moment) | full
+
+pub fn free_places(db: State, mentor_id: Str, mentor: Mentor) -> Int {
+  mentor.places - db.mentee_count(mentor_id)
+}
+
+// The search results use this too, so the page offers just what the server would allow.
+pub fn standing(db: State, user: User, now: Moment, mentor_id: Str, mentor: Mentor) -> Standing {
+  for (_, request) in access.sent_requests(db, user) {
+    if request.mentor_id != mentor_id { continue }
+    if request.status is :waiting { return :waiting }
+    if request.status is :accepted { return :accepted }
+
+    ask_again_at = request.changed_at + wait_after_decline
+    if request.status is :declined and now < ask_again_at { return :declined(ask_again_at) }
+  }
+
+  if free_places(db, mentor_id, mentor) > 0 { :may_ask } else { :full }
+}
+
+// `from` and `to` are the ids of job types. Returns the new request's id.
+export mutation ask(
+  user: User,
+  edit db: State,
+  edit tx: Tx,
+  mentor_id: Text,
+  from: Text,
+  to: Text,
+  question: Question,
+) -> Text {
+  if mentor_id == tx.user_id { fail calls.invalid("You can't be your own mentor.") }
+
+  mentor = access.listed_mentor(db, user, mentor_id)
+  name = account.name_of(db, mentor_id)
+  if from == to or moves.best_move(mentor.career, from, to) is none {
+    fail calls.invalid("{name}'s career doesn't have that move. They may have just changed it.")
+  }
+
+  check_standing(standing(db, user, tx.now, mentor_id, mentor), name)
+  check_daily_limit(db, user, tx.now)
+
+  id = tx.new_id()
+  db.requests.insert(id, Request {
+    member_id: tx.user_id,
+    mentor_id,
+    from,
+    to,
+    status: :waiting,
+    asked_at: tx.now,
+    changed_at: tx.now,
+  })
+
+  db.messages.insert(id, Private(id, Messages { question }))
+  id
+}
+
+fn check_standing(current: Standing, name: Str) {
+  match current {
+    :may_ask => {}
+    :waiting => fail calls.invalid("You've already asked {name}, who hasn't answered yet.")
+    :accepted => fail calls.invalid("{name} is already your mentor.")
+    :declined(_) => fail calls.invalid("{name} declined in the last 30 days. Try another mentor.")
+    :full => fail calls.invalid("{name} has no place free just now.")
+  }
+}
+
+// Each request sends a mail, so asking and withdrawing over and over would flood a mentor's inbox.
+fn check_daily_limit(db: State, user: User, now: Moment) {
+  recent = access.sent_requests(db, user).count(((_, request)) => now < request.asked_at + 24h)
+  if recent >= max_requests_a_day {
+    fail calls.invalid("You can send {max_requests_a_day} requests a day. Try again tomorrow.")
+  }
+}
