@@ -1,9 +1,10 @@
 // Who may see and do what. Queries and mutations get their rows from these functions, and don't
 // test the user themselves.
 import calls
-import server/backend { Staff, User }
+import server/backend { Staff, Tx, User }
+import server/private_rows
 import ./roles { Role }
-import ./state { JobType, Mentor, Request, State }
+import ./state { JobType, Mentor, Messages, Request, State, Status }
 
 pub fn is_coordinator(user: User) -> Bool { user.role >= Role.coordinator.rank() }
 pub fn is_admin(user: User) -> Bool { user.role >= Role.admin.rank() }
@@ -35,4 +36,34 @@ pub fn listed_mentor(db: State, _user: User, id: Str) -> Mentor {
 
 pub fn sent_requests(db: State, user: User) -> List<(Text, Request)> {
   db.requests.all_with_key(it => it.member, user.id).to_list()
+}
+
+// Returns the request if whoever is making this change may give it that status.
+pub fn request_to_change(db: State, tx: Tx, id: Str, status: Status) -> Request {
+  request = db.requests.get(id) else fail calls.not_found()
+  if not request.involves(tx.user_id) { fail calls.not_found() }
+  if status_refusal(status, is_mentor: request.mentor_id == tx.user_id) is some(reason) {
+    fail calls.forbidden(reason)
+  }
+
+  request
+}
+
+table status_refusal(status: Status, is_mentor: Bool) -> Str? {
+  :accepted or :declined | false => "Only the mentor can answer a request."
+  :withdrawn             | true  => "Only the member who asked can withdraw a request."
+  :waiting               | _     => "A request can't be reopened."
+  _                      | _     => none
+}
+
+pub fn messages(db: State, user: User, request_id: Str) -> Messages? {
+  claim if result is not none {
+    db.requests.get(request_id) is some(saved)
+      and (saved.member_id == user.id or saved.mentor_id == user.id)
+  }
+
+  request = try db.requests.get(request_id)
+  if not request.involves(user.id) { return none }
+  stored = try db.messages.get(request_id)
+  try stored.read(private_rows.read_as(request_id))
 }

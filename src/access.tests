@@ -1,10 +1,11 @@
 import server/access_test { Customer }
-import server/scenarios { anonymous }
+import server/scenarios { TestClient, anonymous }
 import server/two_worlds
 import ./account { joined, signed_in }
-import ./association { add_job_types, nurse_turned_analyst }
+import ./association { add_job_types, ask_call, nurse_turned_analyst }
 import ./main { play }
 import ./people { invited }
+import ./requests
 
 // This fails if a user can see or change what's another's, or use what's only for a coordinator. It
 // finds each export by itself. What the app is meant to share is listed here.
@@ -15,6 +16,7 @@ test "each route keeps users apart" with scenarios {
     :shared("/_calls/reset/*"),
     :shared("/_calls/job_types/list"),
     :shared("/_calls/search/*"),
+    :shared("/_calls/asking/ask"),  // Any member may ask any mentor.
   ])
 }
 
@@ -37,16 +39,26 @@ test "only an admin can tell what a member's sign-in address is" with scenarios 
 // prints a line to add here, and a release waits for that.
 fn set_up_users(name: Str) -> Customer {
   add_job_types()
-  user = nurse_turned_analyst(name).client
+  people = mentor_with_requests(name)
   (signed_out, admin) = (joined("old-{name}"), signed_in("admin"))
   expect signed_out.post("/_calls/sign_out", "").status() == 204
   ((clerk, _), (leaver, leaver_id)) =
     (invited("clerk-{name}", :coordinator), invited("left-{name}", :coordinator))
   Customer {
-    people: [user],
+    people,
     staff: [copy admin, copy clerk],
     staff_only: ["/_calls/people/*", "/_calls/job_types/* except /_calls/job_types/list"],
     refused: [(signed_out, "/_calls/account/me"), (clerk, "/_calls/people/*")],
     leavers: [(leaver, admin.new_call(Server.people.set_disabled(leaver_id, true)))],
   }
+}
+
+// Returns a mentor, their mentee, and a member who's waiting for their answer.
+fn mentor_with_requests(name: Str) -> List<TestClient> {
+  mentor = nurse_turned_analyst(name)
+  (mentee, asker) = (joined("mentee-{name}"), joined("asker-{name}"))
+  id = mentee.send(ask_call(mentor, "A first question for {name}"))
+  mentor.client.send(Server.requests.accept(id, "A reply from {name}"))
+  _ = asker.send(ask_call(mentor, "A second question for {name}"))
+  [mentor.client, mentee, asker]
 }

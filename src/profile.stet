@@ -38,6 +38,11 @@ export mutation save(user: User, edit db: State, now: Now, change: Edit<Profile>
   saved = profile_of(access.own_mentor(db, user))
   Profile { introduction, jobs, places, is_listed } = change.over(saved)
 
+  mentees = db.mentee_count(user.id)
+  if places < mentees {
+    fail calls.invalid("You have {mentees} mentees. Finish with one before you offer fewer places.")
+  }
+
   career = checked_career(db, jobs, saved.jobs, latest_year(now))
   mentor = Mentor { introduction, career, places, is_listed }
   db.mentors.put(user.id, mentor)

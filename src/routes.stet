@@ -7,6 +7,7 @@ import ./asking
 import ./job_types
 import ./people
 import ./profile
+import ./requests
 import ./reset
 import ./search
 import ./state { database }
@@ -25,6 +26,7 @@ pub fn add(edit router: backend.Router) {
   job_types.add_routes(edit router)
   people.add_routes(edit router)
   profile.add_routes(edit router)
+  requests.add_routes(edit router)
   reset.add_routes(edit router)
   search.add_routes(edit router)
   backend.add_sign_out(edit router, database)

@@ -3,7 +3,7 @@
 import server/saved_state { Tx }
 import ./moves
 import ./roles { Role }
-import ./state { State }
+import ./state { Request, State }
 
 // ## People
 
@@ -48,6 +48,38 @@ pub fn requests_begin_fairly(before: State, after: State, tx: Tx) -> Bool {
       and request.status is :waiting
       and moves.best_move(mentor.career, request.from, request.to) is not none
   })
+}
+
+pub fn requests_change_fairly(before: State, after: State, tx: Tx) -> Bool {
+  after.requests.all_changes(before.requests, (_, earlier, saved) => {
+    was = earlier else return true
+    request = saved else return false
+    if request != (Request { ..was, status: request.status, changed_at: request.changed_at }) {
+      return false
+    }
+
+    (is_member, is_mentor) = (tx.user_id == was.member_id, tx.user_id == was.mentor_id)
+    match (was.status, request.status) {
+      (:waiting, :accepted) | (:waiting, :declined) => is_mentor
+      (:waiting, :withdrawn) => is_member
+      (:accepted, :finished) => is_member or is_mentor
+      else => false
+    }
+  })
+}
+
+// This could be broken by accepting a request, or by changing or removing a mentor.
+pub fn within_places(before: State, after: State) -> Bool {
+  after.mentors.all_changes(before.mentors, (id, _, _) => has_room_for_mentees(after, id))
+    and after.requests.all_changes(before.requests, (_, _, saved) => {
+      request = saved else return true
+      request.status is not :accepted or has_room_for_mentees(after, request.mentor_id)
+    })
+}
+
+fn has_room_for_mentees(db: State, mentor_id: Str) -> Bool {
+  places: Int = if db.mentors.get(mentor_id) is some(mentor) { mentor.places } else { 0 }
+  db.requests.count_by(it => it.accepted_by, mentor_id) <= places
 }
 
 pub fn only_own_messages(before: State, after: State, tx: Tx) -> Bool {

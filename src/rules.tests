@@ -94,3 +94,30 @@ test "only the two people in a request write its messages" {
   expect broken_by(each("cy", "mia"), db => db.messages.put("cy", messages)) == ""
   expect broken_by("ann", :admin, db => db.messages.put("cy", messages)).contains("its messages")
 }
+
+// Tries this change of status on the request that `member_id` made.
+fn may_set(user_id: Str, member_id: Str, status: Status) -> Bool {
+  broken = broken_by(user_id, db => db.requests.put(member_id, request(member_id, status)))
+  not broken.contains("only moves forward")
+}
+
+test "only the mentor answers, only the member withdraws, and either finishes" {
+  answer = each(Status.accepted, Status.declined)
+  expect may_set("mia", "cy", answer) and not may_set("cy", "cy", answer)
+  expect may_set("cy", "cy", :withdrawn) and not may_set("mia", "cy", :withdrawn)
+  expect may_set(each("mia", "ann"), "ann", :finished) and not may_set("bo", "ann", :finished)
+}
+
+test "a request is never reopened, deleted or handed to someone else" {
+  expect not may_set(each("mia", "di"), "di", each(Status.waiting, Status.accepted))
+  expect broken_by("mia", db => db.requests.remove("di")).contains("only moves forward")
+  expect broken_by("mia", db => db.requests.put("cy", request("ed", :declined)))
+    .contains("only moves forward")
+}
+
+test "no mentor has more mentees than they stated" {
+  expect broken_by("mia", db => db.requests.put("cy", request("cy", :accepted)))
+    .contains("more mentees")
+  expect broken_by("mia", db => db.mentors.put("mia", mentor(places: 1))).contains("more mentees")
+  expect broken_by("mia", db => db.mentors.remove("mia")).contains("more mentees")
+}

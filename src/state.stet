@@ -65,6 +65,10 @@ pub data Request {
 
 pub fn Request.is_open(self) -> Bool { @status is :waiting | :accepted }
 
+pub fn Request.involves(self, user_id: Str) -> Bool {
+  @member_id == user_id or @mentor_id == user_id
+}
+
 pub data RequestIndexes {
   member: store.Index<Text>,
   mentor: store.Index<Text>,
@@ -165,10 +169,25 @@ pub State is saved_state.Stored {
     )
     proved require fair_asking
 
+    fair_changes = tx.keeps_rule(
+      "a request only moves forward, and by the right person",
+      rules.requests_change_fairly(before, after, tx),
+    )
+    proved require fair_changes
+
     own_messages = tx.keeps_rule(
       "only the two people in a request write its messages",
       rules.only_own_messages(before, after, tx),
     )
     proved require own_messages
+  }
+
+  // This runs after every change too, and a new release tests it on the rows that it starts with.
+  fn invariants(before: State, after: State, edit checks: saved_state.Checks) {
+    within_places = checks.keeps_rule(
+      "no mentor has more mentees than they stated",
+      rules.within_places(before, after),
+    )
+    proved require within_places
   }
 }

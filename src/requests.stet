@@ -1,0 +1,61 @@
+// What happens to a request once it has been made. Only its status can change, so testing that is
+// enough to catch a screen that's out of date.
+import calls
+import server/backend { Tx, User }
+import server/private_rows { Private }
+import ./access
+import ./asking
+import ./state { Messages, Request, State, Status }
+
+pub type Reply = state.Reply
+
+export mutation accept(user: User, edit db: State, edit tx: Tx, id: Text, reply: Reply) {
+  change_status(edit db, tx, id, :accepted)
+  save_reply(edit db, user, id, reply)
+}
+
+export mutation decline(user: User, edit db: State, edit tx: Tx, id: Text, reply: Reply) {
+  change_status(edit db, tx, id, :declined)
+  save_reply(edit db, user, id, reply)
+}
+
+export mutation withdraw(edit db: State, edit tx: Tx, id: Text) {
+  change_status(edit db, tx, id, :withdrawn)
+}
+
+export mutation finish(edit db: State, edit tx: Tx, id: Text) {
+  change_status(edit db, tx, id, :finished)
+}
+
+fn change_status(edit db: State, tx: Tx, id: Str, status: Status) {
+  request = access.request_to_change(db, tx, id, status)
+  expected: Status = if status is :finished { :accepted } else { :waiting }
+  if request.status != expected { fail calls.invalid(explain(request.status)) }
+  if status is :accepted { check_place_is_free(db, request.mentor_id) }
+
+  db.requests.put(id, Request { ..request, status, changed_at: tx.now })
+}
+
+table explain(status: Status) -> Str {
+  :waiting   => "That request hasn't been answered yet."
+  :accepted  => "That request has already been accepted."
+  :declined  => "That request has already been declined."
+  :withdrawn => "That request has been withdrawn."
+  :finished  => "That mentoring has already finished."
+}
+
+fn check_place_is_free(db: State, mentor_id: Str) {
+  // The limit would also hold if every mentee were refused, so this says just when one isn't.
+  claim succeeds
+    == (db.mentors.get(mentor_id) is some(saved) and db.mentee_count(mentor_id) < saved.places)
+
+  mentor = db.mentors.get(mentor_id) else fail calls.not_found()
+  if asking.free_places(db, mentor_id, mentor) <= 0 {
+    fail calls.invalid("All your places are taken. Finish with a mentee, or offer more places.")
+  }
+}
+
+fn save_reply(edit db: State, user: User, id: Str, reply: Reply) {
+  messages = access.messages(db, user, id) else fail calls.not_found()
+  db.messages.put(id, Private(id, Messages { ..messages, reply }))
+}
