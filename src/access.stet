@@ -4,7 +4,7 @@ import calls
 import server/backend { Staff, Tx, User }
 import server/private_rows
 import ./roles { Role }
-import ./state { JobType, Mentor, Messages, Request, State, Status }
+import ./state { Contact, JobType, Mentor, Messages, Request, State, Status }
 
 pub fn is_coordinator(user: User) -> Bool { user.role >= Role.coordinator.rank() }
 pub fn is_admin(user: User) -> Bool { user.role >= Role.admin.rank() }
@@ -66,4 +66,13 @@ pub fn messages(db: State, user: User, request_id: Str) -> Messages? {
   if not request.involves(user.id) { return none }
   stored = try db.messages.get(request_id)
   try stored.read(private_rows.read_as(request_id))
+}
+
+// ## Contact details
+
+pub fn own_contact(db: State, user: User) -> Contact? {
+  claim before private_rows.read_as(owner) { owner == user.id }
+
+  stored = try db.contacts.get(user.id)
+  try stored.read(private_rows.read_as(user.id))
 }

@@ -39,13 +39,12 @@ test "only an admin can tell what a member's sign-in address is" with scenarios 
 // prints a line to add here, and a release waits for that.
 fn set_up_users(name: Str) -> Customer {
   add_job_types()
-  people = mentor_with_requests(name)
   (signed_out, admin) = (joined("old-{name}"), signed_in("admin"))
   expect signed_out.post("/_calls/sign_out", "").status() == 204
   ((clerk, _), (leaver, leaver_id)) =
     (invited("clerk-{name}", :coordinator), invited("left-{name}", :coordinator))
   Customer {
-    people,
+    people: mentor_with_requests(name),
     staff: [copy admin, copy clerk],
     staff_only: ["/_calls/people/*", "/_calls/job_types/* except /_calls/job_types/list"],
     refused: [(signed_out, "/_calls/account/me"), (clerk, "/_calls/people/*")],

@@ -91,3 +91,13 @@ test "someone joins by the form, and signing out clears every tab" with scenario
     expect tab.is_visible("Sign in") and not tab.is_visible("Account menu")
   })
 }
+
+test "a member corrects their name" with scenarios, test_tabs {
+  play(() => {
+    ann = joined("ann")
+    tab = ann.open_tab("/account")
+    tab.type("Name", "Ann Lee")
+    tab.click("Save name")
+    expect ann.send(Server.account.me()).name == "Ann Lee"
+  })
+}

@@ -4,6 +4,7 @@ import server/backend { Tx, User }
 import server/private_rows { Private }
 import ./access
 import ./account
+import ./contacts
 import ./moves
 import ./state { Mentor, Messages, Request, State }
 
@@ -54,6 +55,7 @@ export mutation ask(
   check_standing(standing(db, user, tx.now, mentor_id, mentor), name)
   check_daily_limit(db, user, tx.now)
 
+  contacts.fill_in_if_missing(edit db, tx)
   id = tx.new_id()
   db.requests.insert(id, Request {
     member_id: tx.user_id,

@@ -40,7 +40,7 @@ export query list(staff: Staff) -> List<Person> {
   roles.check_is_admin(staff.role)
   database.members().list().items.map(member => Person {
     id: member.id,
-    name: account.name_of(database.state(), member.id),
+    name: database.state().names.get(member.id) else "",  // They may have just been removed.
     email: member.name,
     role: roles.with_rank(member.role),
     is_invited: member.invited,

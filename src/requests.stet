@@ -5,12 +5,14 @@ import server/backend { Tx, User }
 import server/private_rows { Private }
 import ./access
 import ./asking
+import ./contacts
 import ./state { Messages, Request, State, Status }
 
 pub type Reply = state.Reply
 
 export mutation accept(user: User, edit db: State, edit tx: Tx, id: Text, reply: Reply) {
   change_status(edit db, tx, id, :accepted)
+  contacts.fill_in_if_missing(edit db, tx)
   save_reply(edit db, user, id, reply)
 }
 

@@ -4,6 +4,7 @@ import server/http
 import ./account
 import ./account_mail
 import ./asking
+import ./contacts
 import ./job_types
 import ./people
 import ./profile
@@ -23,6 +24,7 @@ pub fn config() -> http.Config {
 pub fn add(edit router: backend.Router) {
   account.add_routes(edit router)
   asking.add_routes(edit router)
+  contacts.add_routes(edit router)
   job_types.add_routes(edit router)
   people.add_routes(edit router)
   profile.add_routes(edit router)

@@ -12,6 +12,10 @@ pub fn only_own_name(before: State, after: State, tx: Tx) -> Bool {
     or after.names.all_changes(before.names, (id, _, _) => id == tx.user_id)
 }
 
+pub fn only_own_contact(before: State, after: State, tx: Tx) -> Bool {
+  after.contacts.all_changes(before.contacts, (id, _, _) => id == tx.user_id)
+}
+
 // ## Job types
 
 pub fn types_by_coordinator(before: State, after: State, tx: Tx) -> Bool {

@@ -2,7 +2,7 @@
 // rule were weakened or removed.
 import server/private_rows { Private }
 import ./careers { Job }
-import ./state { JobType, Mentor, Messages, Request, Status }
+import ./state { Contact, JobType, Mentor, Messages, Request, Status }
 
 // Mia has two places. Ann and Bo are her mentees, and Cy is waiting. She has declined Di.
 fn sample_state() -> State {
@@ -50,6 +50,12 @@ test "only an admin can set someone else's name" {
   expect broken_by("ann", db => db.names.put("ann", "Ann")) == ""
   expect broken_by("bo", :admin, db => db.names.put("ann", "Ann")) == ""
   expect broken_by("bo", :coordinator, db => db.names.put("ann", "Ann")).contains("only an admin")
+}
+
+test "only their owner changes contact details" {
+  contact = Private("ann", Contact { email: "ann@example.com" })
+  expect broken_by("ann", db => db.contacts.put("ann", contact)) == ""
+  expect broken_by("bo", :admin, db => db.contacts.put("ann", contact)).contains("their owner")
 }
 
 test "only a coordinator changes the job types, and nobody deletes one" {

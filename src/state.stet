@@ -9,9 +9,15 @@ import ./careers { Career }
 import ./roles { Role }
 import ./rules
 
+// ## People
+
 // A form shows the message that follows each `where`.
 pub type UserName = Text
   where not it.is_blank() and it.char_count() <= 100, "Enter a name of up to 100 characters."
+
+pub type ContactLine = Text where it.char_count() <= 320, "Keep this to 320 characters."
+
+pub data Contact { email: ContactLine, phone: ContactLine = "", note: ContactLine = "" }
 
 // ## Job types
 
@@ -100,6 +106,7 @@ pub data Messages { question: Question, reply: Reply = "" }
 // A row about a person has their user id as its key.
 pub type State {
   pub names: store.Table<Text, UserName> = store.Table(),
+  pub contacts: store.Table<Text, Private<Contact>> = store.Table(),
   pub job_types: store.Table<Text, JobType, store.InMemory, JobTypeIndexes> = store.Table(),
   pub mentors: store.Table<Text, Mentor, store.InMemory, MentorIndexes> = store.Table(),
   pub requests: store.Table<Text, Request, store.InMemory, RequestIndexes> = store.Table(),
@@ -134,13 +141,19 @@ pub State is saved_state.Stored {
   // `stet prove` show that no mutation can break its rule, including one that's added later.
   fn rules(before: State, after: State, edit tx: saved_state.Tx) {
     // A new table won't compile until it's listed here, as a reminder to give it a rule.
-    State { names: _, job_types: _, mentors: _, requests: _, messages: _ } = after
+    State { names: _, contacts: _, job_types: _, mentors: _, requests: _, messages: _ } = after
 
     own_name = tx.keeps_rule(
       "only an admin can set someone else's name",
       rules.only_own_name(before, after, tx),
     )
     proved require own_name
+
+    own_contact = tx.keeps_rule(
+      "only their owner changes contact details",
+      rules.only_own_contact(before, after, tx),
+    )
+    proved require own_contact
 
     by_coordinator = tx.keeps_rule(
       "only a coordinator changes the job types",
