@@ -38,6 +38,10 @@ pub fn sent_requests(db: State, user: User) -> List<(Text, Request)> {
   db.requests.all_with_key(it => it.member, user.id).to_list()
 }
 
+pub fn received_requests(db: State, user: User) -> List<(Text, Request)> {
+  db.requests.all_with_key(it => it.mentor, user.id).to_list()
+}
+
 // Returns the request if whoever is making this change may give it that status.
 pub fn request_to_change(db: State, tx: Tx, id: Str, status: Status) -> Request {
   request = db.requests.get(id) else fail calls.not_found()
@@ -75,4 +79,21 @@ pub fn own_contact(db: State, user: User) -> Contact? {
 
   stored = try db.contacts.get(user.id)
   try stored.read(private_rows.read_as(user.id))
+}
+
+// Returns the details of the other person in a request, if this user may see them.
+pub fn shared_contact(db: State, user: User, request_id: Str) -> Contact? {
+  // Someone's details are opened only for their present mentor or mentee.
+  claim before private_rows.read_as(owner) {
+    db.requests.get(request_id) is some(saved)
+      and saved.status is :accepted
+      and ((saved.member_id == user.id and saved.mentor_id == owner)
+        or (saved.mentor_id == user.id and saved.member_id == owner))
+  }
+
+  request = try db.requests.get(request_id)
+  if request.status is not :accepted or not request.involves(user.id) { return none }
+  other_id = request.other_person(user.id)
+  stored = try db.contacts.get(other_id)
+  try stored.read(private_rows.read_as(other_id))
 }

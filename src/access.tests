@@ -1,8 +1,11 @@
+import calls { Edit, ExportCall }
 import server/access_test { Customer }
 import server/scenarios { TestClient, anonymous }
 import server/two_worlds
 import ./account { joined, signed_in }
 import ./association { add_job_types, ask_call, nurse_turned_analyst }
+import ./contacts { ContactDetails }
+import ./job_types { Naming }
 import ./main { play }
 import ./people { invited }
 import ./requests
@@ -25,12 +28,83 @@ test "each route keeps users apart" with scenarios {
 test "only an admin can tell what a member's sign-in address is" with scenarios {
   set_time_limit(5m)
   two_worlds.run(play, worlds => {
-    (admin, (bo, _)) = (signed_in("admin"), invited("bo"))
+    add_two_job_types()
+    (admin, bo) = (signed_in("admin"), nurse_turned_analyst("bo").client)
     _ = worlds.secretly_either(
       owner: admin,
       outsiders: [bo, anonymous()],
       () => admin.post_call(Server.people.invite("Ann", "ann@example.com", :member)),
       () => admin.post_call(Server.people.invite("Ann", "amy@example.com", :member)),
+    )
+  })
+}
+
+// The outsiders try every pair of ids in each search, which would take long with the whole list.
+fn add_two_job_types() {
+  admin = signed_in("admin")
+  for name in ["Nurse", "Data analyst"] {
+    _ = admin.send(Server.job_types.add(Naming { name, field: "Work" }))
+  }
+}
+
+fn set_phone(person: TestClient, phone: Str) -> ExportCall<ContactDetails> {
+  saved = person.send(Server.contacts.mine())
+  Server.contacts.save(Edit.of(saved, ContactDetails { ..saved, phone }))
+}
+
+test "a mentor's phone is hidden from admins, and from those waiting, declined or finished"
+    with scenarios {
+  set_time_limit(5m)
+  two_worlds.run(play, worlds => {
+    add_two_job_types()
+    (mia, members) = (nurse_turned_analyst("mia"), ["ann", "bo", "cy"].map(name => joined(name)))
+    ids = members.map(member => member.send(ask_call(mia)))
+    mia.client.send(Server.requests.decline(ids[1], ""))
+    mia.client.send(Server.requests.accept(ids[2], ""))
+    mia.client.send(Server.requests.finish(ids[2]))
+
+    (first, second) = (set_phone(mia.client, "555 0100"), set_phone(mia.client, "555 0199"))
+    _ = worlds.secretly_either(
+      owner: mia.client,
+      outsiders: members + [signed_in("admin"), anonymous()],
+      () => mia.client.post_call(first),
+      () => mia.client.post_call(second),
+    )
+  })
+}
+
+test "a member's phone is hidden from a mentor who hasn't accepted" with scenarios {
+  set_time_limit(5m)
+  two_worlds.run(
+    play,
+    worlds => {
+      add_two_job_types()
+      (mia, ann) = (nurse_turned_analyst("mia"), joined("ann"))
+      _ = ann.send(ask_call(mia))
+      (first, second) = (set_phone(ann, "555 0100"), set_phone(ann, "555 0199"))
+      _ = worlds.secretly_either(
+        owner: ann,
+        outsiders: [mia.client],
+        () => ann.post_call(first),
+        () => ann.post_call(second),
+      )
+    },
+    except: ["POST /_calls/requests/accept"],
+  )
+}
+
+test "nobody else can tell whom a member asked, or what they wrote" with scenarios {
+  set_time_limit(5m)
+  two_worlds.run(play, worlds => {
+    add_two_job_types()
+    (ann, bo) = (joined("ann"), nurse_turned_analyst("bo").client)
+    first = ask_call(nurse_turned_analyst("mia"), "I want to leave")
+    second = ask_call(nurse_turned_analyst("max"), "I'm only curious")
+    _ = worlds.secretly_either(
+      owner: ann,
+      outsiders: [bo, anonymous()],
+      () => ann.post_call(first),
+      () => ann.post_call(second),
     )
   })
 }

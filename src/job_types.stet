@@ -18,6 +18,12 @@ pub fn name_of(db: State, id: Str) -> Text {
   db.job_types.get(id)?.name else panic("a job type is never deleted")
 }
 
+pub data NamedMove { from_id: Text, from: Text, to_id: Text, to: Text }
+
+pub fn named_move(db: State, from_id: Str, to_id: Str) -> NamedMove {
+  NamedMove { from_id, from: name_of(db, from_id), to_id, to: name_of(db, to_id) }
+}
+
 // The types are in order of their field, and then their name.
 export query list(user: User, db: State) -> List<ListedType> {
   listed = access.job_types(db, user).map(((id, saved)) => ListedType {

@@ -18,7 +18,11 @@ import ./routes
 import ./state { database }
 
 // Only these functions can look inside a private row, and each has a claim about whom it reads for.
-claim never uses private_rows.read_as except [access.messages, access.own_contact]
+claim never uses private_rows.read_as except [
+  access.messages,
+  access.own_contact,
+  access.shared_contact,
+]
 
 fn main() {
   system.private_file_modes()  // so that this machine's other users can't read what it saves

@@ -5,6 +5,7 @@ import ./account
 import ./account_mail
 import ./asking
 import ./contacts
+import ./conversations
 import ./job_types
 import ./people
 import ./profile
@@ -25,6 +26,7 @@ pub fn add(edit router: backend.Router) {
   account.add_routes(edit router)
   asking.add_routes(edit router)
   contacts.add_routes(edit router)
+  conversations.add_routes(edit router)
   job_types.add_routes(edit router)
   people.add_routes(edit router)
   profile.add_routes(edit router)

@@ -75,6 +75,10 @@ pub fn Request.involves(self, user_id: Str) -> Bool {
   @member_id == user_id or @mentor_id == user_id
 }
 
+pub fn Request.other_person(self, user_id: Str) -> Text {
+  if @member_id == user_id { @mentor_id } else { @member_id }
+}
+
 pub data RequestIndexes {
   member: store.Index<Text>,
   mentor: store.Index<Text>,
