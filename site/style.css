@@ -26,6 +26,7 @@ input.short { max-width: 7rem }
 /* Text that someone typed keeps its line breaks. */
 .written { max-width: 75ch; white-space: pre-line; overflow-wrap: anywhere }
 
+.part { margin-top: 2.25rem }
 .cards { display: grid; grid-template-columns: minmax(0, 1fr); gap: 1rem; padding: 0; list-style: none }
 .cards > li { margin: 0 }
 .card-head { display: flex; flex-wrap: wrap; gap: 0.75rem; align-items: center }

@@ -1,7 +1,12 @@
+import test_tabs { css }
 import server/scenarios { kill, start, stored_rows, wait }
 import ./account { joined }
-import ./association { add_job_types, ask_call, edit_profile, nurse_turned_analyst, type_id }
+import ./association {
+  add_job_types, ask_call, edit_profile, nurse_turned_analyst, open_search, type_id,
+}
 import ./main { play }
+import ./conversations
+import ./requests
 
 test "a mentor is asked only about a move that they made, and not by themselves" with scenarios {
   play(() => {
@@ -40,5 +45,61 @@ test "a member sends five requests a day" with scenarios {
     expect ann.send(ask_call(mentors[5])) fails e and e.message.contains("5 requests a day")
     wait(1h)
     _ = ann.send(ask_call(mentors[5]))
+  })
+}
+
+// ## Through the page
+
+test "a member asks a mentor once, whatever the network does" with scenarios, test_tabs {
+  play(() => {
+    add_job_types()
+    mia = nurse_turned_analyst("mia").client
+    tab = open_search(joined("ann"), "Nurse", "Data analyst")
+    tab.click("Ask mia")
+    tab.type("Your message", "Was it worth it?")
+    tab.set_network(each(:ok, :lost_request(1), :lost_reply(1)))
+    tab.click("Send request")
+    wait(45s)
+    expect tab.is_visible("Waiting for their answer") and not tab.is_visible("Send request")
+    expect mia.send(Server.conversations.mine()).received.map(it => it.question)
+      == ["Was it worth it?"]
+  })
+}
+
+test "each card says whether that mentor can be asked, and only mentees use up places"
+    with scenarios, test_tabs {
+  play(() => {
+    add_job_types()
+    (ann, bo) = (joined("ann"), joined("bo"))
+    (full, free) = (nurse_turned_analyst("max", places: 1), nurse_turned_analyst("mia", places: 4))
+    (own, busy) = (nurse_turned_analyst("mo", places: 1), nurse_turned_analyst("mel"))
+    for mentor in [full, free] {
+      mentor.client.send(Server.requests.accept(bo.send(ask_call(mentor)), ""))
+    }
+
+    _ = joined("cy").send(ask_call(free))
+    own.client.send(Server.requests.accept(ann.send(ask_call(own)), ""))
+    busy.client.send(Server.requests.decline(ann.send(ask_call(busy)), ""))
+
+    tab = open_search(ann, "Nurse", "Data analyst")
+    shown = tab.texts(css(".standing .status"))
+    expect shown[..3] == ["No place free just now", "3 places free", "Your mentor"]
+    expect shown[3].starts_with("Declined. You can ask again from Mar 31, 2027")
+    expect tab.count(css(".standing button")) == 1 and tab.is_enabled("Ask mia")
+  })
+}
+
+test "if the last place goes while a member writes, they're told, and keep their message"
+    with scenarios, test_tabs {
+  play(() => {
+    add_job_types()
+    mia = nurse_turned_analyst("mia", places: 1)
+    tab = open_search(joined("ann"), "Nurse", "Data analyst")
+    tab.click("Ask mia")
+    tab.type("Your message", "Was it worth it?")
+    mia.client.send(Server.requests.accept(joined("bo").send(ask_call(mia)), ""))
+    tab.click("Send request")
+    expect tab.is_visible("mia has no place free just now.")
+    expect tab.value("Your message") == "Was it worth it?"
   })
 }

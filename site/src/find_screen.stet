@@ -1,10 +1,10 @@
 // The first screen, where a member looks for a mentor. The move is in the address, so that a search
 // can be bookmarked or shared.
 import ../../src/job_types
-import ../../src/search { FoundMentor }
+import ../../src/search
 import ./layout { Shell }
-import ./mentor_card { MentorCard }
 import ./move_picker { MovePicker }
+import ./results { Results }
 
 view FindScreen(edit from: Text = "", edit to: Text = "") at "/" in Shell {
   live types = await Server.job_types.list()
@@ -23,28 +23,9 @@ view FindScreen(edit from: Text = "", edit to: Text = "") at "/" in Shell {
     return
   }
   <MovePicker from={edit @from} to={edit @to} types={@searchable}/>
-  if not @found.is_empty() {
-    <Results key={(@from, @to)} found={@found}/>
-  } else if @from != "" and @from == @to {
+  if @from != "" and @from == @to {
     <p class="alert" role="status">"Choose two different jobs."</p>
   } else if @from != "" and @to != "" {
-    <p class="alert" role="status">"No mentor has made that move yet."</p>
-  }
-}
-
-const cards_at_a_time = 10
-
-view Results(found: List<FoundMentor>) {
-  var limit = cards_at_a_time
-
-  <hgroup>
-    <h2 role="status">"{found.size.with_noun("mentor", "mentors")} made this move"</h2>
-    <p class="muted">"Those who took the fewest steps come first, and then the most recent."</p>
-  </hgroup>
-  <ol class="cards">
-    for mentor in found[..min(@limit, found.size)] { <MentorCard mentor={mentor}/> }
-  </ol>
-  if found.size > @limit {
-    <div><button on.click={@limit += cards_at_a_time}>"Show more mentors"</button></div>
+    <Results key={(@from, @to)} found={@found} from={@from} to={@to}/>
   }
 }

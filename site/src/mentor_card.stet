@@ -1,10 +1,11 @@
 // One mentor in the results of a search.
 import avatar { Avatar }
+import locale
 import ../../src/search { FoundMentor }
 import ./route { Route, steps_text }
 import ./timeline { Timeline }
 
-pub view MentorCard(mentor: FoundMentor) {
+pub view MentorCard(mentor: FoundMentor, on.ask) {
   <li class="card stack mentor">
     <div class="card-head">
       <Avatar name={mentor.name}/>
@@ -12,6 +13,7 @@ pub view MentorCard(mentor: FoundMentor) {
         <h3>{mentor.name}</h3>
         <p class="muted">"{steps_text(mentor.steps)} · arrived in {mentor.year}"</p>
       </hgroup>
+      <div class="row standing"><Standing mentor={mentor} on.ask={on.ask()}/></div>
     </div>
     <div class="drawing"><Route stops={mentor.route}/></div>
     if not mentor.introduction.is_blank() { <p class="written">{mentor.introduction}</p> }
@@ -20,4 +22,21 @@ pub view MentorCard(mentor: FoundMentor) {
       <Timeline stops={mentor.career} move={(mentor.start, mentor.start + mentor.steps)}/>
     </details>
   </li>
+}
+
+view Standing(mentor: FoundMentor, on.ask) {
+  match mentor.standing {
+    :may_ask => {
+      <span class="status success">"{mentor.free_places.with_noun("place", "places")} free"</span>
+      <button class="primary" aria-label="Ask {mentor.name}" on.click={on.ask()}>
+        "Ask for a conversation"
+      </button>
+    }
+    :waiting => <span class="status warning">"Waiting for their answer"</span>
+    :accepted => <span class="status primary">"Your mentor"</span>
+    :declined(ask_again_at) => <span class="status">
+      "Declined. You can ask again from {locale.date_time(ask_again_at)}."
+    </span>
+    :full => <span class="status">"No place free just now"</span>
+  }
 }

@@ -1,0 +1,38 @@
+// Where a member writes to a mentor to ask for a conversation.
+import widgets/dialog
+import widgets/toasts
+import ../../src/asking
+import ../../src/search { FoundMentor }
+
+pub view AskDialog(mentor: FoundMentor, from: Str, to: Str, on.close) {
+  <dialog.Dialog aria-label="Ask for a conversation" on.close={on.close()}>
+    <form
+      key={mentor.id}
+      on.submit={
+        _ = await Server.asking.ask(mentor.id, from, to, form)
+        toasts.show("Your request has been sent to {mentor.name}.", kind: :success)
+        on.close()
+      }
+    >
+      <hgroup>
+        <h2>"Ask {mentor.name} for a conversation"</h2>
+        <p class="muted">{mentor.route.map(stop => stop.name).join(" → ")}</p>
+      </hgroup>
+      <label>
+        "Your message"
+        <textarea
+          name="question"
+          rows="5"
+          required
+          autofocus
+          placeholder="Say where you are now, and what you'd most like to know."
+        ></textarea>
+      </label>
+      <p class="muted">"You'll see each other's contact details only if they accept."</p>
+      <footer>
+        <button type="button" on.click={on.close()}>"Cancel"</button>
+        <button class="primary">"Send request"</button>
+      </footer>
+    </form>
+  </dialog.Dialog>
+}
