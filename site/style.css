@@ -21,6 +21,7 @@ h3 { font-size: 1.25rem }
 main { overflow-wrap: break-word }
 .brand { font-family: var(--font-heading); font-size: 1.15rem }
 .own-name { max-width: 10rem; overflow: hidden; text-overflow: ellipsis }
+.count { min-width: 1.25rem; padding-inline: 0.3rem; border-radius: 1rem; font-size: 0.8rem; line-height: 1.25rem; font-weight: 600; text-align: center; color: var(--card); background: var(--goal) }
 input.short { max-width: 7rem }
 
 /* Text that someone typed keeps its line breaks. */

@@ -4,6 +4,7 @@ import calls { CallError }
 import site
 import ./layout { Layout }
 import ./account_screen
+import ./conversations_screen
 import ./find_screen
 import ./job_types_screen
 import ./people_screen

@@ -6,6 +6,7 @@ import widgets/dialog
 import widgets/menus
 import widgets/toasts
 import ../../src/account
+import ../../src/conversations
 import ./sign_in { SignInAgain }
 
 pub const app_name = "Someone Who Made That Move"
@@ -30,6 +31,7 @@ pub view Doorway(children: view()) in Layout { <main class="flow narrow">childre
 // Goes around the screens that need an account.
 pub view Shell(children: view()) in Layout {
   live me = await Server.account.me()
+  live waiting = await Server.conversations.waiting_count()
 
   task live { await Server.follow_changes() }
 
@@ -38,6 +40,12 @@ pub view Shell(children: view()) in Layout {
       <a class="brand" href="/"><Icon name={icons.route}/>{app_name}</a>
       <nav aria-label="Main">
         <NavLink section="" href="/"><Icon name={icons.search}/>"Find"</NavLink>
+        <NavLink section="conversations" href="/conversations">
+          <Icon name={icons.messages_square}/>"Conversations"
+          if @waiting > 0 {
+            <span class="count" title="Waiting for your answer">"{@waiting}"</span>
+          }
+        </NavLink>
         <NavLink section="career" href="/career">
           <Icon name={icons.milestone}/>"Your career"
         </NavLink>

@@ -33,7 +33,10 @@ view Standing(mentor: FoundMentor, on.ask) {
       </button>
     }
     :waiting => <span class="status warning">"Waiting for their answer"</span>
-    :accepted => <span class="status primary">"Your mentor"</span>
+    :accepted => {
+      <span class="status primary">"Your mentor"</span>
+      <a class="button" href="/conversations?side=member">"See contact details"</a>
+    }
     :declined(ask_again_at) => <span class="status">
       "Declined. You can ask again from {locale.date_time(ask_again_at)}."
     </span>

@@ -1,0 +1,99 @@
+// The requests that someone has sent, and those that they've received if they're a mentor.
+import widgets/tabs
+import ../../src/conversations { Conversation }
+import ./answer_dialog { Answering, AnswerDialog }
+import ./conversation_card { ConversationCard, Side }
+import ./layout { Shell }
+
+view ConversationsScreen(edit side: Side? = none) at "/conversations" in Shell {
+  live mine = await Server.conversations.mine()
+
+  // This is a var, so that a request that arrives later doesn't switch the tab.
+  var first_side: Side = if @mine.received.is_empty() { :member } else { :mentor }
+  live shown_side = @side else @first_side
+
+  <title>"Conversations"</title>
+  <header><h1>"Conversations"</h1></header>
+  if @mine.places is some(places) {
+    <tabs.Tabs
+      id="sides"
+      aria-label="Your part"
+      items={Side.all}
+      selected={@shown_side}
+      on.select={@side = value}
+    >
+      view label(tab) { {tab.label} }
+    </tabs.Tabs>
+    <tabs.Panel id="sides">
+      match @shown_side {
+        :mentor => <Received conversations={@mine.received} places={places}/>
+        :member => <Sent conversations={@mine.sent}/>
+      }
+    </tabs.Panel>
+  } else {
+    <Sent conversations={@mine.sent}/>
+  }
+}
+
+view Sent(conversations: List<Conversation>) {
+  if conversations.is_empty() {
+    <div class="empty">
+      <p>"You haven't asked anyone for a conversation yet."</p>
+      <a class="button primary" href="/">"Find a mentor"</a>
+    </div>
+  }
+  <Groups conversations={conversations} side={:member}/>
+}
+
+view Received(conversations: List<Conversation>, places: Int) {
+  live taken = conversations.count(it => it.status is :accepted)
+
+  <div class="row places">
+    <span class="seats" aria-hidden="true">
+      for place in 0..places { <span class.taken={place < @taken}></span> }
+    </span>
+    <b>"{@taken} of {places.with_noun("place", "places")} taken"</b>
+    <a class="end" href="/career">"Change your number of mentees"</a>
+  </div>
+  if conversations.is_empty() {
+    <p class="empty">"Nobody has asked you yet."</p>
+  }
+  <Groups conversations={conversations} side={:mentor} is_full={@taken >= places}/>
+}
+
+table Group | title: Str {
+  waiting   | "Waiting for an answer"
+  under_way | "Under way"
+  closed    | "Earlier"
+}
+
+table group_of(status: conversations.Status) -> Group {
+  :waiting  => :waiting
+  :accepted => :under_way
+  else      => :closed
+}
+
+view Groups(conversations: List<Conversation>, side: Side, is_full: Bool = false) {
+  var answering: Answering? = none
+
+  for group in Group.all {
+    members = conversations.filter(it => group_of(it.status) == group)
+    if members.is_empty() { continue }
+    <div class="stack part" id={group.name}>
+      <h2>{group.title}</h2>
+      <ul class="cards">
+        for conversation in members {
+          <ConversationCard
+            conversation={conversation}
+            side={side}
+            is_full={is_full}
+            on.answer={@answering = Answering { conversation, is_accepting: value }}
+          />
+        }
+      </ul>
+    </div>
+  }
+  if @answering is some(answering) {
+    <AnswerDialog answering={answering} on.close={@answering = none}/>
+  }
+}
