@@ -36,6 +36,24 @@ test "a member sees who made the move, best first, with the steps between"
   })
 }
 
+test "the map has a line for each way there, which picks those who took it"
+    with scenarios, test_tabs {
+  play(() => {
+    add_teachers_and_designers()
+    tab = open_search(joined("ann"), "Teacher", "UX designer")
+    expect tab.texts(css(".map > b")) == ["Teacher", "UX designer"]
+    expect tab.texts(css(".line small")) == ["1 mentor", "2 mentors", "1 mentor", "1 mentor"]
+    expect tab.texts(css(".station")) == ["Trainer", "Journalist", "Student", "Freelancer"]
+
+    tab.click("By way of Trainer: 2 mentors")
+    expect tab.texts(css(".mentor h3")) == ["cal", "bea"]
+    tab.click("Directly: 1 mentor")
+    expect tab.texts(css(".mentor h3")) == ["dev"] and tab.has_text(css("main"), "Showing 1 of 5.")
+    tab.click("Show everyone")
+    expect tab.count(css(".mentor")) == 5
+  })
+}
+
 test "a search with no answer says why" with scenarios, test_tabs {
   play(() => {
     ann = joined("ann")

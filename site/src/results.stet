@@ -2,6 +2,7 @@
 import ../../src/search { FoundMentor }
 import ./ask_dialog { AskDialog }
 import ./mentor_card { MentorCard }
+import ./route_map { RouteMap }
 
 const cards_at_a_time = 10
 
@@ -12,17 +13,42 @@ pub view Results(found: List<FoundMentor>, from: Str, to: Str) {
   if found.is_empty() {
     <p class="alert" role="status">"No mentor has made that move yet."</p>
   } else {
-    <div class="stack part">
-      <hgroup>
-        <h2>"{found.size.with_noun("mentor", "mentors")} made this move"</h2>
-        <p class="muted">"Those who took the fewest steps come first, and then the most recent."</p>
-      </hgroup>
-      <MentorList mentors={found} on.ask={@asked = value}/>
-    </div>
+    <Matches found={found} on.ask={@asked = value}/>
   }
   if @asked is some(mentor) {
     <AskDialog mentor={mentor} from={from} to={to} on.close={@asked = none}/>
   }
+}
+
+view Matches(found: List<FoundMentor>, on.ask: FoundMentor) {
+  var chosen_via: List<Text>? = none
+  live ways = route_map.ways_taken(found)
+  live chosen = @ways.first_where(way => way.via == @chosen_via)
+  live shown = found.filter(it => @chosen is none or route_map.jobs_between(it) == @chosen_via)
+
+  best = found.first() else return
+
+  <div class="stack part">
+    <h2>"{found.size.with_noun("mentor", "mentors")} made this move"</h2>
+    if @ways.size > 1 {
+      <RouteMap
+        from={best.route[0].name}
+        to={best.route[best.steps].name}
+        ways={@ways}
+        chosen={@chosen}
+        on.choose={@chosen_via = value?.via}
+      />
+    }
+    if @shown.size < found.size {
+      <p class="muted">
+        "Showing {@shown.size} of {found.size}. "
+        <button class="link" on.click={@chosen_via = none}>"Show everyone"</button>
+      </p>
+    } else if found.size > 1 {
+      <p class="muted">"Those who took the fewest steps come first, and then the most recent."</p>
+    }
+    <MentorList mentors={@shown} on.ask={on.ask(value)}/>
+  </div>
 }
 
 view MentorList(mentors: List<FoundMentor>, on.ask: FoundMentor) {
