@@ -19,6 +19,7 @@ test "each route keeps users apart" with scenarios {
     :shared("/_calls/reset/*"),
     :shared("/_calls/job_types/list"),
     :shared("/_calls/search/*"),
+    :shared("/_calls/ideas/*"),
     :shared("/_calls/asking/ask"),  // Any member may ask any mentor.
   ])
 }

@@ -6,6 +6,7 @@ import ./account_mail
 import ./asking
 import ./contacts
 import ./conversations
+import ./ideas
 import ./job_types
 import ./people
 import ./profile
@@ -27,6 +28,7 @@ pub fn add(edit router: backend.Router) {
   asking.add_routes(edit router)
   contacts.add_routes(edit router)
   conversations.add_routes(edit router)
+  ideas.add_routes(edit router)
   job_types.add_routes(edit router)
   people.add_routes(edit router)
   profile.add_routes(edit router)

@@ -2,6 +2,7 @@
 // can be bookmarked or shared.
 import ../../src/job_types
 import ../../src/search
+import ./idea_list { IdeaList }
 import ./layout { Shell }
 import ./move_picker { MovePicker }
 import ./results { Results }
@@ -28,4 +29,5 @@ view FindScreen(edit from: Text = "", edit to: Text = "") at "/" in Shell {
   } else if @from != "" and @to != "" {
     <Results key={(@from, @to)} found={@found} from={@from} to={@to}/>
   }
+  if @found.is_empty() { <IdeaList from={@from} to={@to}/> }
 }
