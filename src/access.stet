@@ -57,6 +57,7 @@ table status_refusal(status: Status, is_mentor: Bool) -> Str? {
   :accepted or :declined | false => "Only the mentor can answer a request."
   :withdrawn             | true  => "Only the member who asked can withdraw a request."
   :waiting               | _     => "A request can't be reopened."
+  :canceled              | _     => "A request is canceled only when an account is disabled."
   _                      | _     => none
 }
 

@@ -11,7 +11,7 @@ import server/password_reset
 import ./account { UserName }
 import ./account_mail
 import ./roles { Role }
-import ./state { database, State }
+import ./state { database, Request, State }
 
 // If the role went to whoever joined first, a stranger could take over a new server. If no admin
 // can sign in, a new ADMIN_EMAIL adds another, who can then disable the old ones.
@@ -90,7 +90,7 @@ export mutation set_role(staff: Staff, edit _db: State, edit tx: Tx, id: Text, r
 // For someone who has left. They're signed out and can't sign in, and their rows stay.
 export mutation set_disabled(
   staff: Staff,
-  edit _db: State,
+  edit db: State,
   edit tx: Tx,
   id: Text,
   is_disabled: Bool,
@@ -98,7 +98,25 @@ export mutation set_disabled(
   roles.check_is_admin(tx.role)
   if is_disabled {
     members.disable(edit tx, id, members.as_staff(staff), database)
+    _ = db.mentors.update(id, mentor => { mentor.is_listed = false })
+    cancel_open_requests(edit db, id, tx.now)
   } else {
     members.enable(edit tx, id, members.as_staff(staff), database)
+  }
+}
+
+// Otherwise people would wait for an answer that can't come, and a mentee would hold a place.
+fn cancel_open_requests(edit db: State, user_id: Str, now: Moment) {
+  for id in db.requests.all().keys() {
+    // This shows the prover that no mentor gains a mentee here.
+    invariant every key: Text {
+      identical(db.requests.row(key), (old db.requests).row(key))
+        or db.requests.row(key)?.status == :canceled
+    }
+
+    request = db.requests.get(id) else continue
+    if request.involves(user_id) and request.is_open() {
+      db.requests.put(id, Request { ..request, status: :canceled, changed_at: now })
+    }
   }
 }

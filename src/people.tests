@@ -1,10 +1,13 @@
 import test_tabs { open_tab }
 import server/scenarios { TestClient, anonymous, checkpoint }
-import ./account { mailed_code, signed_in }
+import ./account { joined, mailed_code, signed_in }
+import ./association { add_job_types, ask_call, nurse_turned_analyst }
 import ./main { play }
 import ./people
 import ./reset
 import ./roles { Role }
+import ./requests
+import ./conversations
 
 // Returns someone whom the admin has invited, and their account's id.
 pub fn invited(name: Str, role: Role = :member) -> (TestClient, Text) {
@@ -64,5 +67,22 @@ test "an admin can disable another, even the first, but not themselves" with sce
     ann.send(Server.people.set_disabled(id_of(ann, "admin"), true))
     expect first.send(Server.people.list()) fails e and e.kind is :signed_out
     expect ann.send(Server.people.set_disabled(ann_id, true)) fails e and e.kind is :forbidden
+  })
+}
+
+test "disabling someone hides them, and closes their requests on both sides" with scenarios {
+  play(() => {
+    add_job_types()
+    (mia, max, ann) =
+      (nurse_turned_analyst("mia"), nurse_turned_analyst("max", places: 1), joined("ann"))
+    (asking_mia, asking_max) = (ask_call(mia), ask_call(max))
+    (_, anns_to_max) = (ann.send(asking_mia), ann.send(asking_max))
+    max.client.send(Server.requests.accept(mia.client.send(asking_max), ""))
+
+    signed_in("admin").send(Server.people.set_disabled(mia.id, true))
+    expect ann.send(Server.conversations.mine()).sent.map(it => it.status) == [:waiting, :canceled]
+    expect ann.send(asking_mia) fails e and e.message == "That mentor isn't taking requests."
+    expect max.client.send(Server.conversations.mine()).received.all(it => it.contact is none)
+    max.client.send(Server.requests.accept(anns_to_max, ""))
   })
 }

@@ -44,6 +44,7 @@ table explain(status: Status) -> Str {
   :declined  => "That request has already been declined."
   :withdrawn => "That request has been withdrawn."
   :finished  => "That mentoring has already finished."
+  :canceled  => "That request was closed, because an account was disabled."
 }
 
 fn check_place_is_free(db: State, mentor_id: Str) {

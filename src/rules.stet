@@ -3,7 +3,7 @@
 import server/saved_state { Tx }
 import ./moves
 import ./roles { Role }
-import ./state { Request, State }
+import ./state { Mentor, Request, State }
 
 // ## People
 
@@ -28,8 +28,13 @@ pub fn no_type_deleted(before: State, after: State) -> Bool {
 
 // ## Mentors
 
+// All that an admin can do to someone else's is take it out of searches.
 pub fn only_own_profile(before: State, after: State, tx: Tx) -> Bool {
-  after.mentors.all_changes(before.mentors, (id, _, _) => id == tx.user_id)
+  after.mentors.all_changes(before.mentors, (id, earlier, saved) => {
+    if id == tx.user_id { return true }
+    was = earlier else return false
+    tx.role >= Role.admin.rank() and saved == Mentor { ..was, is_listed: false }
+  })
 }
 
 pub fn careers_use_known_types(before: State, after: State) -> Bool {
@@ -67,18 +72,25 @@ pub fn requests_change_fairly(before: State, after: State, tx: Tx) -> Bool {
       (:waiting, :accepted) | (:waiting, :declined) => is_mentor
       (:waiting, :withdrawn) => is_member
       (:accepted, :finished) => is_member or is_mentor
+      (:waiting, :canceled) | (:accepted, :canceled) => tx.role >= Role.admin.rank()
       else => false
     }
   })
 }
 
-// This could be broken by accepting a request, or by changing or removing a mentor.
+// This could be broken by changing a mentor's places, by removing a mentor, or by accepting a
+// request.
 pub fn within_places(before: State, after: State) -> Bool {
-  after.mentors.all_changes(before.mentors, (id, _, _) => has_room_for_mentees(after, id))
-    and after.requests.all_changes(before.requests, (_, _, saved) => {
-      request = saved else return true
-      request.status is not :accepted or has_room_for_mentees(after, request.mentor_id)
-    })
+  places_are_enough = after.mentors.all_changes(before.mentors, (id, earlier, saved) => {
+    earlier?.places == saved?.places or has_room_for_mentees(after, id)
+  })
+
+  mentees_fit = after.requests.all_changes(before.requests, (_, _, saved) => {
+    request = saved else return true
+    request.status is not :accepted or has_room_for_mentees(after, request.mentor_id)
+  })
+
+  places_are_enough and mentees_fit
 }
 
 fn has_room_for_mentees(db: State, mentor_id: Str) -> Bool {

@@ -75,6 +75,12 @@ test "only a mentor changes their own profile" {
   ).contains("their own profile")
 }
 
+test "an admin can take a mentor out of searches, and a coordinator can't" {
+  hidden = Mentor { ..mentor(), is_listed: false }
+  expect broken_by("bo", :admin, db => db.mentors.put("mia", hidden)) == ""
+  expect broken_by("bo", :coordinator, db => db.mentors.put("mia", hidden)).contains("own profile")
+}
+
 test "a career uses only job types from the list" {
   expect broken_by("mia", db => db.mentors.put("mia", mentor(last_job: "chef")))
     .contains("from the list")
@@ -119,6 +125,12 @@ test "a request is never reopened, deleted or handed to someone else" {
   expect broken_by("mia", db => db.requests.remove("di")).contains("only moves forward")
   expect broken_by("mia", db => db.requests.put("cy", request("ed", :declined)))
     .contains("only moves forward")
+}
+
+test "an admin can cancel a request, but can't answer it" {
+  expect broken_by("al", :admin, db => db.requests.put("cy", request("cy", :canceled))) == ""
+  expect broken_by("al", :admin, db => db.requests.put("cy", request("cy", :declined))) != ""
+  expect not may_set("bo", "cy", :canceled)
 }
 
 test "no mentor has more mentees than they stated" {

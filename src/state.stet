@@ -55,8 +55,9 @@ pub MentorIndexes is store.Indexes<Text, Mentor> {
 
 // ## Requests
 
-// A member is a mentee for as long as their request is `accepted`.
-pub type Status = waiting | accepted | declined | withdrawn | finished
+// A member is a mentee for as long as their request is `accepted`. It's `canceled` if either
+// person's account is disabled while it's open.
+pub type Status = waiting | accepted | declined | withdrawn | finished | canceled
 
 // `from` and `to` are the ids of job types, and `changed_at` is when it got its present status.
 pub data Request {

@@ -19,6 +19,7 @@ table latest_event(status: Status) -> Str {
   :declined  => "Declined"
   :withdrawn => "Withdrawn"
   :finished  => "Finished"
+  :canceled  => "Closed when an account was disabled"
 }
 
 // `on.answer` is given true for Accept, and false for Decline.
