@@ -6,6 +6,7 @@ import ./access
 import ./account
 import ./contacts
 import ./moves
+import ./request_mail
 import ./state { Mentor, Messages, Request, State }
 
 pub type Question = state.Question
@@ -68,6 +69,7 @@ export mutation ask(
   })
 
   db.messages.insert(id, Private(id, Messages { question }))
+  request_mail.notify(edit tx, mentor_id, :asked)
   id
 }
 

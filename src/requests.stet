@@ -6,6 +6,7 @@ import server/private_rows { Private }
 import ./access
 import ./asking
 import ./contacts
+import ./request_mail
 import ./state { Messages, Request, State, Status }
 
 pub type Reply = state.Reply
@@ -13,12 +14,12 @@ pub type Reply = state.Reply
 export mutation accept(user: User, edit db: State, edit tx: Tx, id: Text, reply: Reply) {
   change_status(edit db, tx, id, :accepted)
   contacts.fill_in_if_missing(edit db, tx)
-  save_reply(edit db, user, id, reply)
+  send_reply(edit db, edit tx, user, id, reply)
 }
 
 export mutation decline(user: User, edit db: State, edit tx: Tx, id: Text, reply: Reply) {
   change_status(edit db, tx, id, :declined)
-  save_reply(edit db, user, id, reply)
+  send_reply(edit db, edit tx, user, id, reply)
 }
 
 export mutation withdraw(edit db: State, edit tx: Tx, id: Text) {
@@ -58,7 +59,9 @@ fn check_place_is_free(db: State, mentor_id: Str) {
   }
 }
 
-fn save_reply(edit db: State, user: User, id: Str, reply: Reply) {
+fn send_reply(edit db: State, edit tx: Tx, user: User, id: Str, reply: Reply) {
+  request = db.requests.get(id) else fail calls.not_found()
   messages = access.messages(db, user, id) else fail calls.not_found()
   db.messages.put(id, Private(id, Messages { ..messages, reply }))
+  request_mail.notify(edit tx, request.member_id, :answered)
 }

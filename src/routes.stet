@@ -10,6 +10,7 @@ import ./ideas
 import ./job_types
 import ./people
 import ./profile
+import ./request_mail
 import ./requests
 import ./reset
 import ./search
@@ -38,6 +39,7 @@ pub fn add(edit router: backend.Router) {
   backend.add_sign_out(edit router, database)
   router.background(() => account_mail.send_codes(database))
   router.background(() => account_mail.send_links(database))
+  router.background(() => request_mail.send_notices())
 }
 
 // Says who sent each request.
