@@ -121,7 +121,11 @@ fn set_up_users(name: Str) -> Customer {
   Customer {
     people: mentor_with_requests(name),
     staff: [copy admin, copy clerk],
-    staff_only: ["/_calls/people/*", "/_calls/job_types/* except /_calls/job_types/list"],
+    staff_only: [
+      "/_calls/people/*",
+      "/_calls/job_types/* except /_calls/job_types/list",
+      "/_calls/suggestions/* except /_calls/suggestions/suggest",
+    ],
     refused: [(signed_out, "/_calls/account/me"), (clerk, "/_calls/people/*")],
     leavers: [(leaver, admin.new_call(Server.people.set_disabled(leaver_id, true)))],
   }

@@ -40,7 +40,7 @@ export query list(user: User, db: State) -> List<ListedType> {
 export mutation add(_: Staff, edit db: State, edit tx: Tx, naming: Naming) -> Text {
   id = tx.new_id()
   Naming { name, field } = checked(db, id, naming)
-  db.job_types.insert(id, JobType { name, field })
+  save(edit db, id, JobType { name, field })
   id
 }
 
@@ -48,7 +48,7 @@ export mutation add(_: Staff, edit db: State, edit tx: Tx, naming: Naming) -> Te
 export mutation add_common(_: Staff, edit db: State, edit tx: Tx) {
   for (field, names) in common_jobs.by_field {
     for name in names {
-      if named(db, name) is none { db.job_types.insert(tx.new_id(), JobType { name, field }) }
+      if named(db, name) is none { save(edit db, tx.new_id(), JobType { name, field }) }
     }
   }
 }
@@ -56,17 +56,23 @@ export mutation add_common(_: Staff, edit db: State, edit tx: Tx) {
 export mutation rename(staff: Staff, edit db: State, id: Text, change: Edit<Naming>) -> Naming {
   saved = access.job_type_to_change(db, staff, id)
   naming = checked(db, id, change.over(Naming { name: saved.name, field: saved.field }))
-  db.job_types.put(id, JobType { ..saved, name: naming.name, field: naming.field })
+  save(edit db, id, JobType { ..saved, name: naming.name, field: naming.field })
   naming
 }
 
 // A type is retired and not deleted, since careers and requests may refer to it.
 export mutation set_retired(staff: Staff, edit db: State, id: Text, is_retired: Bool) {
   saved = access.job_type_to_change(db, staff, id)
-  db.job_types.put(id, JobType { ..saved, is_retired })
+  save(edit db, id, JobType { ..saved, is_retired })
 }
 
-fn named(db: State, name: Str) -> (Text, JobType)? {
+// A suggestion is settled once the list has that name.
+fn save(edit db: State, id: Str, job_type: JobType) {
+  db.job_types.put(id, job_type)
+  db.suggestions.remove(unicode.name_key(job_type.name))
+}
+
+pub fn named(db: State, name: Str) -> (Text, JobType)? {
   db.job_types.find(it => it.name, unicode.name_key(name))
 }
 
@@ -80,6 +86,6 @@ fn checked(db: State, id: Str, naming: Naming) -> Naming {
   Naming { name, field: trimmed(naming.field, "field") }
 }
 
-fn trimmed(label: Label, form_field: Str) -> Label {
+pub fn trimmed(label: Label, form_field: Str) -> Label {
   Label.of(unicode.trim(label)) else fail calls.invalid("Enter a name.", field: form_field)
 }

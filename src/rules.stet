@@ -26,6 +26,13 @@ pub fn no_type_deleted(before: State, after: State) -> Bool {
   after.job_types.all_changes(before.job_types, (_, _, saved) => saved is not none)
 }
 
+pub fn only_own_suggestions(before: State, after: State, tx: Tx) -> Bool {
+  tx.role >= Role.coordinator.rank()
+    or after.suggestions.all_changes(before.suggestions, (_, earlier, saved) => {
+      earlier is none and saved?.member_id == tx.user_id
+    })
+}
+
 // ## Mentors
 
 // All that an admin can do to someone else's is take it out of searches.

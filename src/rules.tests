@@ -2,7 +2,7 @@
 // rule were weakened or removed.
 import server/private_rows { Private }
 import ./careers { Job }
-import ./state { Contact, JobType, Mentor, Messages, Request, Status }
+import ./state { Contact, JobType, Mentor, Messages, Request, Status, Suggestion }
 
 // Mia has two places. Ann and Bo are her mentees, and Cy is waiting. She has declined Di.
 fn sample_state() -> State {
@@ -64,6 +64,12 @@ test "only a coordinator changes the job types, and nobody deletes one" {
   expect broken_by("cy", :coordinator, db => db.job_types.put(id, chef)) == ""
   expect broken_by("cy", db => db.job_types.put(id, chef)).contains("only a coordinator")
   expect broken_by("cy", :admin, db => db.job_types.remove("nurse")).contains("never deleted")
+}
+
+test "a member only adds suggestions, in their own name" {
+  anns = Suggestion { name: "Chef", member_id: "ann" }
+  expect broken_by("ann", db => db.suggestions.put("chef", anns)) == ""
+  expect broken_by("bo", db => db.suggestions.put("chef", anns)).contains("adds suggestions")
 }
 
 test "only a mentor changes their own profile" {

@@ -35,6 +35,8 @@ pub JobTypeIndexes is store.Indexes<Text, JobType> {
   }
 }
 
+pub data Suggestion { name: Label, member_id: Text }
+
 // ## Mentors
 
 pub type Introduction = Text where it.char_count() <= 600, "Keep this to 600 characters."
@@ -113,6 +115,7 @@ pub type State {
   pub names: store.Table<Text, UserName> = store.Table(),
   pub contacts: store.Table<Text, Private<Contact>> = store.Table(),
   pub job_types: store.Table<Text, JobType, store.InMemory, JobTypeIndexes> = store.Table(),
+  pub suggestions: store.Table<Text, Suggestion> = store.Table(),  // by `unicode.name_key`
   pub mentors: store.Table<Text, Mentor, store.InMemory, MentorIndexes> = store.Table(),
   pub requests: store.Table<Text, Request, store.InMemory, RequestIndexes> = store.Table(),
 
@@ -146,7 +149,15 @@ pub State is saved_state.Stored {
   // `stet prove` show that no mutation can break its rule, including one that's added later.
   fn rules(before: State, after: State, edit tx: saved_state.Tx) {
     // A new table won't compile until it's listed here, as a reminder to give it a rule.
-    State { names: _, contacts: _, job_types: _, mentors: _, requests: _, messages: _ } = after
+    State {
+      names: _,
+      contacts: _,
+      job_types: _,
+      suggestions: _,
+      mentors: _,
+      requests: _,
+      messages: _,
+    } = after
 
     own_name = tx.keeps_rule(
       "only an admin can set someone else's name",
@@ -168,6 +179,12 @@ pub State is saved_state.Stored {
 
     types_stay = tx.keeps_rule("a job type is never deleted", rules.no_type_deleted(before, after))
     proved require types_stay
+
+    own_suggestions = tx.keeps_rule(
+      "a member only adds suggestions, in their own name",
+      rules.only_own_suggestions(before, after, tx),
+    )
+    proved require own_suggestions
 
     own_profile = tx.keeps_rule(
       "only a mentor changes their own profile",

@@ -1,11 +1,10 @@
 // The coordinator's list of job types.
-import editing { Draft }
 import icons { Icon }
 import extra/data_table { DataTable }
-import widgets/dialog
-import widgets/toasts
 import ../../src/job_types { ListedType }
-import ./layout { Field, Shell }
+import ../../src/suggestions
+import ./job_type_dialogs { NewTypeDialog, RenameDialog }
+import ./layout { Shell }
 
 const columns = [
   data_table.column("name", "Job type"),
@@ -16,8 +15,11 @@ const columns = [
 
 view JobTypesScreen() at "/job-types" in Shell {
   live types = await Server.job_types.list()
+  live suggested = await Server.suggestions.list()
   live table = data_table.table(@types, it => it.id, columns)
-  var is_adding = false
+
+  // While a type is being added, this is the name that its form starts with.
+  var adding: Text? = none
 
   <title>"Job types"</title>
   <header>
@@ -25,10 +27,13 @@ view JobTypesScreen() at "/job-types" in Shell {
       <h1>"Job types"</h1>
       <p>"Mentors build their careers from this list. Broad types make for more matches."</p>
     </hgroup>
-    <button class="primary" on.click={@is_adding = true}>
+    <button class="primary" on.click={@adding = ""}>
       <Icon name={icons.plus}/>"New job type"
     </button>
   </header>
+  if not @suggested.is_empty() {
+    <Suggestions names={@suggested} on.add={@adding = value}/>
+  }
   if @types.is_empty() {
     <div class="empty">
       <p>"Nobody can enter a career until there are some job types."</p>
@@ -45,7 +50,7 @@ view JobTypesScreen() at "/job-types" in Shell {
       }
     </DataTable>
   }
-  if @is_adding { <NewTypeDialog on.close={@is_adding = false}/> }
+  if @adding is some(name) { <NewTypeDialog name={name} on.close={@adding = none}/> }
   <datalist id="fields">
     for field in Set.of(@types.map(it => Text(it.field))) { <option value={field}></option> }
   </datalist>
@@ -75,52 +80,25 @@ view TypeActions(job_type: ListedType) {
   }
 }
 
-view NewTypeDialog(on.close) {
-  <dialog.Dialog aria-label="Add a job type" on.close={on.close()}>
-    <form
-      on.submit={
-        _ = await Server.job_types.add(form)
-        toasts.show("The job type was added.", kind: :success)
-        on.close()
+view Suggestions(names: List<Text>, on.add: Text) {
+  <div class="card stack suggestions">
+    <h2>"Suggested by members"</h2>
+    <ul class="list">
+      for name in names {
+        <li>
+          <div><b>{name}</b></div>
+          <button
+            class="ghost small"
+            aria-label="Dismiss {name}"
+            on.click={await Server.suggestions.dismiss(name)}
+          >
+            "Dismiss"
+          </button>
+          <button class="small" aria-label="Add {name}" on.click={on.add(name)}>
+            "Add to the list"
+          </button>
+        </li>
       }
-    >
-      <h2>"Add a job type"</h2>
-      <Field label="Name" name="name" required autofocus autocomplete="off"/>
-      <Field label="In the field" name="field" list="fields" required autocomplete="off"/>
-      <footer>
-        <button type="button" on.click={on.close()}>"Cancel"</button>
-        <button class="primary">"Add"</button>
-      </footer>
-    </form>
-  </dialog.Dialog>
-}
-
-view RenameDialog(job_type: ListedType, on.close) {
-  var draft = Draft.of(job_types.Naming { name: job_type.name, field: job_type.field })
-
-  <dialog.Dialog aria-label="Rename a job type" on.close={on.close()}>
-    <form
-      edits={edit @draft}
-      key={job_type.id}
-      on.submit={
-        await Server.job_types.rename(job_type.id, form)
-        on.close()
-      }
-    >
-      <h2>"Rename a job type"</h2>
-      <p class="muted">"The new name will show in every career that has this job."</p>
-      <Field label="Name" value={edit @draft.name} required autofocus autocomplete="off"/>
-      <Field
-        label="In the field"
-        value={edit @draft.field}
-        list="fields"
-        required
-        autocomplete="off"
-      />
-      <footer>
-        <button type="button" on.click={on.close()}>"Cancel"</button>
-        <button class="primary">"Save"</button>
-      </footer>
-    </form>
-  </dialog.Dialog>
+    </ul>
+  </div>
 }

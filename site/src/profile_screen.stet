@@ -7,11 +7,13 @@ import ../../src/profile { JobEntry, Profile }
 import ./career_fields { CareerFields }
 import ./job_choices
 import ./layout { Shell }
+import ./suggest_dialog { SuggestDialog }
 import ./timeline { Timeline }
 
 view ProfileScreen() at "/career" in Shell {
   live saved = await Server.profile.mine()
   live types = await Server.job_types.list()
+  var is_suggesting = false
 
   <title>"Your career"</title>
   <header>
@@ -21,12 +23,14 @@ view ProfileScreen() at "/career" in Shell {
       </h1>
       <p>"Someone is wondering about a move that you've already made. Help them find you."</p>
     </hgroup>
+    <button on.click={@is_suggesting = true}>"Is your job missing?"</button>
   </header>
   if @types.is_empty() {
     <p class="empty">"The coordinator hasn't listed any job types yet."</p>
   } else {
     <ProfileForm saved={@saved} types={@types}/>
   }
+  if @is_suggesting { <SuggestDialog on.close={@is_suggesting = false}/> }
 }
 
 view ProfileForm(saved: Profile, types: List<ListedType>) {
