@@ -123,6 +123,7 @@ fn set_up_users(name: Str) -> Customer {
     staff: [copy admin, copy clerk],
     staff_only: [
       "/_calls/people/*",
+      "/_calls/overview/*",
       "/_calls/job_types/* except /_calls/job_types/list",
       "/_calls/suggestions/* except /_calls/suggestions/suggest",
     ],

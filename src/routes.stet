@@ -8,6 +8,7 @@ import ./contacts
 import ./conversations
 import ./ideas
 import ./job_types
+import ./overview
 import ./people
 import ./profile
 import ./request_mail
@@ -32,6 +33,7 @@ pub fn add(edit router: backend.Router) {
   conversations.add_routes(edit router)
   ideas.add_routes(edit router)
   job_types.add_routes(edit router)
+  overview.add_routes(edit router)
   people.add_routes(edit router)
   profile.add_routes(edit router)
   requests.add_routes(edit router)

@@ -2,6 +2,7 @@
 import icons { Icon }
 import extra/data_table { DataTable }
 import ../../src/job_types { ListedType }
+import ../../src/overview { Totals }
 import ../../src/suggestions
 import ./job_type_dialogs { NewTypeDialog, RenameDialog }
 import ./layout { Shell }
@@ -15,6 +16,7 @@ const columns = [
 
 view JobTypesScreen() at "/job-types" in Shell {
   live types = await Server.job_types.list()
+  live totals = await Server.overview.totals()
   live suggested = await Server.suggestions.list()
   live table = data_table.table(@types, it => it.id, columns)
 
@@ -31,6 +33,7 @@ view JobTypesScreen() at "/job-types" in Shell {
       <Icon name={icons.plus}/>"New job type"
     </button>
   </header>
+  <Overview totals={@totals}/>
   if not @suggested.is_empty() {
     <Suggestions names={@suggested} on.add={@adding = value}/>
   }
@@ -54,6 +57,15 @@ view JobTypesScreen() at "/job-types" in Shell {
   <datalist id="fields">
     for field in Set.of(@types.map(it => Text(it.field))) { <option value={field}></option> }
   </datalist>
+}
+
+view Overview(totals: Totals) {
+  <dl class="stats">
+    <div><dt>"Mentors"</dt><dd>"{totals.mentors}"</dd></div>
+    <div><dt>"Free places"</dt><dd>"{totals.free_places}"</dd></div>
+    <div><dt>"Requests waiting"</dt><dd>"{totals.waiting}"</dd></div>
+    <div><dt>"Under way"</dt><dd>"{totals.under_way}"</dd></div>
+  </dl>
 }
 
 view TypeName(job_type: ListedType) {

@@ -1,0 +1,18 @@
+// Totals that show a coordinator how the mentoring is going, without saying who asked whom.
+import server/backend { Staff }
+import ./asking
+import ./state { State }
+
+// Mentors who are on a break aren't counted, and nor are their free places.
+pub data Totals { mentors: Int, free_places: Int, waiting: Int, under_way: Int }
+
+export query totals(_: Staff, db: State) -> Totals {
+  listed = db.mentors.all().to_list().filter(((_, mentor)) => mentor.is_listed)
+  statuses = db.requests.all().map(row => row.value().status)
+  Totals {
+    mentors: listed.size,
+    free_places: listed.sum(((id, mentor)) => asking.free_places(db, id, mentor)),
+    waiting: statuses.count(it => it is :waiting),
+    under_way: statuses.count(it => it is :accepted),
+  }
+}
