@@ -22,6 +22,11 @@ main { overflow-wrap: break-word }
 .brand { font-family: var(--font-heading); font-size: 1.15rem }
 .own-name { max-width: 10rem; overflow: hidden; text-overflow: ellipsis }
 .count { min-width: 1.25rem; padding-inline: 0.3rem; border-radius: 1rem; font-size: 0.8rem; line-height: 1.25rem; font-weight: 600; text-align: center; color: var(--card); background: var(--goal) }
+.stats { margin-bottom: 1.75rem }
+
+/* A dialog would otherwise take these from a table cell that it was opened in. */
+dialog { text-align: start; white-space: normal }
+dialog textarea { min-height: 8rem }
 input.short { max-width: 7rem }
 
 /* Text that someone typed keeps its line breaks. */
@@ -39,6 +44,19 @@ input.short { max-width: 7rem }
 
 @media (max-width: 60rem) {
   .with-aside { grid-template-columns: minmax(0, 1fr) }
+}
+
+/* At these widths the links are still in the top bar, and need its room. */
+@media (48rem < width < 72rem) {
+  .own-name { display: none }
+  .brand { flex: none; font-size: 0.85rem; line-height: 1.1; max-width: 9.5rem }
+  .shell nav > a > svg { display: none }
+}
+
+@media (max-width: 48rem) {
+  .brand { font-size: 1rem; line-height: 1.1 }
+  nav > a { position: relative }
+  .count { position: absolute; top: 0; inset-inline-start: calc(50% + 0.6rem) }
 }
 
 .sign-in { width: 100%; max-width: 24rem; margin-inline: auto }

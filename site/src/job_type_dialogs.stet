@@ -10,6 +10,7 @@ pub view NewTypeDialog(name: Str, on.close) {
     <form
       key={name}
       on.submit={
+        // allow(unchecked-edit): The name is only a suggestion for a new type.
         _ = await Server.job_types.add(form)
         toasts.show("The job type was added.", kind: :success)
         on.close()

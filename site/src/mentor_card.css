@@ -2,3 +2,5 @@
 details { padding: 0; border: 0 }
 summary { width: fit-content; padding-block: 0; color: var(--primary-text); font-weight: 500 }
 details[open] summary { margin-bottom: 1rem }
+.standing { --gap: 0.9rem; max-width: 100% }
+.status { white-space: normal }

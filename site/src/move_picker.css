@@ -4,7 +4,7 @@
   background: linear-gradient(100deg, color-mix(in oklab, var(--origin) 14%, var(--card)), color-mix(in oklab, var(--goal) 14%, var(--card)));
 }
 .picker :global(input) { width: 100%; height: 3rem; padding-inline: 1rem; font-size: 1.15rem; background: var(--card) }
-button { margin-bottom: 0.45rem }
+button { margin-bottom: 0.8rem }
 
 .origin { --station: var(--origin) }
 .goal { --station: var(--goal) }

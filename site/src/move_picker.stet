@@ -20,16 +20,18 @@ pub view MovePicker(edit from: Text, edit to: Text, types: List<ListedType>) {
 }
 
 view JobPicker(label: Str, edit chosen: Text, types: List<ListedType>) {
-  // While this is none, the field shows the chosen type's name.
+  // While this is none, the field shows the chosen type's name. The focus empties the field, so
+  // that another job can be typed straight away.
   var typed: Text? = none
+  live chosen_name = job_choices.with_id(types, @chosen)?.label
 
   <label>
     <span>{label}</span>
     <Combobox
       aria-label={label}
-      placeholder="Choose a job"
+      placeholder={@chosen_name else "Choose a job"}
       mode={:auto_highlight}
-      text={@typed else job_choices.with_id(types, @chosen)?.label else ""}
+      text={@typed else @chosen_name else ""}
       options={job_choices.matching(types, @typed else "")}
       on.input={
         @typed = value
@@ -39,6 +41,7 @@ view JobPicker(label: Str, edit chosen: Text, types: List<ListedType>) {
         @chosen = value.value
         @typed = none
       }
+      on.focus={@typed = ""}
       on.blur={@typed = none}
     >
       view row(option) { {option.label} }

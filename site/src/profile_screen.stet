@@ -106,5 +106,8 @@ view MentoringFields(edit profile: Draft<Profile>) {
       <input type="checkbox" role="switch" checked={edit @profile.is_listed}/>
       "Show me in searches"
     </label>
+    <p class="muted">
+      "Your " <a href="/account">"contact details"</a> " are hidden until you accept someone."
+    </p>
   </div>
 }

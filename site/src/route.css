@@ -15,9 +15,10 @@ li::after { top: 0; left: 0; width: 20px; height: 20px; border: 4px solid var(--
 li:is(:first-child, :last-child)::after { background: var(--here) }
 li:last-child::before { content: none }
 
+/* Where there is room, the line runs across, and a long one goes on in the next row. */
 @container (min-width: 28rem) {
-  .across { display: flex }
-  .across li { flex: 1; min-width: 0; padding: 1.7rem 0.75rem 0 0 }
-  .across li:last-child { flex: 0 0 7.5rem; padding-right: 0 }
-  .across li::before { top: 8px; left: 10px; width: 100%; height: 4px; background: linear-gradient(to right, var(--here), var(--next)) }
+  .route { display: flex; flex-wrap: wrap; row-gap: 1rem }
+  li { flex: 1 1 7rem; min-width: 0; padding: 1.7rem 0.75rem 0 0 }
+  li:last-child { flex: 0 0 8.5rem; padding-right: 0 }
+  li::before { top: 8px; left: 10px; width: 100%; height: 4px; background: linear-gradient(to right, var(--here), var(--next)) }
 }

@@ -1,12 +1,9 @@
 // The steps of one move, drawn as stations on a line.
 import ../../share/stops { Stop }
 
-// A longer route than this wouldn't fit across a card, so it's drawn downward.
-const most_stops_across = 6
-
 pub view Route(stops: [Stop]) {
   <div class="frame">
-    <ol class="route" class.across={stops.size <= most_stops_across} aria-label="Route">
+    <ol class="route" aria-label="Route">
       for at, stop in stops key at {
         <li><b>{stop.name}</b> " " <small>{stop.years()}</small></li>
       }

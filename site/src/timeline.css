@@ -1,5 +1,5 @@
 .timeline { display: grid; gap: 0.85rem; margin: 0; padding: 0; list-style: none }
-p { display: flex; justify-content: space-between; gap: 1rem; margin: 0 0 0.3rem }
+p { display: flex; justify-content: space-between; gap: 1rem; max-width: none; margin: 0 0 0.3rem }
 b { font-weight: 600 }
 span { white-space: nowrap; font-variant-numeric: tabular-nums }
 li { margin: 0 }
