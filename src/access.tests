@@ -1,5 +1,6 @@
 import calls { Edit, ExportCall }
 import server/access_test { Customer }
+import server/request_search
 import server/scenarios { TestClient, anonymous }
 import server/two_worlds
 import ./account { joined, signed_in }
@@ -138,6 +139,13 @@ fn mentor_with_requests(name: Str) -> List<TestClient> {
   (mentee, asker) = (joined("mentee-{name}"), joined("asker-{name}"))
   id = mentee.send(ask_call(mentor, "A first question for {name}"))
   mentor.client.send(Server.requests.accept(id, "A reply from {name}"))
+  asker.send(Server.requests.withdraw(asker.send(ask_call(mentor, "A hasty question for {name}"))))
   _ = asker.send(ask_call(mentor, "A second question for {name}"))
   [mentor.client, mentee, asker]
+}
+
+// This sends generated requests, moves the clock and restarts the server.
+test "no request breaks a rule, panics or gets a 500" (seed: request_search.Seed) with scenarios {
+  set_time_limit(10m)
+  request_search.run(play, seed, set_up_users)
 }

@@ -70,6 +70,16 @@ test "an admin can disable another, even the first, but not themselves" with sce
   })
 }
 
+test "an admin withdraws an invitation, but not once it has been taken up" with scenarios {
+  play(() => {
+    (admin, (_, bo_id)) = (signed_in("admin"), invited("bo"))
+    admin.send(Server.people.invite("ann", "ann@example.com", :member))
+    admin.send(Server.people.withdraw(id_of(admin, "ann")))
+    expect admin.send(Server.people.withdraw(bo_id)) fails _
+    expect admin.send(Server.people.list()).map(it => it.name) == ["Admin", "bo"]
+  })
+}
+
 test "disabling someone hides them, and closes their requests on both sides" with scenarios {
   play(() => {
     add_job_types()
