@@ -1,5 +1,5 @@
-// Who may see and do what. Queries and mutations get their rows from these functions, and don't
-// test the user themselves.
+// Who may see and do what. A member's queries and mutations get their rows from these functions.
+// Those that are only for coordinators take `Staff`, which refuses everyone else.
 import calls
 import server/backend { Staff, Tx, User }
 import server/private_rows

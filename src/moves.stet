@@ -62,6 +62,9 @@ pub fn matches(careers: [List<Job>], from: Str, to: Str) -> List<Match> {
     if best_move(careers[at], from, to) is some(move) { result.has(Match { candidate: at, move }) }
   }
 
+  // Nobody is listed twice.
+  claim every at in 0..careers.size { result.count(it => it.candidate == at) <= 1 }
+
   // Fewer steps come first, and then more recent moves.
   claim every at in 1..result.size { may_precede(result[at - 1].move, result[at].move) }
 

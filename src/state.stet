@@ -91,6 +91,9 @@ pub data RequestIndexes {
 
 pub RequestIndexes is store.Indexes<Text, Request> {
   fn add_keys(edit self, _id: Text, request: Request) {
+    // The limit on mentees is counted by this index, so it mustn't leave one out.
+    claim if request.status is :accepted { @accepted_by.has(request.mentor_id) }
+
     @member.add(request.member_id)
     @mentor.add(request.mentor_id)
     if request.status is :accepted { @accepted_by.add(request.mentor_id) }
