@@ -36,11 +36,12 @@ test "a request is saved once, even if it's sent again after the server is kille
   })
 }
 
-test "a member sends five requests a day" with scenarios {
+test "a member sends five requests a day, counting one that they withdrew" with scenarios {
   play(() => {
     add_job_types()
     (mentors, ann) = (List.filled_by(6, i => nurse_turned_analyst("mentor{i}")), joined("ann"))
-    for mentor in mentors[..5] { _ = ann.send(ask_call(mentor)) }
+    ann.send(Server.requests.withdraw(ann.send(ask_call(mentors[0]))))
+    for mentor in mentors[1..5] { _ = ann.send(ask_call(mentor)) }
     wait(23h)
     expect ann.send(ask_call(mentors[5])) fails e and e.message.contains("5 requests a day")
     wait(1h)

@@ -57,6 +57,10 @@ test "a mentor accepts, and the member's open page then shows how to reach them"
     expect anns.texts(css("address p")) == ["mia@home.example", "555 0100", "Evenings"]
     expect anns.attribute(css("address a"), "href") == "mailto:mia@home.example"
     expect anns.texts(css(".messages > *")) == ["You", "Was it hard?", "mia", "Not very."]
+
+    anns.click("Nurse → Data analyst")
+    anns.click("See contact details")
+    expect anns.is_visible("mia@home.example")
   })
 }
 

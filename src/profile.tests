@@ -45,6 +45,18 @@ test "a retired type stays in a career that has it, but can't be added to one" w
   })
 }
 
+test "a form that's out of date can't undo a change from another device" with scenarios {
+  play(() => {
+    add_job_types()
+    ann = nurse_turned_analyst("ann", places: 5).client
+    opened = ann.send(Server.profile.mine())
+    edit_profile(ann, it => { it.places = 1 })
+    late_change = Edit.of(opened, Profile { ..opened, introduction: "Hello again." })
+    expect ann.send(Server.profile.save(late_change)) fails e and e.code == "changed_elsewhere"
+    expect ann.send(Server.profile.mine()).places == 1
+  })
+}
+
 test "a year counts once it has begun anywhere" {
   expect time.parse("2027-12-31T09:59:59Z").map(it => latest_year(it)) == 2027
   expect time.parse("2027-12-31T10:00:00Z").map(it => latest_year(it)) == 2028

@@ -2,8 +2,8 @@ import test_tabs { css }
 import server/scenarios { anonymous }
 import ./account { joined, signed_in }
 import ./association {
-  add_job_types, add_teachers_and_designers, edit_profile, nurse_turned_analyst, open_search, pick,
-  type_id,
+  add_job_types, add_teachers_and_designers, edit_profile, new_mentor, nurse_turned_analyst,
+  open_search, pick, type_id,
 }
 import ./main { play }
 
@@ -44,6 +44,10 @@ test "the map has a line for each way there, which picks those who took it"
     expect tab.texts(css(".map > b")) == ["Teacher", "UX designer"]
     expect tab.texts(css(".line small")) == ["1 mentor", "2 mentors", "1 mentor", "1 mentor"]
     expect tab.texts(css(".station")) == ["Trainer", "Journalist", "Student", "Freelancer"]
+    widths = [1, 2, 3, 4].map(
+      line => tab.attribute(css(".out path:nth-child({line})"), "stroke-width") else ""
+    )
+    expect widths == ["4", "6", "4", "4"]
 
     tab.click("By way of Trainer: 2 mentors")
     expect tab.texts(css(".mentor h3")) == ["cal", "bea"]
@@ -51,6 +55,20 @@ test "the map has a line for each way there, which picks those who took it"
     expect tab.texts(css(".mentor h3")) == ["dev"] and tab.has_text(css("main"), "Showing 1 of 5.")
     tab.click("Show everyone")
     expect tab.count(css(".mentor")) == 5
+  })
+}
+
+test "the map draws the six shortest ways, and the list has everyone" with scenarios, test_tabs {
+  play(() => {
+    add_teachers_and_designers()
+    for job in ["Doctor", "Lawyer", "Nurse"] {
+      _ = new_mentor(job.lower_ascii(), [("Teacher", 2000), (job, 2005), ("UX designer", 2010)])
+    }
+
+    tab = open_search(joined("ann"), "Teacher", "UX designer")
+    expect tab.has_text(css("figcaption"), "These are the 6 shortest of 7 ways there.")
+    expect tab.texts(css(".station")) == ["Trainer", "Journalist", "Doctor", "Lawyer", "Nurse"]
+    expect tab.count(css(".mentor")) == 8
   })
 }
 
