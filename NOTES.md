@@ -57,5 +57,8 @@ Careers:
   details in it.
 - A retired job type can't be added to a career. It stays in those that have it, and can be searched
   for while a listed mentor has it.
+- The map draws the six shortest ways there. With no results, the twelve commonest moves from that
+  job or to that goal are suggested.
 - A member can have five suggestions for job types waiting for the coordinator.
-- Disabling an account hides that mentor, and closes all of that person's open requests.
+- Disabling an account hides that mentor, and closes all of that person's open requests. If it's
+  enabled again, they stay hidden until they choose to be shown.
