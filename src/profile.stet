@@ -53,6 +53,22 @@ export mutation save(user: User, edit db: State, now: Now, change: Edit<Profile>
 fn latest_year(now: Moment) -> Int { time.date(now + 14h).year }
 
 fn checked_career(db: State, entries: [JobEntry], saved: [JobEntry], this_year: Int) -> Career {
+  // The career is what was entered, in that order, and has no year in the future.
+  claim if succeeds { result.size == entries.size }
+  claim if succeeds {
+    every at, job in result {
+      job.type_id == (entries[at].type_id else "")
+        and job.since == entries[at].since
+        and job.until == entries[at].until
+    }
+  }
+
+  claim if succeeds {
+    every job in result {
+      job.since <= this_year and (job.until else job.since) <= this_year
+    }
+  }
+
   jobs = entries.map(entry => Job {
     entry_id: entry.id,
     type_id: entry.type_id else "",
