@@ -62,7 +62,26 @@ pub fn requests_begin_fairly(before: State, after: State, tx: Tx) -> Bool {
     request.member_id == tx.user_id
       and request.mentor_id != tx.user_id
       and request.status is :waiting
+      and request.from != request.to
       and moves.best_move(mentor.career, request.from, request.to) is not none
+  })
+}
+
+pub fn only_available_mentors_asked(before: State, after: State) -> Bool {
+  after.requests.all_changes(before.requests, (_, earlier, saved) => {
+    if earlier is not none { return true }
+    request = saved else return true
+    mentor = after.mentors.get(request.mentor_id) else return false
+    mentees = after.requests.count_by(it => it.accepted_by, request.mentor_id)
+    mentor.is_listed and mentees < mentor.places
+  })
+}
+
+// The limit on requests in a day, and the wait after a decline, are counted from these times.
+pub fn requests_have_true_times(before: State, after: State, tx: Tx) -> Bool {
+  after.requests.all_changes(before.requests, (_, earlier, saved) => {
+    request = saved else return true
+    request.changed_at == tx.now and (earlier is not none or request.asked_at == tx.now)
   })
 }
 

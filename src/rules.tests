@@ -5,10 +5,14 @@ import ./careers { Job }
 import ./state { Contact, JobType, Mentor, Messages, Request, Status, Suggestion }
 
 // Mia has two places. Ann and Bo are her mentees, and Cy is waiting. She has declined Di.
+// Max has a place free, and went back to nursing. Mo is on a break.
 fn sample_state() -> State {
   var db = State {}
   for name in ["nurse", "analyst"] { db.job_types.insert(name, JobType { name, field: "Work" }) }
   db.mentors.insert("mia", mentor())
+  round_trip: List<Job> = mentor().career + [Job { type_id: "nurse", since: 2020 }]
+  db.mentors.insert("max", Mentor { ..mentor(places: 1), career: round_trip })
+  db.mentors.insert("mo", Mentor { ..mentor(), is_listed: false })
   db.requests.insert("ann", request("ann", :accepted))
   db.requests.insert("bo", request("bo", :accepted))
   db.requests.insert("cy", request("cy", :waiting))
@@ -92,19 +96,42 @@ test "a career uses only job types from the list" {
     .contains("from the list")
 }
 
+fn new_request(member_id: Str, mentor_id: Str) -> Request {
+  Request { ..request(member_id, :waiting), mentor_id }
+}
+
+fn broken_by_asking(user_id: Str, asked: Request) -> Text {
+  broken_by(user_id, db => db.requests.put("new", asked))
+}
+
 test "a member asks in their own name, of someone else who made the move" {
-  fair = request("ed", :waiting)
-  expect broken_by("ed", db => db.requests.put("new", fair)) == ""
-  expect broken_by("mia", db => db.requests.put("new", request("mia", :waiting)))
-    .contains("own name")
+  fair = new_request("ed", "max")
+  expect broken_by_asking("ed", fair) == ""
+  expect broken_by_asking("max", new_request("max", "max")).contains("own name")
   for unfair in [
-    request("flo", :waiting),
-    request("ed", :finished),
+    new_request("flo", "max"),
+    Request { ..fair, status: :finished },
     Request { ..fair, mentor_id: "ann" },
-    Request { ..fair, from: "analyst", to: "nurse" },
+    Request { ..fair, from: "nurse", to: "nurse" },
+    Request { ..new_request("ed", "mia"), from: "analyst", to: "nurse" },
   ] {
-    expect broken_by("ed", db => db.requests.put("new", unfair)).contains("own name")
+    expect broken_by_asking("ed", unfair).contains("own name")
   }
+}
+
+test "a mentor isn't asked while on a break or full" {
+  expect broken_by_asking("ed", new_request("ed", each("mo", "mia"))).contains("on a break or full")
+}
+
+test "a request has the times when it was made and last changed" {
+  (fair, wrong) = (new_request("ed", "max"), each(Moment.epoch() - 1s, Moment.epoch() + 1s))
+  expect broken_by_asking("ed", Request { ..fair, asked_at: wrong }).contains("the times")
+  expect broken_by_asking("ed", Request { ..fair, changed_at: wrong }).contains("the times")
+
+  declined = request("cy", :declined)
+  expect broken_by("mia", db => db.requests.put("cy", declined)) == ""
+  expect broken_by("mia", db => db.requests.put("cy", Request { ..declined, changed_at: wrong }))
+    .contains("the times")
 }
 
 test "only the two people in a request write its messages" {

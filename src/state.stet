@@ -207,11 +207,23 @@ pub State is saved_state.Stored {
     )
     proved require fair_asking
 
+    mentor_available = tx.keeps_rule(
+      "a mentor isn't asked while on a break or full",
+      rules.only_available_mentors_asked(before, after),
+    )
+    proved require mentor_available
+
     fair_changes = tx.keeps_rule(
       "a request only moves forward, and by the right person",
       rules.requests_change_fairly(before, after, tx),
     )
     proved require fair_changes
+
+    true_times = tx.keeps_rule(
+      "a request has the times when it was made and last changed",
+      rules.requests_have_true_times(before, after, tx),
+    )
+    proved require true_times
 
     own_messages = tx.keeps_rule(
       "only the two people in a request write its messages",
