@@ -17,11 +17,13 @@ import ./people
 import ./routes
 import ./state { database }
 
-// Only these functions can look inside a private row, and each has a claim about whom it reads for.
+// Only these functions can look inside a private row. Each of access.stet's has a claim about whom
+// it reads for, and the rules return nothing.
 claim never uses private_rows.read_as except [
   access.messages,
   access.own_contact,
   access.shared_contact,
+  state.State.rules,
 ]
 
 fn main() {

@@ -1,9 +1,10 @@
 // The rules about saved data. Each function says whether a change from `before` to `after` keeps
 // one of them. state.stet names them, and applies them to every change.
+import server/private_rows { Private }
 import server/saved_state { Tx }
 import ./moves
 import ./roles { Role }
-import ./state { Mentor, Request, State }
+import ./state { Mentor, Messages, Request, State }
 
 // ## People
 
@@ -124,9 +125,24 @@ fn has_room_for_mentees(db: State, mentor_id: Str) -> Bool {
   db.requests.count_by(it => it.accepted_by, mentor_id) <= places
 }
 
+// ## Messages
+
+// The question is saved with the request, and the reply with its answer. A request is made once and
+// answered once, so neither message can be changed afterward, even by whoever wrote it.
 pub fn only_own_messages(before: State, after: State, tx: Tx) -> Bool {
-  after.messages.all_changes(before.messages, (id, _, _) => {
+  after.messages.all_changes(before.messages, (id, earlier, saved) => {
     request = after.requests.get(id) else return false
-    tx.user_id == request.member_id or tx.user_id == request.mentor_id
+    written = opened(id, saved) else return false
+    was = before.requests.get(id)
+      else return earlier is none and tx.user_id == request.member_id and written.reply == ""
+    tx.user_id == request.mentor_id
+      and was.status is :waiting
+      and request.status is :accepted | :declined
+      and opened(id, earlier)?.question == written.question
   })
+}
+
+// main.stet lets only `State.rules` reach this.
+fn opened(request_id: Str, stored: Private<Messages>?) -> Messages? {
+  try (try stored).read(private_rows.read_as(request_id))
 }

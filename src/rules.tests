@@ -13,11 +13,20 @@ fn sample_state() -> State {
   round_trip: List<Job> = mentor().career + [Job { type_id: "nurse", since: 2020 }]
   db.mentors.insert("max", Mentor { ..mentor(places: 1), career: round_trip })
   db.mentors.insert("mo", Mentor { ..mentor(), is_listed: false })
-  db.requests.insert("ann", request("ann", :accepted))
-  db.requests.insert("bo", request("bo", :accepted))
-  db.requests.insert("cy", request("cy", :waiting))
-  db.requests.insert("di", request("di", :declined))
+  add_request(edit db, "ann", request("ann", :accepted))
+  add_request(edit db, "bo", request("bo", :accepted))
+  add_request(edit db, "cy", request("cy", :waiting))
+  add_request(edit db, "di", request("di", :declined))
   db
+}
+
+fn add_request(edit db: State, id: Str, added: Request) {
+  db.requests.put(id, added)
+  write(edit db, id, "How?", "")
+}
+
+fn write(edit db: State, id: Str, question: Str, reply: Str) {
+  db.messages.put(id, Private(id, Messages { question, reply }))
 }
 
 fn request(member_id: Str, status: Status) -> Request {
@@ -101,7 +110,7 @@ fn new_request(member_id: Str, mentor_id: Str) -> Request {
 }
 
 fn broken_by_asking(user_id: Str, asked: Request) -> Text {
-  broken_by(user_id, db => db.requests.put("new", asked))
+  broken_by(user_id, db => add_request(edit db, "new", asked))
 }
 
 test "a member asks in their own name, of someone else who made the move" {
@@ -134,10 +143,49 @@ test "a request has the times when it was made and last changed" {
     .contains("the times")
 }
 
-test "only the two people in a request write its messages" {
-  messages = Private("cy", Messages { question: "Hello" })
-  expect broken_by(each("cy", "mia"), db => db.messages.put("cy", messages)) == ""
-  expect broken_by("ann", :admin, db => db.messages.put("cy", messages)).contains("its messages")
+test "a member can't write the reply as they ask" {
+  broken = broken_by("ed", db => {
+    add_request(edit db, "new", new_request("ed", "max"))
+    write(edit db, "new", "How?", "Gladly")
+  })
+
+  expect broken.contains("own message")
+}
+
+// Gives the request that `member_id` made this status and these messages, in one change.
+fn broken_by_writing(
+  user_id: Str,
+  member_id: Str,
+  status: Status,
+  question: Str,
+  reply: Str,
+) -> Text {
+  broken_by(user_id, :admin, db => {
+    db.requests.put(member_id, request(member_id, status))
+    write(edit db, member_id, question, reply)
+  })
+}
+
+test "a mentor replies only as they answer, and leaves the question as it was" {
+  expect broken_by_writing("mia", "cy", :declined, "How?", "Sorry") == ""
+  expect broken_by_writing("mia", "cy", :declined, "Why?", "Sorry").contains("own message")
+  expect broken_by_writing("mia", "ann", :finished, "How?", "Sorry").contains("own message")
+  expect broken_by_writing("mia", "cy", :canceled, "How?", "Sorry").contains("own message")
+  expect broken_by_writing("cy", "cy", :withdrawn, "How?", "Sorry").contains("own message")
+}
+
+test "nobody rewrites, deletes or hands over a message" {
+  id = each("ann", "cy", "di")
+  for user_id in [id, "mia", "bo"] {
+    expect broken_by(user_id, :admin, db => write(edit db, id, "Why?", "")).contains("own message")
+    expect broken_by(user_id, :admin, db => write(edit db, id, "How?", "No"))
+      .contains("own message")
+    expect broken_by(user_id, :admin, db => db.messages.remove(id)).contains("own message")
+
+    handed_over = Private("bo", Messages { question: "How?" })
+    expect broken_by(user_id, :admin, db => db.messages.put(id, handed_over))
+      .contains("own message")
+  }
 }
 
 // Tries this change of status on the request that `member_id` made.

@@ -226,7 +226,7 @@ pub State is saved_state.Stored {
     proved require true_times
 
     own_messages = tx.keeps_rule(
-      "only the two people in a request write its messages",
+      "each person in a request writes their own message, once",
       rules.only_own_messages(before, after, tx),
     )
     proved require own_messages
