@@ -35,10 +35,26 @@ pub fn listed_mentor(db: State, _user: User, id: Str) -> Mentor {
 // ## Requests
 
 pub fn sent_requests(db: State, user: User) -> List<(Text, Request)> {
+  claim every (id, request) in result {
+    db.requests.row(id) == request and request.member_id == user.id
+  }
+
+  claim every id: Text {
+    if db.requests.row(id) is some(saved) and saved.member_id == user.id { result.has((id, saved)) }
+  }
+
   db.requests.all_with_key(it => it.member, user.id).to_list()
 }
 
 pub fn received_requests(db: State, user: User) -> List<(Text, Request)> {
+  claim every (id, request) in result {
+    db.requests.row(id) == request and request.mentor_id == user.id
+  }
+
+  claim every id: Text {
+    if db.requests.row(id) is some(saved) and saved.mentor_id == user.id { result.has((id, saved)) }
+  }
+
   db.requests.all_with_key(it => it.mentor, user.id).to_list()
 }
 

@@ -23,6 +23,9 @@ pub fn free_places(db: State, mentor_id: Str, mentor: Mentor) -> Int {
 
 // The search results use this too, so the page offers just what the server would allow.
 pub fn standing(db: State, user: User, now: Moment, mentor_id: Str, mentor: Mentor) -> Standing {
+  claim (result is :may_ask)
+    == (db.mentee_count(mentor_id) < mentor.places and is_free_to_ask(db, user.id, mentor_id, now))
+
   for (_, request) in access.sent_requests(db, user) {
     if request.mentor_id != mentor_id { continue }
     if request.status is :waiting { return :waiting }
@@ -33,6 +36,21 @@ pub fn standing(db: State, user: User, now: Moment, mentor_id: Str, mentor: Ment
   }
 
   if free_places(db, mentor_id, mentor) > 0 { :may_ask } else { :full }
+}
+
+// Whether this member has no open request to this mentor, and wasn't declined in the last 30 days.
+spec fn is_free_to_ask(db: State, member_id: Str, mentor_id: Str, now: Moment) -> Bool {
+  every id: Text {
+    if db.requests.row(id) is some(sent)
+        and sent.member_id == member_id
+        and sent.mentor_id == mentor_id {
+      match sent.status {
+        :waiting | :accepted => false
+        :declined => now >= sent.changed_at + 720h
+        :withdrawn | :finished | :canceled => true
+      }
+    }
+  }
 }
 
 // `from` and `to` are the ids of job types. Returns the new request's id.

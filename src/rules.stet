@@ -105,6 +105,23 @@ pub fn requests_change_fairly(before: State, after: State, tx: Tx) -> Bool {
   })
 }
 
+pub spec fn one_open_request_each(db: State) -> Bool {
+  every first_id: Text {
+    every second_id: Text {
+      if db.requests.row(first_id) is some(first)
+          and db.requests.row(second_id) is some(second)
+          and first.status is :waiting | :accepted
+          and second.status is :waiting | :accepted
+          and first.member_id == second.member_id
+          and first.mentor_id == second.mentor_id {
+        first_id == second_id
+      }
+    }
+  }
+}
+
+pub proof fn new_state_has_one_open_request_each() { claim one_open_request_each(State {}) }
+
 // This could be broken by changing a mentor's places, by removing a mentor, or by accepting a
 // request.
 pub fn within_places(before: State, after: State) -> Bool {

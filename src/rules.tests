@@ -214,6 +214,18 @@ test "an admin can cancel a request, but can't answer it" {
   expect not may_set("bo", "cy", :canceled)
 }
 
+// No claim can tell `add_unique` from `add`, and only that guards rows which another release saved.
+test "the store refuses a second request to a mentor just if both are open" {
+  (first, second) = (each(Status.all), each(Status.all))
+  var db = State {}
+  db.requests.insert("first", request("ann", first))
+  expect db.requests.has_conflict("second", request("ann", second))
+    == (first is :waiting | :accepted and second is :waiting | :accepted)
+  for other in [request("bo", second), new_request("ann", "max"), new_request("mia", "ann")] {
+    expect not db.requests.has_conflict("second", other)
+  }
+}
+
 test "no mentor has more mentees than they stated" {
   expect broken_by("mia", db => db.requests.put("cy", request("cy", :accepted)))
     .contains("more mentees")

@@ -91,8 +91,16 @@ pub data RequestIndexes {
 
 pub RequestIndexes is store.Indexes<Text, Request> {
   fn add_keys(edit self, _id: Text, request: Request) {
-    // The limit on mentees is counted by this index, so it mustn't leave one out.
-    claim if request.status is :accepted { @accepted_by.has(request.mentor_id) }
+    // Each index gets just the one key, and only from the requests that it's for.
+    claim gains_only(old @member, @member, request.member_id, true)
+    claim gains_only(old @mentor, @mentor, request.mentor_id, true)
+    claim gains_only(old @accepted_by, @accepted_by, request.mentor_id, request.status is :accepted)
+    claim gains_only(
+      old @open_pair,
+      @open_pair,
+      (request.member_id, request.mentor_id),
+      request.status is :waiting | :accepted,
+    )
 
     @member.add(request.member_id)
     @mentor.add(request.mentor_id)
@@ -100,6 +108,17 @@ pub RequestIndexes is store.Indexes<Text, Request> {
     if request.is_open() {
       @open_pair.add_unique((request.member_id, request.mentor_id))
     }
+  }
+}
+
+spec fn gains_only<K: store.SavedKey + Equal>(
+  before: store.Index<K>,
+  after: store.Index<K>,
+  added: K,
+  is_added: Bool,
+) -> Bool {
+  every key: K {
+    after.has(key) == (before.has(key) or (is_added and key == added))
   }
 }
 
@@ -127,6 +146,12 @@ pub type State {
 }
 
 pub fn State.mentee_count(self, mentor_id: Str) -> Int {
+  // The index counts each request that this mentor has accepted, and no other. A store stops
+  // counting at 2^50.
+  spec accepted = @requests.contents()
+    .filter((_, request) => request.mentor_id == mentor_id and request.status is :accepted)
+  claim result == min(accepted.size(), 1 << 50)
+
   @requests.count_by(it => it.accepted_by, mentor_id)
 }
 
@@ -230,6 +255,11 @@ pub State is saved_state.Stored {
       rules.only_own_messages(before, after, tx),
     )
     proved require own_messages
+
+    // This needs no guard here, since `open_pair` is a unique index.
+    if not tx.skips_proof {
+      proved require if rules.one_open_request_each(before) { rules.one_open_request_each(after) }
+    }
   }
 
   // This runs after every change too, and a new release tests it on the rows that it starts with.
