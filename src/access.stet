@@ -24,6 +24,20 @@ pub fn own_mentor(db: State, user: User) -> Mentor? { db.mentors.get(user.id) }
 
 // The mentors whom this user can find, with their ids. That's everyone else who isn't on a break.
 pub fn findable_mentors(db: State, user: User) -> List<(Text, Mentor)> {
+  claim every (id, mentor) in result {
+    identical(db.mentors.row(id), some(mentor)) and mentor.is_listed and id != user.id
+  }
+
+  claim every id: Text {
+    if db.mentors.row(id) is some(saved) and saved.is_listed and id != user.id {
+      any at in 0..result.size { result[at].0 == id }
+    }
+  }
+
+  claim every later in 0..result.size {
+    every earlier in 0..later { result[earlier].0 < result[later].0 }
+  }
+
   db.mentors.all().to_list().filter(((id, mentor)) => mentor.is_listed and id != user.id)
 }
 

@@ -63,13 +63,27 @@ pub fn matches(careers: [List<Job>], from: Str, to: Str) -> List<Match> {
   }
 
   // Nobody is listed twice.
-  claim every at in 0..careers.size { result.count(it => it.candidate == at) <= 1 }
+  claim every later in 0..result.size {
+    every earlier in 0..later { result[earlier].candidate != result[later].candidate }
+  }
 
   // Fewer steps come first, and then more recent moves.
   claim every at in 1..result.size { may_precede(result[at - 1].move, result[at].move) }
 
+  // Those that tie on both stay in the order that they were given.
+  claim every at in 1..result.size {
+    if may_precede(result[at].move, result[at - 1].move) {
+      result[at - 1].candidate < result[at].candidate
+    }
+  }
+
   var found = List<Match>()
   for candidate, jobs in careers {
+    invariant every earlier in found { earlier.candidate < candidate }
+    invariant every later in 0..found.size {
+      every earlier in 0..later { found[earlier].candidate < found[later].candidate }
+    }
+
     if best_move(jobs, from, to) is some(move) { found.push(Match { candidate, move }) }
   }
 

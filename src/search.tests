@@ -1,11 +1,12 @@
 import test_tabs { css }
-import server/scenarios { anonymous }
+import server/scenarios { TestClient, anonymous, kill, start }
 import ./account { joined, signed_in }
 import ./association {
-  add_job_types, add_teachers_and_designers, edit_profile, new_mentor, nurse_turned_analyst,
-  open_search, pick, type_id,
+  add_job_types, add_teachers_and_designers, edit_profile, entries, new_mentor,
+  nurse_turned_analyst, open_search, pick, type_id,
 }
 import ./main { play }
+import ./people { invited }
 
 test "a member sees who made the move, best first, with the steps between"
     with scenarios, test_tabs {
@@ -33,6 +34,25 @@ test "a member sees who made the move, best first, with the steps between"
     tab.click("Swap the two jobs")
     tab.reload()
     expect tab.value("Where I am now") == "UX designer" and tab.texts(css(".mentor h3")) == ["fay"]
+  })
+}
+
+test "mentors who tie are in the order that they joined, and not that of their names or careers"
+    with scenarios {
+  play(() => {
+    add_job_types()
+    var tied: List<TestClient> = [joined("di"), invited("fay").0, joined("bo")]
+    kill()
+    start([])
+    tied += [invited("ed").0, joined("al"), joined("cy")]
+    for at in [3, 5, 0, 4, 2, 1] {
+      jobs = entries(tied[at], [("Nurse", 2010 + at % 3), ("Data analyst", 2018)])
+      edit_profile(tied[at], it => { it.jobs = jobs })
+    }
+
+    ann = joined("ann")
+    found = ann.send(Server.search.mentors(type_id(ann, "Nurse"), type_id(ann, "Data analyst")))
+    expect found.map(it => it.name) == ["di", "fay", "bo", "ed", "al", "cy"]
   })
 }
 
