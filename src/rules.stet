@@ -163,3 +163,38 @@ pub fn only_own_messages(before: State, after: State, tx: Tx) -> Bool {
 fn opened(request_id: Str, stored: Private<Messages>?) -> Messages? {
   try (try stored).read(private_rows.read_as(request_id))
 }
+
+// ## Rows that go together
+
+// Otherwise a list of conversations would panic, or an accepted member would have nobody to reach.
+pub spec fn has_rows_for_requests(db: State) -> Bool {
+  are_under_owners = every id: Text {
+    (db.contacts.row(id)?.owner else id) == id and (db.messages.row(id)?.owner else id) == id
+  }
+
+  are_under_owners and every id: Text {
+    if db.requests.row(id) is some(request) {
+      db.messages.row(id) is not none
+        and db.contacts.row(request.member_id) is not none
+        and (request.status is not :accepted or db.contacts.row(request.mentor_id) is not none)
+    }
+  }
+}
+
+pub proof fn new_state_has_rows_for_requests() { claim has_rows_for_requests(State {}) }
+
+// Together, this and the next rule keep `has_rows_for_requests` true. They're inline so that the
+// proof can follow them at a start, too.
+pub inline fn requests_come_with_rows(before: State, after: State) -> Bool {
+  after.requests.all_changes(before.requests, (id, earlier, saved) => {
+    request = saved else return true
+    if request.status is :accepted and not after.contacts.has(request.mentor_id) { return false }
+    earlier?.member_id == request.member_id
+      or (after.messages.has(id) and after.contacts.has(request.member_id))
+  })
+}
+
+pub inline fn private_rows_stay(before: State, after: State) -> Bool {
+  after.contacts.all_changes(before.contacts, (id, _, saved) => saved?.owner == id)
+    and after.messages.all_changes(before.messages, (id, _, saved) => saved?.owner == id)
+}

@@ -5,7 +5,7 @@ import ./careers { Job }
 import ./state { Contact, JobType, Mentor, Messages, Request, Status, Suggestion }
 
 // Mia has two places. Ann and Bo are her mentees, and Cy is waiting. She has declined Di.
-// Max has a place free, and went back to nursing. Mo is on a break.
+// Max has a place free, and went back to nursing. Mo is on a break. Neither has contact details.
 fn sample_state() -> State {
   var db = State {}
   for name in ["nurse", "analyst"] { db.job_types.insert(name, JobType { name, field: "Work" }) }
@@ -13,11 +13,17 @@ fn sample_state() -> State {
   round_trip: List<Job> = mentor().career + [Job { type_id: "nurse", since: 2020 }]
   db.mentors.insert("max", Mentor { ..mentor(places: 1), career: round_trip })
   db.mentors.insert("mo", Mentor { ..mentor(), is_listed: false })
+  for id in ["mia", "ann", "bo", "cy", "di", "ed"] { add_contact(edit db, id) }
   add_request(edit db, "ann", request("ann", :accepted))
   add_request(edit db, "bo", request("bo", :accepted))
   add_request(edit db, "cy", request("cy", :waiting))
   add_request(edit db, "di", request("di", :declined))
+  add_request(edit db, "di to max", new_request("di", "max"))
   db
+}
+
+fn add_contact(edit db: State, id: Str) {
+  db.contacts.put(id, Private(id, Contact { email: "{id}@work.example" }))
 }
 
 fn add_request(edit db: State, id: Str, added: Request) {
@@ -231,4 +237,25 @@ test "no mentor has more mentees than they stated" {
     .contains("more mentees")
   expect broken_by("mia", db => db.mentors.put("mia", mentor(places: 1))).contains("more mentees")
   expect broken_by("mia", db => db.mentors.remove("mia")).contains("more mentees")
+}
+
+test "a request comes with its messages, and with a way to reach each person" {
+  expect broken_by("ed", db => db.requests.put("new", new_request("ed", "max")))
+    .contains("comes with")
+  expect broken_by_asking("flo", new_request("flo", "max")).contains("comes with")
+
+  accepted = Request { ..new_request("di", "max"), status: :accepted }
+  has_contact = each(false, true)
+  broken = broken_by("max", db => {
+    if has_contact { add_contact(edit db, "max") }
+    db.requests.put("di to max", accepted)
+  })
+
+  expect if has_contact { broken == "" } else { broken.contains("comes with") }
+}
+
+test "a private row stays under its owner's id" {
+  handed_over = Private("bo", Contact { email: "ann@example.com" })
+  expect broken_by("ann", db => db.contacts.put("ann", handed_over)).contains("private row")
+  expect broken_by("ann", db => db.contacts.remove("ann")).contains("private row")
 }

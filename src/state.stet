@@ -269,5 +269,21 @@ pub State is saved_state.Stored {
       rules.within_places(before, after),
     )
     proved require within_places
+
+    with_rows = checks.keeps_rule(
+      "a request comes with its messages, and with a way to reach each person",
+      rules.requests_come_with_rows(before, after),
+    )
+    proved require with_rows
+
+    rows_stay = checks.keeps_rule(
+      "a private row stays under its owner's id",
+      rules.private_rows_stay(before, after),
+    )
+    proved require rows_stay
+
+    proved require if rules.has_rows_for_requests(before) and checks.have_passed() {
+      rules.has_rows_for_requests(after)
+    }
   }
 }
