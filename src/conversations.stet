@@ -1,10 +1,12 @@
 // The requests that someone has sent and received, as they're shown to that person.
 import server/backend { User }
+import server/private_rows { Private }
 import ./access
 import ./account
 import ./contacts { ContactDetails }
 import ./job_types
-import ./state { Request, State }
+import ./rules
+import ./state { Contact, Messages, Question, Reply, Request, State }
 
 pub type Status = state.Status
 
@@ -24,11 +26,56 @@ pub data Conversation {
 pub data Conversations { sent: List<Conversation>, received: List<Conversation>, places: Int? }
 
 export query mine(user: User, db: State) -> Conversations {
+  // Each entry is one of the caller's own requests, and is about the other person in it.
+  claim succeeds and every entry in result.sent {
+    db.requests.row(entry.id) is some(saved)
+      and saved.member_id == user.id
+      and shows(entry, db, saved, saved.mentor_id)
+  }
+
+  claim succeeds and every entry in result.received {
+    db.requests.row(entry.id) is some(saved)
+      and saved.mentor_id == user.id
+      and shows(entry, db, saved, saved.member_id)
+  }
+
+  // None of their requests is left out.
+  claim succeeds and every id: Text {
+    if db.requests.row(id)?.member_id == user.id {
+      any entry in result.sent { entry.id == id }
+    }
+  }
+
+  claim succeeds and every id: Text {
+    if db.requests.row(id)?.mentor_id == user.id {
+      any entry in result.received { entry.id == id }
+    }
+  }
+
   Conversations {
     sent: describe_all(db, user, access.sent_requests(db, user)),
     received: describe_all(db, user, access.received_requests(db, user)),
     places: access.own_mentor(db, user)?.places,
   }
+}
+
+spec fn shows(entry: Conversation, db: State, request: Request, other_id: Str) -> Bool {
+  question = Question.of(entry.question) else return false
+  reply = Reply.of(entry.reply) else return false
+  db.names.row(other_id) == entry.name
+    and (entry.move.from_id, entry.move.to_id) == (request.from, request.to)
+    and (entry.status, entry.changed_at) == (request.status, request.changed_at)
+    and db.messages.row(entry.id) == Private(entry.id, Messages { question, reply })
+    and shows_contact(entry.contact, db, request, other_id)
+}
+
+// The other person's details are there exactly when the request is accepted. Every state that the
+// server holds has `has_rows_for_requests`, as `State.invariants` proves.
+spec fn shows_contact(shown: ContactDetails?, db: State, request: Request, other_id: Str) -> Bool {
+  ContactDetails { email, phone, note } =
+    shown else return request.status is not :accepted or not rules.has_rows_for_requests(db)
+  request.status is :accepted
+    and db.contacts.row(other_id) == Private(other_id, Contact { email, phone, note })
 }
 
 // How many requests are waiting for this user's answer.
@@ -37,17 +84,36 @@ export query waiting_count(user: User, db: State) -> Int {
 }
 
 fn describe_all(db: State, user: User, requests: [(Text, Request)]) -> List<Conversation> {
-  requests.reversed().map(((id, request)) => {
-    messages = access.messages(db, user, id) else panic("a request is saved with its messages")
-    Conversation {
-      id,
-      name: account.name_of(db, request.other_person(user.id)),
-      contact: access.shared_contact(db, user, id).map(contact => contacts.details_of(contact)),
-      move: job_types.named_move(db, request.from, request.to),
-      status: request.status,
-      changed_at: request.changed_at,
-      question: messages.question,
-      reply: messages.reply,
+  proved require every (id, request) in requests { db.requests.row(id) == request }
+
+  claim every entry in result {
+    any (id, request) in requests {
+      entry.id == id and shows(entry, db, request, request.other_person(user.id))
     }
-  })
+  }
+
+  claim every (id, _) in requests {
+    any entry in result { entry.id == id }
+  }
+
+  requests.reversed().map(((id, request)) => describe(db, user, id, request))
+}
+
+fn describe(db: State, user: User, id: Str, request: Request) -> Conversation {
+  claim result.id == id
+  claim if db.requests.row(id) == request {
+    shows(result, db, request, request.other_person(user.id))
+  }
+
+  messages = access.messages(db, user, id) else panic("a request is saved with its messages")
+  Conversation {
+    id,
+    name: account.name_of(db, request.other_person(user.id)),
+    contact: access.shared_contact(db, user, id).map(contact => contacts.details_of(contact)),
+    move: job_types.named_move(db, request.from, request.to),
+    status: request.status,
+    changed_at: request.changed_at,
+    question: messages.question,
+    reply: messages.reply,
+  }
 }
