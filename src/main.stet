@@ -10,11 +10,14 @@ import server/compression
 import server/config
 import server/earlier_pages
 import server/http
+import server/members
 import server/private_rows
 import server/saved_state
 import ./access
+import ./conversations
 import ./people
 import ./privacy
+import ./requests
 import ./routes
 import ./state { database }
 
@@ -26,6 +29,14 @@ claim never uses private_rows.read_as except [
   access.shared_contact,
   state.State.rules,
 ]
+
+// Another person's details and messages come only by way of the query that has claims about them.
+// A reply also reads the question, to save it again.
+claim never uses access.shared_contact except [conversations.mine]
+claim never uses access.messages except [conversations.mine, requests.send_reply]
+
+// A contact email starts out as the sign-in address, so only an admin can list those.
+claim never uses members.Members.list except [people.list]
 
 fn main() {
   system.private_file_modes()  // so that this machine's other users can't read what it saves

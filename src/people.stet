@@ -38,6 +38,8 @@ pub data Person {
 pub Person is fields.Fields
 
 export query list(staff: Staff) -> List<Person> {
+  claim if succeeds { staff.role >= Role.admin.rank() }
+
   roles.check_is_admin(staff.role)
   database.members().list().items.map(member => Person {
     id: member.id,
