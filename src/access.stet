@@ -57,6 +57,8 @@ pub fn sent_requests(db: State, user: User) -> List<(Text, Request)> {
     if db.requests.row(id) is some(saved) and saved.member_id == user.id { result.has((id, saved)) }
   }
 
+  claim has_no_repeats(result)
+
   db.requests.all_with_key(it => it.member, user.id).to_list()
 }
 
@@ -69,7 +71,15 @@ pub fn received_requests(db: State, user: User) -> List<(Text, Request)> {
     if db.requests.row(id) is some(saved) and saved.mentor_id == user.id { result.has((id, saved)) }
   }
 
+  claim has_no_repeats(result)
+
   db.requests.all_with_key(it => it.mentor, user.id).to_list()
+}
+
+spec fn has_no_repeats(requests: [(Text, Request)]) -> Bool {
+  every later in 0..requests.size {
+    every earlier in 0..later { requests[earlier].0 != requests[later].0 }
+  }
 }
 
 // Returns the request if whoever is making this change may give it that status.

@@ -63,6 +63,18 @@ export mutation ask(
   to: Text,
   question: Question,
 ) -> Text {
+  // The store's rules would also hold if every request were refused, so this says just when one is.
+  claim if user.id == tx.user_id {
+    succeeds == is_fair_request(old db, user, mentor_id, from, to, tx.now)
+  }
+
+  claim if succeeds {
+    db.requests.row(result) is some(saved)
+      and (saved.member_id, saved.mentor_id) == (tx.user_id, mentor_id)
+      and (saved.from, saved.to) == (from, to)
+      and db.messages.row(result) == Private(result, Messages { question })
+  }
+
   if mentor_id == tx.user_id { fail calls.invalid("You can't be your own mentor.") }
 
   mentor = access.listed_mentor(db, user, mentor_id)
@@ -89,6 +101,25 @@ export mutation ask(
   db.messages.insert(id, Private(id, Messages { question }))
   request_mail.notify(edit tx, mentor_id, :asked)
   id
+}
+
+spec fn is_fair_request(
+  db: State,
+  user: User,
+  mentor_id: Str,
+  from: Str,
+  to: Str,
+  now: Moment,
+) -> Bool {
+  mentor = db.mentors.row(mentor_id) else return false
+  sent_today = access.sent_requests(db, user).count(((_, sent)) => now < sent.asked_at + 24h)
+  mentor_id != user.id
+    and mentor.is_listed
+    and db.mentee_count(mentor_id) < mentor.places
+    and from != to
+    and moves.best_move(mentor.career, from, to) is not none
+    and is_free_to_ask(db, user.id, mentor_id, now)
+    and sent_today < 5
 }
 
 fn check_standing(current: Standing, name: Str) {

@@ -97,6 +97,15 @@ export mutation set_disabled(
   id: Text,
   is_disabled: Bool,
 ) {
+  // Someone who has left can't be found, and nobody is left waiting for them or sharing details.
+  claim if succeeds and is_disabled {
+    db.mentors.row(id)?.is_listed != true and every key: Text {
+      if db.requests.row(key) is some(saved) and saved.status is :waiting | :accepted {
+        saved.member_id != id and saved.mentor_id != id
+      }
+    }
+  }
+
   roles.check_is_admin(tx.role)
   if is_disabled {
     members.disable(edit tx, id, members.as_staff(staff), database)
@@ -109,11 +118,17 @@ export mutation set_disabled(
 
 // Otherwise people would wait for an answer that can't come, and a mentee would hold a place.
 fn cancel_open_requests(edit db: State, user_id: Str, now: Moment) {
-  for id in db.requests.all().keys() {
-    // This shows the prover that no mentor gains a mentee here.
+  // All of their open requests are canceled, and no other request is touched.
+  claim every id: Text {
+    db.requests.row(id) == after_leaving((old db.requests).row(id), user_id, now)
+  }
+
+  ids = db.requests.all().keys()
+  for done, id in ids {
     invariant every key: Text {
-      identical(db.requests.row(key), (old db.requests).row(key))
-        or db.requests.row(key)?.status == :canceled
+      was = (old db.requests).row(key)
+      db.requests.row(key)
+        == if ids[..done].has(key) { after_leaving(was, user_id, now) } else { was }
     }
 
     request = db.requests.get(id) else continue
@@ -121,4 +136,11 @@ fn cancel_open_requests(edit db: State, user_id: Str, now: Moment) {
       db.requests.put(id, Request { ..request, status: :canceled, changed_at: now })
     }
   }
+}
+
+spec fn after_leaving(saved: Request?, user_id: Str, now: Moment) -> Request? {
+  request = try saved
+  is_theirs = request.member_id == user_id or request.mentor_id == user_id
+  if not is_theirs or request.status is not :waiting | :accepted { return request }
+  Request { ..request, status: :canceled, changed_at: now }
 }

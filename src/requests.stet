@@ -31,12 +31,31 @@ export mutation finish(edit db: State, edit tx: Tx, id: Text) {
 }
 
 fn change_status(edit db: State, tx: Tx, id: Str, status: Status) {
+  // The store's rules would also hold if every change were refused, so this says just when one is.
+  claim succeeds == may_become(old db, id, status, tx.user_id)
+  claim if succeeds { db.requests.row(id)?.status == status }
+  claim db.requests.differs_only_at(old db.requests, id)
+
   request = access.request_to_change(db, tx, id, status)
   expected: Status = if status is :finished { :accepted } else { :waiting }
   if request.status != expected { fail calls.invalid(explain(request.status)) }
   if status is :accepted { check_place_is_free(db, request.mentor_id) }
 
   db.requests.put(id, Request { ..request, status, changed_at: tx.now })
+}
+
+spec fn may_become(db: State, id: Str, status: Status, user_id: Str) -> Bool {
+  request = db.requests.row(id) else return false
+  (is_member, is_mentor) = (user_id == request.member_id, user_id == request.mentor_id)
+  match (request.status, status) {
+    (:waiting, :accepted) => is_mentor
+      and db.mentors.row(user_id) is some(mentor)
+      and db.mentee_count(user_id) < mentor.places
+    (:waiting, :declined) => is_mentor
+    (:waiting, :withdrawn) => is_member and not is_mentor
+    (:accepted, :finished) => is_member or is_mentor
+    else => false
+  }
 }
 
 table explain(status: Status) -> Str {
