@@ -1,0 +1,190 @@
+// Three mentors ask and answer each other at random. After each step, what the server shows them is
+// compared with a plain model, which is written from NOTES.md and uses none of the server's code.
+import calls
+import random
+import server/scenarios { kill, start, wait }
+import ./account { signed_in }
+import ./association {
+  TestMentor, add_job_types, ask_call, edit_profile, nurse_turned_analyst, type_id,
+}
+import ./conversations { Conversation, Status }
+import ./main { play }
+import ./overview { Totals }
+import ./requests
+import ./search
+
+const names: List<Text> = ["mia", "ann", "zoe"]
+
+data Person { places: Int = 1, is_listed: Bool = true }
+
+// `member` and `mentor` are positions in `names`, and times are in hours.
+data Asked {
+  id: Text,
+  member: Int,
+  mentor: Int,
+  status: Status = :waiting,
+  asked_at: Int,
+  changed_at: Int = 0,
+  question: Text,
+  reply: Text = "",
+}
+
+data Model { people: List<Person>, asked: List<Asked> = [], now: Int = 0 }
+
+fn Model.mentees(self, mentor: Int) -> Int {
+  @asked.count(it => it.mentor == mentor and it.status is :accepted)
+}
+
+fn Model.free_places(self, mentor: Int) -> Int { @people[mentor].places - @mentees(mentor) }
+
+fn Model.is_offered(self, member: Int, mentor: Int) -> Bool {
+  earlier = @asked.filter(it => it.member == member and it.mentor == mentor)
+  member != mentor
+    and @people[mentor].is_listed
+    and @free_places(mentor) > 0
+    and not earlier.any(it => it.status is :waiting | :accepted)
+    and not earlier.any(it => it.status is :declined and @now - it.changed_at < 30 * 24)
+}
+
+// ## Steps
+
+// Any other failure, such as a broken rule's 500, fails the test.
+fn is_saved(send: fn() fails calls.CallError) -> Bool {
+  send() catch refusal {
+    if refusal.kind is :invalid | :forbidden | :not_found { return false }
+    fail refusal
+  }
+
+  true
+}
+
+fn ask(edit model: Model, people: [TestMentor], member: Int, mentor: Int, question: Str) {
+  sent_today = model.asked.count(it => it.member == member and model.now - it.asked_at < 24)
+  is_allowed = model.is_offered(member, mentor) and sent_today < 5
+  var id = ""
+  expect is_saved(() => {
+    id = people[member].client.send(ask_call(people[mentor], question))
+  }) == is_allowed
+
+  if is_allowed {
+    model.asked.push(Asked { id, member, mentor, asked_at: model.now, question })
+  }
+}
+
+fn decide(edit model: Model, people: [TestMentor], who: Int, at: Int, status: Status, reply: Str) {
+  Asked { id, member, mentor, status: was, .. } = copy model.asked[at]
+  (call, is_allowed) = match status {
+    :accepted => (
+      Server.requests.accept(id, reply),
+      was is :waiting and who == mentor and model.free_places(mentor) > 0,
+    )
+    :declined => (Server.requests.decline(id, reply), was is :waiting and who == mentor)
+    :withdrawn => (Server.requests.withdraw(id), was is :waiting and who == member)
+    else => (Server.requests.finish(id), was is :accepted and (who == member or who == mentor))
+  }
+
+  expect is_saved(() => people[who].client.send(call)) == is_allowed
+  if not is_allowed { return }
+  model.asked[at].status = status
+  model.asked[at].changed_at = model.now
+  if status is :accepted | :declined { model.asked[at].reply = reply }
+}
+
+fn offer(edit model: Model, people: [TestMentor], who: Int, wanted: Person) {
+  is_allowed = wanted.places >= model.mentees(who)
+  was_saved = is_saved(() => edit_profile(people[who].client, it => {
+    it.places = wanted.places
+    it.is_listed = wanted.is_listed
+  }))
+
+  expect was_saved == is_allowed
+  if is_allowed { model.people[who] = wanted }
+}
+
+// ## What each person is shown
+
+fn check_entries(shown: [Conversation], expected: [Asked], who: Int) {
+  expect shown.map(it => it.id) == expected.reversed().map(it => it.id)
+  for at, asked in expected.reversed() {
+    (entry, other) =
+      (shown[at], names[if asked.member == who { asked.mentor } else { asked.member }])
+    expect (entry.name, entry.status) == (other, asked.status)
+    expect (entry.question, entry.reply) == (asked.question, asked.reply)
+    expect (entry.contact is not none) == (asked.status is :accepted)
+    if entry.contact is some(contact) { expect contact.email == "{other}@example.com" }
+  }
+}
+
+fn check_screens(model: Model, person: TestMentor, who: Int, from: Str, to: Str) {
+  own = person.client.send(Server.conversations.mine())
+  check_entries(own.sent, model.asked.filter(it => it.member == who), who)
+  check_entries(own.received, model.asked.filter(it => it.mentor == who), who)
+  expect own.places == model.people[who].places
+  expect person.client.send(Server.conversations.waiting_count())
+    == model.asked.count(it => it.mentor == who and it.status is :waiting)
+
+  found = person.client.send(Server.search.mentors(from, to))
+  listed = [0, 1, 2].filter(it => it != who and model.people[it].is_listed)
+  expect found.map(it => (it.name, it.free_places, it.standing is :may_ask))
+    == listed.map(it => (names[it], model.free_places(it), model.is_offered(who, it)))
+}
+
+fn check_totals(model: Model) {
+  listed = [0, 1, 2].filter(it => model.people[it].is_listed)
+  expect signed_in("admin").send(Server.overview.totals()) == Totals {
+    mentors: listed.size,
+    free_places: listed.sum(it => model.free_places(it)),
+    waiting: model.asked.count(it => it.status is :waiting),
+    under_way: model.asked.count(it => it.status is :accepted),
+  }
+}
+
+test "the server agrees with a plain list of requests" with scenarios {
+  set_time_limit(5m)
+  var rng = random.new(each(0..8))
+  play(() => {
+    add_job_types()
+    var people = names.map(name => nurse_turned_analyst(name, places: 1))
+    var model = Model { people: names.map(_ => Person {}) }
+    (from, to) = (type_id(people[0].client, "Nurse"), type_id(people[0].client, "Data analyst"))
+    for step in 0..200 {
+      who = rng.below(3)
+      match rng.below(40) {
+        0 => {
+          kill()
+          start([])
+        }
+        1 => {
+          hours = [1, 23, 29 * 24][rng.below(3)]
+          wait(1h * hours)
+          model.now += hours
+          for at, name in names { people[at].client = signed_in(name) }
+        }
+        2..=5 => {
+          wanted = Person { places: 1 + rng.below(2), is_listed: rng.below(4) > 0 }
+          offer(edit model, people, who, wanted)
+        }
+        6..=27 if not model.asked.is_empty() => {
+          // Few steps would be saved if they didn't favor open requests, and a decline stops a pair
+          // from asking for a long time.
+          first = rng.below(model.asked.size)
+          at = first
+            + (model.asked[first..].find_where(it => it.status is :waiting | :accepted) else 0)
+          status: Status = match rng.below(10) {
+            0 => :declined
+            1..=4 => :accepted
+            5..=7 => :withdrawn
+            else => :finished
+          }
+
+          decide(edit model, people, who, at, status, "Reply {step}")
+        }
+        else => ask(edit model, people, who, rng.below(3), "Question {step}")
+      }
+
+      for at, person in people { check_screens(model, person, at, from, to) }
+    }
+
+    check_totals(model)
+  })
+}
