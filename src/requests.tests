@@ -1,8 +1,12 @@
+import calls { Edit }
 import tasks
 import server/scenarios { stored_rows, wait }
 import ./account { joined, signed_in }
 import ./association { add_job_types, ask_call, edit_profile, nurse_turned_analyst }
+import ./conversations
 import ./main { play }
+import ./people
+import ./profile { Profile }
 
 test "a full mentor can't accept, be asked or offer fewer places, until one is freed"
     with scenarios {
@@ -94,5 +98,83 @@ test "a member can ask again at once after withdrawing, but 30 days after a decl
     expect signed_in("ann").send(call) fails e and e.message.starts_with("mia declined")
     wait(1h)
     _ = signed_in("ann").send(call)
+  })
+}
+
+// ## Two different things at once
+
+// Sends both calls at the same time, and says which were saved. Any other has to be refused, and
+// not left to a rule's 500 or the index's 409.
+fn race(
+  first: concurrent fn() -> scenarios.Reply,
+  second: concurrent fn() -> scenarios.Reply,
+) -> (Bool, Bool) {
+  leader = each(0, 1)
+  statuses = simulate(only: [], () => {
+    tasks.map_index(2, at => if at == leader { first().status() } else { second().status() })
+  })
+
+  expect statuses.all(it => it is 200 | 400)
+  (statuses[leader] == 200, statuses[1 - leader] == 200)
+}
+
+test "a member who asks from two devices at once makes one request" with scenarios {
+  play(() => {
+    add_job_types()
+    (call, laptop) = (ask_call(nurse_turned_analyst("mia")), joined("ann"))
+    phone = signed_in("ann")
+    (by_laptop, by_phone) = race(() => laptop.post_call(call), () => phone.post_call(call))
+    expect by_laptop != by_phone and stored_rows("requests").size == 1
+  })
+}
+
+test "a request is either accepted or withdrawn, and details show only if it's accepted"
+    with scenarios {
+  play(() => {
+    add_job_types()
+    (mia, ann) = (nurse_turned_analyst("mia"), joined("ann"))
+    id = ann.send(ask_call(mia))
+    (is_accepted, is_withdrawn) = race(
+      () => mia.client.post_call(Server.requests.accept(id, "Gladly")),
+      () => ann.post_call(Server.requests.withdraw(id)),
+    )
+
+    expect is_accepted != is_withdrawn
+    expect ann.send(Server.conversations.mine()).sent.map(it => (it.contact is not none, it.reply))
+      == [(is_accepted, if is_accepted { "Gladly" } else { "" })]
+  })
+}
+
+test "a mentor can't both give up a place and fill it" with scenarios {
+  play(() => {
+    add_job_types()
+    mia = nurse_turned_analyst("mia", places: 2)
+    ids = ["ann", "bo"].map(name => joined(name).send(ask_call(mia)))
+    mia.client.send(Server.requests.accept(ids[0], ""))
+    saved = mia.client.send(Server.profile.mine())
+    (is_given_up, is_filled) = race(
+      () => mia.client.post_call(Server.profile.save(Edit.of(saved, Profile {
+        ..saved,
+        places: 1,
+      }))),
+      () => mia.client.post_call(Server.requests.accept(ids[1], "")),
+    )
+
+    expect is_given_up != is_filled
+  })
+}
+
+test "a member who is disabled as they're accepted holds no place" with scenarios {
+  play(() => {
+    add_job_types()
+    (mia, (ann, ann_id)) = (nurse_turned_analyst("mia"), people.invited("ann"))
+    (admin, id) = (signed_in("admin"), ann.send(ask_call(mia)))
+    (is_disabled, _) = race(
+      () => admin.post_call(Server.people.set_disabled(ann_id, true)),
+      () => mia.client.post_call(Server.requests.accept(id, "")),
+    )
+
+    received = mia.client.send(Server.conversations.mine()).received
+    expect is_disabled and received[0].status is :canceled and received[0].contact is none
   })
 }
