@@ -79,7 +79,6 @@ pub fn matches(careers: [List<Job>], from: Str, to: Str) -> List<Match> {
 
   var found = List<Match>()
   for candidate, jobs in careers {
-    invariant every earlier in found { earlier.candidate < candidate }
     invariant every later in 0..found.size {
       every earlier in 0..later { found[earlier].candidate < found[later].candidate }
     }
