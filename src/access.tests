@@ -117,8 +117,12 @@ fn set_up_users(name: Str) -> Customer {
   add_job_types()
   (signed_out, admin) = (joined("old-{name}"), signed_in("admin"))
   expect signed_out.post("/_calls/sign_out", "").status() == 204
-  ((clerk, _), (leaver, leaver_id)) =
-    (invited("clerk-{name}", :coordinator), invited("left-{name}", :coordinator))
+  ((clerk, clerk_id), (leaver, leaver_id)) =
+    (invited("clerk-{name}"), invited("left-{name}", :coordinator))
+  admin.send(Server.people.set_role(clerk_id, :coordinator))
+
+  // Nobody takes up this invitation, so there's one to withdraw.
+  admin.send(Server.people.invite("Late", "late-{name}@example.com", :member))
   Customer {
     people: mentor_with_requests(name),
     staff: [copy admin, copy clerk],
