@@ -58,7 +58,10 @@ fn mentor(places: Int = 2, last_job: Str = "analyst") -> Mentor {
 
 // Returns the name of the rule that `user_id` would break by this edit, or "" if there's none.
 fn broken_by(user_id: Str, role: Role = :member, make_edit: fn(edit State)) -> Text {
-  before = sample_state()
+  broken_from(sample_state(), user_id, role, make_edit)
+}
+
+fn broken_from(before: State, user_id: Str, role: Role, make_edit: fn(edit State)) -> Text {
   var after = copy before, tx = saved_state.fake_tx(user_id, Moment.epoch(), role.rank())
   make_edit(edit after)
   saved_state.run_rules(before, after, edit tx)
@@ -83,6 +86,12 @@ test "only a coordinator changes the job types, and nobody deletes one" {
   expect broken_by("cy", :coordinator, db => db.job_types.put(id, chef)) == ""
   expect broken_by("cy", db => db.job_types.put(id, chef)).contains("only a coordinator")
   expect broken_by("cy", :admin, db => db.job_types.remove("nurse")).contains("never deleted")
+}
+
+test "the store refuses a second job type with one name, even if that's retired" {
+  (types, is_retired) = (sample_state().job_types, each(false, true))
+  expect types.has_conflict("new", JobType { name: "NURSE", field: "Health", is_retired })
+  expect not types.has_conflict("new", JobType { name: "Chef", field: "Work", is_retired })
 }
 
 test "a member only adds suggestions, in their own name" {
@@ -212,6 +221,32 @@ test "a request is never reopened, deleted or handed to someone else" {
   expect broken_by("mia", db => db.requests.remove("di")).contains("only moves forward")
   expect broken_by("mia", db => db.requests.put("cy", request("ed", :declined)))
     .contains("only moves forward")
+}
+
+// Who may take Cy's request to Mia from one status to another. Al is an admin, and Bo a
+// coordinator.
+table may_change(was: Status, status: Status) -> List<Text> {
+  :waiting              | :accepted or :declined => ["mia"]
+  :waiting              | :withdrawn             => ["cy"]
+  :accepted             | :finished              => ["cy", "mia"]
+  :waiting or :accepted | :canceled              => ["al"]
+  _                     | _                      => []
+}
+
+test "each change of status is left to just the right people, and a closed request to nobody" {
+  (was, status) = (each(Status.all), each(Status.all))
+  if was == status { return }
+  var before = sample_state()
+  before.requests.remove("bo")  // This leaves a place for Cy.
+  before.requests.put("cy", request("cy", was))
+
+  var allowed = List<Text>()
+  for (id, role) in [("cy", Role.member), ("mia", :member), ("bo", :coordinator), ("al", :admin)] {
+    broken = broken_from(before, id, role, db => db.requests.put("cy", request("cy", status)))
+    if broken == "" { allowed.push(id) }
+  }
+
+  expect allowed == may_change(was, status)
 }
 
 test "an admin can cancel a request, but can't answer it" {
