@@ -22,7 +22,7 @@ Who may see and do what:
 Matching:
 - A mentor matches only if they held the first job before the second, however many jobs lie between.
 - Mentors who took fewer steps come first. Among those, the more recent move comes first.
-- A mentor can be asked only about a move that they made.
+- A mentor can be asked only about a move that they made, between two different jobs.
 
 Privacy:
 - My contact details are shown to another person only while one of us has accepted the other as a
@@ -34,6 +34,10 @@ Requests:
 - Nobody asks in my name, and I can't ask myself.
 - Only the mentor accepts or declines, and only the member withdraws. A closed request stays closed.
 - I have at most one open request to each mentor.
+- A mentor who is on a break, or has no free place, can't be asked.
+- The member writes the question as they ask, and the mentor the reply as they answer. Nobody can
+  change or delete either afterward.
+- While a request is accepted, each of its two people has the other's contact details.
 
 Careers:
 - Only I can change my career, my number of mentees and my contact details.
@@ -46,8 +50,9 @@ Careers:
 - A career has 2 to 20 jobs, and no year in the future. Jobs may overlap or leave gaps. Of two that
   start in the same year, the one that's listed first came first.
 - A mentor who made a move twice is shown once, by the shorter route, or else the more recent one.
-- Mentors who tie on both steps and year are in the order that they joined.
-- I never find myself. A mentor with no free place keeps their rank, but can't be asked.
+- Mentors who tie on both steps and year are in the order that they joined. Someone who was invited
+  counts from their invitation.
+- I never find myself. A mentor with no free place keeps their rank.
 - A waiting request holds no place. It can still be accepted once a place is free.
 - A mentor states 1 to 20 mentees, and can't go below the number that they have now.
 - A mentor who takes a break is hidden from searches, keeps their mentees, and can still answer.
