@@ -118,3 +118,12 @@ test "a mentor adds an earlier job, moves it into place, and removes another"
     expect tab.value("Job 1") == "Clinical researcher"
   })
 }
+
+test "a job is drawn as soon as it's filled in, before it's saved" with scenarios, test_tabs {
+  play(() => {
+    add_job_types()
+    tab = joined("ann").open_tab("/career")
+    fill_job(tab, 1, "teach", "2007", "2012")
+    expect tab.texts(css(".timeline p")) == ["Teacher 2007–2012"]
+  })
+}
