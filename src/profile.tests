@@ -1,3 +1,4 @@
+import random
 import test_tabs { BrowserTab, css }
 import server/scenarios { TestClient }
 import ./account { joined, signed_in }
@@ -125,5 +126,44 @@ test "a job is drawn as soon as it's filled in, before it's saved" with scenario
     tab = joined("ann").open_tab("/career")
     fill_job(tab, 1, "teach", "2007", "2012")
     expect tab.texts(css(".timeline p")) == ["Teacher 2007–2012"]
+  })
+}
+
+// What the fields say, in the words of the drawing.
+fn jobs_in_fields(tab: BrowserTab) -> List<Text> {
+  List.filled_by(tab.count(css(".job-type")), at => {
+    job = "Job {at + 1}"
+    (since, until) = (tab.value("{job} from"), tab.value("{job} until"))
+    "{tab.value(job)} {since}–{if until == "" { "now" } else { until }}"
+  })
+}
+
+fn make_random_edit(tab: BrowserTab, edit rng: random.Rng) {
+  count = tab.count(css(".job-type"))
+  number = 1 + rng.below(count)
+  typed = ["teach", "lawy", "found", "pharm"][rng.below(4)]
+  (since, until) = ("{2000 + rng.below(9)}", ["", "2020", "2025"][rng.below(3)])
+  match rng.below(5) {
+    0 => pick(tab, "Job {number}", typed)
+    1 => tab.type("Job {number} from", since)
+    2 => tab.type("Job {number} until", until)
+    3 if count > 1 => tab.click("Remove job {number}")
+    else => {
+      tab.click("Add a job")
+      fill_job(tab, count + 1, typed, since, until)
+    }
+  }
+}
+
+test "after any edits, the drawing has just the jobs that the fields do" with scenarios, test_tabs {
+  set_time_limit(2m)
+  var rng = random.new(each(0..3))
+  play(() => {
+    add_job_types()
+    tab = nurse_turned_analyst("ann").client.open_tab("/career")
+    for _ in 0..12 {
+      make_random_edit(tab, edit rng)
+      expect tab.texts(css(".timeline p")) == jobs_in_fields(tab)
+    }
   })
 }
