@@ -47,7 +47,7 @@ view JobFields(edit job: Draft<JobEntry>, number: Int, types: List<ListedType>, 
         <combobox.SelectField
           value={edit @job.type_id}
           options={job_choices.matching(types.filter(it => not it.is_retired), @typed)}
-          saved={job_choices.with_id(types, @job.type_id.text())}
+          saved={job_choices.with_id(types, @job.type_id.value() else "")}
           mode={:auto_highlight}
           on.search={@typed = value}
           aria-label="Job {number}"

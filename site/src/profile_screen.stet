@@ -77,7 +77,7 @@ view ProfileForm(saved: Profile, types: List<ListedType>) {
 
 // Returns none for a job that hasn't been filled in yet.
 fn stop_for(job: Draft<JobEntry>, types: [ListedType]) -> Stop? {
-  job_type = try job_choices.with_id(types, job.type_id.text())
+  job_type = try job_choices.with_id(types, try job.type_id.value())
   Stop { name: job_type.label, since: try job.since.value(), until: job.until.value() }
 }
 
