@@ -167,3 +167,27 @@ test "after any edits, the drawing has just the jobs that the fields do" with sc
     }
   })
 }
+
+test "an unsaved career is still there after a look at the contact details"
+    with scenarios, test_tabs {
+  play(() => {
+    add_job_types()
+    tab = joined("ann").open_tab("/career")
+    fill_job(tab, 1, "teach", "2007", "2012")
+    fill_job(tab, 2, "train", "2012", "2017")
+    tab.click("Add a job")
+    fill_job(tab, 3, "ux des", "2017", "")
+    tab.click("contact details")
+    tab.back()
+    expect jobs_in_fields(tab) == ["Teacher 2007–2012", "Trainer 2012–2017", "UX designer 2017–now"]
+  })
+}
+
+test "a job type that's typed in full isn't reported as lost text" with scenarios, test_tabs {
+  play(() => {
+    add_job_types()
+    tab = joined("ann").open_tab("/career")
+    pick(tab, "Job 1", "nurse")
+    expect tab.value("Job 1") == "Nurse" and not tab.screen().contains("may not have been saved")
+  })
+}
