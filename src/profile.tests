@@ -191,3 +191,44 @@ test "a job type that's typed in full isn't reported as lost text" with scenario
     expect tab.value("Job 1") == "Nurse" and not tab.screen().contains("may not have been saved")
   })
 }
+
+type Interruption = reload | link_and_back | link_and_link | closed_tab
+
+// Returns the tab in which the person is at their career again.
+fn interrupt(member: TestClient, tab: BrowserTab, interruption: Interruption) -> BrowserTab {
+  match interruption {
+    :reload => tab.reload()
+    :link_and_back => {
+      tab.click("Conversations")
+      tab.back()
+    }
+    :link_and_link => {
+      tab.click("Find")
+      tab.click(css("nav a[href='/career']"))
+    }
+    :closed_tab => {
+      tab.close()
+      return member.open_tab("/career")
+    }
+  }
+
+  tab
+}
+
+test "any unsaved edits outlast any way of leaving the form" with scenarios, test_tabs {
+  set_time_limit(2m)
+  interruption = each(Interruption.all)
+  var rng = random.new(Int(interruption))
+  play(() => {
+    add_job_types()
+    ann = nurse_turned_analyst("ann").client
+    tab = ann.open_tab("/career")
+    for _ in 0..8 { make_random_edit(tab, edit rng) }
+    tab.type("Introduction", "Ask me about night shifts.")
+    entered = jobs_in_fields(tab)
+
+    later = interrupt(ann, tab, interruption)
+    expect jobs_in_fields(later) == entered and later.texts(css(".timeline p")) == entered
+    expect later.value("Introduction") == "Ask me about night shifts."
+  })
+}
