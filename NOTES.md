@@ -49,6 +49,8 @@ Careers:
   twice in a row, since that would count as a step.
 - A career has 2 to 20 jobs, and no year in the future. Jobs may overlap or leave gaps. Of two that
   start in the same year, the one that's listed first came first.
+- A career that I haven't saved stays on my device until I save or discard it, even if I sign out.
+  Only my account is shown it.
 - A mentor who made a move twice is shown once, by the shorter route, or else the more recent one.
 - Mentors who tie on both steps and year are in the order that they joined. Someone who was invited
   counts from their invitation.

@@ -1,4 +1,5 @@
 // Where someone becomes a mentor, and later keeps their career up to date.
+import drafts
 import editing { Draft }
 import widgets/toasts
 import ../../share/stops { Stop }
@@ -52,6 +53,8 @@ view ProfileForm(saved: Profile, types: List<ListedType>) {
     }
   >
     <div class="stack">
+      // A page keeps typed text by itself, but not added rows or what a picker holds.
+      <drafts.Autosave name="career"/>
       <div class="card stack">
         <hgroup>
           <h2>"Your jobs"</h2>
