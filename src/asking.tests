@@ -104,3 +104,17 @@ test "if the last place goes while a member writes, they're told, and keep their
     expect tab.value("Your message") == "Was it worth it?"
   })
 }
+
+test "a stray click beside the dialog doesn't lose a member's message" with scenarios, test_tabs {
+  play(() => {
+    add_job_types()
+    _ = nurse_turned_analyst("mia")
+    tab = open_search(joined("ann"), "Nurse", "Data analyst")
+    tab.click("Ask mia")
+    tab.type("Your message", "Was it worth it?")
+    tab.point_at(css("dialog"), -20.0, -20.0)
+    tab.pointer_down()
+    tab.pointer_up()
+    expect tab.count(css("textarea")) == 1 and tab.value(css("textarea")) == "Was it worth it?"
+  })
+}
