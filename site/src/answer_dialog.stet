@@ -1,7 +1,7 @@
 // Where a mentor accepts or declines a request, with a reply if they like.
-import widgets/dialog
 import ../../src/conversations { Conversation }
 import ../../src/requests
+import ./form_dialog { FormDialog }
 
 pub data Answering { conversation: Conversation, is_accepting: Bool }
 
@@ -9,7 +9,7 @@ pub view AnswerDialog(answering: Answering, on.close) {
   live id = answering.conversation.id
   live verb = if answering.is_accepting { "Accept" } else { "Decline" }
 
-  <dialog.Dialog aria-label="Answer a request" on.close={on.close()}>
+  <FormDialog label="Answer a request" on.close={on.close()}>
     <form
       key={@id}
       on.submit={
@@ -36,5 +36,5 @@ pub view AnswerDialog(answering: Answering, on.close) {
         <button class="primary">"{@verb} request"</button>
       </footer>
     </form>
-  </dialog.Dialog>
+  </FormDialog>
 }

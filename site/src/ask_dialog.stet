@@ -1,11 +1,11 @@
 // Where a member writes to a mentor to ask for a conversation.
-import widgets/dialog
 import widgets/toasts
 import ../../src/asking
 import ../../src/search { FoundMentor }
+import ./form_dialog { FormDialog }
 
 pub view AskDialog(mentor: FoundMentor, from: Str, to: Str, on.close) {
-  <dialog.Dialog aria-label="Ask for a conversation" on.close={on.close()}>
+  <FormDialog label="Ask for a conversation" on.close={on.close()}>
     <form
       key={mentor.id}
       on.submit={
@@ -34,5 +34,5 @@ pub view AskDialog(mentor: FoundMentor, from: Str, to: Str, on.close) {
         <button class="primary">"Send request"</button>
       </footer>
     </form>
-  </dialog.Dialog>
+  </FormDialog>
 }

@@ -1,12 +1,12 @@
 // Where a coordinator adds a job type, or renames one.
 import editing { Draft }
-import widgets/dialog
 import widgets/toasts
 import ../../src/job_types { ListedType }
+import ./form_dialog { FormDialog }
 import ./layout { Field }
 
 pub view NewTypeDialog(name: Str, on.close) {
-  <dialog.Dialog aria-label="Add a job type" on.close={on.close()}>
+  <FormDialog label="Add a job type" on.close={on.close()}>
     <form
       key={name}
       on.submit={
@@ -24,13 +24,13 @@ pub view NewTypeDialog(name: Str, on.close) {
         <button class="primary">"Add"</button>
       </footer>
     </form>
-  </dialog.Dialog>
+  </FormDialog>
 }
 
 pub view RenameDialog(job_type: ListedType, on.close) {
   var draft = Draft.of(job_types.Naming { name: job_type.name, field: job_type.field })
 
-  <dialog.Dialog aria-label="Rename a job type" on.close={on.close()}>
+  <FormDialog label="Rename a job type" on.close={on.close()}>
     <form
       edits={edit @draft}
       key={job_type.id}
@@ -54,5 +54,5 @@ pub view RenameDialog(job_type: ListedType, on.close) {
         <button class="primary">"Save"</button>
       </footer>
     </form>
-  </dialog.Dialog>
+  </FormDialog>
 }

@@ -6,6 +6,7 @@ import widgets/menus { Menu, MenuItem }
 import widgets/toasts
 import ../../src/people { Person }
 import ../../src/roles { Role }
+import ./form_dialog { FormDialog }
 import ./layout { Field, Shell }
 
 const columns = [
@@ -82,7 +83,7 @@ view PersonMenu(person: Person) {
 }
 
 view InviteDialog(on.close) {
-  <dialog.Dialog aria-label="New invitation" on.close={on.close()}>
+  <FormDialog label="New invitation" on.close={on.close()}>
     <form
       on.submit={
         await Server.people.invite(form)
@@ -105,5 +106,5 @@ view InviteDialog(on.close) {
         <button class="primary">"Invite"</button>
       </footer>
     </form>
-  </dialog.Dialog>
+  </FormDialog>
 }

@@ -1,11 +1,11 @@
 // Where a mentor asks the coordinator for a job type that's missing.
-import widgets/dialog
 import widgets/toasts
 import ../../src/suggestions
+import ./form_dialog { FormDialog }
 import ./layout { Field }
 
 pub view SuggestDialog(on.close) {
-  <dialog.Dialog aria-label="New suggestion" on.close={on.close()}>
+  <FormDialog label="New suggestion" on.close={on.close()}>
     <form
       on.submit={
         await Server.suggestions.suggest(form)
@@ -23,5 +23,5 @@ pub view SuggestDialog(on.close) {
         <button class="primary">"Suggest"</button>
       </footer>
     </form>
-  </dialog.Dialog>
+  </FormDialog>
 }
