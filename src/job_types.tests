@@ -64,3 +64,19 @@ test "a member reads the list, but can't change it" with scenarios {
     expect ann.send(Server.job_types.list()).map(it => it.name) == ["Nurse"]
   })
 }
+
+test "a renaming goes on when someone else's new type moves its row to the next page"
+    with scenarios, test_tabs {
+  play(() => {
+    admin = signed_in("admin")
+    admin.send(Server.job_types.add_common())
+    tab = invited("cora", :coordinator).0.open_tab("/job-types")
+    expect tab.texts(css(".type-name")).last() == "Account manager"
+    tab.click("Rename Account manager")
+    tab.type("Name", "Client manager")
+    _ = admin.send(Server.job_types.add(Naming { name: "Actor", field: "Arts" }))
+    scenarios.wait(5s)
+    tab.click("Save")
+    expect admin.send(Server.job_types.list()).any(it => it.name == "Client manager")
+  })
+}
