@@ -23,6 +23,9 @@ view JobTypesScreen() at "/job-types" in Shell {
   // While a type is being added, this is the name that its form starts with.
   var adding: Text? = none
 
+  // The dialog isn't part of a row, since someone else's change can move that to another page.
+  var renaming_id: Text? = none
+
   <title>"Job types"</title>
   <header>
     <hgroup>
@@ -47,13 +50,16 @@ view JobTypesScreen() at "/job-types" in Shell {
       view cell(job_type, field) {
         match field {
           "name" => <TypeName job_type={job_type}/>
-          "actions" => <TypeActions job_type={job_type}/>
+          "actions" => <TypeActions job_type={job_type} on.rename={@renaming_id = job_type.id}/>
           else => "{@table.cell_text(job_type, field)}"
         }
       }
     </DataTable>
   }
   if @adding is some(name) { <NewTypeDialog name={name} on.close={@adding = none}/> }
+  if @types.first_where(it => it.id == @renaming_id) is some(job_type) {
+    <RenameDialog job_type={job_type} on.close={@renaming_id = none}/>
+  }
   <datalist id="fields">
     for field in Set.of(@types.map(it => Text(it.field))) { <option value={field}></option> }
   </datalist>
@@ -73,11 +79,10 @@ view TypeName(job_type: ListedType) {
   if job_type.is_retired { " " <span class="badge">"Retired"</span> }
 }
 
-view TypeActions(job_type: ListedType) {
+view TypeActions(job_type: ListedType, on.rename) {
   live verb = if job_type.is_retired { "Restore" } else { "Retire" }
-  var is_renaming = false
 
-  <button class="ghost small" aria-label="Rename {job_type.name}" on.click={@is_renaming = true}>
+  <button class="ghost small" aria-label="Rename {job_type.name}" on.click={on.rename()}>
     "Rename"
   </button>
   <button
@@ -87,9 +92,6 @@ view TypeActions(job_type: ListedType) {
   >
     {@verb}
   </button>
-  if @is_renaming {
-    <RenameDialog job_type={job_type} on.close={@is_renaming = false}/>
-  }
 }
 
 view Suggestions(names: List<Text>, on.add: Text) {
