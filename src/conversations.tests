@@ -1,8 +1,8 @@
 import calls { Edit }
 import test_tabs { css }
 import server/scenarios { TestClient, becomes_true, kill, start }
-import ./account { joined }
-import ./association { add_job_types, ask_call, nurse_turned_analyst }
+import ./account { joined, signed_in }
+import ./association { add_job_types, ask_call, edit_profile, nurse_turned_analyst, type_id }
 import ./main { play }
 import ./requests
 
@@ -109,5 +109,22 @@ test "a mentor who has asked another has a tab for each part" with scenarios, te
     expect tab.texts(css("h3")) == ["max"]
     tab.click("People who asked me")
     expect tab.is_visible("Nobody has asked you yet.") and tab.count(css("h3")) == 0
+  })
+}
+
+test "a request's link names both its jobs, even once one is retired and unused"
+    with scenarios, test_tabs {
+  play(() => {
+    add_job_types()
+    (mia, ann) = (nurse_turned_analyst("mia"), joined("ann"))
+    _ = ann.send(ask_call(mia))
+    edit_profile(mia.client, it => { it.is_listed = false })
+    retired = type_id(ann, each("Nurse", "Data analyst"))
+    signed_in("admin").send(Server.job_types.set_retired(retired, true))
+
+    tab = ann.open_tab("/conversations")
+    tab.click("Nurse → Data analyst")
+    expect tab.value("Where I am now") == "Nurse"
+    expect tab.value("Where I hope to go") == "Data analyst"
   })
 }

@@ -232,3 +232,15 @@ test "any unsaved edits outlast any way of leaving the form" with scenarios, tes
     expect later.value("Introduction") == "Ask me about night shifts."
   })
 }
+
+test "a mentor who replaces a retired type by mistake can pick it again" with scenarios, test_tabs {
+  play(() => {
+    add_job_types()
+    ann = nurse_turned_analyst("ann").client
+    signed_in("admin").send(Server.job_types.set_retired(type_id(ann, "Nurse"), true))
+    tab = ann.open_tab("/career")
+    pick(tab, "Job 1", "teach")
+    pick(tab, "Job 1", "nurs")
+    expect tab.value("Job 1") == "Nurse"
+  })
+}
