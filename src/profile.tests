@@ -244,3 +244,33 @@ test "a mentor who replaces a retired type by mistake can pick it again" with sc
     expect tab.value("Job 1") == "Nurse"
   })
 }
+
+// Whether the server saves this career with one more job, which is then taken out again.
+fn can_add(member: TestClient, name: Str) -> Bool {
+  added = JobEntry { id: 99, type_id: type_id(member, name), since: 2026, until: none }
+  edit_profile(member, it => it.jobs.push(added)) catch refusal {
+    if refusal.kind is :invalid { return false }
+    fail refusal
+  }
+
+  edit_profile(member, it => it.jobs.retain(job => job != added))
+  true
+}
+
+test "the form offers just the job types that the server would save" with scenarios, test_tabs {
+  set_time_limit(2m)
+  play(() => {
+    add_job_types()
+    (ann, admin) = (nurse_turned_analyst("ann").client, signed_in("admin"))
+    for name in ["Nurse", "Doctor"] {
+      admin.send(Server.job_types.set_retired(type_id(ann, name), each(false, true)))
+    }
+
+    tab = ann.open_tab("/career")
+    tab.click("Add a job")
+    tab.type("Job 3", "health")
+    offered = tab.texts(css("[role=option]"))
+    in_health = ann.send(Server.job_types.list()).filter(it => it.field == "Health")
+    expect offered == in_health.map(it => Text(it.name)).filter(name => can_add(ann, name))
+  })
+}
