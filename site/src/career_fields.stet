@@ -8,8 +8,11 @@ import ../../src/profile { JobEntry }
 import ./job_choices
 import ./layout { Field }
 
-pub view CareerFields(edit jobs: Draft<List<JobEntry>>, types: List<ListedType>) {
+pub view CareerFields(edit jobs: Draft<List<JobEntry>>, saved: List<JobEntry>, types: List<ListedType>) {
   live ids = @jobs.map(job => job.id.value() else 0)
+
+  // A retired type may stay in a career that already has it.
+  live offered = types.filter(it => not it.is_retired or saved.any(job => job.type_id == it.id))
 
   <Sortable
     items={@ids}
@@ -27,6 +30,7 @@ pub view CareerFields(edit jobs: Draft<List<JobEntry>>, types: List<ListedType>)
           job={edit @jobs[at]}
           number={at + 1}
           types={types}
+          offered={@offered}
           on.remove={@jobs.retain(job => job.id.value() != id)}
         />
       }
@@ -37,7 +41,7 @@ pub view CareerFields(edit jobs: Draft<List<JobEntry>>, types: List<ListedType>)
   </button>
 }
 
-view JobFields(edit job: Draft<JobEntry>, number: Int, types: List<ListedType>, on.remove) {
+view JobFields(edit job: Draft<JobEntry>, number: Int, types: List<ListedType>, offered: List<ListedType>, on.remove) {
   var typed = ""
 
   <div class="job">
@@ -46,7 +50,7 @@ view JobFields(edit job: Draft<JobEntry>, number: Int, types: List<ListedType>, 
         "Job {number}"
         <combobox.SelectField
           value={edit @job.type_id}
-          options={job_choices.matching(types.filter(it => not it.is_retired), @typed)}
+          options={job_choices.matching(offered, @typed)}
           saved={job_choices.with_id(types, @job.type_id.value() else "")}
           mode={:auto_highlight}
           on.search={@typed = value}

@@ -10,7 +10,11 @@ import ./results { Results }
 view FindScreen(edit from: Text = "", edit to: Text = "") at "/" in Shell {
   live types = await Server.job_types.list()
   live found = await Server.search.mentors(@from, @to)
-  live searchable = @types.filter(it => not it.is_retired or it.mentor_count > 0)
+
+  // A link from an old request may name a retired type that no mentor has any more.
+  live searchable = @types.filter(it => {
+    not it.is_retired or it.mentor_count > 0 or it.id == @from or it.id == @to
+  })
 
   <title>"Find a mentor"</title>
   <header>

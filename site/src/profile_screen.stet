@@ -62,7 +62,7 @@ view ProfileForm(saved: Profile, types: List<ListedType>) {
             "Start with the earliest. Leave “Until” empty for a job that you still have."
           </p>
         </hgroup>
-        <CareerFields jobs={edit @draft.jobs} types={types}/>
+        <CareerFields jobs={edit @draft.jobs} saved={saved.jobs} types={types}/>
       </div>
       <MentoringFields profile={edit @draft}/>
       <div><button class="primary">"Save"</button></div>
