@@ -80,3 +80,13 @@ test "a renaming goes on when someone else's new type moves its row to the next 
     expect admin.send(Server.job_types.list()).any(it => it.name == "Client manager")
   })
 }
+
+test "a doubled space doesn't make a second type with the same name" with scenarios {
+  play(() => {
+    admin = signed_in("admin")
+    admin.send(Server.job_types.add_common())
+    again = Naming { name: "Data  analyst", field: "Technology" }
+    expect admin.send(Server.job_types.add(again)) fails e
+      and e.message == "“Data analyst” is already on the list."
+  })
+}
