@@ -73,7 +73,8 @@ fn save(edit db: State, id: Str, job_type: JobType) {
 }
 
 pub fn named(db: State, name: Str) -> (Text, JobType)? {
-  db.job_types.find(it => it.name, unicode.name_key(name))
+  key = unicode.name_key(name)
+  db.job_types.all().to_list().first_where(((_, saved)) => unicode.name_key(saved.name) == key)
 }
 
 // Trims the names for the type `id`, and refuses if another type has that name.

@@ -2,6 +2,7 @@
 // one of them. state.stet names them, and applies them to every change.
 import server/private_rows { Private }
 import server/saved_state { Tx }
+import ./labels
 import ./moves
 import ./roles { Role }
 import ./state { Mentor, Messages, Request, State }
@@ -25,6 +26,14 @@ pub fn types_by_coordinator(before: State, after: State, tx: Tx) -> Bool {
 
 pub fn no_type_deleted(before: State, after: State) -> Bool {
   after.job_types.all_changes(before.job_types, (_, _, saved) => saved is not none)
+}
+
+pub fn type_names_differ(before: State, after: State) -> Bool {
+  after.job_types.all_new_values(
+    before.job_types,
+    job_type => job_type.name,
+    name => after.job_types.count_by(it => it.name, labels.key(name)) == 1,
+  )
 }
 
 pub fn only_own_suggestions(before: State, after: State, tx: Tx) -> Bool {

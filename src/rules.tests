@@ -89,9 +89,12 @@ test "only a coordinator changes the job types, and nobody deletes one" {
 }
 
 test "the store refuses a second job type with one name, even if that's retired" {
-  (types, is_retired) = (sample_state().job_types, each(false, true))
-  expect types.has_conflict("new", JobType { name: "NURSE", field: "Health", is_retired })
-  expect not types.has_conflict("new", JobType { name: "Chef", field: "Work", is_retired })
+  (id, is_retired) = (each("new", "analyst"), each(false, true))
+  for name in ["NURSE", "nur\u{ad}se", "Chef"] {
+    added = JobType { name, field: "Health", is_retired }
+    broken = broken_by("cy", :coordinator, db => db.job_types.put(id, added))
+    expect if name == "Chef" { broken == "" } else { broken.contains("same name") }
+  }
 }
 
 test "a member only adds suggestions, in their own name" {

@@ -1,11 +1,11 @@
 // What the server saves. Rows are held in memory, and each change is synced to a log on disk before
 // the reply is sent. rules.stet has the rules that every change has to follow.
-import unicode
 import server/members
 import server/private_rows { Private }
 import server/saved_state
 import server/store
 import ./careers { Career }
+import ./labels
 import ./roles { Role }
 import ./rules
 
@@ -27,11 +27,13 @@ pub type Label = Text
 // `field` groups related types, as "Education" does teachers and lecturers.
 pub data JobType { name: Label, field: Label, is_retired: Bool = false }
 
+// A rule keeps the names apart. A unique index would stop the server from starting if an earlier
+// release had saved two that look alike.
 pub data JobTypeIndexes { name: store.Index<Text> }
 
 pub JobTypeIndexes is store.Indexes<Text, JobType> {
   fn add_keys(edit self, _id: Text, job_type: JobType) {
-    @name.add_unique(unicode.name_key(job_type.name))
+    @name.add(labels.key(job_type.name))
   }
 }
 
@@ -207,6 +209,8 @@ pub State is saved_state.Stored {
 
     types_stay = tx.keeps_rule("a job type is never deleted", rules.no_type_deleted(before, after))
     proved require types_stay
+
+    tx.guard_rule("no two job types have the same name", rules.type_names_differ(before, after))
 
     own_suggestions = tx.keeps_rule(
       "a member only adds suggestions, in their own name",
