@@ -62,6 +62,8 @@ Careers:
 - I can send five requests in any 24 hours, counting those that I withdrew.
 - A mentor is mailed when asked, and a member when answered. The mail has no message or contact
   details in it.
+- Two names of job types are the same if they differ only in case, spacing or invisible characters.
+  Accents count, and so do look-alike letters from another alphabet.
 - A retired job type can't be added to a career. It stays in those that have it, and can be searched
   for while a listed mentor has it.
 - The map draws the six shortest ways there. With no results, the twelve commonest moves from that

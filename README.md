@@ -35,7 +35,7 @@ The proofs are about the server. They trust Stet's store and sign-in, and say no
 The rules about changes don't cover rows that another release saved. The server tests those as it starts, for the limit on mentees, for missing messages and contact details, and for two open requests.
 
 ## What's checked as it runs
-The store refuses a second job type with one name. It also checks the proved rules again at each change.
+The store refuses to give a job type the same name as another. It also checks the proved rules again at each change.
 
 ## What's only tested
 Everything else: all that the page shows, the suggested moves and totals, retired types, the limit on suggestions, the mail, and accounts.

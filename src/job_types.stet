@@ -5,6 +5,7 @@ import unicode
 import server/backend { Staff, Tx, User }
 import ./access
 import ./common_jobs
+import ./labels
 import ./state { JobType, State }
 
 pub type Label = state.Label
@@ -34,7 +35,7 @@ export query list(user: User, db: State) -> List<ListedType> {
     mentor_count: db.mentors.count_by(it => it.job_type, id),
   })
 
-  listed.sorted_by(it => (unicode.name_key(it.field), unicode.name_key(it.name)))
+  listed.sorted_by(it => (labels.key(it.field), labels.key(it.name)))
 }
 
 export mutation add(_: Staff, edit db: State, edit tx: Tx, naming: Naming) -> Text {
@@ -48,7 +49,7 @@ export mutation add(_: Staff, edit db: State, edit tx: Tx, naming: Naming) -> Te
 export mutation add_common(_: Staff, edit db: State, edit tx: Tx) {
   for (field, names) in common_jobs.by_field {
     for name in names {
-      if named(db, name) is none { save(edit db, tx.new_id(), JobType { name, field }) }
+      if named(db, name).is_empty() { save(edit db, tx.new_id(), JobType { name, field }) }
     }
   }
 }
@@ -69,18 +70,23 @@ export mutation set_retired(staff: Staff, edit db: State, id: Text, is_retired: 
 // A suggestion is settled once the list has that name.
 fn save(edit db: State, id: Str, job_type: JobType) {
   db.job_types.put(id, job_type)
-  db.suggestions.remove(unicode.name_key(job_type.name))
+  for key in suggested_as(db, job_type.name) { db.suggestions.remove(key) }
 }
 
-pub fn named(db: State, name: Str) -> (Text, JobType)? {
-  key = unicode.name_key(name)
-  db.job_types.all().to_list().first_where(((_, saved)) => unicode.name_key(saved.name) == key)
+// Returns the keys of the suggestions that have this name, however they spell it.
+pub fn suggested_as(db: State, name: Str) -> List<Text> {
+  db.suggestions.all_with_key(it => it.name, labels.key(name)).keys()
+}
+
+// Only data from an earlier release can have more than one.
+pub fn named(db: State, name: Str) -> List<(Text, JobType)> {
+  db.job_types.all_with_key(it => it.name, labels.key(name)).to_list()
 }
 
 // Trims the names for the type `id`, and refuses if another type has that name.
 fn checked(db: State, id: Str, naming: Naming) -> Naming {
   name = trimmed(naming.name, "name")
-  if named(db, name) is some((other_id, other)) and other_id != id {
+  if named(db, name).first_where(((other_id, _)) => other_id != id) is some((_, other)) {
     fail calls.invalid("“{other.name}” is already on the list.", field: "name")
   }
 
@@ -88,5 +94,6 @@ fn checked(db: State, id: Str, naming: Naming) -> Naming {
 }
 
 pub fn trimmed(label: Label, form_field: Str) -> Label {
-  Label.of(unicode.trim(label)) else fail calls.invalid("Enter a name.", field: form_field)
+  if Label.of(unicode.trim(label)) is some(name) and labels.key(name) != "" { return name }
+  fail calls.invalid("Enter a name.", field: form_field)
 }

@@ -38,6 +38,13 @@ pub JobTypeIndexes is store.Indexes<Text, JobType> {
 }
 
 pub data Suggestion { name: Label, member_id: Text }
+pub data SuggestionIndexes { name: store.Index<Text> }
+
+pub SuggestionIndexes is store.Indexes<Text, Suggestion> {
+  fn add_keys(edit self, _key: Text, suggestion: Suggestion) {
+    @name.add(labels.key(suggestion.name))
+  }
+}
 
 // ## Mentors
 
@@ -139,9 +146,11 @@ pub type State {
   pub names: store.Table<Text, UserName> = store.Table(),
   pub contacts: store.Table<Text, Private<Contact>> = store.Table(),
   pub job_types: store.Table<Text, JobType, store.InMemory, JobTypeIndexes> = store.Table(),
-  pub suggestions: store.Table<Text, Suggestion> = store.Table(),  // by `unicode.name_key`
   pub mentors: store.Table<Text, Mentor, store.InMemory, MentorIndexes> = store.Table(),
   pub requests: store.Table<Text, Request, store.InMemory, RequestIndexes> = store.Table(),
+
+  // Each row's key is the `unicode.name_key` of its name.
+  pub suggestions: store.Table<Text, Suggestion, store.InMemory, SuggestionIndexes> = store.Table(),
 
   // Each row's key and owner are both the id of its request.
   pub messages: store.Table<Text, Private<Messages>> = store.Table(),

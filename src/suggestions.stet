@@ -12,10 +12,9 @@ export query list(_: Staff, db: State) -> List<Text> {
 }
 
 export mutation suggest(edit db: State, edit tx: Tx, name: Label) {
-  key = unicode.name_key(name)
-  if db.suggestions.has(key) { return }
+  if not job_types.suggested_as(db, name).is_empty() { return }
 
-  if job_types.named(db, name) is some((_, known)) {
+  if job_types.named(db, name).first() is some((_, known)) {
     reason = if known.is_retired { "has been retired" } else { "is already on the list" }
     fail calls.invalid("“{known.name}” {reason}.", field: "name")
   }
@@ -25,7 +24,7 @@ export mutation suggest(edit db: State, edit tx: Tx, name: Label) {
     fail calls.invalid("You already have {waiting} suggestions waiting for the coordinator.")
   }
 
-  db.suggestions.insert(key, Suggestion {
+  db.suggestions.insert(unicode.name_key(name), Suggestion {
     name: job_types.trimmed(name, "name"),
     member_id: tx.user_id,
   })
