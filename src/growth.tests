@@ -1,0 +1,55 @@
+// Every open page's queries run again after each save, so one that's slow for one member holds up
+// everyone. These call the queries directly, on far more rows than a scene could make.
+import tasks
+import server/backend { fake_user }
+import server/private_rows { Private }
+import ./careers { Job }
+import ./search
+import ./state { JobType, Mentor, Messages, Request, State }
+
+const size = 6_000
+
+// Everyone is a mentor who made the same move. The first has asked each of the others and been
+// asked by them, which takes a few years at five requests a day.
+fn large_association() -> State {
+  var db = State {}
+  for name in ["nurse", "analyst"] { db.job_types.insert(name, JobType { name, field: "Work" }) }
+  career: List<Job> = [
+    Job { type_id: "nurse", since: 2010 },
+    Job { type_id: "analyst", since: 2018 },
+  ]
+  for number in 0..=size {
+    id = "{number}"
+    db.names.insert(id, "Mentor {number}")
+    db.mentors.insert(id, Mentor { introduction: "", career, places: 2, is_listed: true })
+    if number == 0 { continue }
+    add_old_request(edit db, "0", id)
+    add_old_request(edit db, id, "0")
+  }
+
+  db
+}
+
+fn add_old_request(edit db: State, member_id: Str, mentor_id: Str) {
+  (id, at) = ("{member_id} to {mentor_id}", Moment.epoch())
+  db.messages.insert(id, Private(id, Messages { question: "How?" }))
+  db.requests.insert(id, Request {
+    member_id,
+    mentor_id,
+    from: "nurse",
+    to: "analyst",
+    status: :withdrawn,
+    asked_at: at,
+    changed_at: at,
+  })
+}
+
+test "a search is quick for a member who has sent many requests" {
+  set_time_limit(2m)
+  db = large_association()
+  found = tasks.isolated(limits: tasks.Limits { cpu: :total(2s) }, () => {
+    search.mentors(fake_user("0"), db, Moment.epoch(), "nurse", "analyst").size
+  })
+
+  expect found == size
+}
