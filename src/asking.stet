@@ -26,8 +26,7 @@ pub fn standing(db: State, user: User, now: Moment, mentor_id: Str, mentor: Ment
   claim (result is :may_ask)
     == (db.mentee_count(mentor_id) < mentor.places and is_free_to_ask(db, user.id, mentor_id, now))
 
-  for (_, request) in access.sent_requests(db, user) {
-    if request.mentor_id != mentor_id { continue }
+  for (_, request) in access.requests_sent_to(db, user, mentor_id) {
     if request.status is :waiting { return :waiting }
     if request.status is :accepted { return :accepted }
 

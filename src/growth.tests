@@ -60,19 +60,21 @@ test "a search is quick for a member who has sent many requests" {
 // These are a member's queries that go through mentors or requests.
 type Query = conversations | waiting_count | ideas | job_types | search
 
+fn run(query: Query, db: State) {
+  user = fake_user("0")
+  match query {
+    :conversations => _ = conversations.mine(user, db)
+    :waiting_count => _ = conversations.waiting_count(user, db)
+    :ideas => _ = ideas.near(user, db, "", "")
+    :job_types => _ = job_types.list(user, db)
+    :search => _ = search.mentors(user, db, Moment.epoch(), "nurse", "analyst")
+  }
+}
+
 // A test counts CPU time in steps, so this doesn't depend on the machine. The limit is enough to
 // read each row many times, but not to read each request for each mentor.
 test "no query's work grows faster than the rows that there are" {
   set_time_limit(2m)
   (db, query) = (large_association(), each(Query.all))
-  tasks.isolated(limits: tasks.Limits { cpu: :total(500ms) }, () => {
-    user = fake_user("0")
-    match query {
-      :conversations => _ = conversations.mine(user, db)
-      :waiting_count => _ = conversations.waiting_count(user, db)
-      :ideas => _ = ideas.near(user, db, "", "")
-      :job_types => _ = job_types.list(user, db)
-      :search => _ = search.mentors(user, db, Moment.epoch(), "nurse", "analyst")
-    }
-  })
+  expect tasks.isolated(limits: tasks.Limits { cpu: :total(500ms) }, () => run(query, db)) succeeds
 }

@@ -95,6 +95,7 @@ pub data RequestIndexes {
   member: store.Index<Text>,
   mentor: store.Index<Text>,
   accepted_by: store.Index<Text>,
+  pair: store.Index<(Text, Text)>,
   open_pair: store.Index<(Text, Text)>,
 }
 
@@ -104,6 +105,7 @@ pub RequestIndexes is store.Indexes<Text, Request> {
     claim gains_only(old @member, @member, request.member_id, true)
     claim gains_only(old @mentor, @mentor, request.mentor_id, true)
     claim gains_only(old @accepted_by, @accepted_by, request.mentor_id, request.status is :accepted)
+    claim gains_only(old @pair, @pair, (request.member_id, request.mentor_id), true)
     claim gains_only(
       old @open_pair,
       @open_pair,
@@ -113,6 +115,7 @@ pub RequestIndexes is store.Indexes<Text, Request> {
 
     @member.add(request.member_id)
     @mentor.add(request.mentor_id)
+    @pair.add((request.member_id, request.mentor_id))
     if request.status is :accepted { @accepted_by.add(request.mentor_id) }
     if request.is_open() {
       @open_pair.add_unique((request.member_id, request.mentor_id))
