@@ -21,3 +21,11 @@ test "a contact email has to be an address" with scenarios {
       and e.message == "That isn't an email address."
   })
 }
+
+test "a member whose sign-in address has a slash can save a phone number" with scenarios {
+  play(() => {
+    change = Edit.of(ContactDetails {}, ContactDetails { phone: "555 0100" })
+    expect joined("ann/sales").send(Server.contacts.save(change))
+      == ContactDetails { email: "ann/sales@example.com", phone: "555 0100" }
+  })
+}
