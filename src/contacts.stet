@@ -22,13 +22,27 @@ export mutation save(
   edit tx: Tx,
   change: Edit<ContactDetails>,
 ) -> ContactDetails {
-  typed = change.over(mine(user, db))
-  address = if typed.email.is_blank() { sign_in_address(tx) } else { typed.email }
-  if Email.read(address) is none { fail calls.invalid("That isn't an email address.") }
-
-  contact = Contact { email: address, phone: typed.phone, note: typed.note }
+  contact = checked(change.over(mine(user, db)), sign_in_address(tx))
   db.contacts.put(tx.user_id, Private(tx.user_id, contact))
   details_of(contact)
+}
+
+fn checked(typed: ContactDetails, own_address: ContactLine) -> Contact {
+  // Whatever address someone signs in with, they don't need another to save their details.
+  claim if typed.email.is_blank() or typed.email == own_address {
+    succeeds and result.email == own_address
+  }
+
+  // Nothing that they typed is replaced, so a work address isn't shared in place of a private one.
+  claim if succeeds {
+    (result.phone, result.note) == (typed.phone, typed.note)
+      and (typed.email.is_blank() or result.email == typed.email)
+  }
+
+  address = if typed.email.is_blank() { own_address } else { typed.email }
+  if Email.read(address) is none { fail calls.invalid("That isn't an email address.") }
+
+  Contact { email: address, phone: typed.phone, note: typed.note }
 }
 
 // Makes sure that the caller can be reached, before they become one side of a conversation.
