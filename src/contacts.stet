@@ -40,7 +40,9 @@ fn checked(typed: ContactDetails, own_address: ContactLine) -> Contact {
   }
 
   address = if typed.email.is_blank() { own_address } else { typed.email }
-  if Email.read(address) is none { fail calls.invalid("That isn't an email address.") }
+  if address != own_address and Email.read(address) is none {
+    fail calls.invalid("That isn't an email address.")
+  }
 
   Contact { email: address, phone: typed.phone, note: typed.note }
 }
