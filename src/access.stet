@@ -64,11 +64,15 @@ pub fn sent_requests(db: State, user: User) -> List<(Text, Request)> {
 
 pub fn requests_sent_to(db: State, user: User, mentor_id: Str) -> List<(Text, Request)> {
   claim every (id, request) in result {
-    db.requests.row(id) == request and request.member_id == user.id and request.mentor_id == mentor_id
+    db.requests.row(id) == request
+      and request.member_id == user.id
+      and request.mentor_id == mentor_id
   }
 
   claim every id: Text {
-    if db.requests.row(id) is some(saved) and saved.member_id == user.id and saved.mentor_id == mentor_id {
+    if db.requests.row(id) is some(saved)
+        and saved.member_id == user.id
+        and saved.mentor_id == mentor_id {
       result.has((id, saved))
     }
   }

@@ -32,9 +32,7 @@ pub data JobType { name: Label, field: Label, is_retired: Bool = false }
 pub data JobTypeIndexes { name: store.Index<Text> }
 
 pub JobTypeIndexes is store.Indexes<Text, JobType> {
-  fn add_keys(edit self, _id: Text, job_type: JobType) {
-    @name.add(labels.key(job_type.name))
-  }
+  fn add_keys(edit self, _id: Text, job_type: JobType) { @name.add(labels.key(job_type.name)) }
 }
 
 pub data Suggestion { name: Label, member_id: Text }

@@ -8,7 +8,11 @@ import ../../src/profile { JobEntry }
 import ./job_choices
 import ./layout { Field }
 
-pub view CareerFields(edit jobs: Draft<List<JobEntry>>, saved: List<JobEntry>, types: List<ListedType>) {
+pub view CareerFields(
+  edit jobs: Draft<List<JobEntry>>,
+  saved: List<JobEntry>,
+  types: List<ListedType>,
+) {
   live ids = @jobs.map(job => job.id.value() else 0)
 
   // A retired type may stay in a career that already has it.
@@ -41,7 +45,13 @@ pub view CareerFields(edit jobs: Draft<List<JobEntry>>, saved: List<JobEntry>, t
   </button>
 }
 
-view JobFields(edit job: Draft<JobEntry>, number: Int, types: List<ListedType>, offered: List<ListedType>, on.remove) {
+view JobFields(
+  edit job: Draft<JobEntry>,
+  number: Int,
+  types: List<ListedType>,
+  offered: List<ListedType>,
+  on.remove,
+) {
   var typed = ""
 
   <div class="job">
