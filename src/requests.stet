@@ -7,27 +7,45 @@ import ./access
 import ./asking
 import ./contacts
 import ./request_mail
-import ./state { Messages, Request, State, Status }
+import ./state { Messages, Question, Request, State, Status }
 
 pub type Reply = state.Reply
 
 export mutation accept(user: User, edit db: State, edit tx: Tx, id: Text, reply: Reply) {
+  claim if succeeds {
+    db.requests.row(id)?.status == :accepted and has_reply(db, id, reply)
+  }
+
   change_status(edit db, tx, id, :accepted)
   contacts.fill_in_if_missing(edit db, tx)
   send_reply(edit db, edit tx, user, id, reply)
 }
 
 export mutation decline(user: User, edit db: State, edit tx: Tx, id: Text, reply: Reply) {
+  claim if succeeds {
+    db.requests.row(id)?.status == :declined and has_reply(db, id, reply)
+  }
+
   change_status(edit db, tx, id, :declined)
   send_reply(edit db, edit tx, user, id, reply)
 }
 
 export mutation withdraw(edit db: State, edit tx: Tx, id: Text) {
+  claim if succeeds { db.requests.row(id)?.status == :withdrawn }
+
   change_status(edit db, tx, id, :withdrawn)
 }
 
 export mutation finish(edit db: State, edit tx: Tx, id: Text) {
+  claim if succeeds { db.requests.row(id)?.status == :finished }
+
   change_status(edit db, tx, id, :finished)
+}
+
+spec fn has_reply(db: State, id: Str, reply: Reply) -> Bool {
+  any question: Question {
+    db.messages.row(id) == Private(id, Messages { question, reply })
+  }
 }
 
 fn change_status(edit db: State, tx: Tx, id: Str, status: Status) {
