@@ -9,6 +9,8 @@ limits src/main.stet
   may edit ($DATA or data) including $MORE_DATA
   // A change that called this would be let off the proofs of the store's rules.
   nobody may use saved_state.Tx.skip_proof
+  // An account has its sign-in address, which is often its owner's contact email too.
+  only src/contacts, src/request_mail, deps/server may use server/members.Members.get
 
 // The sites that the page may load from or send to. It checks each address against this as it runs (stet doc NEEDS, Pages).
 limits site
