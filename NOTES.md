@@ -9,6 +9,20 @@
 - **When did a move happen?** We take the year in which the mentor started the second job.
 - **When does someone stop being a mentee?** The brief doesn't say. Here either person can finish
   the mentoring, which frees the place.
+- **How does a mentor know who is asking?** They see only a name, which its owner can change to
+  anything, even another member's. So a stranger could be accepted as a colleague, and get their
+  contact details. The alternative is that only an admin sets names, or that a request shows the
+  member's confirmed address.
+- **Should replies be compressed?** They are, as a search that finds 1,000 mentors is 900 KB. But
+  someone who has asked a mentor, and can also watch that mentor's network, could test guesses at a
+  mentee's phone number: a right guess, saved as their own name, makes the reply a few bytes
+  shorter. To rule that out, remove `compression.Gzipped()` from src/main.stet.
+- **May a coordinator rename a type that's in use?** They may, to anything, and it changes what every
+  career with that job says. The alternative is to allow only retiring it.
+- **Does a side job count as a step?** It does, since jobs go by their first years. Someone who
+  freelanced for a year while teaching, and later left teaching for design, took two steps.
+- **Should requests expire, or be erased?** One waits until it's answered or withdrawn, and its
+  messages are kept for good, even once an account is disabled.
 
 ## Rules that must always hold
 Who may see and do what:
@@ -54,12 +68,16 @@ Careers:
 - A mentor who made a move twice is shown once, by the shorter route, or else the more recent one.
 - Mentors who tie on both steps and year are in the order that they joined. Someone who was invited
   counts from their invitation.
-- I never find myself. A mentor with no free place keeps their rank.
+- I never find myself, so "No mentor has made that move yet" leaves out me and anyone on a break.
+- A mentor with no free place keeps their rank.
 - A waiting request holds no place. It can still be accepted once a place is free.
 - A mentor states 1 to 20 mentees, and can't go below the number that they have now.
 - A mentor who takes a break is hidden from searches, keeps their mentees, and can still answer.
 - After a decline, I wait 30 days before asking that mentor again.
 - I can send five requests in any 24 hours, counting those that I withdrew.
+- My contact email can always be the address that I sign in with. Any other has to be plain ASCII,
+  with none of `% ! / ?`.
+- Escape, or a click beside a dialog, asks before it discards what I've typed there. Cancel doesn't.
 - A mentor is mailed when asked, and a member when answered. The mail has no message or contact
   details in it.
 - Two names of job types are the same if they differ only in case, spacing or invisible characters.

@@ -17,7 +17,7 @@ Admins can demote or disable each other, and they see the address that each pers
 The proofs are about the server. They trust Stet's store and sign-in, and say nothing of a call that panics.
 
 - **A search** (src/search.stet, src/moves.stet) for two different jobs gives just the listed mentors, other than the caller, who have the first before the second. Each is there once, by their shortest route, with their own id, name, career, steps, year and free places. Fewer steps rank first, then more recent moves, and then lower ids. That ids follow the order of joining is only tested.
-- **A career** (src/careers.stet, src/profile.stet) has 2 to 20 jobs in order of their first years. None ends before it starts, and no type comes twice in a row. The check on a form keeps the jobs as they were entered, and refuses a year after the present one. Working out that year, and saving the checked career, are only tested.
+- **A career** (src/careers.stet, src/profile.stet) has 2 to 20 jobs in order of their first years. None ends before it starts, and no type comes twice in a row. The check on a form keeps the jobs as they were entered, and refuses a year after the present one. Working out that year, and saving the checked career and the stated number of mentees, are only tested.
 - **No change that the server saves** (src/rules.stet):
   - gives a mentor more mentees than they stated, counting their accepted requests and no others;
   - makes a request in another's name, to oneself, to a mentor who is on a break or full, from a job to the same job, or about a move that the mentor didn't make;
@@ -27,12 +27,18 @@ The proofs are about the server. They trust Stet's store and sign-in, and say no
   - leaves a request without its messages, or an accepted one without both people's contact details;
   - alters another person's career, number of mentees or contact details;
   - puts a job type that isn't on the list into a career, deletes a type, or lets a member change one.
-- **A request is saved exactly when it's fair** (src/asking.stet): it keeps those rules, that mentor hasn't declined the member in 30 days, and the member has sent fewer than five in 24 hours. The step that changes its status refuses nothing that the right person may do (src/requests.stet). That each button's mutation passes the right status, and saves the reply that was typed, is only tested.
+- **A request is saved exactly when it's fair** (src/asking.stet): it keeps those rules, that mentor hasn't declined the member in 30 days, and the member has sent fewer than five in 24 hours. The step that changes its status refuses nothing that the right person may do (src/requests.stet). Accepting, declining, withdrawing and finishing each save that status, and an answer saves the reply that was sent.
+- **The check on contact details** (src/contacts.stet) keeps them as they were typed, puts the sign-in address in place of a blank email, and never refuses that address. Finding that address, and saving the details, are only tested.
 - **Disabling an account** (src/people.stet) hides that mentor and leaves them with no open request.
 - **A person's conversations** (src/conversations.stet) are all of their own requests and nobody else's, each with its own messages. An entry has contact details exactly when it's accepted, and they're the other person's. The entries' order, and that none is repeated, are only tested.
 - **No query gives away saved contact details or messages** that its caller may not see, even by a count, an order or a refusal (src/privacy.stet). That covers the ten queries that are given the app's tables, and a new one has to be added there. The only other is the list of accounts, which is proved to refuse all but admins. That nothing leaks by a mutation, a mail or a sign-in address, and that other members can't tell who asked whom, are only tested. Nothing checks how long a reply takes.
 
+The rules allow three things that no route does: an admin closing a request or hiding a mentor without disabling anyone, a mentor with no mentees deleting their career, and the removal of a name that's still in use. The last would make the queries that show that person panic.
+
 The rules about changes don't cover rows that another release saved. The server tests those as it starts, for the limit on mentees, for missing messages and contact details, and for two open requests.
+
+## What the compiler checks
+By package.stet, only src/contacts.stet and src/request_mail.stet can look up an account's address by its id, and Stet's dialog can be drawn only through `FormDialog`, which guards what's typed in it.
 
 ## What's checked as it runs
 The store refuses to give a job type the same name as another. It also checks the proved rules again at each change.
@@ -40,7 +46,7 @@ The store refuses to give a job type the same name as another. It also checks th
 ## What's only tested
 Everything else: all that the page shows, the suggested moves and totals, retired types, the limit on suggestions, the mail, and accounts.
 
-The tests include calls that race, lost replies, crashes and screens that are out of date. src/rules.tests breaks each rule on purpose, since one that allowed too much would still be proved. src/model.tests compares the running server with a plain list of requests. src/access.tests tries the routes as strangers would, and compares what they're sent when a phone number or a message differs.
+The tests include calls that race, lost replies, crashes and screens that are out of date. src/rules.tests breaks each rule on purpose, since one that allowed too much would still be proved. src/model.tests compares the running server with a plain list of requests. src/access.tests tries the routes as strangers would, and compares what they're sent when a phone number or a message differs. src/growth.tests limits the work that a member's queries do among 6,000 mentors.
 
 ## Finding your way
 - src/ is the server. Start with state.stet, rules.stet and access.stet, and then search.stet, asking.stet and requests.stet.
