@@ -38,7 +38,7 @@ The rules allow three things that no route does: an admin closing a request or h
 The rules about changes don't cover rows that another release saved. The server tests those as it starts, for the limit on mentees, for missing messages and contact details, and for two open requests.
 
 ## What the compiler checks
-By package.stet, only src/contacts.stet and src/request_mail.stet can look up an account's address by its id, and Stet's dialog can be drawn only through `FormDialog`, which guards what's typed in it.
+By package.stet, only src/contacts.stet and src/request_mail.stet can call `Members.get`, which gives an account's address, and Stet's dialog can be drawn only through `FormDialog`, which guards what's typed in it.
 
 ## What's checked as it runs
 The store refuses to give a job type the same name as another. It also checks the proved rules again at each change.
