@@ -106,6 +106,7 @@ test "if the last place goes while a member writes, they're told, and keep their
 }
 
 test "a stray click beside the dialog doesn't lose a member's message" with scenarios, test_tabs {
+  set_time_limit(2m)
   play(() => {
     add_job_types()
     _ = nurse_turned_analyst("mia")

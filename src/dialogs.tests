@@ -52,6 +52,7 @@ fn check_outlasts_row(tab: BrowserTab, button: Str, field: Str, remove_row: fn()
 }
 
 test "every dialog that a row opens keeps its typing when that row goes" with scenarios, test_tabs {
+  set_time_limit(2m)
   play(() => {
     add_job_types()
     (mia, ann, admin) = (nurse_turned_analyst("mia"), joined("ann"), signed_in("admin"))

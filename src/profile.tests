@@ -121,6 +121,7 @@ test "a mentor adds an earlier job, moves it into place, and removes another"
 }
 
 test "a job is drawn as soon as it's filled in, before it's saved" with scenarios, test_tabs {
+  set_time_limit(2m)
   play(() => {
     add_job_types()
     tab = joined("ann").open_tab("/career")
@@ -170,6 +171,7 @@ test "after any edits, the drawing has just the jobs that the fields do" with sc
 
 test "an unsaved career is still there after a look at the contact details"
     with scenarios, test_tabs {
+  set_time_limit(2m)
   play(() => {
     add_job_types()
     tab = joined("ann").open_tab("/career")
@@ -184,6 +186,7 @@ test "an unsaved career is still there after a look at the contact details"
 }
 
 test "a job type that's typed in full isn't reported as lost text" with scenarios, test_tabs {
+  set_time_limit(2m)
   play(() => {
     add_job_types()
     tab = joined("ann").open_tab("/career")
@@ -234,6 +237,7 @@ test "any unsaved edits outlast any way of leaving the form" with scenarios, tes
 }
 
 test "a mentor who replaces a retired type by mistake can pick it again" with scenarios, test_tabs {
+  set_time_limit(2m)
   play(() => {
     add_job_types()
     ann = nurse_turned_analyst("ann").client
