@@ -1,37 +1,25 @@
 # Notes
 
 ## Open questions for the owner
-- **Who counts as a member?** Anyone who confirms an email address can join. To admit only people
-  whom an admin invites, set `anyone_may_join` to false in share/joining.stet.
-- **May an admin see sign-in addresses?** They do, since they have to know whose account they're
-  changing. A person's contact email starts out as that address. Nothing else in anyone's contact
-  details is shown to an admin, and a coordinator sees none of it.
-- **When did a move happen?** We take the year in which the mentor started the second job.
-- **When does someone stop being a mentee?** The brief doesn't say. Here either person can finish
-  the mentoring, which frees the place.
-- **How does a mentor know who is asking?** They see only a name, which its owner can change to
-  anything, even another member's. So a stranger could be accepted as a colleague, and get their
-  contact details. The alternative is that only an admin sets names, or that a request shows the
-  member's confirmed address.
-- **Should replies be compressed?** They are, as a search that finds 1,000 mentors is 900 KB. But
-  someone who has asked a mentor, and can also watch that mentor's network, could test guesses at a
-  mentee's phone number: a right guess, saved as their own name, makes the reply a few bytes
-  shorter. To rule that out, remove `compression.Gzipped()` from src/main.stet.
-- **May a coordinator rename a type that's in use?** They may, to anything, and it changes what every
-  career with that job says. The alternative is to allow only retiring it.
-- **Does a side job count as a step?** It does, since jobs go by their first years. Someone who
-  freelanced for a year while teaching, and later left teaching for design, took two steps.
-- **Should requests expire, or be erased?** One waits until it's answered or withdrawn, and its
-  messages are kept for good, even once an account is disabled.
+None.
 
 ## Rules that must always hold
 Who may see and do what:
-- A **visitor** sees only the way to sign in or join.
+- A **visitor** sees only the way to sign in or join. Anyone with a confirmed address may join.
 - A **member** sees the job types, and the name, introduction, career and free places of each listed
   mentor. They ask mentors for a conversation, and see their own requests.
 - A **mentor** is any member who has entered a career. They answer the requests made to them.
-- A **coordinator** also keeps the job types, and sees totals, but nobody's requests.
-- An **admin** is a coordinator who also invites people, gives out roles and disables accounts.
+- A **coordinator** also keeps the job types, and sees totals, but nobody's requests or sign-in
+  address.
+- An **admin** is a coordinator who also invites people, confirms names, gives out roles and
+  disables accounts. They see everyone's sign-in address.
+- Only by disabling an account can an admin hide a mentor or close other people's requests, and then
+  only that person's.
+
+Names:
+- A name is shown as confirmed only if an admin confirmed or gave exactly that name for that account,
+  and it hasn't changed since.
+- Only an admin confirms a name, or takes that back. It may be anyone's, including their own.
 
 Matching:
 - A mentor matches only if they held the first job before the second, however many jobs lie between.
@@ -42,9 +30,11 @@ Privacy:
 - My contact details are shown to another person only while one of us has accepted the other as a
   mentee.
 - Only the two people in a request can see it, or read what they wrote to each other.
+- No reply that can hold contact details, messages or sign-in addresses is compressed, since its size
+  would give them away. Searches and the page's own files are.
 
 Requests:
-- No mentor ever has more mentees than the number that they stated.
+- No mentor ever has more mentees than the number that they entered.
 - Nobody asks in my name, and I can't ask myself.
 - Only the mentor accepts or declines, and only the member withdraws. A closed request stays closed.
 - I have at most one open request to each mentor.
@@ -61,6 +51,8 @@ Careers:
 ## Other rules that a user would notice
 - A step is one change of job type, so a direct move is one step. The same type can't be entered
   twice in a row, since that would count as a step.
+- A side job counts as a step, since jobs go by their first years.
+- A move's year is the one in which the second job began.
 - A career has 2 to 20 jobs, and no year in the future. Jobs may overlap or leave gaps. Of two that
   start in the same year, the one that's listed first came first.
 - A career that I haven't saved stays on my device until I save or discard it, even if I sign out.
@@ -71,17 +63,30 @@ Careers:
 - I never find myself, so "No mentor has made that move yet" leaves out me and anyone on a break.
 - A mentor with no free place keeps their rank.
 - A waiting request holds no place. It can still be accepted once a place is free.
+- A request doesn't expire, and its messages are kept, even once an account is disabled.
+- Either person can finish a mentoring, which frees the place.
 - A mentor states 1 to 20 mentees, and can't go below the number that they have now.
 - A mentor who takes a break is hidden from searches, keeps their mentees, and can still answer.
 - After a decline, I wait 30 days before asking that mentor again.
 - I can send five requests in any 24 hours, counting those that I withdrew.
 - My contact email can always be the address that I sign in with. Any other has to be plain ASCII,
   with none of `% ! / ?`.
+- An invitation is refused for any address that joining refuses, in the same words.
+- The name in an invitation is confirmed, also when someone is invited again. Every other name starts
+  unconfirmed, including the first admin's and any from before names could be confirmed.
+- Confirming is refused if the name is no longer the one that the admin was shown.
+- Any change to my name ends its confirmation, even one of case or spacing, and changing it back
+  doesn't restore that. The form warns me. Saving my name unchanged keeps it confirmed.
+- Mentors' cards, conversations, and the dialogs for asking and accepting say whether the other
+  person's name is confirmed now. An unconfirmed name blocks nothing.
+- Both dialogs show the contact details of mine that the other person would get. If I've saved none,
+  that's my sign-in address.
 - Escape, or a click beside a dialog, asks before it discards what I've typed there. Cancel doesn't.
 - A mentor is mailed when asked, and a member when answered. The mail has no message or contact
   details in it.
 - Two names of job types are the same if they differ only in case, spacing or invisible characters.
   Accents count, and so do look-alike letters from another alphabet.
+- A coordinator may rename a type that's in use, which changes every career that has it.
 - A retired job type can't be added to a career. It stays in those that have it, and can be searched
   for while a listed mentor has it.
 - The map draws the six shortest ways there. With no results, the twelve commonest moves from that
