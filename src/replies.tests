@@ -1,5 +1,6 @@
 import calls { Edit }
-import server/scenarios { Reply, TestClient }
+import gzip
+import server/scenarios { Reply, TestClient, served_routes }
 import ./account { joined, rename_to, signed_in }
 import ./association { add_job_types, ask_call, nurse_turned_analyst, type_id }
 import ./contacts { ContactDetails }
@@ -8,6 +9,7 @@ import ./main { play }
 import ./people
 import ./requests
 import ./search
+import ./job_types
 
 fn accepting_gzip(person: TestClient) -> TestClient {
   person.with_header("accept-encoding", "gzip")
@@ -47,5 +49,57 @@ test "a search for 30 mentors is compressed, but not the list of their accounts"
 
     accounts = accepting_gzip(admin).post_call(Server.people.list())
     expect not is_compressed(accounts) and accounts.contains("mentor-29@example.com")
+  })
+}
+
+fn holds_secret(reply: Reply) -> Bool {
+  body = if is_compressed(reply) { gzip.decompress(reply.bytes(), 1 << 24) } else { reply.bytes() }
+  body.contains("top-secret")
+}
+
+// A page lists its screen's queries in this header, and the reply to another call brings them too.
+fn showing(person: TestClient, query: Str) -> TestClient {
+  person
+    .with_header("stet-queries", "{query.replace("/", "%2F")} %7B%7D none")
+    .with_header("stet-stamp", "none")
+}
+
+// test/documents.py covers the screens that the server draws, since a scene doesn't draw them.
+test "no route compresses a secret, whichever query's result comes with its reply" with scenarios {
+  set_time_limit(2m)
+  play(() => {
+    add_job_types()
+    (mia, ann) = (nurse_turned_analyst("mia"), joined("ann"))
+    signed_in("admin").send(Server.people.set_role(mia.id, :admin))
+
+    // A reply of under 1,024 bytes is never compressed, so each secret is long.
+    secret = "top-secret " + "é".repeat(300)
+    saving = Server.contacts.save(
+      Edit.of(ContactDetails {}, ContactDetails { phone: secret, note: secret })
+    )
+    browser = accepting_gzip(mia.client)
+    saved = browser.post_call(saving)
+    expect holds_secret(saved) and not is_compressed(saved)
+    mia.client.send(Server.requests.accept(ann.send(ask_call(mia, secret)), secret))
+    for number in 0..10 {
+      mia.client.send(Server.people.invite("Guest", "top-secret-{number}@example.com", :member))
+    }
+
+    searching = Server.search.mentors(type_id(ann, "Nurse"), type_id(ann, "Data analyst"))
+    paths = served_routes().filter_map(((method, path)) => {
+      if method == "POST" and path != "/_calls/sign_out" { some(path) } else { none }
+    })
+
+    with_secrets = paths.filter(path => holds_secret(browser.post(path, `{}`)))
+    expect with_secrets.size >= 3
+    for query in with_secrets {
+      expect not is_compressed(browser.post(query, `{}`))
+
+      page = showing(browser, query)
+      replies = paths.map(path => page.post(path, `{}`))
+        + [page.post_call(searching), page.post_call(Server.job_types.add_common())]
+      expect replies.all(it => not (is_compressed(it) and holds_secret(it)))
+      expect replies.count(holds_secret) > with_secrets.size  // So the header was understood.
+    }
   })
 }
