@@ -3,7 +3,7 @@
 A mentor finder for a professional association. Mentors enter their careers, using job types that a coordinator keeps. A member picks where they are and where they hope to go, sees a map of the ways that mentors got there, and asks one for a conversation. If the mentor accepts, each sees the other's contact details. NOTES.md has the rules, and the open questions.
 
 ## Starting it
-It's written in Stet. Its tests and `stet run --watch` need Node 22.15 or later.
+It's written in Stet. Its tests and `stet run --watch` need Node 22.15 or later, and test/documents.py needs Python 3.8.
 
     ADMIN_EMAIL=you@example.com ADMIN_PASSWORD=… stet run --watch    # http://127.0.0.1:8081
 
@@ -38,7 +38,7 @@ The rules allow three things that no route does: an admin closing a request or h
 The rules about changes don't cover rows that another release saved. The server tests those as it starts, for the limit on mentees, for missing messages and contact details, and for two open requests.
 
 ## What the compiler checks
-By package.stet, only src/contacts.stet and src/request_mail.stet can call `Members.get`, which gives an account's address, and Stet's dialog can be drawn only through `FormDialog`, which guards what's typed in it.
+By package.stet, only src/contacts.stet and src/request_mail.stet can call `Members.get`, which gives an account's address, and Stet's dialog can be drawn only through `FormDialog`, which guards what's typed in it. Only src/replies.stet can use the library that compresses replies.
 
 ## What's checked as it runs
 The store refuses to give a job type the same name as another. It also checks the proved rules again at each change.
@@ -47,6 +47,8 @@ The store refuses to give a job type the same name as another. It also checks th
 Everything else: all that the page shows, the suggested moves and totals, retired types, the limit on suggestions, the mail, and accounts.
 
 The tests include calls that race, lost replies, crashes and screens that are out of date. src/rules.tests breaks each rule on purpose, since one that allowed too much would still be proved. src/model.tests compares the running server with a plain list of requests. src/access.tests tries the routes as strangers would, and compares what they're sent when a phone number or a message differs. src/growth.tests limits the work that a member's queries do among 6,000 mentors.
+
+A compressed reply's size can give away a secret in it, so only the page's files and the queries that src/replies.stet lists are compressed. The server compresses each screen that it draws, so it leaves Conversations and Your account to the browser, and logs that it has. src/replies.tests and test/documents.py look for secrets in whatever comes compressed.
 
 ## Finding your way
 - src/ is the server. Start with state.stet, rules.stet and access.stet, and then search.stet, asking.stet and requests.stet.
@@ -60,7 +62,7 @@ Stet's pages are experimental, and `stet doc KNOWN.pages` lists their known bugs
 
 For a hosting service, run `stet release --verify --target x86_64-linux-gnu` and then `stet deploy docker`, which adds a Dockerfile and out/backup. Ship everything in out/, and give it these settings. `stet doc DEPLOY BACKUPS` has the rest.
 - HOST=0.0.0.0 serves other machines, and PORT is 8080 by default. HOSTS lists the names that people call it by, separated by commas, such as notes.example.com or a router's nas.lan or nas.fritz.box. The server refuses any other, apart from an address or a local name such as localhost.
-- STET_BEHIND_PROXY=https says that a proxy in front of it handles TLS. With no proxy, as on a local network, set it to `none`. Passwords and cookies then travel unencrypted.
+- STET_BEHIND_PROXY=https says that a proxy in front of it handles TLS. With no proxy, as on a local network, set it to `none`. Passwords and cookies then travel unencrypted. Turn off the proxy's own compression, or the size of a reply could give away contact details.
 - DATA is the folder that it saves in, which has to be on a disk that lasts. After the first start, set DATA_THERE=1, so that it won't start empty if that disk is missing. Back it up with `out/backup --from FOLDER --to NEW_FOLDER`, and never with cp.
 - ADMIN_EMAIL and ADMIN_PASSWORD add an admin. Use an address that's yours, since its mail can reset the password. If no admin can sign in, a new address adds another.
 - SMTP is the mail relay's HOST:PORT, and SMTP_LOGIN is user:password@HOST if it needs a login. MAIL_FROM is the sender's address, and SITE_URL is where a mail's links lead.

@@ -11,6 +11,8 @@ limits src/main.stet
   nobody may use saved_state.Tx.skip_proof
   // An account has its sign-in address, which is often its owner's contact email too.
   only src/contacts, src/request_mail, deps/server may use server/members.Members.get
+  // A compressed reply's size can give away a secret in it.
+  only src/replies, deps/server may use server/compression
 
 // The sites that the page may load from or send to. It checks each address against this as it runs (stet doc NEEDS, Pages).
 limits site

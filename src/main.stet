@@ -6,7 +6,6 @@ import settings
 import system
 import server/backend
 import server/built_page
-import server/compression
 import server/config
 import server/earlier_pages
 import server/http
@@ -17,6 +16,7 @@ import ./access
 import ./conversations
 import ./people
 import ./privacy
+import ./replies
 import ./requests
 import ./routes
 import ./state { database }
@@ -62,10 +62,10 @@ fn main() {
         router => {
           routes.add(edit router)
 
-          router.public_page("GET /*", page)
+          router.public_page("GET /*", page, drawn_queries: replies.drawn_queries())
           router.health("/healthz", () => true)
         },
-        order: compression.Gzipped(),
+        order: replies.GzippedIfSafe {},
       )
     })
   }

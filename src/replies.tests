@@ -57,11 +57,12 @@ fn holds_secret(reply: Reply) -> Bool {
   body.contains("top-secret")
 }
 
-// A page lists its screen's queries in this header, and the reply to another call brings them too.
+// A page lists its screen's queries in a header, and the reply to another call brings them too.
 fn showing(person: TestClient, query: Str) -> TestClient {
   person
     .with_header("stet-queries", "{query.replace("/", "%2F")} %7B%7D none")
     .with_header("stet-stamp", "none")
+    .with_header("accept", "application/json, text/plain")
 }
 
 // test/documents.py covers the screens that the server draws, since a scene doesn't draw them.
@@ -77,7 +78,7 @@ test "no route compresses a secret, whichever query's result comes with its repl
     saving = Server.contacts.save(
       Edit.of(ContactDetails {}, ContactDetails { phone: secret, note: secret })
     )
-    browser = accepting_gzip(mia.client)
+    browser = accepting_gzip(mia.client).with_header("stet-owner", mia.id)
     saved = browser.post_call(saving)
     expect holds_secret(saved) and not is_compressed(saved)
     mia.client.send(Server.requests.accept(ann.send(ask_call(mia, secret)), secret))

@@ -103,5 +103,5 @@ with server():
 
     # A busy server may leave a screen undrawn, so this gets several tries.
     assert any("made this move" in mentee.compressed_text(search) for _ in range(20))
-    script = re.search(r'src="(/assets/[^"]+)"', mentee.compressed_text("/"))[1]
+    script = re.search(r'src="(/assets/[^"]+)"', mentee.compressed_text("/conversations"))[1]
     assert mentee.compressed_text(script), "the page's script isn't compressed"
