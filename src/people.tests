@@ -80,6 +80,19 @@ test "an admin withdraws an invitation, but not once it has been taken up" with 
   })
 }
 
+test "an invitation that can't be mailed is refused, and adds nobody" with scenarios {
+  play(() => {
+    admin = signed_in("admin")
+    for address in ["ann%sales@example.com", "ann!sales@example.com"] {
+      expect admin.send(Server.people.invite("Ann", address, :member)) fails e
+        and e.message == "That isn't a valid email address."
+    }
+
+    expect admin.send(Server.people.list()).size == 1
+    for name in ["ann/sales", "zoë"] { expect invited(name) succeeds }
+  })
+}
+
 test "disabling someone hides them, and closes their requests on both sides" with scenarios {
   play(() => {
     add_job_types()
