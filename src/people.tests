@@ -1,5 +1,6 @@
+import calls { ExportCall }
 import test_tabs { open_tab }
-import server/scenarios { TestClient, anonymous, checkpoint }
+import server/scenarios { TestClient, anonymous, checkpoint, wait }
 import ./account { joined, mailed_code, signed_in }
 import ./association { add_job_types, ask_call, nurse_turned_analyst }
 import ./main { play }
@@ -90,6 +91,40 @@ test "an invitation that can't be mailed is refused, and adds nobody" with scena
 
     expect admin.send(Server.people.list()).size == 1
     for name in ["ann/sales", "zoë"] { expect invited(name) succeeds }
+  })
+}
+
+// Each ASCII character, and some others that mail treats specially, in place of the pattern's *.
+fn odd_addresses(pattern: Str) -> List<Text> {
+  others: List<Text> = [
+    "", "..", "=?", "/.", "ë", "İ", "教", "＠", "％", "．", "。", "\u{a0}", "\u{200b}", "\u{202e}",
+    "a".repeat(60), "a".repeat(250),
+  ]
+  pieces = List.filled_by(128, code => "{Char(u8(code))}") + others
+  List.filled_by(pieces.size, at => pattern.replace("#", "{at}").replace("*", pieces[at]))
+}
+
+fn refusal(person: TestClient, call: ExportCall<()>) -> Text? {
+  person.send(call) catch error { return error.message }
+  none
+}
+
+test "inviting refuses just the addresses that joining does, and mails all the others"
+    with scenarios {
+  set_time_limit(2m)
+  addresses = odd_addresses(each("*a#@x.org", "a*#@x.org", "a#*@x.org", "a#@x*y.org", "a#@x.org*"))
+  play(() => {
+    (admin, since) = (signed_in("admin"), checkpoint())
+    refusals = addresses.map(it => refusal(admin, Server.people.invite("Ann", it, :member)))
+    wait(1m)
+
+    accepted = refusals.count(it => it is none)
+    expect since.outgoing_calls("MAIL ").size == accepted
+    expect admin.send(Server.people.list()).count(it => it.is_invited) == accepted
+    for at, address in addresses {
+      joining = Server.account.join("Ann", address, "a-password", none)
+      expect (address, refusals[at]) == (address, refusal(anonymous(), joining))
+    }
   })
 }
 
