@@ -63,6 +63,7 @@ export mutation invite(
 ) -> After<Invitation, ()> {
   roles.check_is_admin(staff.role)
   account_mail.check_can_send()
+  account_mail.check_address(email)
   After(Invitation { name, email, role })
 }
 
