@@ -22,9 +22,26 @@ export mutation save(
   edit tx: Tx,
   change: Edit<ContactDetails>,
 ) -> ContactDetails {
+  // What's saved, and what the form is given back, are just what was entered, but for a blank
+  // email.
+  claim if succeeds { is_saved(db, tx.user_id, result) }
+  claim every opened: ContactDetails {
+    every entered: ContactDetails {
+      if succeeds and identical(change, Edit.of(opened, entered)) {
+        (result.phone, result.note) == (entered.phone, entered.note)
+          and (entered.email.is_blank() or result.email == entered.email)
+      }
+    }
+  }
+
   contact = checked(change.over(mine(user, db)), sign_in_address(tx))
   db.contacts.put(tx.user_id, Private(tx.user_id, contact))
   details_of(contact)
+}
+
+spec fn is_saved(db: State, user_id: Str, details: ContactDetails) -> Bool {
+  ContactDetails { email, phone, note } = details
+  db.contacts.row(user_id) == Private(user_id, Contact { email, phone, note })
 }
 
 fn checked(typed: ContactDetails, own_address: ContactLine) -> Contact {

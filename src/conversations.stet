@@ -52,6 +52,8 @@ export query mine(user: User, db: State) -> Conversations {
     }
   }
 
+  claim succeeds and result.places == db.mentors.row(user.id)?.places
+
   Conversations {
     sent: describe_all(db, user, access.sent_requests(db, user)),
     received: describe_all(db, user, access.received_requests(db, user)),

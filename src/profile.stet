@@ -32,9 +32,24 @@ fn profile_of(saved: Mentor?) -> Profile {
 }
 
 // Someone who isn't a mentor yet gets a profile with no jobs.
-export query mine(user: User, db: State) -> Profile { profile_of(access.own_mentor(db, user)) }
+export query mine(user: User, db: State) -> Profile {
+  claim succeeds and if db.mentors.row(user.id) is some(saved) { says_the_same(saved, result) }
+
+  profile_of(access.own_mentor(db, user))
+}
 
 export mutation save(user: User, edit db: State, now: Now, change: Edit<Profile>) -> Profile {
+  // What's saved, and what the form is given back, are just what the mentor entered.
+  claim every opened: Profile {
+    every entered: Profile {
+      if succeeds and identical(change, Edit.of(opened, entered)) {
+        db.mentors.row(user.id) is some(stored)
+          and says_the_same(stored, entered)
+          and says_the_same(stored, result)
+      }
+    }
+  }
+
   saved = profile_of(access.own_mentor(db, user))
   Profile { introduction, jobs, places, is_listed } = change.over(saved)
 
@@ -47,6 +62,20 @@ export mutation save(user: User, edit db: State, now: Now, change: Edit<Profile>
   mentor = Mentor { introduction, career, places, is_listed }
   db.mentors.put(user.id, mentor)
   profile_of(mentor)
+}
+
+spec fn says_the_same(mentor: Mentor, form: Profile) -> Bool {
+  // A new field won't compile until it's listed here.
+  Mentor { introduction, career, places, is_listed } = mentor
+  places == form.places
+    and is_listed == form.is_listed
+    and introduction == form.introduction
+    and career.size == form.jobs.size
+    and every at, job in career {
+      job.type_id == (form.jobs[at].type_id else "")
+        and job.since == form.jobs[at].since
+        and job.until == form.jobs[at].until
+    }
 }
 
 // A new year begins 14 hours earlier in some places than it does in UTC.

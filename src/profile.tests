@@ -5,6 +5,7 @@ import ./account { joined, signed_in }
 import ./association { add_job_types, edit_profile, entries, nurse_turned_analyst, pick, type_id }
 import ./main { play }
 import ./job_types
+import ./search
 
 fn save_career(member: TestClient, jobs: [(Str, Int)]) {
   edit_profile(member, it => { it.jobs = entries(member, jobs) })
@@ -55,6 +56,24 @@ test "a form that's out of date can't undo a change from another device" with sc
     late_change = Edit.of(opened, Profile { ..opened, introduction: "Hello again." })
     expect ann.send(Server.profile.save(late_change)) fails e and e.code == "changed_elsewhere"
     expect ann.send(Server.profile.mine()).places == 1
+  })
+}
+
+test "any number of mentees that's typed in the form is read back, and offered in searches"
+    with scenarios, test_tabs {
+  set_time_limit(2m)
+  play(() => {
+    add_job_types()
+    (mia, ann) = (nurse_turned_analyst("mia").client, joined("ann"))
+    searching = Server.search.mentors(type_id(ann, "Nurse"), type_id(ann, "Data analyst"))
+    tab = mia.open_tab("/career")
+    for places in 1..=20 {
+      tab.type("Most mentees at a time", "{places}")
+      tab.click("Save")
+      tab.reload()
+      expect tab.value("Most mentees at a time") == "{places}"
+      expect ann.send(searching).map(it => it.free_places) == [places]
+    }
   })
 }
 

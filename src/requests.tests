@@ -31,6 +31,17 @@ test "a full mentor can't accept, be asked or offer fewer places, until one is f
   })
 }
 
+test "a mentor who states 11 mentees can accept just eleven of twelve requests" with scenarios {
+  play(() => {
+    add_job_types()
+    mia = nurse_turned_analyst("mia", places: 11)
+    ids = List.filled_by(12, number => joined("member-{number}").send(ask_call(mia)))
+    for id in ids[..11] { mia.client.send(Server.requests.accept(id, "")) }
+    expect mia.client.send(Server.requests.accept(ids[11], "")) fails e
+      and e.message.starts_with("All your places are taken.")
+  })
+}
+
 test "of four requests that are accepted at once, two get the two places" with scenarios {
   set_time_limit(2m)
   play(() => {
