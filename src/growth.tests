@@ -15,7 +15,7 @@ const size = 6_000
 // Everyone is a mentor who made the same move. The first has asked each of the others and been
 // asked by them, which takes a few years at five requests a day.
 fn large_association() -> State {
-  var db = State {}
+  var db = State()
   for name in ["nurse", "analyst"] { db.job_types.insert(name, JobType { name, field: "Work" }) }
   career: List<Job> = [
     Job { type_id: "nurse", since: 2010 },
@@ -24,7 +24,7 @@ fn large_association() -> State {
   for number in 0..=size {
     id = "{number}"
     db.names.insert(id, "Mentor {number}")
-    db.mentors.insert(id, Mentor { introduction: "", career, places: 2, is_listed: true })
+    db.save_mentor(id, Mentor { introduction: "", career, places: 2, is_listed: true })
     if number == 0 { continue }
     add_old_request(edit db, "0", id)
     add_old_request(edit db, id, "0")

@@ -16,6 +16,7 @@ import ./access
 import ./conversations
 import ./people
 import ./privacy
+import ./profile
 import ./replies
 import ./requests
 import ./routes
@@ -37,6 +38,11 @@ claim never uses access.messages except [conversations.mine, requests.send_reply
 
 // A contact email starts out as the sign-in address, so only an admin can list those.
 claim never uses members.Members.list except [people.list]
+
+// A mentor's number of mentees, like the rest of their profile, is what they last entered, unless
+// disabling their account has hidden them.
+claim never uses state.State.save_mentor except [profile.save]
+claim never uses state.State.hide_mentor except [people.set_disabled]
 
 fn main() {
   system.private_file_modes()  // so that this machine's other users can't read what it saves

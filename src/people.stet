@@ -110,7 +110,7 @@ export mutation set_disabled(
   roles.check_is_admin(tx.role)
   if is_disabled {
     members.disable(edit tx, id, members.as_staff(staff), database)
-    _ = db.mentors.update(id, mentor => { mentor.is_listed = false })
+    db.hide_mentor(id)
     cancel_open_requests(edit db, id, tx.now)
   } else {
     members.enable(edit tx, id, members.as_staff(staff), database)

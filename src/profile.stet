@@ -60,7 +60,7 @@ export mutation save(user: User, edit db: State, now: Now, change: Edit<Profile>
 
   career = checked_career(db, jobs, saved.jobs, latest_year(now))
   mentor = Mentor { introduction, career, places, is_listed }
-  db.mentors.put(user.id, mentor)
+  db.save_mentor(user.id, mentor)
   profile_of(mentor)
 }
 

@@ -129,7 +129,7 @@ pub spec fn one_open_request_each(db: State) -> Bool {
   }
 }
 
-pub proof fn new_state_has_one_open_request_each() { claim one_open_request_each(State {}) }
+pub proof fn new_state_has_one_open_request_each() { claim one_open_request_each(State()) }
 
 // This could be broken by changing a mentor's places, by removing a mentor, or by accepting a
 // request.
@@ -190,7 +190,7 @@ pub spec fn has_rows_for_requests(db: State) -> Bool {
   }
 }
 
-pub proof fn new_state_has_rows_for_requests() { claim has_rows_for_requests(State {}) }
+pub proof fn new_state_has_rows_for_requests() { claim has_rows_for_requests(State()) }
 
 // Together, this and the next rule keep `has_rows_for_requests` true. They're inline so that the
 // proof can follow them at a start, too.

@@ -7,12 +7,12 @@ import ./state { Contact, JobType, Mentor, Messages, Request, Status, Suggestion
 // Mia has two places. Ann and Bo are her mentees, and Cy is waiting. She has declined Di.
 // Max has a place free, and went back to nursing. Mo is on a break. Neither has contact details.
 fn sample_state() -> State {
-  var db = State {}
+  var db = State()
   for name in ["nurse", "analyst"] { db.job_types.insert(name, JobType { name, field: "Work" }) }
-  db.mentors.insert("mia", mentor())
+  db.save_mentor("mia", mentor())
   round_trip: List<Job> = mentor().career + [Job { type_id: "nurse", since: 2020 }]
-  db.mentors.insert("max", Mentor { ..mentor(places: 1), career: round_trip })
-  db.mentors.insert("mo", Mentor { ..mentor(), is_listed: false })
+  db.save_mentor("max", Mentor { ..mentor(places: 1), career: round_trip })
+  db.save_mentor("mo", Mentor { ..mentor(), is_listed: false })
   for id in ["mia", "ann", "bo", "cy", "di", "ed"] { add_contact(edit db, id) }
   add_request(edit db, "ann", request("ann", :accepted))
   add_request(edit db, "bo", request("bo", :accepted))
@@ -104,22 +104,22 @@ test "a member only adds suggestions, in their own name" {
 }
 
 test "only a mentor changes their own profile" {
-  expect broken_by("mia", db => db.mentors.put("mia", mentor(places: 9))) == ""
+  expect broken_by("mia", db => db.save_mentor("mia", mentor(places: 9))) == ""
   expect broken_by(
     "bo",
     each(Role.member, Role.admin),
-    db => db.mentors.put("mia", mentor(places: 9)),
+    db => db.save_mentor("mia", mentor(places: 9)),
   ).contains("their own profile")
 }
 
 test "an admin can take a mentor out of searches, and a coordinator can't" {
   hidden = Mentor { ..mentor(), is_listed: false }
-  expect broken_by("bo", :admin, db => db.mentors.put("mia", hidden)) == ""
-  expect broken_by("bo", :coordinator, db => db.mentors.put("mia", hidden)).contains("own profile")
+  expect broken_by("bo", :admin, db => db.save_mentor("mia", hidden)) == ""
+  expect broken_by("bo", :coordinator, db => db.save_mentor("mia", hidden)).contains("own profile")
 }
 
 test "a career uses only job types from the list" {
-  expect broken_by("mia", db => db.mentors.put("mia", mentor(last_job: "chef")))
+  expect broken_by("mia", db => db.save_mentor("mia", mentor(last_job: "chef")))
     .contains("from the list")
 }
 
@@ -261,7 +261,7 @@ test "an admin can cancel a request, but can't answer it" {
 // No claim can tell `add_unique` from `add`, and only that guards rows which another release saved.
 test "the store refuses a second request to a mentor just if both are open" {
   (first, second) = (each(Status.all), each(Status.all))
-  var db = State {}
+  var db = State()
   db.requests.insert("first", request("ann", first))
   expect db.requests.has_conflict("second", request("ann", second))
     == (first is :waiting | :accepted and second is :waiting | :accepted)
@@ -273,8 +273,8 @@ test "the store refuses a second request to a mentor just if both are open" {
 test "no mentor has more mentees than they stated" {
   expect broken_by("mia", db => db.requests.put("cy", request("cy", :accepted)))
     .contains("more mentees")
-  expect broken_by("mia", db => db.mentors.put("mia", mentor(places: 1))).contains("more mentees")
-  expect broken_by("mia", db => db.mentors.remove("mia")).contains("more mentees")
+  expect broken_by("mia", db => db.save_mentor("mia", mentor(places: 1))).contains("more mentees")
+  expect broken_by("mia", db => state.remove_mentor(edit db, "mia")).contains("more mentees")
 }
 
 test "a request comes with its messages, and with a way to reach each person" {

@@ -147,7 +147,7 @@ pub type State {
   pub names: store.Table<Text, UserName> = store.Table(),
   pub contacts: store.Table<Text, Private<Contact>> = store.Table(),
   pub job_types: store.Table<Text, JobType, store.InMemory, JobTypeIndexes> = store.Table(),
-  pub mentors: store.Table<Text, Mentor, store.InMemory, MentorIndexes> = store.Table(),
+  pub readonly mentors: store.Table<Text, Mentor, store.InMemory, MentorIndexes> = store.Table(),
   pub requests: store.Table<Text, Request, store.InMemory, RequestIndexes> = store.Table(),
 
   // Each row's key is the `unicode.name_key` of its name.
@@ -155,6 +155,15 @@ pub type State {
 
   // Each row's key and owner are both the id of its request.
   pub messages: store.Table<Text, Private<Messages>> = store.Table(),
+}
+
+pub fn State.new() -> State { State {} }
+
+// These two are the only ways to change a mentor, and main.stet says which route may use each.
+pub fn State.save_mentor(edit self, id: Str, mentor: Mentor) { @mentors.put(id, mentor) }
+
+pub fn State.hide_mentor(edit self, id: Str) {
+  _ = @mentors.update(id, mentor => { mentor.is_listed = false })
 }
 
 pub fn State.mentee_count(self, mentor_id: Str) -> Int {
