@@ -11,6 +11,7 @@ import server/password_reset
 import ./account { UserName }
 import ./account_mail
 import ./roles { Role }
+import ./rules
 import ./state { database, Request, State }
 
 // If the role went to whoever joined first, a stranger could take over a new server. If no admin
@@ -107,9 +108,22 @@ export mutation set_disabled(
     }
   }
 
+  // Nobody else is hidden, and no request is closed that isn't theirs. Enabling changes neither.
+  claim db.mentors.differs_only_at(old db.mentors, id)
+  claim every key: Text {
+    if (old db.requests).row(key) is some(was) and was.member_id != id and was.mentor_id != id {
+      db.requests.row(key) == was
+    }
+  }
+
+  claim if not is_disabled { identical(db, old db) }
+
   roles.check_is_admin(tx.role)
   if is_disabled {
     members.disable(edit tx, id, members.as_staff(staff), database)
+
+    // The store's rules allow the rest only if that worked, which their proof can't see.
+    if not rules.is_disabled(tx, id) { panic("the account has just been disabled") }
     db.hide_mentor(id)
     cancel_open_requests(edit db, id, tx.now)
   } else {

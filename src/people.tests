@@ -2,13 +2,14 @@ import calls { ExportCall }
 import test_tabs { open_tab }
 import server/scenarios { TestClient, anonymous, checkpoint, wait }
 import ./account { joined, mailed_code, signed_in }
-import ./association { add_job_types, ask_call, nurse_turned_analyst }
+import ./association { add_job_types, ask_call, nurse_turned_analyst, type_id }
 import ./main { play }
 import ./people
 import ./reset
 import ./roles { Role }
 import ./requests
 import ./conversations
+import ./search
 
 // Returns someone whom the admin has invited, and their account's id.
 pub fn invited(name: Str, role: Role = :member) -> (TestClient, Text) {
@@ -142,5 +143,29 @@ test "disabling someone hides them, and closes their requests on both sides" wit
     expect ann.send(asking_mia) fails e and e.message == "That mentor isn't taking requests."
     expect max.client.send(Server.conversations.mine()).received.all(it => it.contact is none)
     max.client.send(Server.requests.accept(anns_to_max, ""))
+  })
+}
+
+test "nothing else that an admin does to a mentor's account hides them or closes a request"
+    with scenarios {
+  play(() => {
+    add_job_types()
+    (admin, mia) = (signed_in("admin"), nurse_turned_analyst("mia"))
+    mia.client.send(Server.requests.accept(joined("ann").send(ask_call(mia)), ""))
+    _ = joined("bo").send(ask_call(mia))
+    before = mia.client.send(Server.conversations.mine())
+    expect before.received.map(it => it.status) == [:waiting, :accepted]
+
+    searching = Server.search.mentors(type_id(admin, "Nurse"), type_id(admin, "Data analyst"))
+    for call in [
+      Server.people.set_role(mia.id, :coordinator),
+      Server.people.set_role(mia.id, :member),
+      Server.people.set_disabled(mia.id, false),
+      Server.people.set_role(mia.id, :admin),
+    ] {
+      admin.send(call)
+      expect admin.send(searching).map(it => it.id) == [mia.id]
+      expect mia.client.send(Server.conversations.mine()) == before
+    }
   })
 }

@@ -18,6 +18,8 @@ pub fn only_own_contact(before: State, after: State, tx: Tx) -> Bool {
   after.contacts.all_changes(before.contacts, (id, _, _) => id == tx.user_id)
 }
 
+pub fn is_disabled(tx: Tx, user_id: Str) -> Bool { tx.members.get(user_id)?.disabled == true }
+
 // ## Job types
 
 pub fn types_by_coordinator(before: State, after: State, tx: Tx) -> Bool {
@@ -45,12 +47,14 @@ pub fn only_own_suggestions(before: State, after: State, tx: Tx) -> Bool {
 
 // ## Mentors
 
-// All that an admin can do to someone else's is take it out of searches.
+// All that an admin can do to someone else's is hide it, and only if that account is disabled.
 pub fn only_own_profile(before: State, after: State, tx: Tx) -> Bool {
   after.mentors.all_changes(before.mentors, (id, earlier, saved) => {
     if id == tx.user_id { return true }
     was = earlier else return false
-    tx.role >= Role.admin.rank() and saved == Mentor { ..was, is_listed: false }
+    tx.role >= Role.admin.rank()
+      and is_disabled(tx, id)
+      and saved == Mentor { ..was, is_listed: false }
   })
 }
 
@@ -109,6 +113,7 @@ pub fn requests_change_fairly(before: State, after: State, tx: Tx) -> Bool {
       (:waiting, :withdrawn) => is_member
       (:accepted, :finished) => is_member or is_mentor
       (:waiting, :canceled) | (:accepted, :canceled) => tx.role >= Role.admin.rank()
+        and (is_disabled(tx, was.member_id) or is_disabled(tx, was.mentor_id))
       else => false
     }
   })

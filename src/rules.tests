@@ -1,8 +1,9 @@
 // These tests break each rule on purpose. The mutations never do, so nothing else would notice if a
 // rule were weakened or removed.
+import server/members
 import server/private_rows { Private }
 import ./careers { Job }
-import ./state { Contact, JobType, Mentor, Messages, Request, Status, Suggestion }
+import ./state { Contact, database, JobType, Mentor, Messages, Request, Status, Suggestion }
 
 // Mia has two places. Ann and Bo are her mentees, and Cy is waiting. She has declined Di.
 // Max has a place free, and went back to nursing. Mo is on a break. Neither has contact details.
@@ -112,10 +113,52 @@ test "only a mentor changes their own profile" {
   ).contains("their own profile")
 }
 
-test "an admin can take a mentor out of searches, and a coordinator can't" {
-  hidden = Mentor { ..mentor(), is_listed: false }
-  expect broken_by("bo", :admin, db => db.save_mentor("mia", hidden)) == ""
-  expect broken_by("bo", :coordinator, db => db.save_mentor("mia", hidden)).contains("own profile")
+// Gives a member, a mentor and a bystander an account each, and adds the request "open".
+fn between_accounts(edit tx: Tx, status: Status, disabled: Str) -> (State, Request) {
+  ids = ["member", "mentor", "bystander"].map(name => {
+    added = members.add_account(edit tx, "{name}@example.com", members.no_password(), database)
+    if name == disabled {
+      members.disable(edit tx, added.id, members.allowed_by_app(), database)
+    }
+
+    copy added.id
+  })
+
+  open = Request { ..request(ids[0], status), mentor_id: ids[1] }
+  var db = sample_state()
+  db.save_mentor(open.mentor_id, mentor())
+  add_request(edit db, "open", open)
+  (db, open)
+}
+
+test "only an admin hides a mentor or cancels a request, and only for a disabled account" {
+  (role, disabled) = (each(Role.all), each("member", "mentor", "bystander", "nobody"))
+  var tx = saved_state.fake_tx("al", Moment.epoch(), role.rank())
+  (before, open) = between_accounts(edit tx, each(Status.waiting, Status.accepted), disabled)
+
+  var after = copy before
+  may_admin = match each(0..4) {
+    0 => {
+      after.hide_mentor(open.mentor_id)
+      disabled == "mentor"
+    }
+    1 => {
+      after.requests.put("open", Request { ..open, status: :canceled })
+      disabled is "member" | "mentor"
+    }
+    2 => {
+      after.save_mentor(open.mentor_id, Mentor { ..mentor(places: 9), is_listed: false })
+      false
+    }
+    else => {
+      status = each(Status.declined, Status.withdrawn, Status.finished)
+      after.requests.put("open", Request { ..open, status })
+      false
+    }
+  }
+
+  saved_state.run_rules(before, after, edit tx)
+  expect (tx.broken_rule is none) == (role is :admin and may_admin)
 }
 
 test "a career uses only job types from the list" {
@@ -188,8 +231,19 @@ test "a mentor replies only as they answer, and leaves the question as it was" {
   expect broken_by_writing("mia", "cy", :declined, "How?", "Sorry") == ""
   expect broken_by_writing("mia", "cy", :declined, "Why?", "Sorry").contains("own message")
   expect broken_by_writing("mia", "ann", :finished, "How?", "Sorry").contains("own message")
-  expect broken_by_writing("mia", "cy", :canceled, "How?", "Sorry").contains("own message")
   expect broken_by_writing("cy", "cy", :withdrawn, "How?", "Sorry").contains("own message")
+}
+
+test "a mentor who is an admin can't reply as they disable the member" {
+  var tx = saved_state.fake_tx("", Moment.epoch(), Role.admin.rank())
+  (before, open) = between_accounts(edit tx, :waiting, disabled: "member")
+  saved_state.act_as(edit tx, open.mentor_id)
+
+  var after = copy before
+  after.requests.put("open", Request { ..open, status: :canceled })
+  write(edit after, "open", "How?", "Sorry")
+  saved_state.run_rules(before, after, edit tx)
+  expect tx.broken_rule is some(rule) and "{rule.text()}".contains("own message")
 }
 
 test "nobody rewrites, deletes or hands over a message" {
@@ -227,13 +281,12 @@ test "a request is never reopened, deleted or handed to someone else" {
 }
 
 // Who may take Cy's request to Mia from one status to another. Al is an admin, and Bo a
-// coordinator.
+// coordinator. No account is disabled, so nobody may cancel it.
 table may_change(was: Status, status: Status) -> List<Text> {
-  :waiting              | :accepted or :declined => ["mia"]
-  :waiting              | :withdrawn             => ["cy"]
-  :accepted             | :finished              => ["cy", "mia"]
-  :waiting or :accepted | :canceled              => ["al"]
-  _                     | _                      => []
+  :waiting  | :accepted or :declined => ["mia"]
+  :waiting  | :withdrawn             => ["cy"]
+  :accepted | :finished              => ["cy", "mia"]
+  _         | _                      => []
 }
 
 test "each change of status is left to just the right people, and a closed request to nobody" {
@@ -250,12 +303,6 @@ test "each change of status is left to just the right people, and a closed reque
   }
 
   expect allowed == may_change(was, status)
-}
-
-test "an admin can cancel a request, but can't answer it" {
-  expect broken_by("al", :admin, db => db.requests.put("cy", request("cy", :canceled))) == ""
-  expect broken_by("al", :admin, db => db.requests.put("cy", request("cy", :declined))) != ""
-  expect not may_set("bo", "cy", :canceled)
 }
 
 // No claim can tell `add_unique` from `add`, and only that guards rows which another release saved.
