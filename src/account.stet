@@ -12,18 +12,39 @@ pub fn name_of(db: State, user_id: Str) -> UserName {
   db.names.get(user_id) else panic("every account has a name")
 }
 
-pub data Me { name: UserName, is_coordinator: Bool, is_admin: Bool }
+pub data Me { name: UserName, is_name_confirmed: Bool, is_coordinator: Bool, is_admin: Bool }
 
 export query me(user: User, db: State) -> Me {
+  claim succeeds and result.is_name_confirmed == (db.confirmed_names.row(user.id) == result.name)
+
   Me {
     name: name_of(db, user.id),
+    is_name_confirmed: db.is_name_confirmed(user.id),
     is_coordinator: access.is_coordinator(user),
     is_admin: access.is_admin(user),
   }
 }
 
 export mutation rename(edit db: State, edit tx: Tx, change: Edit<UserName>) -> UserName {
-  name = change.over(name_of(db, tx.user_id))
+  // The name is saved as it was entered.
+  claim every opened: UserName {
+    every entered: UserName {
+      if succeeds and identical(change, Edit.of(opened, entered)) {
+        db.names.row(tx.user_id) == entered
+      }
+    }
+  }
+
+  // Any change ends its confirmation, even an admin's, and saving it unchanged doesn't.
+  claim if db.names.row(tx.user_id) == (old db.names).row(tx.user_id) {
+    identical(db.confirmed_names, old db.confirmed_names)
+  } else {
+    db.confirmed_names.row(tx.user_id) is none
+  }
+
+  saved = name_of(db, tx.user_id)
+  name = change.over(saved)
+  if name != saved { db.unconfirm_name(tx.user_id) }
   db.names.put(tx.user_id, name)
   name
 }

@@ -44,6 +44,9 @@ claim never uses members.Members.list except [people.list]
 claim never uses state.State.save_mentor except [profile.save]
 claim never uses state.State.hide_mentor except [people.set_disabled]
 
+// A name is confirmed only when an admin says so, or gives it in an invitation.
+claim never uses state.State.confirm_name except [people.confirm_name, people.Invitation.save]
+
 fn main() {
   system.private_file_modes()  // so that this machine's other users can't read what it saves
   host = settings.host("HOST") else "127.0.0.1"

@@ -4,6 +4,7 @@
 //
 // Nothing here sets a password or an address, since whoever can do that can sign in as anyone, and
 // read what's private to them. People choose their own passwords, by a link that's mailed to them.
+import calls { Seen }
 import fields
 import server/backend { After, Staff, Tx }
 import server/members
@@ -29,6 +30,7 @@ pub fn add_first_admin() {
 pub data Person {
   key id: Text,
   name: Text,
+  is_name_confirmed: Bool,
   email: Text,
   role: Role,
   is_invited: Bool,
@@ -42,9 +44,12 @@ export query list(staff: Staff) -> List<Person> {
   claim if succeeds { staff.role >= Role.admin.rank() }
 
   roles.check_is_admin(staff.role)
-  database.members().list().items.map(member => Person {
+  accounts = database.members().list().items
+  db = database.state()  // It's read once, so that a name and its confirmation go together.
+  accounts.map(member => Person {
     id: member.id,
-    name: database.state().names.get(member.id) else "",  // They may have just been removed.
+    name: db.names.get(member.id) else "",  // They may have just been removed.
+    is_name_confirmed: db.is_name_confirmed(member.id),
     email: member.name,
     role: roles.with_rank(member.role),
     is_invited: member.invited,
@@ -72,10 +77,17 @@ data Invitation { name: UserName, email: Text, role: Role }
 
 Invitation is backend.Change {
   fn save(self, staff: Staff, edit db: State, edit tx: Tx) {
+    // It confirms no name but the one that was given.
+    claim every id: Text {
+      db.confirmed_names.row(id) == (old db.confirmed_names).row(id)
+        or db.confirmed_names.row(id) == @name
+    }
+
     roles.check_is_admin(tx.role)
     member = password_reset.invite(edit tx, @email, members.as_staff(staff), database)
     members.set_role(edit tx, member.id, @role.rank(), members.as_staff(staff), database)
     db.names.put(member.id, @name)
+    db.confirm_name(member.id, @name)
   }
 }
 
@@ -84,6 +96,35 @@ export mutation withdraw(staff: Staff, edit db: State, edit tx: Tx, id: Text) {
   roles.check_is_admin(tx.role)
   members.withdraw_invitation(edit tx, id, members.as_staff(staff), database)
   db.names.remove(id)
+  db.unconfirm_name(id)
+}
+
+pub data ShownName { id: Text, name: Text }
+
+// Unlike a role, an admin's own name is theirs to confirm.
+export mutation confirm_name(_: Staff, edit db: State, edit tx: Tx, seen: Seen<ShownName>) {
+  // An admin confirms just the name that they were shown, and only while that account has it.
+  claim succeeds
+    == (tx.role >= Role.admin.rank() and (old db.names).row(seen.value.id) == seen.value.name)
+  claim if succeeds { db.confirmed_names.row(seen.value.id) == seen.value.name }
+  claim db.confirmed_names.differs_only_at(old db.confirmed_names, seen.value.id)
+
+  roles.check_is_admin(tx.role)
+  id = seen.value.id
+  name = db.names.get(id) else fail calls.not_found("There's no such account.")
+  seen.check_unchanged(
+    ShownName { id, name },
+    message: "That name has just been changed, so it wasn't confirmed.",
+  )
+  db.confirm_name(id, name)
+}
+
+export mutation unconfirm_name(_: Staff, edit db: State, edit tx: Tx, id: Text) {
+  claim succeeds == (tx.role >= Role.admin.rank())
+  claim if succeeds { db.confirmed_names.row(id) is none }
+
+  roles.check_is_admin(tx.role)
+  db.unconfirm_name(id)
 }
 
 export mutation set_role(staff: Staff, edit _db: State, edit tx: Tx, id: Text, role: Role) {

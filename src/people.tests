@@ -1,4 +1,4 @@
-import calls { ExportCall }
+import calls { ExportCall, Seen }
 import test_tabs { open_tab }
 import server/scenarios { TestClient, anonymous, checkpoint, wait }
 import ./account { joined, mailed_code, signed_in }
@@ -19,9 +19,14 @@ pub fn invited(name: Str, role: Role = :member) -> (TestClient, Text) {
   (signed_in(name), id_of(admin, name))
 }
 
-fn id_of(admin: TestClient, name: Str) -> Text {
+pub fn id_of(admin: TestClient, name: Str) -> Text {
   everyone = admin.send(Server.people.list())
   copy (everyone.first_where(it => it.email == "{name}@example.com") else panic("not listed")).id
+}
+
+// The call that an admin's page makes, if it has shown them this name for this account.
+pub fn confirm_call(id: Str, name: Str) -> ExportCall<()> {
+  Server.people.confirm_name(Seen.of(ShownName { id, name }))
 }
 
 test "an admin invites someone as an admin, demotes them, and disables them"
@@ -160,7 +165,9 @@ test "nothing else that an admin does to a mentor's account hides them or closes
     for call in [
       Server.people.set_role(mia.id, :coordinator),
       Server.people.set_role(mia.id, :member),
+      confirm_call(mia.id, "mia"),
       Server.people.set_disabled(mia.id, false),
+      Server.people.unconfirm_name(mia.id),
       Server.people.set_role(mia.id, :admin),
     ] {
       admin.send(call)

@@ -14,6 +14,27 @@ pub fn only_own_name(before: State, after: State, tx: Tx) -> Bool {
     or after.names.all_changes(before.names, (id, _, _) => id == tx.user_id)
 }
 
+// Anyone else can only end a confirmation, by changing that name.
+pub fn names_confirmed_by_admin(before: State, after: State, tx: Tx) -> Bool {
+  tx.role >= Role.admin.rank()
+    or after.confirmed_names.all_changes(before.confirmed_names, (id, _, saved) => {
+      saved is none and after.names.get(id) != before.names.get(id)
+    })
+}
+
+// No confirmation outlasts a change of name, so changing the name back can't restore one.
+pub fn confirmations_match_names(before: State, after: State) -> Bool {
+  after.confirmed_names.all_changes(before.confirmed_names, (id, _, _) => is_up_to_date(after, id))
+    and after.names.all_changes(before.names, (id, earlier, _) => {
+      earlier is none or is_up_to_date(after, id)
+    })
+}
+
+fn is_up_to_date(db: State, id: Str) -> Bool {
+  confirmed = db.confirmed_names.get(id) else return true
+  db.names.get(id) == confirmed
+}
+
 pub fn only_own_contact(before: State, after: State, tx: Tx) -> Bool {
   after.contacts.all_changes(before.contacts, (id, _, _) => id == tx.user_id)
 }

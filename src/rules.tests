@@ -75,6 +75,45 @@ test "only an admin can set someone else's name" {
   expect broken_by("bo", :coordinator, db => db.names.put("ann", "Ann")).contains("only an admin")
 }
 
+// Ann's name is confirmed, and Eve's isn't.
+fn broken_by_naming(user_id: Str, role: Role, make_edit: fn(edit State)) -> Text {
+  var before = State()
+  before.names.put("ann", "Ann")
+  before.names.put("eve", "Eve")
+  before.confirm_name("ann", "Ann")
+  broken_from(before, user_id, role, make_edit)
+}
+
+test "only an admin confirms a name, or takes that back" {
+  (user_id, role) = (each("ann", "eve", "bo"), each(Role.all))
+  for broken in [
+    broken_by_naming(user_id, role, db => db.confirm_name("eve", "Eve")),
+    broken_by_naming(user_id, role, db => db.unconfirm_name("ann")),
+    broken_by_naming(user_id, role, db => {
+      db.names.put(user_id, "Bo")
+      db.confirm_name(user_id, "Bo")
+    }),
+  ] {
+    expect if role is :admin { broken == "" } else { broken.contains("only an admin confirms") }
+  }
+}
+
+test "a confirmation is of the name that the account has now, and ends when that changes" {
+  for broken in [
+    broken_by_naming("al", :admin, db => db.confirm_name("eve", "Ann")),
+    broken_by_naming("al", :admin, db => db.confirm_name("nobody", "Ann")),
+    broken_by_naming("al", :admin, db => db.names.remove("ann")),
+    broken_by_naming("ann", :member, db => db.names.put("ann", "ann")),
+  ] {
+    expect broken.contains("has now")
+  }
+
+  expect broken_by_naming("ann", :member, db => {
+    db.names.put("ann", "ann")
+    db.unconfirm_name("ann")
+  }) == ""
+}
+
 test "only their owner changes contact details" {
   contact = Private("ann", Contact { email: "ann@example.com" })
   expect broken_by("ann", db => db.contacts.put("ann", contact)) == ""

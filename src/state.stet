@@ -155,9 +155,23 @@ pub type State {
 
   // Each row's key and owner are both the id of its request.
   pub messages: store.Table<Text, Private<Messages>> = store.Table(),
+
+  // The name that an admin confirmed or gave, for as long as it's that account's name.
+  pub readonly confirmed_names: store.Table<Text, UserName> = store.Table(),
 }
 
 pub fn State.new() -> State { State {} }
+
+pub fn State.is_name_confirmed(self, id: Str) -> Bool {
+  claim result == (@names.row(id) is not none and @confirmed_names.row(id) == @names.row(id))
+
+  @confirmed_names.get(id) is some(name) and @names.get(id) == name
+}
+
+// main.stet says which routes may use this.
+pub fn State.confirm_name(edit self, id: Str, name: UserName) { @confirmed_names.put(id, name) }
+
+pub fn State.unconfirm_name(edit self, id: Str) { @confirmed_names.remove(id) }
 
 // These two are the only ways to change a mentor, and main.stet says which route may use each.
 pub fn State.save_mentor(edit self, id: Str, mentor: Mentor) { @mentors.put(id, mentor) }
@@ -206,6 +220,7 @@ pub State is saved_state.Stored {
       mentors: _,
       requests: _,
       messages: _,
+      confirmed_names: _,
     } = after
 
     own_name = tx.keeps_rule(
@@ -213,6 +228,12 @@ pub State is saved_state.Stored {
       rules.only_own_name(before, after, tx),
     )
     proved require own_name
+
+    confirmed_by_admin = tx.keeps_rule(
+      "only an admin confirms a name, or takes that back",
+      rules.names_confirmed_by_admin(before, after, tx),
+    )
+    proved require confirmed_by_admin
 
     own_contact = tx.keeps_rule(
       "only their owner changes contact details",
@@ -292,6 +313,12 @@ pub State is saved_state.Stored {
       rules.within_places(before, after),
     )
     proved require within_places
+
+    same_names = checks.keeps_rule(
+      "a confirmation is of the name that the account has now",
+      rules.confirmations_match_names(before, after),
+    )
+    proved require same_names
 
     with_rows = checks.keeps_rule(
       "a request comes with its messages, and with a way to reach each person",

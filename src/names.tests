@@ -1,0 +1,82 @@
+// Confirmed names, from the admin's word to each place that shows one.
+import calls { Edit }
+import tasks
+import server/scenarios { TestClient, stored_rows }
+import ./account { joined, rename_to, signed_in }
+import ./main { play }
+import ./people { confirm_call, id_of, invited }
+
+// In the order that the accounts were made.
+fn confirmed_names(admin: TestClient) -> List<Text> {
+  admin.send(Server.people.list()).filter(it => it.is_name_confirmed).map(it => it.name)
+}
+
+test "only an invitation's name starts confirmed, and that goes if it's withdrawn" with scenarios {
+  play(() => {
+    (admin, _) = (signed_in("admin"), joined("ann"))
+    expect confirmed_names(admin).is_empty()
+    for name in ["Bo Chen", "Bo Chan"] {
+      admin.send(Server.people.invite(name, "bo@example.com", :member))
+      expect confirmed_names(admin) == [name]
+    }
+
+    expect admin.send(Server.people.invite("ann", "ann@example.com", :member)) fails _
+    admin.send(Server.people.withdraw(id_of(admin, "bo")))
+    expect stored_rows("confirmed_names").is_empty()
+  })
+}
+
+test "an admin confirms anyone's name and takes that back, and nobody else can" with scenarios {
+  play(() => {
+    (admin, others) = (signed_in("admin"), [joined("ann"), invited("bo", :coordinator).0])
+    _ = invited("cy", :admin)
+    for person in admin.send(Server.people.list()) {
+      for (call, is_confirmed) in [
+        (Server.people.unconfirm_name(person.id), false),
+        (confirm_call(person.id, person.name), true),
+        (Server.people.unconfirm_name(person.id), false),
+      ] {
+        before = confirmed_names(admin)
+        for other in others { expect other.send(call) fails e and e.kind is :forbidden }
+        expect confirmed_names(admin) == before
+
+        admin.send(call)
+        expect confirmed_names(admin).has(person.name) == is_confirmed
+      }
+    }
+
+    expect admin.send(confirm_call("made-up", "ann")) fails e and e.kind is :not_found
+  })
+}
+
+test "confirming a name that has since changed is refused" with scenarios {
+  play(() => {
+    (admin, eve) = (signed_in("admin"), joined("eve"))
+    late = confirm_call(id_of(admin, "eve"), "eve")
+    for name in ["Ann Lee", "Eve", "eve ", "eve\u{200b}"] {
+      rename_to(eve, name)
+      expect admin.send(late) fails e and e.code == "changed_elsewhere"
+      expect confirmed_names(admin).is_empty()
+    }
+  })
+}
+
+test "a name that's changed as it's confirmed ends unconfirmed, whichever comes first"
+    with scenarios {
+  set_time_limit(2m)
+  play(() => {
+    (admin, eve) = (signed_in("admin"), joined("eve"))
+    confirming = confirm_call(id_of(admin, "eve"), "eve")
+    _ = simulate(
+      only: [],
+      () => tasks.all(
+        () => admin.post_call(confirming),
+        () => eve.post_call(Server.account.rename(Edit.of("eve", "Ann Lee"))),
+      ),
+    )
+
+    expect eve.send(Server.account.me()).name == "Ann Lee" and confirmed_names(admin).is_empty()
+    rename_to(eve, "eve")
+    expect confirmed_names(admin).is_empty()
+  })
+}
