@@ -1,7 +1,8 @@
 // Confirmed names, from the admin's word to each place that shows one.
 import calls { Edit }
 import tasks
-import server/scenarios { TestClient, stored_rows }
+import test_tabs { css }
+import server/scenarios { TestClient, becomes_true, stored_rows }
 import ./account { joined, rename_to, signed_in }
 import ./main { play }
 import ./people { confirm_call, id_of, invited }
@@ -78,5 +79,62 @@ test "a name that's changed as it's confirmed ends unconfirmed, whichever comes 
     expect eve.send(Server.account.me()).name == "Ann Lee" and confirmed_names(admin).is_empty()
     rename_to(eve, "eve")
     expect confirmed_names(admin).is_empty()
+  })
+}
+
+// ## Through the page
+
+test "an admin confirms their own name under People, and takes that back"
+    with scenarios, test_tabs {
+  play(() => {
+    admin = signed_in("admin")
+    office = admin.open_tab("/people")
+    office.click("Change admin@example.com")
+    expect office.texts(css("[role=menuitem]")) == ["Confirm name"]
+    office.click("Confirm name")
+    office.click("Confirm this name")
+    expect office.texts(css("tbody :is(th, td)"))[..2] == ["Admin", "Yes"]
+    expect confirmed_names(admin) == ["Admin"]
+
+    office.click("Change admin@example.com")
+    office.click("Take back confirmation")
+    expect office.texts(css("tbody :is(th, td)"))[..2] == ["Admin", "No"]
+    expect confirmed_names(admin).is_empty()
+  })
+}
+
+test "a name that changes while the admin is being asked isn't confirmed, even if its row has gone"
+    with scenarios, test_tabs {
+  set_time_limit(2m)
+  play(() => {
+    (admin, eve) = (signed_in("admin"), joined("eve"))
+    for n in 0..30 {
+      admin.send(Server.people.invite("Guest", "{n}@example.com", :member))
+    }
+
+    office = admin.open_tab("/people")
+    office.click("Change eve@example.com")
+    office.click("Confirm name")
+
+    rename_to(eve, each("Ann Lee", "Zoe Lee"))  // Zoe is on the next page.
+    expect becomes_true(15s, () => not office.texts(css("tbody :is(th, td)")).has("eve"))
+    expect office.is_visible("Confirm the name “eve”?")
+    office.click("Confirm this name")
+    expect office.screen().contains("That name has just been changed, so it wasn't confirmed.")
+    expect not eve.send(Server.account.me()).is_name_confirmed
+  })
+}
+
+test "the renaming form warns that any change ends a confirmation" with scenarios, test_tabs {
+  play(() => {
+    tab = invited("ann").0.open_tab("/account")
+    warning = "An admin has confirmed your name. Any change ends that, even if you change it back."
+    expect tab.is_visible(warning)
+    tab.click("Save name")
+    expect tab.is_visible(warning)
+
+    tab.type("Name", "Ann")
+    tab.click("Save name")
+    expect not tab.is_visible(warning) and tab.screen().contains("Your name isn't confirmed.")
   })
 }

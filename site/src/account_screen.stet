@@ -14,7 +14,7 @@ view AccountScreen() at "/account" in Shell {
   <div class="with-aside">
     <ContactForm saved={@details}/>
     <div class="stack">
-      <NameForm saved={@me.name}/>
+      <NameForm saved={@me.name} is_confirmed={@me.is_name_confirmed}/>
       <PasswordForm/>
     </div>
   </div>
@@ -55,12 +55,21 @@ view ContactForm(saved: ContactDetails) {
   </form>
 }
 
-view NameForm(saved: account.UserName) {
+view NameForm(saved: account.UserName, is_confirmed: Bool) {
   var draft = Draft.of(saved)
 
   <form class="card" edits={edit @draft} key={1} on.submit={await Server.account.rename(form)}>
     <h2>"How others know you"</h2>
     <Field label="Name" autocomplete="name" value={edit @draft} required/>
+    if is_confirmed {
+      <p class="alert warning">
+        "An admin has confirmed your name. Any change ends that, even if you change it back."
+      </p>
+    } else {
+      <p class="muted">
+        "Your name isn't confirmed. If an admin confirms it, any change will end that, even if you change it back."
+      </p>
+    }
     <button>"Save name"</button>
   </form>
 }
