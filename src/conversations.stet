@@ -10,10 +10,11 @@ import ./state { Contact, Messages, Question, Reply, Request, State }
 
 pub type Status = state.Status
 
-// `name` and `contact` are the other person's.
+// `name`, `is_name_confirmed` and `contact` are the other person's.
 pub data Conversation {
   key id: Text,
   name: Text,
+  is_name_confirmed: Bool,
   contact: ContactDetails?,
   move: job_types.NamedMove,
   status: Status,
@@ -65,6 +66,7 @@ spec fn shows(entry: Conversation, db: State, request: Request, other_id: Str) -
   question = Question.of(entry.question) else return false
   reply = Reply.of(entry.reply) else return false
   db.names.row(other_id) == entry.name
+    and entry.is_name_confirmed == (db.confirmed_names.row(other_id) == entry.name)
     and (entry.move.from_id, entry.move.to_id) == (request.from, request.to)
     and (entry.status, entry.changed_at) == (request.status, request.changed_at)
     and db.messages.row(entry.id) == Private(entry.id, Messages { question, reply })
@@ -108,9 +110,11 @@ fn describe(db: State, user: User, id: Str, request: Request) -> Conversation {
   }
 
   messages = access.messages(db, user, id) else panic("a request is saved with its messages")
+  other_id = request.other_person(user.id)
   Conversation {
     id,
-    name: account.name_of(db, request.other_person(user.id)),
+    name: account.name_of(db, other_id),
+    is_name_confirmed: db.is_name_confirmed(other_id),
     contact: access.shared_contact(db, user, id).map(contact => contacts.details_of(contact)),
     move: job_types.named_move(db, request.from, request.to),
     status: request.status,

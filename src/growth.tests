@@ -24,6 +24,7 @@ fn large_association() -> State {
   for number in 0..=size {
     id = "{number}"
     db.names.insert(id, "Mentor {number}")
+    db.confirm_name(id, "Mentor {number}")
     db.save_mentor(id, Mentor { introduction: "", career, places: 2, is_listed: true })
     if number == 0 { continue }
     add_old_request(edit db, "0", id)

@@ -2,8 +2,9 @@
 import calls { Edit }
 import tasks
 import test_tabs { css }
-import server/scenarios { TestClient, becomes_true, stored_rows }
+import server/scenarios { TestClient, becomes_true, kill, start, stored_rows }
 import ./account { joined, rename_to, signed_in }
+import ./association { add_job_types, ask_call, nurse_turned_analyst }
 import ./main { play }
 import ./people { confirm_call, id_of, invited }
 
@@ -136,5 +137,34 @@ test "the renaming form warns that any change ends a confirmation" with scenario
     tab.type("Name", "Ann")
     tab.click("Save name")
     expect not tab.is_visible(warning) and tab.screen().contains("Your name isn't confirmed.")
+  })
+}
+
+test "a request shows a changed name as unconfirmed, even once it's changed back"
+    with scenarios, test_tabs {
+  set_time_limit(2m)
+  play(() => {
+    add_job_types()
+    (admin, mia, ann) = (signed_in("admin"), nurse_turned_analyst("mia"), joined("ann"))
+    rename_to(ann, "Ann Lee")
+    admin.send(confirm_call(id_of(admin, "ann"), "Ann Lee"))
+    _ = ann.send(ask_call(mia))
+
+    for (name, note) in [
+      ("Ann Lee", "Name confirmed"),
+      ("ann lee", "Name not confirmed"),
+      ("Ann Lee", "Name not confirmed"),
+    ] {
+      rename_to(ann, name)
+      tab = mia.client.open_tab("/conversations")
+      expect tab.texts(css("h3, .name-note")) == [name, note]
+      kill()
+      start([])
+      tab.reload()
+      expect tab.texts(css("h3, .name-note")) == [name, note]
+      tab.close()
+    }
+
+    expect ann.open_tab("/conversations").texts(css("h3, .name-note")) == ["mia", "Name confirmed"]
   })
 }

@@ -13,6 +13,7 @@ import ./state { Mentor, State }
 pub data FoundMentor {
   key id: Text,
   name: Text,
+  is_name_confirmed: Bool,
   introduction: Text,
   career: List<Stop>,
   route: List<Stop>,
@@ -65,6 +66,7 @@ export query mentors(user: User, db: State, now: Now, from: Text, to: Text) -> L
 
 spec fn shows(found: FoundMentor, db: State, mentor: Mentor, move: Move) -> Bool {
   db.names.row(found.id) == found.name
+    and found.is_name_confirmed == (db.confirmed_names.row(found.id) == found.name)
     and found.introduction == mentor.introduction
     and shows_jobs(found.career, db, mentor.career)
     and move.end < found.career.size
@@ -109,6 +111,7 @@ fn describe(
   FoundMentor {
     id,
     name: account.name_of(db, id),
+    is_name_confirmed: db.is_name_confirmed(id),
     introduction: mentor.introduction,
     career,
     route: career[move.start..=move.end],

@@ -16,11 +16,11 @@ test "a member sees who made the move, best first, with the steps between"
     expect tab.is_visible("5 mentors made this move")
     expect tab.texts(css(".mentor h3")) == ["dev", "cal", "eve", "bea", "abe"]
     expect tab.texts(css(".mentor hgroup p")) == [
-      "1 step · arrived in 2012",
-      "2 steps · arrived in 2022",
-      "2 steps · arrived in 2020",
-      "2 steps · arrived in 2016",
-      "3 steps · arrived in 2026",
+      "1 step · arrived in 2012 · Name confirmed",
+      "2 steps · arrived in 2022 · Name confirmed",
+      "2 steps · arrived in 2020 · Name confirmed",
+      "2 steps · arrived in 2016 · Name confirmed",
+      "3 steps · arrived in 2026 · Name confirmed",
     ]
 
     // The route leaves out the jobs before and after the move, and the whole career has them.

@@ -6,6 +6,7 @@ import widgets/relative_time { RelativeTime }
 import ../../src/contacts { ContactDetails }
 import ../../src/conversations { Conversation, Status }
 import ../../src/requests
+import ./name_check { NameNote }
 
 // Which of the two people is looking.
 pub table Side | label: Str {
@@ -35,6 +36,8 @@ pub view ConversationCard(conversation: Conversation, side: Side, is_full: Bool,
           <a href="/?from={@move.from_id}&to={@move.to_id}">"{@move.from} → {@move.to}"</a>
           " · {latest_event(conversation.status)} "
           <RelativeTime at={conversation.changed_at} is_past={true}/>
+          " · "
+          <NameNote is_confirmed={conversation.is_name_confirmed}/>
         </p>
       </hgroup>
       <div class="row">

@@ -2,6 +2,7 @@
 import avatar { Avatar }
 import locale
 import ../../src/search { FoundMentor }
+import ./name_check { NameNote }
 import ./route { Route, steps_text }
 import ./timeline { Timeline }
 
@@ -11,7 +12,10 @@ pub view MentorCard(mentor: FoundMentor, on.ask) {
       <Avatar name={mentor.name}/>
       <hgroup>
         <h3>{mentor.name}</h3>
-        <p class="muted">"{steps_text(mentor.steps)} · arrived in {mentor.year}"</p>
+        <p class="muted">
+          "{steps_text(mentor.steps)} · arrived in {mentor.year} · "
+          <NameNote is_confirmed={mentor.is_name_confirmed}/>
+        </p>
       </hgroup>
       <div class="row standing"><Standing mentor={mentor} on.ask={on.ask()}/></div>
     </div>
