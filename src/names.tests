@@ -1,12 +1,17 @@
 // Confirmed names, from the admin's word to each place that shows one.
 import calls { Edit }
 import tasks
-import test_tabs { css }
-import server/scenarios { TestClient, becomes_true, kill, start, stored_rows }
-import ./account { joined, rename_to, signed_in }
-import ./association { add_job_types, ask_call, nurse_turned_analyst }
+import test_tabs { BrowserTab, css }
+import server/scenarios {
+  TestClient, anonymous, becomes_true, checkpoint, kill, start, stored_rows, wait,
+}
+import ./account { joined, mailed_code, rename_to, signed_in }
+import ./association {
+  add_job_types, ask_call, edit_profile, entries, nurse_turned_analyst, open_search,
+}
 import ./main { play }
 import ./people { confirm_call, id_of, invited }
+import ./reset
 
 // In the order that the accounts were made.
 fn confirmed_names(admin: TestClient) -> List<Text> {
@@ -166,5 +171,102 @@ test "a request shows a changed name as unconfirmed, even once it's changed back
     }
 
     expect ann.open_tab("/conversations").texts(css("h3, .name-note")) == ["mia", "Name confirmed"]
+  })
+}
+
+const confirmed_notice = "Their name is confirmed by an admin."
+
+const unconfirmed_notice =
+  "Their name isn't confirmed. Anyone can choose any name, so they may not be who you think."
+
+fn notices(tab: BrowserTab) -> List<Text> { tab.texts(css("dialog .alert")) }
+
+test "a mentor can tell their colleague from someone who took her name, and may accept either"
+    with scenarios, test_tabs {
+  play(() => {
+    add_job_types()
+    (admin, mia) = (signed_in("admin"), nurse_turned_analyst("mia"))
+    (ann, eve) = (joined("ann"), joined("eve"))
+    rename_to(ann, "Ann Lee")
+    admin.send(confirm_call(id_of(admin, "ann"), "Ann Lee"))
+    rename_to(eve, "Ann Lee")
+    for member in [ann, eve] { _ = member.send(ask_call(mia)) }
+
+    tab = mia.client.open_tab("/conversations")
+    expect tab.texts(css("h3, .name-note"))
+      == ["Ann Lee", "Name not confirmed", "Ann Lee", "Name confirmed"]
+    expect not tab.received_text().contains("ann@") and not tab.received_text().contains("eve@")
+
+    tab.click(css(".conversation:last-child .primary"))
+    expect notices(tab) == [confirmed_notice]
+    tab.click("Cancel")
+    tab.click(css(".conversation:first-child .primary"))
+    expect notices(tab) == [unconfirmed_notice]
+    tab.click("Accept request")
+    expect tab.texts(css("#under_way address p")) == ["eve@example.com"]
+  })
+}
+
+test "an invited mentor's name is confirmed until that's taken back, which leaves their rank"
+    with scenarios, test_tabs {
+  play(() => {
+    add_job_types()
+    (admin, since) = (signed_in("admin"), checkpoint())
+    _ = nurse_turned_analyst("mia")
+    admin.send(Server.people.invite("Bo Chan", "bo@example.com", :member))
+    anonymous().send(Server.reset.set_password(mailed_code("bo", since), "a-password"))
+    bo = signed_in("bo")
+    edit_profile(bo, it => {
+      it.jobs = entries(bo, [("Nurse", 2010), ("Data analyst", 2018)])
+    })
+
+    _ = nurse_turned_analyst("max")
+
+    tab = open_search(joined("ann"), "Nurse", "Data analyst")
+    expect tab.texts(css(".mentor :is(h3, .name-note)"))
+      == ["mia", "Name confirmed", "Bo Chan", "Name confirmed", "max", "Name confirmed"]
+    tab.click("Ask Bo Chan")
+    expect notices(tab) == [confirmed_notice]
+
+    admin.send(Server.people.unconfirm_name(id_of(admin, "bo")))
+    expect becomes_true(15s, () => notices(tab) == [unconfirmed_notice])
+    wait(1s)
+    tab.type("Your message", "How did you start?")
+    tab.click("Send request")
+    expect tab.is_visible("Waiting for their answer")
+    expect tab.texts(css(".mentor :is(h3, .name-note)"))
+      == ["mia", "Name confirmed", "Bo Chan", "Name not confirmed", "max", "Name confirmed"]
+  })
+}
+
+test "an open dialog follows a change of name, and keeps its typing" with scenarios, test_tabs {
+  play(() => {
+    add_job_types()
+    (mia, max) = (nurse_turned_analyst("mia"), nurse_turned_analyst("max").client)
+    _ = max.send(ask_call(mia))
+    (tab, button, field) = if each(true, false) {
+      (open_search(mia.client, "Nurse", "Data analyst"), "Ask max", "Your message")
+    } else {
+      (mia.client.open_tab("/conversations"), "Accept max", "Your reply (optional)")
+    }
+
+    tab.click(button)
+    tab.type(field, "Some words")
+    expect notices(tab) == [confirmed_notice]
+    rename_to(max, "Ann Lee")
+    expect becomes_true(15s, () => tab.has_text(css("dialog h2"), "Ann Lee"))
+    expect notices(tab) == [unconfirmed_notice] and tab.value(field) == "Some words"
+  })
+}
+
+test "the dialog for asking stops vouching for a mentor whose name it can no longer follow"
+    with scenarios, test_tabs {
+  play(() => {
+    add_job_types()
+    mia = nurse_turned_analyst("mia").client
+    tab = open_search(joined("ann"), "Nurse", "Data analyst")
+    tab.click("Ask mia")
+    edit_profile(mia, it => { it.is_listed = false })
+    expect becomes_true(15s, () => notices(tab) == ["This mentor is no longer in the results."])
   })
 }

@@ -2,18 +2,17 @@
 import ../../src/conversations { Conversation }
 import ../../src/requests
 import ./form_dialog { FormDialog }
+import ./name_check { NameNotice }
 
-pub data Answering { conversation: Conversation, is_accepting: Bool }
-
-pub view AnswerDialog(answering: Answering, on.close) {
-  live id = answering.conversation.id
-  live verb = if answering.is_accepting { "Accept" } else { "Decline" }
+pub view AnswerDialog(conversation: Conversation, is_accepting: Bool, on.close) {
+  live id = conversation.id
+  live verb = if is_accepting { "Accept" } else { "Decline" }
 
   <FormDialog label="Answer a request" on.close={on.close()}>
     <form
       key={@id}
       on.submit={
-        if answering.is_accepting {
+        if is_accepting {
           await Server.requests.accept(@id, form)
         } else {
           await Server.requests.decline(@id, form)
@@ -22,9 +21,12 @@ pub view AnswerDialog(answering: Answering, on.close) {
         on.close()
       }
     >
-      <h2>"{@verb} {answering.conversation.name}'s request"</h2>
+      <h2>"{@verb} {conversation.name}'s request"</h2>
+      if is_accepting {
+        <NameNotice is_confirmed={conversation.is_name_confirmed}/>
+      }
       <p class="muted">
-        if answering.is_accepting {
+        if is_accepting {
           "They'll take one of your places, and you'll see each other's contact details."
         } else {
           "Your contact details stay hidden, and they can't ask you again for 30 days."

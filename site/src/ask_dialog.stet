@@ -3,8 +3,10 @@ import widgets/toasts
 import ../../src/asking
 import ../../src/search { FoundMentor }
 import ./form_dialog { FormDialog }
+import ./name_check { NameNotice }
 
-pub view AskDialog(mentor: FoundMentor, from: Str, to: Str, on.close) {
+// `is_current` is false once the mentor has left the results, and `mentor` is then as they were.
+pub view AskDialog(mentor: FoundMentor, is_current: Bool, from: Str, to: Str, on.close) {
   <FormDialog label="Ask for a conversation" on.close={on.close()}>
     <form
       key={mentor.id}
@@ -18,6 +20,11 @@ pub view AskDialog(mentor: FoundMentor, from: Str, to: Str, on.close) {
         <h2>"Ask {mentor.name} for a conversation"</h2>
         <p class="muted">{mentor.route.map(stop => stop.name).join(" → ")}</p>
       </hgroup>
+      if is_current {
+        <NameNotice is_confirmed={mentor.is_name_confirmed}/>
+      } else {
+        <p class="alert warning" role="status">"This mentor is no longer in the results."</p>
+      }
       <label>
         "Your message"
         <textarea

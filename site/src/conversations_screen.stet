@@ -1,7 +1,7 @@
 // The requests that someone has sent, and those that they've received if they're a mentor.
 import widgets/tabs
 import ../../src/conversations { Conversation }
-import ./answer_dialog { Answering, AnswerDialog }
+import ./answer_dialog { AnswerDialog }
 import ./conversation_card { ConversationCard, Side }
 import ./layout { Shell }
 
@@ -73,6 +73,9 @@ table group_of(status: conversations.Status) -> Group {
   else      => :closed
 }
 
+// This has the request's id and not a copy of it, so that the dialog follows a change of name.
+data Answering { id: Text, is_accepting: Bool }
+
 view Groups(conversations: List<Conversation>, side: Side, is_full: Bool = false) {
   var answering: Answering? = none
 
@@ -87,13 +90,18 @@ view Groups(conversations: List<Conversation>, side: Side, is_full: Bool = false
             conversation={conversation}
             side={side}
             is_full={is_full}
-            on.answer={@answering = Answering { conversation, is_accepting: value }}
+            on.answer={@answering = Answering { id: conversation.id, is_accepting: value }}
           />
         }
       </ul>
     </div>
   }
-  if @answering is some(answering) {
-    <AnswerDialog answering={answering} on.close={@answering = none}/>
+  if @answering is some(answering)
+      and conversations.first_where(it => it.id == answering.id) is some(conversation) {
+    <AnswerDialog
+      conversation={conversation}
+      is_accepting={answering.is_accepting}
+      on.close={@answering = none}
+    />
   }
 }

@@ -12,3 +12,14 @@ pub view NameNote(is_confirmed: Bool) {
     }
   </span>
 }
+
+// For a dialog in which someone decides whether to trust that person.
+pub view NameNotice(is_confirmed: Bool) {
+  <p class="alert" class.warning={not is_confirmed} role="status">
+    if is_confirmed {
+      "Their name is confirmed by an admin."
+    } else {
+      "Their name isn't confirmed. Anyone can choose any name, so they may not be who you think."
+    }
+  </p>
+}

@@ -16,7 +16,14 @@ pub view Results(found: List<FoundMentor>, from: Str, to: Str) {
     <Matches found={found} on.ask={@asked = value}/>
   }
   if @asked is some(mentor) {
-    <AskDialog mentor={mentor} from={from} to={to} on.close={@asked = none}/>
+    current: read FoundMentor? = found.first_where(it => it.id == mentor.id)
+    <AskDialog
+      mentor={current else mentor}
+      is_current={current is not none}
+      from={from}
+      to={to}
+      on.close={@asked = none}
+    />
   }
 }
 
