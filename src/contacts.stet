@@ -2,9 +2,10 @@
 import calls { Edit }
 import email { Email }
 import server/backend { Tx, User }
+import server/members { Members }
 import server/private_rows { Private }
 import ./access
-import ./state { Contact, ContactLine, State }
+import ./state { Contact, ContactLine, database, State }
 
 pub data ContactDetails { email: ContactLine = "", phone: ContactLine = "", note: ContactLine = "" }
 
@@ -14,6 +15,19 @@ pub fn details_of(contact: Contact) -> ContactDetails {
 
 export query mine(user: User, db: State) -> ContactDetails {
   details_of(access.own_contact(db, user) else return ContactDetails {})
+}
+
+// What a mentor or a mentee would get. A query that took `db` couldn't look up the caller's
+// account.
+export query to_share(user: User) -> ContactDetails {
+  as_shared(user, database.state(), sign_in_address(database.members(), user.id))
+}
+
+pub fn as_shared(user: User, db: State, own_address: ContactLine) -> ContactDetails {
+  claim if db.contacts.row(user.id)?.owner == user.id { is_saved(db, user.id, result) }
+  claim if db.contacts.row(user.id) is none { result == ContactDetails { email: own_address } }
+
+  details_of(access.own_contact(db, user) else Contact { email: own_address })
 }
 
 export mutation save(
@@ -34,7 +48,7 @@ export mutation save(
     }
   }
 
-  contact = checked(change.over(mine(user, db)), sign_in_address(tx))
+  contact = checked(change.over(mine(user, db)), sign_in_address(tx.members, tx.user_id))
   db.contacts.put(tx.user_id, Private(tx.user_id, contact))
   details_of(contact)
 }
@@ -67,10 +81,11 @@ fn checked(typed: ContactDetails, own_address: ContactLine) -> Contact {
 // Makes sure that the caller can be reached, before they become one side of a conversation.
 pub fn fill_in_if_missing(edit db: State, tx: Tx) {
   if db.contacts.has(tx.user_id) { return }
-  db.contacts.insert(tx.user_id, Private(tx.user_id, Contact { email: sign_in_address(tx) }))
+  contact = Contact { email: sign_in_address(tx.members, tx.user_id) }
+  db.contacts.insert(tx.user_id, Private(tx.user_id, contact))
 }
 
-fn sign_in_address(tx: Tx) -> ContactLine {
-  member = tx.members.get(tx.user_id) else panic("whoever is signed in has an account")
+fn sign_in_address(accounts: Members, user_id: Str) -> ContactLine {
+  member = accounts.get(user_id) else panic("whoever is signed in has an account")
   ContactLine.of(member.name) else panic("no email address is that long")
 }

@@ -13,7 +13,7 @@ import ./job_types
 import ./overview
 import ./profile
 import ./search
-import ./state { State }
+import ./state { ContactLine, State }
 import ./suggestions
 
 // ## Queries that depend on no private row
@@ -80,6 +80,19 @@ pub fn contacts_mine(db: State, other: State, user: User) -> ProofOnly<Bool> {
   claim result
 
   agree(db, other, it => contacts.mine(user, it))
+}
+
+// `contacts.to_share` only fetches this function's arguments.
+pub fn contacts_as_shared(
+  db: State,
+  other: State,
+  user: User,
+  address: ContactLine,
+) -> ProofOnly<Bool> {
+  proved require differ_only_in_secrets(db, other, user.id)
+  claim result
+
+  agree(db, other, it => contacts.as_shared(user, it, address))
 }
 
 pub fn conversations_mine(db: State, other: State, user: User) -> ProofOnly<Bool> {

@@ -92,7 +92,7 @@ test "no route compresses a secret, whichever query's result comes with its repl
     })
 
     with_secrets = paths.filter(path => holds_secret(browser.post(path, `{}`)))
-    expect with_secrets.size >= 3
+    expect with_secrets.size >= 4
     for query in with_secrets {
       expect not is_compressed(browser.post(query, `{}`))
 

@@ -1,6 +1,7 @@
 // Where a mentor accepts or declines a request, with a reply if they like.
 import ../../src/conversations { Conversation }
 import ../../src/requests
+import ./contact_card { OwnContactCard }
 import ./form_dialog { FormDialog }
 import ./name_check { NameNotice }
 
@@ -24,14 +25,15 @@ pub view AnswerDialog(conversation: Conversation, is_accepting: Bool, on.close) 
       <h2>"{@verb} {conversation.name}'s request"</h2>
       if is_accepting {
         <NameNotice is_confirmed={conversation.is_name_confirmed}/>
-      }
-      <p class="muted">
-        if is_accepting {
-          "They'll take one of your places, and you'll see each other's contact details."
-        } else {
+        <p class="muted">
+          "They'll take one of your places, and you'll see each other's contact details. They'll get these:"
+        </p>
+        <OwnContactCard/>
+      } else {
+        <p class="muted">
           "Your contact details stay hidden, and they can't ask you again for 30 days."
-        }
-      </p>
+        </p>
+      }
       <label>"Your reply (optional)" <textarea name="reply" rows="4" autofocus></textarea></label>
       <footer>
         <button type="button" on.click={on.close()}>"Cancel"</button>

@@ -2,6 +2,7 @@
 import widgets/toasts
 import ../../src/asking
 import ../../src/search { FoundMentor }
+import ./contact_card { OwnContactCard }
 import ./form_dialog { FormDialog }
 import ./name_check { NameNotice }
 
@@ -35,7 +36,10 @@ pub view AskDialog(mentor: FoundMentor, is_current: Bool, from: Str, to: Str, on
           placeholder="Say where you are now, and what you'd most like to know."
         ></textarea>
       </label>
-      <p class="muted">"You'll see each other's contact details only if they accept."</p>
+      <p class="muted">
+        "You'll see each other's contact details only if they accept. They'd get these:"
+      </p>
+      <OwnContactCard/>
       <footer>
         <button type="button" on.click={on.close()}>"Cancel"</button>
         <button class="primary">"Send request"</button>

@@ -3,9 +3,9 @@ import avatar { Avatar }
 import icons { Icon }
 import widgets/dialog
 import widgets/relative_time { RelativeTime }
-import ../../src/contacts { ContactDetails }
 import ../../src/conversations { Conversation, Status }
 import ../../src/requests
+import ./contact_card { ContactCard }
 import ./name_check { NameNote }
 
 // Which of the two people is looking.
@@ -79,14 +79,6 @@ view Messages(conversation: Conversation, side: Side) {
       <dd class="written">{conversation.reply}</dd>
     }
   </dl>
-}
-
-view ContactCard(details: ContactDetails) {
-  <address>
-    <p><Icon name={icons.mail}/><a href="mailto:{details.email}">{details.email}</a></p>
-    if not details.phone.is_blank() { <p><Icon name={icons.phone}/>{details.phone}</p> }
-    if not details.note.is_blank() { <p><Icon name={icons.info}/>{details.note}</p> }
-  </address>
 }
 
 view AnswerButtons(name: Str, is_full: Bool, on.answer: Bool) {
