@@ -1,21 +1,23 @@
-// Three mentors ask and answer each other at random. After each step, what the server shows them is
-// compared with a plain model, which is written from NOTES.md and uses none of the server's code.
+// Three mentors ask and answer each other at random, and change names that an admin confirms. After
+// each step, what the server shows them is compared with a plain model, which is written from
+// NOTES.md and uses none of the server's code.
 import calls
 import random
 import server/scenarios { kill, start, wait }
-import ./account { signed_in }
+import ./account { rename_to, signed_in }
 import ./association {
   TestMentor, add_job_types, ask_call, edit_profile, nurse_turned_analyst, type_id,
 }
 import ./conversations { Conversation, Status }
 import ./main { play }
 import ./overview { Totals }
+import ./people { confirm_call }
 import ./requests
 import ./search
 
 const names: List<Text> = ["mia", "ann", "zoe"]
 
-data Person { places: Int = 1, is_listed: Bool = true }
+data Person { name: Text, is_confirmed: Bool = true, places: Int = 1, is_listed: Bool = true }
 
 // `member` and `mentor` are positions in `names`, and times are in hours.
 data Asked {
@@ -101,24 +103,42 @@ fn offer(edit model: Model, people: [TestMentor], who: Int, wanted: Person) {
   if is_allowed { model.people[who] = wanted }
 }
 
+fn rename(edit model: Model, person: TestMentor, who: Int, name: Str) {
+  rename_to(person.client, name)
+  if name != model.people[who].name { model.people[who].is_confirmed = false }
+  model.people[who].name = name
+}
+
+fn confirm(edit model: Model, person: TestMentor, who: Int, shown: Str) {
+  is_allowed = shown == model.people[who].name
+  admin = signed_in("admin")
+  expect is_saved(() => admin.send(confirm_call(person.id, shown))) == is_allowed
+  if is_allowed { model.people[who].is_confirmed = true }
+}
+
+fn take_back(edit model: Model, person: TestMentor, who: Int) {
+  signed_in("admin").send(Server.people.unconfirm_name(person.id))
+  model.people[who].is_confirmed = false
+}
+
 // ## What each person is shown
 
-fn check_entries(shown: [Conversation], expected: [Asked], who: Int) {
+fn check_entries(model: Model, shown: [Conversation], expected: [Asked], who: Int) {
   expect shown.map(it => it.id) == expected.reversed().map(it => it.id)
   for at, asked in expected.reversed() {
-    (entry, other) =
-      (shown[at], names[if asked.member == who { asked.mentor } else { asked.member }])
-    expect (entry.name, entry.status) == (other, asked.status)
+    (entry, other) = (shown[at], if asked.member == who { asked.mentor } else { asked.member })
+    expect (entry.name, entry.status) == (model.people[other].name, asked.status)
+    expect entry.is_name_confirmed == model.people[other].is_confirmed
     expect (entry.question, entry.reply) == (asked.question, asked.reply)
     expect (entry.contact is not none) == (asked.status is :accepted)
-    if entry.contact is some(contact) { expect contact.email == "{other}@example.com" }
+    if entry.contact is some(contact) { expect contact.email == "{names[other]}@example.com" }
   }
 }
 
 fn check_screens(model: Model, person: TestMentor, who: Int, from: Str, to: Str) {
   own = person.client.send(Server.conversations.mine())
-  check_entries(own.sent, model.asked.filter(it => it.member == who), who)
-  check_entries(own.received, model.asked.filter(it => it.mentor == who), who)
+  check_entries(model, own.sent, model.asked.filter(it => it.member == who), who)
+  check_entries(model, own.received, model.asked.filter(it => it.mentor == who), who)
   expect own.places == model.people[who].places
   expect person.client.send(Server.conversations.waiting_count())
     == model.asked.count(it => it.mentor == who and it.status is :waiting)
@@ -126,7 +146,8 @@ fn check_screens(model: Model, person: TestMentor, who: Int, from: Str, to: Str)
   found = person.client.send(Server.search.mentors(from, to))
   listed = [0, 1, 2].filter(it => it != who and model.people[it].is_listed)
   expect found.map(it => (it.name, it.free_places, it.standing is :may_ask))
-    == listed.map(it => (names[it], model.free_places(it), model.is_offered(who, it)))
+    == listed.map(it => (model.people[it].name, model.free_places(it), model.is_offered(who, it)))
+  expect found.map(it => it.is_name_confirmed) == listed.map(it => model.people[it].is_confirmed)
 }
 
 fn check_totals(model: Model) {
@@ -145,11 +166,12 @@ test "the server agrees with a plain list of requests" with scenarios {
   play(() => {
     add_job_types()
     var people = names.map(name => nurse_turned_analyst(name, places: 1))
-    var model = Model { people: names.map(_ => Person {}) }
+    var model = Model { people: names.map(name => Person { name }) }
     (from, to) = (type_id(people[0].client, "Nurse"), type_id(people[0].client, "Data analyst"))
-    for step in 0..200 {
+    for step in 0..230 {
       who = rng.below(3)
-      match rng.below(40) {
+      some_name = [names[who], names[who].upper_ascii(), names[0]][rng.below(3)]
+      match rng.below(46) {
         0 => {
           kill()
           start([])
@@ -161,7 +183,12 @@ test "the server agrees with a plain list of requests" with scenarios {
           for at, name in names { people[at].client = signed_in(name) }
         }
         2..=5 => {
-          wanted = Person { places: 1 + rng.below(2), is_listed: rng.below(4) > 0 }
+          wanted = Person {
+            ..model.people[who],
+            places: 1 + rng.below(2),
+            is_listed: rng.below(4) > 0,
+          }
+
           offer(edit model, people, who, wanted)
         }
         6..=27 if not model.asked.is_empty() => {
@@ -179,6 +206,9 @@ test "the server agrees with a plain list of requests" with scenarios {
 
           decide(edit model, people, who, at, status, "Reply {step}")
         }
+        40 | 41 => rename(edit model, people[who], who, some_name)
+        42..=44 => confirm(edit model, people[who], who, some_name)
+        45 => take_back(edit model, people[who], who)
         else => ask(edit model, people, who, rng.below(3), "Question {step}")
       }
 
