@@ -24,6 +24,7 @@ main { overflow-wrap: break-word }
 .count { min-width: 1.25rem; padding-inline: 0.3rem; border-radius: 1rem; font-size: 0.8rem; line-height: 1.25rem; font-weight: 600; text-align: center; color: var(--card); background: var(--goal) }
 .stats { margin-bottom: 1.75rem }
 
+dialog form > p { margin-bottom: 0 }
 dialog textarea { min-height: 8rem }
 input.short { max-width: 7rem }
 
