@@ -2,6 +2,7 @@
 import calls { Edit }
 import tasks
 import test_tabs { BrowserTab, css }
+import server/backend
 import server/scenarios {
   TestClient, anonymous, becomes_true, checkpoint, kill, start, stored_rows, wait,
 }
@@ -12,6 +13,7 @@ import ./association {
 import ./main { play }
 import ./people { confirm_call, id_of, invited }
 import ./reset
+import ./state
 
 // In the order that the accounts were made.
 fn confirmed_names(admin: TestClient) -> List<Text> {
@@ -31,6 +33,13 @@ test "only an invitation's name starts confirmed, and that goes if it's withdraw
     admin.send(Server.people.withdraw(id_of(admin, "bo")))
     expect stored_rows("confirmed_names").is_empty()
   })
+}
+
+// An earlier release's data has names, and nothing in the table of confirmations.
+test "a name that was saved before there were confirmations is unconfirmed" {
+  var db = state.State()
+  db.names.insert("bo", "Bo Chan")
+  expect not account.me(backend.fake_user("bo"), db).is_name_confirmed
 }
 
 test "an admin confirms anyone's name and takes that back, and nobody else can" with scenarios {
