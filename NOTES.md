@@ -1,7 +1,10 @@
 # Notes
 
 ## Open questions for the owner
-None.
+- **Should the forms take an address such as zoë@example.com?** The server invites it and mails it,
+  but Chromium's email fields refuse an accent before the @, when inviting, joining and signing in.
+  Plain text fields would take it, but wouldn't turn müller.de into the form that's saved for
+  accounts that already have such a domain.
 
 ## Rules that must always hold
 Who may see and do what:

@@ -11,15 +11,21 @@ Sign in as that admin, open **Job types**, and add your own or start with the co
 
 Admins can demote or disable each other, and they see the address that each person signs in with.
 
+Anyone can choose any name, so under **People** an admin can confirm one, and cards and dialogs say whether it's confirmed. **A confirmation is only an admin's word.** The app checks nobody's identity, two people can have the same confirmed name, and an admin can be mistaken, or confirm a false name of their own.
+
     stet prove --thorough && stet test --thorough --scripts    # checks all that follows
 
 ## What's proved
 The proofs are about the server. They trust Stet's store and sign-in, and say nothing of a call that panics.
 
 - **A search** (src/search.stet, src/moves.stet) for two different jobs gives just the listed mentors, other than the caller, who have the first before the second. Each is there once, by their shortest route, with their own id, name, career, steps, year and free places. Fewer steps rank first, then more recent moves, and then lower ids. That ids follow the order of joining is only tested.
-- **A career** (src/careers.stet, src/profile.stet) has 2 to 20 jobs in order of their first years. None ends before it starts, and no type comes twice in a row. The check on a form keeps the jobs as they were entered, and refuses a year after the present one. Working out that year, and saving the checked career and the stated number of mentees, are only tested.
+- **A career** (src/careers.stet, src/profile.stet) has 2 to 20 jobs in order of their first years. None ends before it starts, and no type comes twice in a row. The check on a form keeps the jobs as they were entered, and refuses a year after the present one. Working out that year is only tested.
+- **A mentor's form** (src/profile.stet) saves the number of mentees, the jobs, the introduction and the choice to be listed just as they were sent, and gives the same back.
+- **A name is shown as confirmed** in a search, in a conversation and to its owner exactly when the store has a confirmation of that name for that account. Confirming succeeds just for an admin who sends the account's present name, and confirms no other (src/people.stet). Taking it back removes it, and so does any renaming, even an admin's, but not saving a name unchanged (src/account.stet). An invitation confirms no name but the one given. That it does confirm the invited account, what People shows, and that the page sends the name that the admin saw are only tested.
 - **No change that the server saves** (src/rules.stet):
   - gives a mentor more mentees than they stated, counting their accepted requests and no others;
+  - lets anyone but an admin confirm a name, or end a confirmation without changing that name, or leaves one in place when the name changes;
+  - hides someone else from searches, or closes other people's request, unless an admin does it and that mentor's account, or one of those two people's, is disabled;
   - makes a request in another's name, to oneself, to a mentor who is on a break or full, from a job to the same job, or about a move that the mentor didn't make;
   - gives a member a second open request to one mentor, or gives a request a false time;
   - lets anyone but the mentor answer a request, or anyone but the member withdraw it, or reopens one;
@@ -28,20 +34,22 @@ The proofs are about the server. They trust Stet's store and sign-in, and say no
   - alters another person's career, number of mentees or contact details;
   - puts a job type that isn't on the list into a career, deletes a type, or lets a member change one.
 - **A request is saved exactly when it's fair** (src/asking.stet): it keeps those rules, that mentor hasn't declined the member in 30 days, and the member has sent fewer than five in 24 hours. The step that changes its status refuses nothing that the right person may do (src/requests.stet). Accepting, declining, withdrawing and finishing each save that status, and an answer saves the reply that was sent.
-- **The check on contact details** (src/contacts.stet) keeps them as they were typed, puts the sign-in address in place of a blank email, and never refuses that address. Finding that address, and saving the details, are only tested.
-- **Disabling an account** (src/people.stet) hides that mentor and leaves them with no open request.
+- **The check on contact details** (src/contacts.stet) keeps them as they were typed, puts the sign-in address in place of a blank email, and never refuses that address. They're saved as they were typed. The dialogs are given the saved details, or else that address. Finding that address is only tested.
+- **Disabling an account** (src/people.stet) hides that mentor and leaves them with no open request. It touches no other mentor or request, and enabling one touches none.
 - **A person's conversations** (src/conversations.stet) are all of their own requests and nobody else's, each with its own messages. An entry has contact details exactly when it's accepted, and they're the other person's. The entries' order, and that none is repeated, are only tested.
-- **No query gives away saved contact details or messages** that its caller may not see, even by a count, an order or a refusal (src/privacy.stet). That covers the ten queries that are given the app's tables, and a new one has to be added there. The only other is the list of accounts, which is proved to refuse all but admins. That nothing leaks by a mutation, a mail or a sign-in address, and that other members can't tell who asked whom, are only tested. Nothing checks how long a reply takes.
+- **No query gives away saved contact details or messages** that its caller may not see, even by a count, an order or a refusal (src/privacy.stet). That covers the ten queries that are given the app's tables, and the function behind the dialogs' query for one's own details. A new one has to be added there. The only other is the list of accounts, which is proved to refuse all but admins. That nothing leaks by a mutation, a mail or a sign-in address, and that other members can't tell who asked whom, are only tested. Nothing checks how long a reply takes.
 
-The rules allow three things that no route does: an admin closing a request or hiding a mentor without disabling anyone, a mentor with no mentees deleting their career, and the removal of a name that's still in use. The last would make the queries that show that person panic.
+The rules allow the removal of a name that's still in use, which no route does. It would make the queries that show that person panic.
 
-The rules about changes don't cover rows that another release saved. The server tests those as it starts, for the limit on mentees, for missing messages and contact details, and for two open requests.
+The rules about changes don't cover rows that another release saved. The server tests those as it starts, for the limit on mentees, for confirmations of other names, for missing messages and contact details, and for two open requests.
 
 ## What the compiler checks
-By package.stet, only src/contacts.stet and src/request_mail.stet can call `Members.get`, which gives an account's address, and Stet's dialog can be drawn only through `FormDialog`, which guards what's typed in it. Only src/replies.stet can use the library that compresses replies.
+By package.stet, only src/contacts.stet, src/request_mail.stet and src/rules.stet can call `Members.get`, which gives an account's address, and Stet's dialog can be drawn only through `FormDialog`, which guards what's typed in it. Only src/replies.stet can use the library that compresses replies.
+
+By src/main.stet, only the career form's route can save a mentor's profile, only disabling can otherwise hide one, and only confirming and inviting can confirm a name.
 
 ## What's checked as it runs
-The store refuses to give a job type the same name as another. It also checks the proved rules again at each change.
+The store refuses to give a job type the same name as another. It also checks the proved rules again at each change. Disabling checks that Stet's sign-in did disable the account before it hides anyone.
 
 ## What's only tested
 Everything else: all that the page shows, the suggested moves and totals, retired types, the limit on suggestions, the mail, and accounts.
@@ -64,5 +72,6 @@ For a hosting service, run `stet release --verify --target x86_64-linux-gnu` and
 - HOST=0.0.0.0 serves other machines, and PORT is 8080 by default. HOSTS lists the names that people call it by, separated by commas, such as notes.example.com or a router's nas.lan or nas.fritz.box. The server refuses any other, apart from an address or a local name such as localhost.
 - STET_BEHIND_PROXY=https says that a proxy in front of it handles TLS. With no proxy, as on a local network, set it to `none`. Passwords and cookies then travel unencrypted. Turn off the proxy's own compression, or the size of a reply could give away contact details.
 - DATA is the folder that it saves in, which has to be on a disk that lasts. After the first start, set DATA_THERE=1, so that it won't start empty if that disk is missing. Back it up with `out/backup --from FOLDER --to NEW_FOLDER`, and never with cp.
+- Once a name has been confirmed, a release from before confirmed names won't start on that data, unless you let it drop them. Its log says how.
 - ADMIN_EMAIL and ADMIN_PASSWORD add an admin. Use an address that's yours, since its mail can reset the password. If no admin can sign in, a new address adds another.
 - SMTP is the mail relay's HOST:PORT, and SMTP_LOGIN is user:password@HOST if it needs a login. MAIL_FROM is the sender's address, and SITE_URL is where a mail's links lead.
