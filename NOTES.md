@@ -1,19 +1,20 @@
 # Notes
 
 ## Open questions for the owner
-- **Should the forms take an address such as zoë@example.com?** The server invites it and mails it,
-  but Chromium's email fields refuse an accent before the @, when inviting, joining and signing in.
-  Plain text fields would take it, but wouldn't turn müller.de into the form that's saved for
-  accounts that already have such a domain.
+- **May a member use a held place to ask about another of that mentor's moves?** For now they may,
+  since the ticket says only "ask that mentor". That takes up the offer. If they're accepted, the wait
+  for the move that they asked about ends, and the one that had the offer goes on.
+- **Should it be possible to work out who waits?** Nobody is told. But a mentor can guess from who asks
+  while their only place is held, and an admin who disables an account can see the counts fall.
 
 ## Rules that must always hold
 Who may see and do what:
 - A **visitor** sees only the way to sign in or join. Anyone with a confirmed address may join.
 - A **member** sees the job types, and the name, introduction, career and free places of each listed
-  mentor. They ask mentors for a conversation, and see their own requests.
+  mentor. They ask mentors for a conversation, and see their own requests and waits.
 - A **mentor** is any member who has entered a career. They answer the requests made to them.
-- A **coordinator** also keeps the job types, and sees totals, but nobody's requests or sign-in
-  address.
+- A **coordinator** also keeps the job types, and sees totals and the wanted moves, but nobody's
+  requests, waits or sign-in address.
 - An **admin** is a coordinator who also invites people, confirms names, gives out roles and
   disables accounts. They see everyone's sign-in address.
 - Only by disabling an account can an admin hide a mentor or close other people's requests, and then
@@ -33,11 +34,13 @@ Privacy:
 - My contact details are shown to another person only while one of us has accepted the other as a
   mentee.
 - Only the two people in a request can see it, or read what they wrote to each other.
+- Nobody, even an admin, is told who is waiting or whom a place is held for. An offer shows no contact
+  details, and its mail names no person or job.
 - No reply that can hold contact details, messages or sign-in addresses is compressed, since its size
-  would give them away. Searches and the page's own files are.
+  would give them away. Nor is my list of waits. Searches and the page's own files are.
 
 Requests:
-- No mentor ever has more mentees than the number that they entered.
+- A mentor's mentees and held places together never exceed the number that they entered.
 - Nobody asks in my name, and I can't ask myself.
 - Only the mentor accepts or declines, and only the member withdraws. A closed request stays closed.
 - I have at most one open request to each mentor.
@@ -45,6 +48,15 @@ Requests:
 - The member writes the question as they ask, and the mentor the reply as they answer. Nobody can
   change or delete either afterward.
 - While a request is accepted, each of its two people has the other's contact details.
+
+Waiting lists:
+- Only I begin my waits. I have at most five, each for a different move between two different jobs.
+- A wait ends only when I leave it, miss an offer, am accepted for that move, or am disabled. Its hold
+  ends with it. Until then it keeps its turn.
+- Nobody else can ask for a place that's held for me, or that my wait is due.
+- No younger wait is offered a place that mine is due.
+- A wait has one hold at a time, and a member has one with each mentor.
+- A hold never stops a mentor from accepting a waiting request, or from lowering their number.
 
 Careers:
 - Only I can change my career, my number of mentees and my contact details.
@@ -65,13 +77,37 @@ Careers:
   counts from their invitation.
 - I never find myself, so "No mentor has made that move yet" leaves out me and anyone on a break.
 - A mentor with no free place keeps their rank.
-- A waiting request holds no place. It can still be accepted once a place is free.
+- A waiting request holds no place, unless it took up an offer. It can be accepted whenever the mentor
+  has fewer mentees than their number.
 - A request doesn't expire, and its messages are kept, even once an account is disabled.
 - Either person can finish a mentoring, which frees the place.
 - A mentor states 1 to 20 mentees, and can't go below the number that they have now.
 - A mentor who takes a break is hidden from searches, keeps their mentees, and can still answer.
 - After a decline, I wait 30 days before asking that mentor again.
 - I can send five requests in any 24 hours, counting those that I withdrew.
+- I can join a move's waiting list only if there's nobody whom I could ask about it. "Could ask"
+  ignores the five requests a day, and counts a place that's held for me. Joining again changes
+  nothing, and rejoining after a wait has ended starts at the back.
+- Conversations, and that move's search, show my wait, its offer, and how many are ahead of me. That's
+  every older wait for the same move, even one that has an offer.
+- Whenever a waiting member could ask a mentor about their move, a free place is offered and held. The
+  oldest wait across all moves goes first, and gets its best-ranked mentor. I'm mailed once for each
+  offer. A hold isn't swapped for a better mentor who comes later, or taken for an older wait.
+- I have 72 hours to ask or pass, or else my wait ends. That time runs while the server is down, and
+  while I've used up my five requests.
+- Once I ask, the hold lasts until the request is answered or withdrawn, or for 14 days from asking.
+- A wait is never offered a mentor again once I've passed on their offer or taken it up. My other
+  waits can be, and I can still ask for a place of theirs that's free.
+- A place that's held for someone else isn't free on a card, and no held place is in the totals. A card
+  says when all the remaining places are held, and the mentor sees how many are.
+- Holds that no longer fit a mentor's number end, the youngest wait's first. A hold also ends if its
+  mentor takes a break, is disabled or no longer has that move. The member isn't mailed about that.
+- Whatever time brings about happens within a minute, even with nobody signed in.
+- Wanted moves are listed with the most waits first, and then by the first job's name and the second's,
+  whatever their case. A move's mentors are the listed ones who made it, even if they're full.
+- For two steps or more, a card says how many years the way took, from the start of the route's second
+  job to the start of its last.
+- A route is drawn across if all of it fits in one row, and otherwise downward.
 - My contact email can always be the address that I sign in with. Any other has to be plain ASCII,
   with none of `% ! / ?`.
 - An invitation is refused for any address that joining refuses, in the same words.
@@ -95,5 +131,5 @@ Careers:
 - The map draws the six shortest ways there. With no results, the twelve commonest moves from that
   job or to that goal are suggested.
 - A member can have five suggestions for job types waiting for the coordinator.
-- Disabling an account hides that mentor, and closes all of that person's open requests. If it's
-  enabled again, they stay hidden until they choose to be shown.
+- Disabling an account hides that mentor, closes all of that person's open requests, and ends their
+  waits. If it's enabled again, they stay hidden until they choose to be shown, and have no waits.

@@ -9,6 +9,8 @@ It's written in Stet. Its tests and `stet run --watch` need Node 22.15 or later,
 
 Sign in as that admin, open **Job types**, and add your own or start with the common ones. Under **People**, make someone a coordinator. Anyone can then join, with a code that's mailed to them, and become a mentor under **Your career**. With no mail settings, each mail is printed instead. The server also starts with no settings at all, but then has no admin to list the job types.
 
+An address with an accent before the @, such as zoë@example.com, can't be used from Chromium, whose email fields refuse it when inviting, joining and signing in. The server itself would take it.
+
 Admins can demote or disable each other, and they see the address that each person signs in with.
 
 Anyone can choose any name, so under **People** an admin can confirm one, and cards and dialogs say whether it's confirmed. **A confirmation is only an admin's word.** The app checks nobody's identity, two people can have the same confirmed name, and an admin can be mistaken, or confirm a false name of their own.
