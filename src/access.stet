@@ -4,7 +4,7 @@ import calls
 import server/backend { Staff, Tx, User }
 import server/private_rows
 import ./roles { Role }
-import ./state { Contact, JobType, Mentor, Messages, Request, State, Status }
+import ./state { Contact, JobType, Mentor, Messages, Request, State, Status, Wait }
 
 pub fn is_coordinator(user: User) -> Bool { user.role >= Role.coordinator.rank() }
 pub fn is_admin(user: User) -> Bool { user.role >= Role.admin.rank() }
@@ -62,22 +62,22 @@ pub fn sent_requests(db: State, user: User) -> List<(Text, Request)> {
   db.requests.all_with_key(it => it.member, user.id).to_list()
 }
 
-pub fn requests_sent_to(db: State, user: User, mentor_id: Str) -> List<(Text, Request)> {
+pub fn requests_between(db: State, member_id: Str, mentor_id: Str) -> List<(Text, Request)> {
   claim every (id, request) in result {
     db.requests.row(id) == request
-      and request.member_id == user.id
+      and request.member_id == member_id
       and request.mentor_id == mentor_id
   }
 
   claim every id: Text {
     if db.requests.row(id) is some(saved)
-        and saved.member_id == user.id
+        and saved.member_id == member_id
         and saved.mentor_id == mentor_id {
       result.has((id, saved))
     }
   }
 
-  db.requests.all_with_key(it => it.pair, (user.id, mentor_id)).to_list()
+  db.requests.all_with_key(it => it.pair, (member_id, mentor_id)).to_list()
 }
 
 pub fn received_requests(db: State, user: User) -> List<(Text, Request)> {
@@ -129,6 +129,12 @@ pub fn messages(db: State, user: User, request_id: Str) -> Messages? {
   if not request.involves(user.id) { return none }
   stored = try db.messages.get(request_id)
   try stored.read(private_rows.read_as(request_id))
+}
+
+// ## Waiting lists
+
+pub fn own_waits(db: State, user: User) -> List<(Text, Wait)> {
+  db.waits.all_with_key(it => it.member, user.id).to_list()
 }
 
 // ## Contact details

@@ -6,27 +6,26 @@ import ./access
 import ./account
 import ./contacts
 import ./moves
+import ./offers
 import ./request_mail
-import ./state { Mentor, Messages, Request, State }
+import ./state { Messages, Request, State }
 
 pub type Question = state.Question
 
 const wait_after_decline = 24h * 30
 const max_requests_a_day = 5
 
-// Whether a member can ask a mentor, or else why not.
-pub type Standing = may_ask | waiting | accepted | declined(ask_again_at: Moment) | full
+// Whether a member can ask a mentor, or else why not. With `held`, the mentor has places left, but
+// they're all held for others.
+pub type Standing = may_ask | waiting | accepted | declined(ask_again_at: Moment) | full | held
 
-pub fn free_places(db: State, mentor_id: Str, mentor: Mentor) -> Int {
-  mentor.places - db.mentee_count(mentor_id)
-}
-
-// The search results use this too, so the page offers just what the server would allow.
-pub fn standing(db: State, user: User, now: Moment, mentor_id: Str, mentor: Mentor) -> Standing {
+// The search results and the waiting lists use this too, so they offer just what asking allows.
+pub fn standing(db: State, member_id: Str, now: Moment, mentor_id: Str) -> Standing {
   claim (result is :may_ask)
-    == (db.mentee_count(mentor_id) < mentor.places and is_free_to_ask(db, user.id, mentor_id, now))
+    == (db.places_open_to(member_id, mentor_id) > 0
+      and is_free_to_ask(db, member_id, mentor_id, now))
 
-  for (_, request) in access.requests_sent_to(db, user, mentor_id) {
+  for (_, request) in access.requests_between(db, member_id, mentor_id) {
     if request.status is :waiting { return :waiting }
     if request.status is :accepted { return :accepted }
 
@@ -34,7 +33,8 @@ pub fn standing(db: State, user: User, now: Moment, mentor_id: Str, mentor: Ment
     if request.status is :declined and now < ask_again_at { return :declined(ask_again_at) }
   }
 
-  if free_places(db, mentor_id, mentor) > 0 { :may_ask } else { :full }
+  if db.places_open_to(member_id, mentor_id) > 0 { return :may_ask }
+  if db.held_count(mentor_id) > 0 { :held } else { :full }
 }
 
 // Whether this member has no open request to this mentor, and wasn't declined in the last 30 days.
@@ -82,7 +82,7 @@ export mutation ask(
     fail calls.invalid("{name}'s career doesn't have that move. They may have just changed it.")
   }
 
-  check_standing(standing(db, user, tx.now, mentor_id, mentor), name)
+  check_standing(standing(db, user.id, tx.now, mentor_id), name)
   check_daily_limit(db, user, tx.now)
 
   contacts.fill_in_if_missing(edit db, tx)
@@ -98,6 +98,7 @@ export mutation ask(
   })
 
   db.messages.insert(id, Private(id, Messages { question }))
+  offers.take_up(edit db, tx, mentor_id, id)
   request_mail.notify(edit tx, mentor_id, :asked)
   id
 }
@@ -114,7 +115,7 @@ spec fn is_fair_request(
   sent_today = access.sent_requests(db, user).count(((_, sent)) => now < sent.asked_at + 24h)
   mentor_id != user.id
     and mentor.is_listed
-    and db.mentee_count(mentor_id) < mentor.places
+    and db.places_open_to(user.id, mentor_id) > 0
     and from != to
     and moves.best_move(mentor.career, from, to) is not none
     and is_free_to_ask(db, user.id, mentor_id, now)
@@ -128,6 +129,7 @@ fn check_standing(current: Standing, name: Str) {
     :accepted => fail calls.invalid("{name} is already your mentor.")
     :declined(_) => fail calls.invalid("{name} declined in the last 30 days. Try another mentor.")
     :full => fail calls.invalid("{name} has no place free just now.")
+    :held => fail calls.invalid("{name}'s remaining places are held for members who were waiting.")
   }
 }
 

@@ -23,8 +23,9 @@ pub data Conversation {
   reply: Text,
 }
 
-// Each list has the newest request first. `places` is none for someone who isn't a mentor.
-pub data Conversations { sent: List<Conversation>, received: List<Conversation>, places: Int? }
+// Each list has the newest request first. `places` is none for someone who isn't a mentor, and
+// `held` says how many of them are held for waiting members.
+pub data Conversations { sent: List<Conversation>, received: List<Conversation>, places: Int?, held: Int }
 
 export query mine(user: User, db: State) -> Conversations {
   // Each entry is one of the caller's own requests, and is about the other person in it.
@@ -54,11 +55,13 @@ export query mine(user: User, db: State) -> Conversations {
   }
 
   claim succeeds and result.places == db.mentors.row(user.id)?.places
+  claim succeeds and result.held == db.held_count(user.id)
 
   Conversations {
     sent: describe_all(db, user, access.sent_requests(db, user)),
     received: describe_all(db, user, access.received_requests(db, user)),
     places: access.own_mentor(db, user)?.places,
+    held: db.held_count(user.id),
   }
 }
 

@@ -45,7 +45,17 @@ spec fn is_covered(best: Move?, jobs: [Job], from: Str, to: Str, start: Int, end
 }
 
 // A lower rank is better.
-fn Move.rank(self) -> (Int, Int) { (@steps(), -@year) }
+pub fn Move.rank(self) -> (Int, Int) { (@steps(), -@year) }
+
+// Each move that this career has, as the types of its two jobs.
+pub fn all_moves(jobs: [Job]) -> Set<(Text, Text)> {
+  var found = Set<(Text, Text)>()
+  for end in 0..jobs.size {
+    for start in 0..end { found.add((jobs[start].type_id, jobs[end].type_id)) }
+  }
+
+  found
+}
 
 // `candidate` is the career's position among those that were searched.
 pub data Match { candidate: Size, move: Move }

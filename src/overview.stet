@@ -1,9 +1,8 @@
 // Totals that show a coordinator how the mentoring is going, without saying who asked whom.
 import server/backend { Staff }
-import ./asking
 import ./state { State }
 
-// Mentors who are on a break aren't counted, and nor are their free places.
+// Mentors who are on a break aren't counted, and nor are their free places. A held place isn't free.
 pub data Totals { mentors: Int, free_places: Int, waiting: Int, under_way: Int }
 
 export query totals(_: Staff, db: State) -> Totals {
@@ -11,7 +10,7 @@ export query totals(_: Staff, db: State) -> Totals {
   statuses = db.requests.all().map(row => row.value().status)
   Totals {
     mentors: listed.size,
-    free_places: listed.sum(((id, mentor)) => asking.free_places(db, id, mentor)),
+    free_places: listed.sum(((id, _)) => db.free_places(id)),
     waiting: statuses.count(it => it is :waiting),
     under_way: statuses.count(it => it is :accepted),
   }

@@ -11,6 +11,7 @@ import server/members
 import server/password_reset
 import ./account { UserName }
 import ./account_mail
+import ./offers
 import ./roles { Role }
 import ./rules
 import ./state { database, Request, State }
@@ -167,6 +168,8 @@ export mutation set_disabled(
     if not rules.is_disabled(tx, id) { panic("the account has just been disabled") }
     db.hide_mentor(id)
     cancel_open_requests(edit db, id, tx.now)
+    for key in db.waits.all_with_key(it => it.member, id).keys() { db.waits.remove(key) }
+    offers.settle(edit db, edit tx)
   } else {
     members.enable(edit tx, id, members.as_staff(staff), database)
   }

@@ -1,9 +1,10 @@
 // A mentor's own career and availability. Saving these for the first time makes someone a mentor.
 import calls { Edit }
 import time
-import server/backend { Now, User }
+import server/backend { Tx, User }
 import ./access
 import ./careers { Career, Job, max_jobs, Year }
+import ./offers
 import ./state { Introduction, Mentor, Places, State }
 
 // A job as it is in the form, where its type may not have been chosen yet.
@@ -38,7 +39,7 @@ export query mine(user: User, db: State) -> Profile {
   profile_of(access.own_mentor(db, user))
 }
 
-export mutation save(user: User, edit db: State, now: Now, change: Edit<Profile>) -> Profile {
+export mutation save(user: User, edit db: State, edit tx: Tx, change: Edit<Profile>) -> Profile {
   // What's saved, and what the form is given back, are just what the mentor entered.
   claim every opened: Profile {
     every entered: Profile {
@@ -58,9 +59,10 @@ export mutation save(user: User, edit db: State, now: Now, change: Edit<Profile>
     fail calls.invalid("You have {mentees} mentees. Finish with one before you offer fewer places.")
   }
 
-  career = checked_career(db, jobs, saved.jobs, latest_year(now))
+  career = checked_career(db, jobs, saved.jobs, latest_year(tx.now))
   mentor = Mentor { introduction, career, places, is_listed }
   db.save_mentor(user.id, mentor)
+  offers.settle(edit db, edit tx)
   profile_of(mentor)
 }
 

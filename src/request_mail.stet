@@ -1,5 +1,5 @@
-// The mail that tells a mentor of a new request, and a member of its answer. It only points to the
-// app, since a work inbox is no place for what someone wrote about leaving their job.
+// The mail that tells a mentor of a new request, and a member of an answer or an offer. It only
+// points to the app, since a work inbox is no place for what someone wrote about leaving their job.
 import error
 import json { Json }
 import smtp
@@ -12,6 +12,7 @@ import ./state { database }
 pub table News | subject: Str {
   asked        | "Someone has asked you for a conversation"
   answered     | "Your request has been answered"
+  offered      | "A place is held for you for 72 hours"
 }
 
 data Notice { user_id: Text, news: News }

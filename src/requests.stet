@@ -4,8 +4,8 @@ import calls
 import server/backend { Tx, User }
 import server/private_rows { Private }
 import ./access
-import ./asking
 import ./contacts
+import ./offers
 import ./request_mail
 import ./state { Messages, Question, Request, State, Status }
 
@@ -16,7 +16,7 @@ export mutation accept(user: User, edit db: State, edit tx: Tx, id: Text, reply:
     db.requests.row(id)?.status == :accepted and has_reply(db, id, reply)
   }
 
-  change_status(edit db, tx, id, :accepted)
+  change_status(edit db, edit tx, id, :accepted)
   contacts.fill_in_if_missing(edit db, tx)
   send_reply(edit db, edit tx, user, id, reply)
 }
@@ -26,20 +26,20 @@ export mutation decline(user: User, edit db: State, edit tx: Tx, id: Text, reply
     db.requests.row(id)?.status == :declined and has_reply(db, id, reply)
   }
 
-  change_status(edit db, tx, id, :declined)
+  change_status(edit db, edit tx, id, :declined)
   send_reply(edit db, edit tx, user, id, reply)
 }
 
 export mutation withdraw(edit db: State, edit tx: Tx, id: Text) {
   claim if succeeds { db.requests.row(id)?.status == :withdrawn }
 
-  change_status(edit db, tx, id, :withdrawn)
+  change_status(edit db, edit tx, id, :withdrawn)
 }
 
 export mutation finish(edit db: State, edit tx: Tx, id: Text) {
   claim if succeeds { db.requests.row(id)?.status == :finished }
 
-  change_status(edit db, tx, id, :finished)
+  change_status(edit db, edit tx, id, :finished)
 }
 
 spec fn has_reply(db: State, id: Str, reply: Reply) -> Bool {
@@ -48,7 +48,7 @@ spec fn has_reply(db: State, id: Str, reply: Reply) -> Bool {
   }
 }
 
-fn change_status(edit db: State, tx: Tx, id: Str, status: Status) {
+fn change_status(edit db: State, edit tx: Tx, id: Str, status: Status) {
   // The store's rules would also hold if every change were refused, so this says just when one is.
   claim succeeds == may_become(old db, id, status, tx.user_id)
   claim if succeeds { db.requests.row(id)?.status == status }
@@ -60,6 +60,8 @@ fn change_status(edit db: State, tx: Tx, id: Str, status: Status) {
   if status is :accepted { check_place_is_free(db, request.mentor_id) }
 
   db.requests.put(id, Request { ..request, status, changed_at: tx.now })
+  if status is :accepted { db.end_wait(request.member_id, request.from, request.to) }
+  offers.settle(edit db, edit tx)
 }
 
 spec fn may_become(db: State, id: Str, status: Status, user_id: Str) -> Bool {
@@ -85,13 +87,14 @@ table explain(status: Status) -> Str {
   :canceled  => "That request was closed, because an account was disabled."
 }
 
+// A hold gives way to a mentee, so it doesn't count here.
 fn check_place_is_free(db: State, mentor_id: Str) {
   // The limit would also hold if every mentee were refused, so this says just when one isn't.
   claim succeeds
     == (db.mentors.get(mentor_id) is some(saved) and db.mentee_count(mentor_id) < saved.places)
 
   mentor = db.mentors.get(mentor_id) else fail calls.not_found()
-  if asking.free_places(db, mentor_id, mentor) <= 0 {
+  if db.mentee_count(mentor_id) >= mentor.places {
     fail calls.invalid("All your places are taken. Finish with a mentee, or offer more places.")
   }
 }

@@ -116,7 +116,7 @@ test "a member can ask again at once after withdrawing, but 30 days after a decl
 
 // Sends both calls at the same time, and says which were saved. Any other has to be refused, and
 // not left to a rule's 500 or the index's 409.
-fn race(
+pub fn race(
   first: concurrent fn() -> scenarios.Reply,
   second: concurrent fn() -> scenarios.Reply,
 ) -> (Bool, Bool) {

@@ -5,7 +5,7 @@ import server/saved_state { Tx }
 import ./labels
 import ./moves
 import ./roles { Role }
-import ./state { Mentor, Messages, Request, State }
+import ./state { Mentor, Messages, Request, State, Wait }
 
 // ## People
 
@@ -108,7 +108,9 @@ pub fn only_available_mentors_asked(before: State, after: State) -> Bool {
     request = saved else return true
     mentor = after.mentors.get(request.mentor_id) else return false
     mentees = after.requests.count_by(it => it.accepted_by, request.mentor_id)
-    mentor.is_listed and mentees < mentor.places
+    held = after.waits.count_by(it => it.held_by, request.mentor_id)
+    is_theirs = after.waits.count_by(it => it.held_pair, (request.member_id, request.mentor_id)) > 0
+    mentor.is_listed and mentees < mentor.places and (is_theirs or mentees + held < mentor.places)
   })
 }
 
@@ -157,24 +159,64 @@ pub spec fn one_open_request_each(db: State) -> Bool {
 
 pub proof fn new_state_has_one_open_request_each() { claim one_open_request_each(State()) }
 
-// This could be broken by changing a mentor's places, by removing a mentor, or by accepting a
-// request.
+// This could be broken by changing a mentor's places, by removing a mentor, by accepting a request,
+// or by holding a place.
 pub fn within_places(before: State, after: State) -> Bool {
   places_are_enough = after.mentors.all_changes(before.mentors, (id, earlier, saved) => {
-    earlier?.places == saved?.places or has_room_for_mentees(after, id)
+    earlier?.places == saved?.places or has_room(after, id)
   })
 
   mentees_fit = after.requests.all_changes(before.requests, (_, _, saved) => {
     request = saved else return true
-    request.status is not :accepted or has_room_for_mentees(after, request.mentor_id)
+    request.status is not :accepted or has_room(after, request.mentor_id)
   })
 
-  places_are_enough and mentees_fit
+  holds_fit = after.waits.all_changes(before.waits, (_, _, saved) => {
+    hold = saved?.hold else return true
+    has_room(after, hold.mentor_id)
+  })
+
+  places_are_enough and mentees_fit and holds_fit
 }
 
-fn has_room_for_mentees(db: State, mentor_id: Str) -> Bool {
+fn has_room(db: State, mentor_id: Str) -> Bool {
   places: Int = if db.mentors.get(mentor_id) is some(mentor) { mentor.places } else { 0 }
-  db.requests.count_by(it => it.accepted_by, mentor_id) <= places
+  mentees = db.requests.count_by(it => it.accepted_by, mentor_id)
+  mentees + db.waits.count_by(it => it.held_by, mentor_id) <= places
+}
+
+// ## Waiting lists
+
+pub fn waits_begin_fairly(before: State, after: State, tx: Tx) -> Bool {
+  after.waits.all_changes(before.waits, (_, earlier, saved) => {
+    if earlier is not none { return true }
+    wait = saved else return true
+    wait.member_id == tx.user_id
+      and wait.from != wait.to
+      and after.job_types.has(wait.from)
+      and after.job_types.has(wait.to)
+      and after.waits.count_by(it => it.member, wait.member_id) <= 5
+  })
+}
+
+// A wait's key is its turn, so nobody can move one without ending it.
+pub fn waits_keep_their_turn(before: State, after: State, tx: Tx) -> Bool {
+  after.waits.all_changes(before.waits, (_, earlier, saved) => {
+    was = earlier else return true
+    wait = saved else return may_end(was, after, tx)
+    (wait.member_id, wait.from, wait.to) == (was.member_id, was.from, was.to)
+  })
+}
+
+fn may_end(wait: Wait, after: State, tx: Tx) -> Bool {
+  wait.member_id == tx.user_id
+    or (tx.role >= Role.admin.rank() and is_disabled(tx, wait.member_id))
+    or after.requests.all_with_key(it => it.pair, (wait.member_id, tx.user_id)).values().any(it => {
+      it.status is :accepted
+        and it.changed_at == tx.now
+        and it.from == wait.from
+        and it.to == wait.to
+    })
 }
 
 // ## Messages

@@ -3,7 +3,9 @@
 import server/members
 import server/private_rows { Private }
 import ./careers { Job }
-import ./state { Contact, database, JobType, Mentor, Messages, Request, Status, Suggestion }
+import ./state {
+  Contact, database, Hold, JobType, Mentor, Messages, Request, Status, Suggestion, Wait,
+}
 
 // Mia has two places. Ann and Bo are her mentees, and Cy is waiting. She has declined Di.
 // Max has a place free, and went back to nursing. Mo is on a break. Neither has contact details.
@@ -382,4 +384,103 @@ test "a private row stays under its owner's id" {
   handed_over = Private("bo", Contact { email: "ann@example.com" })
   expect broken_by("ann", db => db.contacts.put("ann", handed_over)).contains("private row")
   expect broken_by("ann", db => db.contacts.remove("ann")).contains("private row")
+}
+
+// ## Waiting lists
+
+fn wait_by(member_id: Str) -> Wait { Wait { member_id, from: "nurse", to: "analyst" } }
+
+test "a member waits in their own name, for up to five moves between known jobs" {
+  fair = wait_by("ed")
+  expect broken_by("ed", db => db.waits.put("new", fair)) == ""
+  for unfair in [
+    wait_by("di"),
+    Wait { ..fair, to: "nurse" },
+    Wait { ..fair, from: "chef" },
+    Wait { ..fair, to: "chef" },
+  ] {
+    expect broken_by("ed", :admin, db => db.waits.put("new", unfair)).contains("up to five moves")
+  }
+
+  var before = sample_state()
+  others = each(4, 5)
+  for number in 0..others {
+    before.waits.put("{number}", Wait { ..fair, to: "{number}" })
+  }
+
+  broken = broken_from(before, "ed", :member, db => db.waits.put("new", fair))
+  expect if others == 4 { broken == "" } else { broken.contains("up to five moves") }
+}
+
+test "nobody else ends a wait, and nobody hands it over or changes its move" {
+  var before = sample_state()
+  member_id = each("ann", "cy")  // Ann was accepted for that move, but not by this change.
+  before.requests.put("ann", Request {
+    ..request("ann", :accepted),
+    changed_at: Moment.epoch() - 1s,
+  })
+
+  before.waits.put("first", wait_by(member_id))
+  expect broken_from(before, member_id, :member, db => db.waits.remove("first")) == ""
+  expect broken_from(before, each("mia", "al", ""), :admin, db => db.waits.remove("first"))
+    .contains("keeps its turn")
+  for changed in [wait_by("ed"), Wait { ..wait_by(member_id), from: "analyst", to: "nurse" }] {
+    expect broken_from(before, member_id, :member, db => db.waits.put("first", changed))
+      .contains("keeps its turn")
+  }
+}
+
+test "a mentor who accepts a member ends only their wait for that move" {
+  var before = sample_state()
+  before.requests.remove("bo")  // This leaves a place for Cy.
+  before.waits.put("same", wait_by("cy"))
+  before.waits.put("other", Wait { ..wait_by("cy"), from: "analyst", to: "nurse" })
+  (ended, status) = (each("same", "other"), each(Status.accepted, Status.declined))
+  broken = broken_from(before, "mia", :member, db => {
+    db.requests.put("cy", request("cy", status))
+    db.waits.remove(ended)
+  })
+
+  expect (broken == "") == (ended == "same" and status is :accepted)
+}
+
+fn held_for(member_id: Str, mentor_id: Str) -> Wait {
+  Wait { ..wait_by(member_id), hold: Hold { mentor_id, until: Moment.epoch() + 1h } }
+}
+
+test "only the member whom a place is held for can ask for it" {
+  var before = sample_state()
+  before.waits.put("first", held_for("ed", "max"))
+  asker = each("ed", "bo")
+  broken = broken_from(before, asker, :member, db => {
+    add_request(edit db, "new", new_request(asker, "max"))
+  })
+
+  expect if asker == "ed" { broken == "" } else { broken.contains("held for another") }
+}
+
+test "mentees and held places together fit the number that a mentor stated" {
+  var before = sample_state()
+  add_contact(edit before, "max")
+  before.save_mentor("mia", mentor(places: 3))
+  before.waits.put("first", held_for("ed", "mia"))
+  before.waits.put("second", wait_by("di"))
+  expect broken_from(before, "", :member, db => db.waits.put("second", held_for("di", "max"))) == ""
+  for broken in [
+    broken_from(before, "", :member, db => db.waits.put("second", held_for("di", "mia"))),
+    broken_from(before, "", :member, db => db.waits.put("second", held_for("di", "nobody"))),
+    broken_from(before, "mia", :member, db => db.save_mentor("mia", mentor(places: 2))),
+    broken_from(before, "mia", :member, db => db.requests.put("cy", request("cy", :accepted))),
+  ] {
+    expect broken.contains("held places")
+  }
+}
+
+test "the store refuses a member's second wait for a move, or second hold with a mentor" {
+  var db = State()
+  db.waits.put("first", held_for("ed", "max"))
+  expect db.waits.has_conflict("second", wait_by("ed"))
+  expect db.waits.has_conflict("second", Wait { ..held_for("ed", "max"), to: "chef" })
+  expect not db.waits.has_conflict("second", Wait { ..held_for("ed", "mia"), to: "chef" })
+  expect not db.waits.has_conflict("second", held_for("di", "max"))
 }

@@ -10,6 +10,7 @@ import ./moves { Move }
 import ./state { Mentor, State }
 
 // `route` is the part of `career` that the move covers, which begins at the position `start`.
+// `free_places` leaves out those that are held for anyone else.
 pub data FoundMentor {
   key id: Text,
   name: Text,
@@ -34,7 +35,8 @@ export query mentors(user: User, db: State, now: Now, from: Text, to: Text) -> L
       and from != to
       and moves.best_move(saved.career, from, to) is some(best)
       and shows(found, db, saved, best)
-      and found.standing == asking.standing(db, user, now, found.id, saved)
+      and found.free_places == db.places_open_to(user.id, found.id)
+      and found.standing == asking.standing(db, user.id, now, found.id)
   }
 
   // No such mentor is left out if they made the move.
@@ -74,7 +76,6 @@ spec fn shows(found: FoundMentor, db: State, mentor: Mentor, move: Move) -> Bool
     and found.start == move.start
     and found.steps == move.end - move.start
     and found.year == move.year
-    and found.free_places == mentor.places - db.mentee_count(found.id)
 }
 
 spec fn shows_jobs(stops: [Stop], db: State, jobs: [Job]) -> Bool {
@@ -118,7 +119,7 @@ fn describe(
     start: move.start,
     steps: move.steps(),
     year: move.year,
-    free_places: asking.free_places(db, id, mentor),
-    standing: asking.standing(db, user, now, id, mentor),
+    free_places: db.places_open_to(user.id, id),
+    standing: asking.standing(db, user.id, now, id),
   }
 }

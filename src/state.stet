@@ -140,6 +140,36 @@ pub type Reply = Text where it.char_count() <= 1_000, "Keep this to 1,000 charac
 // What the two people in a request wrote to each other.
 pub data Messages { question: Question, reply: Reply = "" }
 
+// ## Waiting lists
+
+// One of a mentor's places, kept for a waiting member. It's an offer until they ask that mentor,
+// and then has their request's id.
+pub data Hold { mentor_id: Text, until: Moment, request_id: Text? = none }
+
+// A member's turn for one move. `from` and `to` are the ids of job types, and `tried` has those of
+// the mentors whose offers they passed on or took up.
+pub data Wait { member_id: Text, from: Text, to: Text, hold: Hold? = none, tried: List<Text> = [] }
+
+pub data WaitIndexes {
+  member: store.Index<Text>,
+  move: store.Index<(Text, Text)>,
+  member_move: store.Index<(Text, Text, Text)>,
+  held_by: store.Index<Text>,
+  held_pair: store.Index<(Text, Text)>,
+}
+
+pub WaitIndexes is store.Indexes<Text, Wait> {
+  fn add_keys(edit self, _id: Text, wait: Wait) {
+    @member.add(wait.member_id)
+    @move.add((wait.from, wait.to))
+    @member_move.add_unique((wait.member_id, wait.from, wait.to))
+    if wait.hold is some(hold) {
+      @held_by.add(hold.mentor_id)
+      @held_pair.add_unique((wait.member_id, hold.mentor_id))
+    }
+  }
+}
+
 // ## The store
 
 // A row about a person has their user id as its key.
@@ -158,6 +188,9 @@ pub type State {
 
   // The name that an admin confirmed or gave, for as long as it's that account's name.
   pub readonly confirmed_names: store.Table<Text, UserName> = store.Table(),
+
+  // Each row's key is a new id, so the oldest wait comes first. No key is sent to a page.
+  pub waits: store.Table<Text, Wait, store.InMemory, WaitIndexes> = store.Table(),
 }
 
 pub fn State.new() -> State { State {} }
@@ -188,6 +221,31 @@ pub fn State.mentee_count(self, mentor_id: Str) -> Int {
   claim result == min(accepted.size(), 1 << 50)
 
   @requests.count_by(it => it.accepted_by, mentor_id)
+}
+
+pub fn State.held_count(self, mentor_id: Str) -> Int { @waits.count_by(it => it.held_by, mentor_id) }
+
+pub fn State.is_held_for(self, member_id: Str, mentor_id: Str) -> Bool {
+  @waits.count_by(it => it.held_pair, (member_id, mentor_id)) > 0
+}
+
+// The places that are neither taken nor held.
+pub fn State.free_places(self, mentor_id: Str) -> Int {
+  places: Int = @mentors.read(mentor_id, mentor => Int(mentor.places)) else 0
+  places - @mentee_count(mentor_id) - @held_count(mentor_id)
+}
+
+// A place that's held for a member is free to them.
+pub fn State.places_open_to(self, member_id: Str, mentor_id: Str) -> Int {
+  @free_places(mentor_id) + if @is_held_for(member_id, mentor_id) { 1 } else { 0 }
+}
+
+pub fn State.wait_for(self, member_id: Str, from: Str, to: Str) -> (Text, Wait)? {
+  @waits.find(it => it.member_move, (member_id, from, to))
+}
+
+pub fn State.end_wait(edit self, member_id: Str, from: Str, to: Str) {
+  if @wait_for(member_id, from, to) is some((id, _)) { @waits.remove(id) }
 }
 
 pub State is store.Tables
@@ -221,6 +279,7 @@ pub State is saved_state.Stored {
       requests: _,
       messages: _,
       confirmed_names: _,
+      waits: _,
     } = after
 
     own_name = tx.keeps_rule(
@@ -277,7 +336,7 @@ pub State is saved_state.Stored {
     proved require fair_asking
 
     mentor_available = tx.keeps_rule(
-      "a mentor isn't asked while on a break or full",
+      "a mentor isn't asked while on a break or full, or for a place that's held for another",
       rules.only_available_mentors_asked(before, after),
     )
     proved require mentor_available
@@ -300,6 +359,18 @@ pub State is saved_state.Stored {
     )
     proved require own_messages
 
+    fair_joining = tx.keeps_rule(
+      "a member waits in their own name, for up to five moves between known jobs",
+      rules.waits_begin_fairly(before, after, tx),
+    )
+    proved require fair_joining
+
+    turns_kept = tx.keeps_rule(
+      "a wait keeps its turn until there's a reason for it to end",
+      rules.waits_keep_their_turn(before, after, tx),
+    )
+    proved require turns_kept
+
     // This needs no guard here, since `open_pair` is a unique index.
     if not tx.skips_proof {
       proved require if rules.one_open_request_each(before) { rules.one_open_request_each(after) }
@@ -309,7 +380,7 @@ pub State is saved_state.Stored {
   // This runs after every change too, and a new release tests it on the rows that it starts with.
   fn invariants(before: State, after: State, edit checks: saved_state.Checks) {
     within_places = checks.keeps_rule(
-      "no mentor has more mentees than they stated",
+      "no mentor has more mentees and held places than they stated",
       rules.within_places(before, after),
     )
     proved require within_places

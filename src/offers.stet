@@ -1,0 +1,94 @@
+// Offering free places to the members who are waiting, and ending the holds on them.
+import server/backend { Tx }
+import ./asking
+import ./moves
+import ./request_mail
+import ./state { Hold, Mentor, State, Wait }
+
+const time_to_decide = 72h
+const longest_after_asking = 24h * 14
+
+// Brings the holds up to date with the mentors and their requests. Any change that may free a place
+// or take one ends with this, so that a place is held before anyone else can ask for it.
+pub fn settle(edit db: State, edit tx: Tx) {
+  end_lapsed_holds(edit db)
+  end_excess_holds(edit db)
+  make_offers(edit db, edit tx)
+}
+
+// ## Ending holds
+
+fn end_lapsed_holds(edit db: State) {
+  for (id, wait) in db.waits.all().to_list() {
+    if wait.hold is some(hold) and not still_stands(db, wait, hold) {
+      db.waits.put(id, Wait { ..wait, hold: none })
+    }
+  }
+}
+
+fn still_stands(db: State, wait: Wait, hold: Hold) -> Bool {
+  if hold.request_id is some(id) and db.requests.get(id)?.status != :waiting { return false }
+  mentor = db.mentors.get(hold.mentor_id) else return false
+  mentor.is_listed and moves.best_move(mentor.career, wait.from, wait.to) is not none
+}
+
+// The youngest wait gives way first.
+fn end_excess_holds(edit db: State) {
+  for (id, wait) in reverse db.waits.all().to_list() {
+    if wait.hold is some(hold) and db.free_places(hold.mentor_id) < 0 {
+      db.waits.put(id, Wait { ..wait, hold: none })
+    }
+  }
+}
+
+// ## Making offers
+
+fn make_offers(edit db: State, edit tx: Tx) {
+  waits = db.waits.all().to_list().filter(((_, wait)) => wait.hold is none)
+  if waits.is_empty() { return }
+
+  ranked = mentors_with_room(db)
+  for (id, wait) in waits {
+    candidates = ranked.get((wait.from, wait.to)) else continue
+    best = candidates.first_where(it => may_offer(db, wait, it.mentor_id, tx.now)) else continue
+    hold = Hold { mentor_id: best.mentor_id, until: tx.now + time_to_decide }
+    db.waits.put(id, Wait { ..wait, hold })
+    request_mail.notify(edit tx, wait.member_id, :offered)
+  }
+}
+
+fn may_offer(db: State, wait: Wait, mentor_id: Str, now: Moment) -> Bool {
+  db.free_places(mentor_id) > 0
+    and mentor_id != wait.member_id
+    and not wait.tried.has(mentor_id)
+    and not db.is_held_for(wait.member_id, mentor_id)
+    and asking.standing(db, wait.member_id, now, mentor_id) is :may_ask
+}
+
+data Candidate { mentor_id: Text, rank: (Int, Int) }
+
+// For each move that's waited for, the listed mentors who made it and have a free place, in the
+// order of a search. This reads each career once, however many are waiting.
+fn mentors_with_room(db: State) -> Map<(Text, Text), List<Candidate>> {
+  var found = Map<(Text, Text), List<Candidate>>()
+  for (mentor_id, mentor) in db.mentors.all().to_list() {
+    if not mentor.is_listed or db.free_places(mentor_id) <= 0 { continue }
+    for (from, to) in moves.all_moves(mentor.career) {
+      if db.waits.count_by(it => it.move, (from, to)) == 0 { continue }
+      best = moves.best_move(mentor.career, from, to) else panic("the career has that move")
+      found.get_or_insert((from, to), []).push(Candidate { mentor_id, rank: best.rank() })
+    }
+  }
+
+  for _, edit candidates in found { candidates.sort_by(it => it.rank) }
+  found
+}
+
+// ## What a member does with an offer
+
+// If a place of this mentor's is held for this member, it now waits for the request's answer.
+pub fn take_up(edit db: State, tx: Tx, mentor_id: Str, request_id: Str) {
+  (id, wait) = db.waits.find(it => it.held_pair, (tx.user_id, mentor_id)) else return
+  hold = Hold { mentor_id, until: tx.now + longest_after_asking, request_id }
+  db.waits.put(id, Wait { ..wait, hold, tried: wait.tried + [Text(mentor_id)] })
+}

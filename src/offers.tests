@@ -1,0 +1,242 @@
+// The move is Nurse → Teacher, unless another is named.
+import calls { ExportCall }
+import server/scenarios { Checkpoint, TestClient, checkpoint, wait }
+import ./account { joined, signed_in }
+import ./asking { Standing }
+import ./association { TestMentor, add_job_types, edit_profile, entries, new_mentor, type_id }
+import ./conversations
+import ./main { play }
+import ./overview
+import ./people { invited }
+import ./requests { race }
+import ./search
+import ./waiting { ahead_of, asking_of, nurse_turned_teacher, stop_waiting, take_place, wait_for }
+
+// For each of this member's waits, the name of the mentor whose place is held for it, or "".
+fn held_for(member: TestClient) -> List<Text> {
+  member.send(Server.waiting.mine()).map(it => it.held?.mentor_name else "")
+}
+
+fn passing_on(mentor: TestMentor, from: Str = "Nurse") -> ExportCall<()> {
+  Server.waiting.pass(type_id(mentor.client, from), type_id(mentor.client, "Teacher"), mentor.id)
+}
+
+// The free places and the standing on each card that this member finds.
+fn cards(member: TestClient) -> List<(Int, Standing)> {
+  searching = Server.search.mentors(type_id(member, "Nurse"), type_id(member, "Teacher"))
+  member.send(searching).map(it => (it.free_places, it.standing))
+}
+
+// How many offers each of these people has been mailed.
+fn offers_mailed(since: Checkpoint, names: [Str]) -> List<Int> {
+  wait(5s)
+  names.map(name => {
+    since.outgoing_calls("MAIL {name}@example.com").count(it => it.body.contains("held for you"))
+  })
+}
+
+// Ann, Bob and Cy wait in that order, and then Mia enters the move with one place.
+fn three_waiting_for_mia() -> (TestClient, TestClient, TestClient, TestMentor) {
+  add_job_types()
+  (ann, bob, cy) = (joined("ann"), joined("bob"), joined("cy"))
+  for member in [ann, bob, cy, ann] { wait_for(member) }
+  expect [ann, bob, cy].map(ahead_of) == [[0], [1], [2]]
+  (ann, bob, cy, nurse_turned_teacher("mia"))
+}
+
+test "a new mentor's place is held for the oldest wait, and nobody else can ask for it"
+    with scenarios {
+  play(() => {
+    since = checkpoint()
+    (ann, bob, cy, mia) = three_waiting_for_mia()
+    expect [ann, bob, cy].map(held_for) == [["mia"], [""], [""]]
+    expect offers_mailed(since, ["ann", "bob", "cy", "mia"]) == [1, 0, 0, 0]
+    mail = since.outgoing_calls("MAIL ann@example.com").last() else panic("she was mailed")
+    expect mail.header("subject") == "A place is held for you for 72 hours"
+    expect mail.body.lines().filter(it => not it.is_blank()) == [
+      "A place is held for you for 72 hours. You can read it here:",
+      "https://app.example/conversations?side=member",
+    ]
+
+    for other in [bob, joined("dee")] {
+      expect cards(other) == [(0, :held)]
+      expect other.send(asking_of(mia)) fails e
+        and e.message == "mia's remaining places are held for members who were waiting."
+    }
+
+    own = mia.client.send(Server.conversations.mine())
+    expect own.held == 1 and own.received.is_empty()
+    expect signed_in("admin").send(Server.overview.totals()).free_places == 0
+
+    wait_for(ann)  // Joining again changes nothing, even now that she could ask someone.
+    expect held_for(ann) == ["mia"] and cards(ann) == [(1, :may_ask)]
+    expect not ann.post_call(Server.waiting.mine()).contains("@")
+    _ = ann.send(asking_of(mia))
+  })
+}
+
+test "a place goes down the list as members are declined or pass, and they keep their turns"
+    with scenarios {
+  play(() => {
+    (ann, bob, cy, mia) = three_waiting_for_mia()
+    wait(71h)
+    anns = ann.send(asking_of(mia))
+    wait(48h)
+    expect [ann, bob].map(held_for) == [["mia"], [""]]
+
+    mia.client.send(Server.requests.decline(anns, ""))
+    expect [ann, bob].map(held_for) == [[""], ["mia"]] and ahead_of(ann) == [0]
+    bob.send(passing_on(mia))
+    expect [bob, cy].map(held_for) == [[""], ["mia"]] and ahead_of(bob) == [1]
+
+    cys = cy.send(asking_of(mia))
+    expect details_seen(cy, mia) == (none, none)
+    mia.client.send(Server.requests.accept(cys, ""))
+    expect details_seen(cy, mia) == ("mia@example.com", "cy@example.com")
+    expect ahead_of(cy).is_empty()
+
+    cy.send(Server.requests.finish(cys))
+    expect [ann, bob].map(held_for) == [[""], [""]]
+    _ = joined("dee").send(asking_of(mia))
+    _ = nurse_turned_teacher("lou")
+    expect [ann, bob].map(held_for) == [["lou"], [""]]
+  })
+}
+
+// The email that each of the two is shown, in their newest request.
+fn details_seen(member: TestClient, mentor: TestMentor) -> (Text?, Text?) {
+  sent = member.send(Server.conversations.mine()).sent
+  received = mentor.client.send(Server.conversations.mine()).received
+  (sent[0].contact.map(it => Text(it.email)), received[0].contact.map(it => Text(it.email)))
+}
+
+test "the oldest waits across all moves get a mentor's places, and the youngest loses one"
+    with scenarios {
+  play(() => {
+    add_job_types()
+    mia = new_mentor("mia", [("Nurse", 2010), ("Trainer", 2014), ("Teacher", 2018)])
+    for name in ["eve", "flo"] { _ = take_place(mia, name) }
+    (ann, bob, cy, since) = (joined("ann"), joined("bob"), joined("cy"), checkpoint())
+    wait_for(ann, "Trainer", "Teacher")
+    wait_for(ann)
+    wait_for(bob, "Nurse", "Trainer")
+    wait_for(cy)
+
+    edit_profile(mia.client, it => { it.places = 4 })
+    expect [ann, bob, cy].map(held_for) == [["mia", ""], ["mia"], [""]]
+    edit_profile(mia.client, it => { it.places = 3 })
+    expect [ann, bob, cy].map(held_for) == [["mia", ""], [""], [""]]
+    edit_profile(mia.client, it => { it.is_listed = false })
+    expect [ann, bob, cy].map(held_for) == [["", ""], [""], [""]]
+    edit_profile(mia.client, it => { it.is_listed = true })
+    expect [ann, bob, cy].map(held_for) == [["mia", ""], [""], [""]]
+    expect offers_mailed(since, ["ann", "bob", "cy"]) == [2, 1, 0]
+  })
+}
+
+test "a freed place is held before anyone can ask for it, and a wait has one hold at a time"
+    with scenarios {
+  set_time_limit(3m)
+  play(() => {
+    add_job_types()
+    (mia, ann, dee) = (nurse_turned_teacher("mia"), joined("ann"), joined("dee"))
+    (finishing, asking) = (Server.requests.finish(take_place(mia, "eve")), asking_of(mia))
+    wait_for(ann)
+    since = checkpoint()
+    expect race(() => mia.client.post_call(finishing), () => dee.post_call(asking)) == (true, false)
+    expect held_for(ann) == ["mia"]
+
+    lou = new_mentor("lou", [("Nurse", 2010), ("Trainer", 2014), ("Teacher", 2022)], places: 1)
+    kit = new_mentor("kit", [("Nurse", 2000), ("Teacher", 2010)], places: 1)
+    expect held_for(ann) == ["mia"] and offers_mailed(since, ["ann"]) == [1]
+    for mentor in [lou, kit] { _ = dee.send(asking_of(mentor)) }
+    ann.send(passing_on(mia))
+    expect held_for(ann) == ["kit"]
+  })
+}
+
+test "of mentors with as few steps, the most recent is offered first, and then the first to join"
+    with scenarios {
+  play(() => {
+    (ann, _, _, mia) = three_waiting_for_mia()
+    mentors = [("zed", 2015), ("abe", 2015), ("kit", 2020)].map(((name, year)) => {
+      new_mentor(name, [("Nurse", 2000), ("Teacher", year)], places: 3)
+    })
+
+    ann.send(passing_on(mia))
+    for (at, name) in [(2, "kit"), (0, "zed"), (1, "abe")] {
+      expect held_for(ann) == [name]
+      ann.send(passing_on(mentors[at]))
+    }
+
+    expect held_for(ann) == [""]
+  })
+}
+
+test "only an open offer can be passed on" with scenarios {
+  play(() => {
+    (ann, bob, _, mia) = three_waiting_for_mia()
+    lawyer = new_mentor("lou", [("Lawyer", 2010), ("Teacher", 2018)])
+    for (member, call) in [
+      (bob, passing_on(mia)),
+      (joined("dee"), passing_on(mia)),
+      (ann, passing_on(lawyer)),
+    ] {
+      expect member.send(call) fails e and e.message == "That offer is no longer open."
+    }
+
+    _ = ann.send(asking_of(mia))
+    expect ann.send(passing_on(mia)) fails e and e.message == "That offer is no longer open."
+    expect held_for(ann) == ["mia"]
+  })
+}
+
+test "the next member gets a place when the first leaves, withdraws or is accepted elsewhere"
+    with scenarios {
+  play(() => {
+    (ann, bob, cy, mia) = three_waiting_for_mia()
+    way = each("leaves", "withdraws", "elsewhere")
+    match way {
+      "leaves" => stop_waiting(ann)
+      "withdraws" => ann.send(Server.requests.withdraw(ann.send(asking_of(mia))))
+      else => {
+        lou = nurse_turned_teacher("lou", places: 3)
+        lou.client.send(Server.requests.accept(ann.send(asking_of(lou)), ""))
+        bob.send(passing_on(lou))
+      }
+    }
+
+    expect held_for(bob) == ["mia"]
+    expect ahead_of(cy) == [if way == "withdraws" { 2 } else { 1 }]
+  })
+}
+
+test "a hold ends if its mentor is disabled or no longer has the move, and the turn is kept"
+    with scenarios {
+  play(() => {
+    (ann, _, _, mia) = three_waiting_for_mia()
+    if each(false, true) { _ = ann.send(asking_of(mia)) }
+    if each(false, true) {
+      signed_in("admin").send(Server.people.set_disabled(mia.id, true))
+    } else {
+      jobs = entries(ann, [("Teacher", 2010), ("Nurse", 2018)])
+      edit_profile(mia.client, it => { it.jobs = jobs })
+    }
+
+    expect held_for(ann) == [""] and ahead_of(ann) == [0]
+  })
+}
+
+test "a held place can be used to ask about another of that mentor's moves" with scenarios {
+  play(() => {
+    add_job_types()
+    ann = joined("ann")
+    for from in ["Trainer", "Nurse"] { wait_for(ann, from, "Teacher") }
+    mia = new_mentor("mia", [("Nurse", 2010), ("Trainer", 2014), ("Teacher", 2018)], places: 1)
+    id = ann.send(asking_of(mia))
+    expect ann.send(Server.waiting.mine()).map(it => it.held?.is_asked) == [true, none]
+
+    mia.client.send(Server.requests.accept(id, ""))
+    expect ann.send(Server.waiting.mine()).map(it => (it.move.from, it.held)) == [("Trainer", none)]
+  })
+}
