@@ -37,6 +37,13 @@ pub fn standing(db: State, member_id: Str, now: Moment, mentor_id: Str) -> Stand
   if db.held_count(mentor_id) > 0 { :held } else { :full }
 }
 
+// The next time that this member may ask again, of any mentor who has declined them.
+pub fn next_end_of_decline(db: State, member_id: Str, now: Moment) -> Moment? {
+  sent = db.requests.all_with_key(it => it.member, member_id).values()
+  ends = sent.filter(it => it.status is :declined).map(it => it.changed_at + wait_after_decline)
+  ends.filter(end => now < end).min()
+}
+
 // Whether this member has no open request to this mentor, and wasn't declined in the last 30 days.
 spec fn is_free_to_ask(db: State, member_id: Str, mentor_id: Str, now: Moment) -> Bool {
   every id: Text {
@@ -63,8 +70,11 @@ export mutation ask(
   question: Question,
 ) -> Text {
   // The store's rules would also hold if every request were refused, so this says just when one is.
+  // The holds that count are those that are left once they've been settled.
   claim if user.id == tx.user_id {
-    succeeds == is_fair_request(old db, user, mentor_id, from, to, tx.now)
+    succeeds
+      == (is_fair_request(old db, user, mentor_id, from, to, tx.now)
+        and db.places_open_to(user.id, mentor_id) > 0)
   }
 
   claim if succeeds {
@@ -82,6 +92,7 @@ export mutation ask(
     fail calls.invalid("{name}'s career doesn't have that move. They may have just changed it.")
   }
 
+  offers.settle(edit db, edit tx)
   check_standing(standing(db, user.id, tx.now, mentor_id), name)
   check_daily_limit(db, user, tx.now)
 
@@ -115,7 +126,7 @@ spec fn is_fair_request(
   sent_today = access.sent_requests(db, user).count(((_, sent)) => now < sent.asked_at + 24h)
   mentor_id != user.id
     and mentor.is_listed
-    and db.places_open_to(user.id, mentor_id) > 0
+    and db.mentee_count(mentor_id) < mentor.places
     and from != to
     and moves.best_move(mentor.career, from, to) is not none
     and is_free_to_ask(db, user.id, mentor_id, now)

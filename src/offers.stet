@@ -1,29 +1,55 @@
 // Offering free places to the members who are waiting, and ending the holds on them.
 import server/backend { Tx }
+import server/jobs
 import ./asking
 import ./moves
 import ./request_mail
-import ./state { Hold, Mentor, State, Wait }
+import ./state { database, Hold, State, Wait }
 
 const time_to_decide = 72h
 const longest_after_asking = 24h * 14
 
-// Brings the holds up to date with the mentors and their requests. Any change that may free a place
-// or take one ends with this, so that a place is held before anyone else can ask for it.
+// Brings the waits up to date with the time, the mentors and their requests. Any change that may
+// free a place or take one ends with this, so that a place is held before anyone else can ask for
+// it. Asking and joining begin with it, since `keep_time` may be a moment late.
 pub fn settle(edit db: State, edit tx: Tx) {
-  end_lapsed_holds(edit db)
+  catch_up(edit db, tx.now)
   end_excess_holds(edit db)
   make_offers(edit db, edit tx)
 }
 
+// Settles whenever a wait's time has come, until the server stops.
+pub fn keep_time() {
+  jobs.when_due(database, db => db.waits.times(it => it.due), on_time)
+}
+
+fn on_time(edit db: State, edit tx: Tx, _wait_id: Str) { settle(edit db, edit tx) }
+
 // ## Ending holds
 
-fn end_lapsed_holds(edit db: State) {
-  for (id, wait) in db.waits.all().to_list() {
-    if wait.hold is some(hold) and not still_stands(db, wait, hold) {
-      db.waits.put(id, Wait { ..wait, hold: none })
+fn catch_up(edit db: State, now: Moment) {
+  for (id, was) in db.waits.all().to_list() {
+    if caught_up(db, was, now) is some(wait) {
+      if wait != was { db.waits.put(id, wait) }
+    } else {
+      db.waits.remove(id)
     }
   }
+}
+
+// Returns none if the member has missed an offer.
+fn caught_up(db: State, wait: Wait, now: Moment) -> Wait? {
+  var updated = copy wait
+  if wait.hold is some(hold) {
+    if hold.request_id is none and now >= hold.until { return none }
+    if now >= hold.until or not still_stands(db, wait, hold) { updated.hold = none }
+  }
+
+  if wait.ask_again_at is some(at) and now >= at {
+    updated.ask_again_at = asking.next_end_of_decline(db, wait.member_id, now)
+  }
+
+  updated
 }
 
 fn still_stands(db: State, wait: Wait, hold: Hold) -> Bool {
@@ -84,11 +110,19 @@ fn mentors_with_room(db: State) -> Map<(Text, Text), List<Candidate>> {
   found
 }
 
-// ## What a member does with an offer
+// ## Following a member's requests
 
 // If a place of this mentor's is held for this member, it now waits for the request's answer.
 pub fn take_up(edit db: State, tx: Tx, mentor_id: Str, request_id: Str) {
   (id, wait) = db.waits.find(it => it.held_pair, (tx.user_id, mentor_id)) else return
   hold = Hold { mentor_id, until: tx.now + longest_after_asking, request_id }
   db.waits.put(id, Wait { ..wait, hold, tried: wait.tried + [Text(mentor_id)] })
+}
+
+// The mentor who has just declined this member may be offered to them in 30 days.
+pub fn note_decline(edit db: State, member_id: Str, now: Moment) {
+  ask_again_at = asking.next_end_of_decline(db, member_id, now)
+  for id in db.waits.all_with_key(it => it.member, member_id).keys() {
+    _ = db.waits.update(id, wait => { wait.ask_again_at = ask_again_at })
+  }
 }

@@ -1,6 +1,8 @@
 // The move is Nurse → Teacher, unless another is named.
 import calls { ExportCall }
-import server/scenarios { Checkpoint, TestClient, checkpoint, wait }
+import server/scenarios {
+  Checkpoint, TestClient, becomes_true, checkpoint, kill, move_clock, start, wait,
+}
 import ./account { joined, signed_in }
 import ./asking { Standing }
 import ./association { TestMentor, add_job_types, edit_profile, entries, new_mentor, type_id }
@@ -238,5 +240,128 @@ test "a held place can be used to ask about another of that mentor's moves" with
 
     mia.client.send(Server.requests.accept(id, ""))
     expect ann.send(Server.waiting.mine()).map(it => (it.move.from, it.held)) == [("Trainer", none)]
+  })
+}
+
+// ## Time
+
+test "an offer lasts 72 hours and a request's hold 14 days, with a restart and nobody signed in"
+    with scenarios {
+  play(() => {
+    (_, _, _, mia) = three_waiting_for_mia()
+    wait(5s)
+    since = checkpoint()
+    kill()
+    start([])
+    wait(72h - 1m)
+    expect offers_mailed(since, ["ann", "bob", "cy"]) == [0, 0, 0]
+    wait(110s)
+    expect offers_mailed(since, ["ann", "bob", "cy"]) == [0, 1, 0]
+
+    ann = signed_in("ann")
+    expect ahead_of(ann).is_empty()
+    wait_for(ann)
+    expect ahead_of(ann) == [2]
+
+    wait(10h)
+    id = signed_in("bob").send(asking_of(mia))
+    wait(24h * 14 - 1m)
+    expect offers_mailed(since, ["cy"]) == [0]
+    wait(110s)
+    expect offers_mailed(since, ["ann", "bob", "cy"]) == [0, 1, 1]
+
+    (bob, cy, mentor) = (signed_in("bob"), signed_in("cy"), signed_in("mia"))
+    expect [bob, cy].map(held_for) == [[""], ["mia"]] and ahead_of(bob) == [0]
+    expect bob.send(Server.conversations.mine()).sent[0].status is :waiting
+
+    mentor.send(Server.requests.accept(id, ""))
+    expect [bob, cy].map(held_for) == [[], [""]] and ahead_of(cy) == [0]
+    expect cy.send(asking_of(TestMentor { client: mentor, id: mia.id })) fails e
+      and e.message == "mia has no place free just now."
+  })
+}
+
+test "after a long outage, the next member still gets their whole 72 hours" with scenarios {
+  play(() => {
+    _ = three_waiting_for_mia()
+    kill()
+    wait(24h * 10)
+    start([])
+    wait(71h)
+    expect ["ann", "bob", "cy"].map(name => held_for(signed_in(name))) == [[], ["mia"], [""]]
+  })
+}
+
+test "a mentor who declined is offered once the 30 days end, until the member is disabled"
+    with scenarios {
+  play(() => {
+    add_job_types()
+    (mia, (ann, ann_id), dee) = (nurse_turned_teacher("mia"), invited("ann"), joined("dee"))
+    (asking, joins_first) = (asking_of(mia), each(false, true))
+    id = ann.send(asking)
+    if joins_first { wait_for(ann) }
+    mia.client.send(Server.requests.decline(id, ""))
+    wait(24h)
+    if not joins_first { wait_for(ann) }
+    expect held_for(ann) == [""] and cards(dee) == [(1, :may_ask)]
+
+    since = checkpoint()
+    wait(24h * 29 - 1m)
+    expect offers_mailed(since, ["ann"]) == [0]
+    wait(110s)
+    expect offers_mailed(since, ["ann"]) == [1] and cards(signed_in("dee")) == [(0, :held)]
+
+    admin = signed_in("admin")
+    admin.send(Server.people.set_disabled(ann_id, true))
+    _ = signed_in("dee").send(asking)
+    admin.send(Server.people.set_disabled(ann_id, false))
+    expect ahead_of(signed_in("ann")).is_empty()
+  })
+}
+
+test "the end of an earlier decline doesn't hide the end of a later one" with scenarios {
+  play(() => {
+    add_job_types()
+    (lou, mia) = (nurse_turned_teacher("lou"), nurse_turned_teacher("mia"))
+    ann = joined("ann")
+    for mentor in [lou, mia] {
+      mentor.client.send(Server.requests.decline(ann.send(asking_of(mentor)), ""))
+      wait(1h)
+    }
+
+    edit_profile(lou.client, it => { it.is_listed = false })
+    wait_for(ann)
+    since = checkpoint()
+    wait(24h * 30 - 59m)
+    expect offers_mailed(since, ["ann"]) == [1] and held_for(signed_in("ann")) == ["mia"]
+  })
+}
+
+// `move_clock` changes the date at once, and the background task takes a moment to notice.
+test "a deadline counts from its very moment, even if the background task is late" with scenarios {
+  play(() => {
+    (ann, bob, _, mia) = three_waiting_for_mia()
+    (asking, passing) = (asking_of(mia), passing_on(mia))
+    joining = Server.waiting.join(type_id(ann, "Nurse"), type_id(ann, "Teacher"))
+    move_clock(72h)
+    expect ann.send(passing) fails e and e.message == "That offer is no longer open."
+    expect ann.send(asking) fails e and e.message.contains("are held")
+    ann.send(joining)
+    expect ahead_of(ann) == [2] and held_for(bob) == ["mia"]
+  })
+}
+
+test "a crash as a place is offered loses neither the hold nor its mail" with scenarios {
+  set_time_limit(3m)
+  play(() => {
+    (ann, bob, cy, mia) = three_waiting_for_mia()
+    wait(5s)
+    (passing, since) = (passing_on(mia), checkpoint())
+    repeating = ann.with_header("idempotency-key", "first-pass")
+    _ = simulate(() => repeating.post_call(passing))
+    repeating.send(passing)
+    expect [ann, bob, cy].map(held_for) == [[""], ["mia"], [""]]
+    expect becomes_true(15m, () => not since.outgoing_calls("MAIL bob@example.com").is_empty())
+    expect since.outgoing_calls("MAIL cy@example.com").is_empty()
   })
 }

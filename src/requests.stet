@@ -61,6 +61,7 @@ fn change_status(edit db: State, edit tx: Tx, id: Str, status: Status) {
 
   db.requests.put(id, Request { ..request, status, changed_at: tx.now })
   if status is :accepted { db.end_wait(request.member_id, request.from, request.to) }
+  if status is :declined { offers.note_decline(edit db, request.member_id, tx.now) }
   offers.settle(edit db, edit tx)
 }
 

@@ -8,6 +8,7 @@ import ./contacts
 import ./conversations
 import ./ideas
 import ./job_types
+import ./offers
 import ./overview
 import ./people
 import ./profile
@@ -46,6 +47,7 @@ pub fn add(edit router: backend.Router) {
   router.background(() => account_mail.send_codes(database))
   router.background(() => account_mail.send_links(database))
   router.background(() => request_mail.send_notices())
+  router.background(() => offers.keep_time())
 }
 
 // Says who sent each request.

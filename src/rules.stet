@@ -210,6 +210,7 @@ pub fn waits_keep_their_turn(before: State, after: State, tx: Tx) -> Bool {
 
 fn may_end(wait: Wait, after: State, tx: Tx) -> Bool {
   wait.member_id == tx.user_id
+    or (wait.hold is some(hold) and hold.request_id is none and tx.now >= hold.until)
     or (tx.role >= Role.admin.rank() and is_disabled(tx, wait.member_id))
     or after.requests.all_with_key(it => it.pair, (wait.member_id, tx.user_id)).values().any(it => {
       it.status is :accepted

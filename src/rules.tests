@@ -484,3 +484,15 @@ test "the store refuses a member's second wait for a move, or second hold with a
   expect not db.waits.has_conflict("second", Wait { ..held_for("ed", "mia"), to: "chef" })
   expect not db.waits.has_conflict("second", held_for("di", "max"))
 }
+
+test "time ends a wait only once its offer has been missed" {
+  (until, request_id) = (Moment.epoch() + each(0s, 1ms), each(none, some("cy")))
+  var before = sample_state()
+  before.waits.put("first", Wait {
+    ..wait_by("ed"),
+    hold: Hold { mentor_id: "max", until, request_id },
+  })
+
+  broken = broken_from(before, "", :member, db => db.waits.remove("first"))
+  expect (broken == "") == (until == Moment.epoch() and request_id is none)
+}

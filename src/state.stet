@@ -147,8 +147,16 @@ pub data Messages { question: Question, reply: Reply = "" }
 pub data Hold { mentor_id: Text, until: Moment, request_id: Text? = none }
 
 // A member's turn for one move. `from` and `to` are the ids of job types, and `tried` has those of
-// the mentors whose offers they passed on or took up.
-pub data Wait { member_id: Text, from: Text, to: Text, hold: Hold? = none, tried: List<Text> = [] }
+// the mentors whose offers they passed on or took up. `ask_again_at` is the next time that a mentor
+// who declined them can be asked again, which may bring an offer.
+pub data Wait {
+  member_id: Text,
+  from: Text,
+  to: Text,
+  hold: Hold? = none,
+  tried: List<Text> = [],
+  ask_again_at: Moment? = none,
+}
 
 pub data WaitIndexes {
   member: store.Index<Text>,
@@ -156,6 +164,7 @@ pub data WaitIndexes {
   member_move: store.Index<(Text, Text, Text)>,
   held_by: store.Index<Text>,
   held_pair: store.Index<(Text, Text)>,
+  due: store.Due,
 }
 
 pub WaitIndexes is store.Indexes<Text, Wait> {
@@ -167,6 +176,9 @@ pub WaitIndexes is store.Indexes<Text, Wait> {
       @held_by.add(hold.mentor_id)
       @held_pair.add_unique((wait.member_id, hold.mentor_id))
     }
+
+    // While it has a hold, a wait has no use for another mentor.
+    @due.add(if wait.hold is some(hold) { hold.until } else { wait.ask_again_at })
   }
 }
 

@@ -33,6 +33,7 @@ export query mine(user: User, db: State) -> List<OwnWait> {
 
 // `from` and `to` are the ids of job types.
 export mutation join(user: User, edit db: State, edit tx: Tx, from: Text, to: Text) {
+  offers.settle(edit db, edit tx)
   if db.wait_for(tx.user_id, from, to) is not none { return }
 
   if from == to { fail calls.invalid("Choose two different jobs.") }
@@ -48,7 +49,8 @@ export mutation join(user: User, edit db: State, edit tx: Tx, from: Text, to: Te
     fail calls.invalid("You can wait for {max_waits} moves at once. Leave another list first.")
   }
 
-  db.waits.insert(tx.new_id(), Wait { member_id: tx.user_id, from, to })
+  ask_again_at = asking.next_end_of_decline(db, tx.user_id, tx.now)
+  db.waits.insert(tx.new_id(), Wait { member_id: tx.user_id, from, to, ask_again_at })
 }
 
 fn can_ask_someone(db: State, user: User, now: Moment, from: Str, to: Str) -> Bool {
@@ -67,7 +69,9 @@ export mutation leave(edit db: State, edit tx: Tx, from: Text, to: Text) {
 export mutation pass(edit db: State, edit tx: Tx, from: Text, to: Text, mentor_id: Text) {
   (id, wait) = db.wait_for(tx.user_id, from, to) else refuse_pass()
   hold = wait.hold else refuse_pass()
-  if hold.mentor_id != mentor_id or hold.request_id is not none { refuse_pass() }
+  if hold.mentor_id != mentor_id or hold.request_id is not none or tx.now >= hold.until {
+    refuse_pass()
+  }
 
   db.waits.put(id, Wait { ..wait, hold: none, tried: wait.tried + [mentor_id] })
   offers.settle(edit db, edit tx)
