@@ -25,7 +25,12 @@ pub data Conversation {
 
 // Each list has the newest request first. `places` is none for someone who isn't a mentor, and
 // `held` says how many of them are held for waiting members.
-pub data Conversations { sent: List<Conversation>, received: List<Conversation>, places: Int?, held: Int }
+pub data Conversations {
+  sent: List<Conversation>,
+  received: List<Conversation>,
+  places: Int?,
+  held: Int,
+}
 
 export query mine(user: User, db: State) -> Conversations {
   // Each entry is one of the caller's own requests, and is about the other person in it.

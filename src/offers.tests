@@ -15,7 +15,7 @@ import ./search
 import ./waiting { ahead_of, asking_of, nurse_turned_teacher, stop_waiting, take_place, wait_for }
 
 // For each of this member's waits, the name of the mentor whose place is held for it, or "".
-fn held_for(member: TestClient) -> List<Text> {
+pub fn held_for(member: TestClient) -> List<Text> {
   member.send(Server.waiting.mine()).map(it => it.held?.mentor_name else "")
 }
 
@@ -38,7 +38,7 @@ fn offers_mailed(since: Checkpoint, names: [Str]) -> List<Int> {
 }
 
 // Ann, Bob and Cy wait in that order, and then Mia enters the move with one place.
-fn three_waiting_for_mia() -> (TestClient, TestClient, TestClient, TestMentor) {
+pub fn three_waiting_for_mia() -> (TestClient, TestClient, TestClient, TestMentor) {
   add_job_types()
   (ann, bob, cy) = (joined("ann"), joined("bob"), joined("cy"))
   for member in [ann, bob, cy, ann] { wait_for(member) }

@@ -1,19 +1,23 @@
-// The requests that someone has sent, and those that they've received if they're a mentor.
+// Someone's waits, the requests that they've sent, and those they've received if they're a mentor.
 import widgets/tabs
 import ../../src/conversations { Conversation }
+import ../../src/waiting { OwnWait }
 import ./answer_dialog { AnswerDialog }
 import ./conversation_card { ConversationCard, Side }
 import ./layout { Shell }
+import ./wait_card { WaitCard }
 
 view ConversationsScreen(edit side: Side? = none) at "/conversations" in Shell {
   live mine = await Server.conversations.mine()
+  live waits = await Server.waiting.mine()
 
   // This is a var, so that a request that arrives later doesn't switch the tab.
-  var first_side: Side = if @mine.received.is_empty() { :member } else { :mentor }
+  var first_side: Side = if @mine.received.is_empty() and @mine.held == 0 { :member } else { :mentor }
   live shown_side = @side else @first_side
 
   <title>"Conversations"</title>
   <header><h1>"Conversations"</h1></header>
+  if not @waits.is_empty() { <Waits waits={@waits}/> }
   if @mine.places is some(places) {
     <tabs.Tabs
       id="sides"
@@ -26,13 +30,26 @@ view ConversationsScreen(edit side: Side? = none) at "/conversations" in Shell {
     </tabs.Tabs>
     <tabs.Panel id="sides">
       match @shown_side {
-        :mentor => <Received conversations={@mine.received} places={places}/>
+        :mentor => <Received conversations={@mine.received} places={places} held={@mine.held}/>
         :member => <Sent conversations={@mine.sent}/>
       }
     </tabs.Panel>
   } else {
     <Sent conversations={@mine.sent}/>
   }
+}
+
+view Waits(waits: List<OwnWait>) {
+  <div class="stack waits">
+    <h2>"Moves that you're waiting for"</h2>
+    for wait in waits key wait.move {
+      <WaitCard wait={wait}>
+        <a class="button primary" href="/?from={wait.move.from_id}&to={wait.move.to_id}">
+          "See their route and ask"
+        </a>
+      </WaitCard>
+    }
+  </div>
 }
 
 view Sent(conversations: List<Conversation>) {
@@ -45,14 +62,15 @@ view Sent(conversations: List<Conversation>) {
   <Groups conversations={conversations} side={:member}/>
 }
 
-view Received(conversations: List<Conversation>, places: Int) {
+view Received(conversations: List<Conversation>, places: Int, held: Int) {
   live taken = conversations.count(it => it.status is :accepted)
 
   <div class="row places">
     <span class="seats" aria-hidden="true">
-      for place in 0..places { <span class.taken={place < @taken}></span> }
+      for place in 0..places { <span class.taken={place < @taken} class.held={@taken <= place < @taken + held}></span> }
     </span>
     <b>"{@taken} of {places.with_noun("place", "places")} taken"</b>
+    if held > 0 { <span>"{held} held for {if held == 1 { "a waiting member" } else { "waiting members" }}"</span> }
     <a class="end" href="/career">"Change your number of mentees"</a>
   </div>
   if conversations.is_empty() {

@@ -1,8 +1,10 @@
 // The mentors who made one move.
 import ../../src/search { FoundMentor }
+import ../../src/waiting
 import ./ask_dialog { AskDialog }
 import ./mentor_card { MentorCard }
 import ./route_map { RouteMap }
+import ./wait_card { WaitCard }
 
 const cards_at_a_time = 10
 
@@ -12,9 +14,9 @@ pub view Results(found: List<FoundMentor>, from: Str, to: Str) {
 
   if found.is_empty() {
     <p class="alert" role="status">"No mentor has made that move yet."</p>
-  } else {
-    <Matches found={found} on.ask={@asked = value}/>
   }
+  <WaitingList found={found} from={from} to={to} on.ask={@asked = value}/>
+  if not found.is_empty() { <Matches found={found} on.ask={@asked = value}/> }
   if @asked is some(mentor) {
     current: read FoundMentor? = found.first_where(it => it.id == mentor.id)
     <AskDialog
@@ -24,6 +26,31 @@ pub view Results(found: List<FoundMentor>, from: Str, to: Str) {
       to={to}
       on.close={@asked = none}
     />
+  }
+}
+
+// The query isn't awaited, or the server couldn't draw this screen (src/replies.stet).
+view WaitingList(found: List<FoundMentor>, from: Str, to: Str, on.ask: FoundMentor) {
+  live answer = Server.waiting.mine()
+
+  waits = @answer else return
+
+  if waits.first_where(it => it.move.from_id == from and it.move.to_id == to) is some(wait) {
+    <WaitCard wait={wait}>
+      if found.first_where(it => it.id == wait.held?.mentor_id) is some(mentor) {
+        <button class="primary" on.click={on.ask(mentor)}>"Ask for this place"</button>
+      }
+    </WaitCard>
+  } else if not found.any(it => it.standing is :may_ask) {
+    <div class="card card-head">
+      <hgroup>
+        <h3>"There's nobody to ask just now"</h3>
+        <p class="muted">"When your turn comes, we'll mail you and hold a place for 72 hours."</p>
+      </hgroup>
+      <button class="primary" on.click={await Server.waiting.join(from, to)}>
+        "Join the waiting list"
+      </button>
+    </div>
   }
 }
 
