@@ -4,12 +4,13 @@ import server/request_search
 import server/scenarios { TestClient, anonymous }
 import server/two_worlds
 import ./account { joined, signed_in }
-import ./association { add_job_types, ask_call, nurse_turned_analyst }
+import ./association { add_job_types, ask_call, new_mentor, nurse_turned_analyst, type_id }
 import ./contacts { ContactDetails }
 import ./job_types { Naming }
 import ./main { play }
 import ./people { invited }
 import ./requests
+import ./waiting { wait_for }
 
 // This fails if a user can see or change what's another's, or use what's only for a coordinator. It
 // finds each export by itself. What the app is meant to share is listed here.
@@ -21,7 +22,9 @@ test "each route keeps users apart" with scenarios {
     :shared("/_calls/job_types/list"),
     :shared("/_calls/search/*"),
     :shared("/_calls/ideas/*"),
-    :shared("/_calls/asking/ask"),  // Any member may ask any mentor.
+    :shared("/_calls/asking/ask"),               // Any member may ask any mentor.
+    :shared_input("/_calls/waiting/*", "from"),  // The job types are everyone's.
+    :shared_input("/_calls/waiting/*", "to"),
   ])
 }
 
@@ -100,6 +103,7 @@ test "nobody else can tell whom a member asked, or what they wrote" with scenari
   two_worlds.run(play, worlds => {
     add_two_job_types()
     (ann, bo) = (joined("ann"), nurse_turned_analyst("bo").client)
+    wait_for(bo, "Data analyst", "Nurse")  // This shows the outsiders how to join a list.
     first = ask_call(nurse_turned_analyst("mia"), "I want to leave")
     second = ask_call(nurse_turned_analyst("max"), "I'm only curious")
     _ = worlds.secretly_either(
@@ -108,6 +112,37 @@ test "nobody else can tell whom a member asked, or what they wrote" with scenari
       () => ann.post_call(first),
       () => ann.post_call(second),
     )
+  })
+}
+
+test "no mentor, coordinator or admin can tell who waits for which move, or has a held place"
+    with scenarios {
+  set_time_limit(5m)
+  is_place_freed = each(false, true)
+  two_worlds.run(play, worlds => {
+    add_two_job_types()
+    (mia, eve) = (nurse_turned_analyst("mia", places: 1), joined("eve"))
+    mia.client.send(Server.requests.decline(joined("flo").send(ask_call(mia)), ""))
+    id = eve.send(ask_call(mia))
+    mia.client.send(Server.requests.accept(id, ""))
+    (ann, bob, cy) = (joined("ann"), joined("bob"), joined("cy"))
+    (nurse, analyst) = (type_id(ann, "Nurse"), type_id(ann, "Data analyst"))
+    (forward, back) = (Server.waiting.join(nurse, analyst), Server.waiting.join(analyst, nurse))
+    _ = worlds.secretly_either(
+      owner: ann,
+      outsiders: [mia.client, bob, invited("clerk", :coordinator).0, signed_in("admin")],
+      () => {
+        cy.send(back)
+        ann.post_call(forward)
+      },
+      () => {
+        cy.send(forward)
+        ann.post_call(back)
+      },
+    )
+
+    bob.send(forward)
+    if is_place_freed { eve.send(Server.requests.finish(id)) }
   })
 }
 
@@ -145,7 +180,16 @@ fn mentor_with_requests(name: Str) -> List<TestClient> {
   mentor.client.send(Server.requests.accept(id, "A reply from {name}"))
   asker.send(Server.requests.withdraw(asker.send(ask_call(mentor, "A hasty question for {name}"))))
   _ = asker.send(ask_call(mentor, "A second question for {name}"))
+  add_offer(name, passer: mentee, offered: asker)
   [mentor.client, mentee, asker]
+}
+
+// Members who wait for one move are meant to share a list, so each user gets a move of their own.
+fn add_offer(name: Str, passer: TestClient, offered: TestClient) {
+  goal = if name == access_test.names[0] { "Founder" } else { "Recruiter" }
+  for member in [passer, offered] { wait_for(member, "Lawyer", goal) }
+  guide = new_mentor("guide-{name}", [("Lawyer", 2010), (goal, 2018)], places: 1)
+  passer.send(Server.waiting.pass(type_id(passer, "Lawyer"), type_id(passer, goal), guide.id))
 }
 
 // This sends generated requests, moves the clock and restarts the server.

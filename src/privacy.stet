@@ -15,6 +15,7 @@ import ./profile
 import ./search
 import ./state { ContactLine, State }
 import ./suggestions
+import ./waiting
 
 // ## Queries that depend on no private row
 
@@ -48,6 +49,12 @@ pub fn overview_totals(db: State, other: State, staff: Staff) -> ProofOnly<Bool>
   agree(db, other, it => overview.totals(staff, it))
 }
 
+pub fn overview_wanted(db: State, other: State, staff: Staff) -> ProofOnly<Bool> {
+  claim result
+
+  agree(db, other, it => overview.wanted(staff, it))
+}
+
 pub fn profile_mine(db: State, other: State, user: User) -> ProofOnly<Bool> {
   claim result
 
@@ -71,6 +78,12 @@ pub fn suggestions_list(db: State, other: State, staff: Staff) -> ProofOnly<Bool
   claim result
 
   agree(db, other, it => suggestions.list(staff, it))
+}
+
+pub fn waiting_mine(db: State, other: State, user: User) -> ProofOnly<Bool> {
+  claim result
+
+  agree(db, other, it => waiting.mine(user, it))
 }
 
 // ## Queries that depend only on those that the caller may see

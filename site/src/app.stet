@@ -10,6 +10,7 @@ import ./job_types_screen
 import ./people_screen
 import ./profile_screen
 import ./reset_screens
+import ./wanted_screen
 import ./welcome { Welcome }
 
 // The page's settings, which an ordinary app leaves as they are.

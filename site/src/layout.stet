@@ -54,6 +54,7 @@ pub view Shell(children: view()) in Layout {
           <NavLink section="job-types" href="/job-types">
             <Icon name={icons.tags}/>"Job types"
           </NavLink>
+          <NavLink section="wanted" href="/wanted"><Icon name={icons.hourglass}/>"Wanted"</NavLink>
         }
         if @me.is_admin {
           <NavLink section="people" href="/people"><Icon name={icons.users}/>"People"</NavLink>
