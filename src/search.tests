@@ -92,6 +92,78 @@ test "the map draws the six shortest ways, and the list has everyone" with scena
   })
 }
 
+test "a card says how long a way of two steps or more took" with scenarios, test_tabs {
+  play(() => {
+    add_teachers_and_designers()
+    _ = new_mentor("gus", [("Teacher", 2000), ("Trainer", 2009), ("UX designer", 2010)])
+    tab = open_search(joined("ann"), "Teacher", "UX designer")
+    expect tab.texts(css(".mentor h3")) == ["dev", "cal", "eve", "bea", "gus", "abe"]
+    expect tab.count(css(".mentor:first-child .length")) == 0
+    expect tab.texts(css(".length")) == [
+      "The way took 3 years.",
+      "The way took under a year.",
+      "The way took 2 years.",
+      "The way took 1 year.",
+      "The way took 3 years.",
+    ]
+  })
+}
+
+// A mentor who went from teaching to UX design, and held this many jobs in all.
+pub fn add_long_way(job_count: Int) {
+  between: List<Str> = [
+    "Trainer", "Operations manager", "Clinical researcher", "Customer support", "Career break",
+    "Research scientist", "Software engineer", "Graphic designer",
+  ]
+
+  _ = new_mentor("ida", List.filled_by(job_count, at => {
+    name = if at == 0 {
+      "Teacher"
+    } else if at == job_count - 1 {
+      "UX designer"
+    } else {
+      between[(at - 1) % between.size]
+    }
+
+    (name, 2000 + at)
+  }))
+}
+
+test "the map labels the direct line, and draws only jobs as stations" with scenarios, test_tabs {
+  play(() => {
+    add_job_types()
+    _ = new_mentor("dev", [("Teacher", 2005), ("UX designer", 2012)])
+    add_long_way(10)
+    tab = open_search(joined("ann"), "Teacher", "UX designer")
+    expect tab.texts(css(".line .aside")) == ["Direct move", "6 more"]
+    expect tab.texts(css(".station")) == ["Trainer", "Graphic designer"]
+  })
+}
+
+// Each job draws the line to the next from its own corner, along its whole width or height.
+test "a line leads into every job of a route but the first, at any width"
+    with scenarios, test_tabs {
+  set_time_limit(3m)
+  job_count = each(3, 10, 20)
+  play(() => {
+    add_job_types()
+    add_long_way(job_count)
+    tab = open_search(joined("ann"), "Teacher", "UX designer")
+    for width in [390, 700, 1000, 1280, 1920] {
+      tab.resize(width, 2400)
+      jobs = tab.bounding_boxes(css(".route li"))
+      expect jobs.size == job_count and not tab.overflows_horizontally(css(".route"))
+
+      is_across = jobs[0].y == jobs[1].y
+      for at in 1..job_count {
+        (from, to) = (jobs[at - 1], jobs[at])
+        gap = if is_across { to.x - from.x - from.width } else { to.y - from.y - from.height }
+        expect gap.abs() < 1.0 and if is_across { to.y == from.y } else { to.x == from.x }
+      }
+    }
+  })
+}
+
 test "a search with no answer says why" with scenarios, test_tabs {
   play(() => {
     ann = joined("ann")

@@ -3,7 +3,7 @@ import avatar { Avatar }
 import locale
 import ../../src/search { FoundMentor }
 import ./name_check { NameNote }
-import ./route { Route, steps_text }
+import ./route { length_text, Route, steps_text }
 import ./timeline { Timeline }
 
 pub view MentorCard(mentor: FoundMentor, on.ask) {
@@ -19,7 +19,10 @@ pub view MentorCard(mentor: FoundMentor, on.ask) {
       </hgroup>
       <div class="row standing"><Standing mentor={mentor} on.ask={on.ask()}/></div>
     </div>
-    <div class="drawing"><Route stops={mentor.route}/></div>
+    <div class="drawing">
+      <Route stops={mentor.route}/>
+      if length_text(mentor.route) is some(length) { <p class="length muted">{length}</p> }
+    </div>
     if not mentor.introduction.is_blank() { <p class="written">{mentor.introduction}</p> }
     <details>
       <summary>"See the whole career"</summary>

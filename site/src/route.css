@@ -1,5 +1,5 @@
 .frame { container-type: inline-size }
-.route { margin: 0; padding: 0; list-style: none }
+.route { margin: 0; padding: 0; list-style: none; font-size: var(--font-size) }
 b { display: block; font-weight: 600; line-height: 1.3 }
 small { color: var(--muted-foreground); font-variant-numeric: tabular-nums }
 
@@ -15,10 +15,11 @@ li::after { top: 0; left: 0; width: 20px; height: 20px; border: 4px solid var(--
 li:is(:first-child, :last-child)::after { background: var(--here) }
 li:last-child::before { content: none }
 
-/* Where there is room, the line runs across, and a long one goes on in the next row. */
-@container (min-width: 28rem) {
-  .route { display: flex; flex-wrap: wrap; row-gap: 1rem }
-  li { flex: 1 1 7rem; min-width: 0; padding: 1.7rem 0.75rem 0 0 }
-  li:last-child { flex: 0 0 8.5rem; padding-right: 0 }
+/* The line runs across only if all of it fits in one row. A query can't read a variable, so the frame's
+   font size is a rem for each stop, and this asks for 6.5rem a stop. */
+@container (min-width: 6.5em) {
+  .route { display: flex }
+  li { flex: 1 1 0; min-width: 0; padding: 1.7rem 0.75rem 0 0 }
+  li:last-child { flex: 0 0 7rem; padding-right: 0 }
   li::before { top: 8px; left: 10px; width: 100%; height: 4px; background: linear-gradient(to right, var(--here), var(--next)) }
 }

@@ -23,6 +23,7 @@ path { fill: none; stroke: currentColor; vector-effect: non-scaling-stroke }
 .rail { position: absolute; inset-inline: 0; top: 50%; translate: 0 -50%; background: linear-gradient(to right, var(--origin), var(--between), var(--goal)) }
 .stations { position: relative; display: flex; flex: 1; gap: 0.25rem; align-items: center; justify-content: space-evenly; min-width: 0; padding-inline-end: 4.25rem }
 .station { min-width: 0; padding: 0.2rem 0.8rem; border: 2px solid var(--between); border-radius: 1rem; background: var(--card); font-weight: 500; line-height: 1.25; text-align: center; white-space: normal }
+.aside { flex: none; color: var(--muted-foreground); font-size: 0.875em; font-style: italic; font-weight: 400; line-height: 1.2; translate: 0 calc(-50% - 6px) }
 small { position: absolute; right: 0.25rem; bottom: calc(50% + 6px); color: var(--muted-foreground); line-height: 1.2 }
 .dimmed { opacity: 0.25 }
 
@@ -35,5 +36,6 @@ small { position: absolute; right: 0.25rem; bottom: calc(50% + 6px); color: var(
   .line { min-height: 4rem }
   .stations { padding-inline-end: 3.1rem; gap: 2px }
   .station { min-width: auto; padding-inline: 0.2rem; border-radius: 0.6rem; font-size: 0.7rem }
+  .aside { font-size: 0.7rem }
   small { right: -0.25rem; font-size: 0.7rem }
 }

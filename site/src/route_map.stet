@@ -36,9 +36,7 @@ pub view RouteMap(from: Str, to: Str, ways: List<Way>, chosen: Way?, on.choose: 
             on.click={on.choose(if chosen == way { none } else { way })}
           >
             <span class="rail" style.height="{thickness(way)}px"></span>
-            <span class="stations">
-              for at, name in stations(way.via) key at { <span class="station">{name}</span> }
-            </span>
+            <span class="stations"><Stations via={way.via}/></span>
             <small>{way.mentor_count.with_noun("mentor", "mentors")}</small>
           </button>
         }
@@ -77,11 +75,15 @@ fn describe(way: Way) -> Text {
   "{path}: {way.mentor_count.with_noun("mentor", "mentors")}"
 }
 
-// A long way shows only its first and last stations.
-fn stations(via: [Text]) -> List<Text> {
-  if via.size <= most_stations { return via }
-  [via[0], "{via.size - 2} more", via[via.size - 1]]
+// A long way shows only its first and last stations. Only a job is drawn as a station.
+view Stations(via: [Text]) {
+  if via.is_empty() {
+    <span class="aside">"Direct move"</span>
+  } else if via.size <= most_stations {
+    for at, name in via key at { <span class="station">{name}</span> }
+  } else {
+    <span class="station">{via[0]}</span>
+    <span class="aside">"{via.size - 2} more"</span>
+    <span class="station">{via[via.size - 1]}</span>
+  }
 }
-
-expect stations(["a", "b", "c"]) == ["a", "b", "c"]
-expect stations(["a", "b", "c", "d", "e"]) == ["a", "3 more", "e"]
