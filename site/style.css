@@ -50,6 +50,12 @@ input.short { max-width: 7rem }
   .own-name { display: none }
   .brand { flex: none; font-size: 0.85rem; line-height: 1.1; max-width: 9.5rem }
   .shell nav > a > svg { display: none }
+  .shell nav:has(> :nth-child(6)) > a { padding-inline: 0.35rem; font-size: 0.85rem }
+}
+
+/* A coordinator's links leave no room for icons in the top bar. */
+@media (width >= 72rem) {
+  .shell nav:has(> :nth-child(5)) > a > svg { display: none }
 }
 
 @media (max-width: 48rem) {

@@ -1,11 +1,12 @@
 import test_tabs { css }
 import server/scenarios
-import ./account { joined, signed_in }
+import ./account { joined, rename_to, signed_in }
 import ./association { add_job_types, ask_call, edit_profile, new_mentor, nurse_turned_analyst }
 import ./main { play }
 import ./job_types { Naming }
 import ./people { invited }
 import ./requests
+import ./roles { Role }
 import ./waiting { nurse_turned_teacher, take_place, wait_for }
 
 test "a coordinator sees the totals, and how many mentors have held each job"
@@ -68,5 +69,22 @@ test "wanted moves tie by name in any case, and count each listed mentor once" w
     edit_profile(nurse_turned_teacher("mo").client, it => { it.is_listed = false })
     expect admin.send(Server.overview.wanted()).map(it => "{it.from} {it.to} {it.mentor_count}")
       == ["baker Teacher 0", "Nurse baker 0", "Nurse Doctor 0", "Nurse Teacher 1"]
+  })
+}
+
+test "the top bar has room for the link to the wanted moves" with scenarios, test_tabs {
+  set_time_limit(2m)
+  play(() => {
+    add_job_types()
+    mia = nurse_turned_analyst("mia")
+    _ = joined("ann").send(ask_call(mia))
+    signed_in("admin").send(Server.people.set_role(mia.id, each(Role.coordinator, Role.admin)))
+    rename_to(mia.client, "Mia Featherstonehaugh-Smith")
+    tab = mia.client.open_tab("/wanted")
+    for width in [770, 1160, 1280] {
+      tab.resize(width, 600)
+      last_link = tab.bounding_box(css("nav > a:last-child"))
+      expect last_link.x + last_link.width <= tab.bounding_box("Account menu").x
+    }
   })
 }
