@@ -51,7 +51,7 @@ fn Model.is_offered(self, member: Int, mentor: Int) -> Bool {
 // ## Steps
 
 // Any other failure, such as a broken rule's 500, fails the test.
-fn is_saved(send: fn() fails calls.CallError) -> Bool {
+pub fn is_saved(send: fn() fails calls.CallError) -> Bool {
   send() catch refusal {
     if refusal.kind is :invalid | :forbidden | :not_found { return false }
     fail refusal
