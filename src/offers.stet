@@ -73,10 +73,14 @@ fn make_offers(edit db: State, edit tx: Tx) {
   waits = db.waits.all().to_list().filter(((_, wait)) => wait.hold is none)
   if waits.is_empty() { return }
 
-  ranked = mentors_with_room(db)
+  var ranked = mentors_with_room(db)
   for (id, wait) in waits {
-    candidates = ranked.get((wait.from, wait.to)) else continue
-    best = candidates.first_where(it => may_offer(db, wait, it.mentor_id, tx.now)) else continue
+    edit candidates = ranked.get((wait.from, wait.to)) else continue
+    while candidates.last() is some(it) and db.free_places(it.mentor_id) <= 0 {
+      _ = candidates.pop()
+    }
+
+    best = candidates.last_where(it => may_offer(db, wait, it.mentor_id, tx.now)) else continue
     hold = Hold { mentor_id: best.mentor_id, until: tx.now + time_to_decide }
     db.waits.put(id, Wait { ..wait, hold })
     request_mail.notify(edit tx, wait.member_id, :offered)
@@ -93,8 +97,8 @@ fn may_offer(db: State, wait: Wait, mentor_id: Str, now: Moment) -> Bool {
 
 data Candidate { mentor_id: Text, rank: (Int, Int) }
 
-// For each move that's waited for, the listed mentors who made it and have a free place, in the
-// order of a search. This reads each career once, however many are waiting.
+// For each move that's waited for, the listed mentors who made it and have a free place. The best
+// comes last, to be dropped once they've none. This reads each career once, however many wait.
 fn mentors_with_room(db: State) -> Map<(Text, Text), List<Candidate>> {
   var found = Map<(Text, Text), List<Candidate>>()
   for (mentor_id, mentor) in db.mentors.all().to_list() {
@@ -106,7 +110,11 @@ fn mentors_with_room(db: State) -> Map<(Text, Text), List<Candidate>> {
     }
   }
 
-  for _, edit candidates in found { candidates.sort_by(it => it.rank) }
+  for _, edit candidates in found {
+    candidates.sort_by(it => it.rank)
+    candidates.reverse()
+  }
+
   found
 }
 

@@ -27,8 +27,10 @@ pub data WantedMove { key id: Text, from: Text, to: Text, waiting: Int, mentor_c
 
 pub WantedMove is fields.Fields
 
+export query wanted(_: Staff, db: State) -> List<WantedMove> { wanted_moves(db) }
+
 // The most wanted move comes first, and ties go by the jobs' names.
-export query wanted(_: Staff, db: State) -> List<WantedMove> {
+pub fn wanted_moves(db: State) -> List<WantedMove> {
   var mentor_counts = Map.of(db.waits.all().values(), wait => ((wait.from, wait.to), 0))
   for mentor in db.mentors.all().values() {
     if not mentor.is_listed { continue }
