@@ -47,11 +47,14 @@ spec fn is_covered(best: Move?, jobs: [Job], from: Str, to: Str, start: Int, end
 // A lower rank is better.
 pub fn Move.rank(self) -> (Int, Int) { (@steps(), -@year) }
 
-// Each move that this career has, as the types of its two jobs.
-pub fn all_moves(jobs: [Job]) -> Set<(Text, Text)> {
+// Those of the wanted moves that this career has. Each is the types of two jobs.
+pub fn made_among(jobs: [Job], wanted: Set<(Str, Str)>) -> Set<(Text, Text)> {
   var found = Set<(Text, Text)>()
   for end in 0..jobs.size {
-    for start in 0..end { found.add((jobs[start].type_id, jobs[end].type_id)) }
+    for start in 0..end {
+      move: (Str, Str) = (jobs[start].type_id, jobs[end].type_id)
+      if wanted.has(move) { found.add(move) }
+    }
   }
 
   found

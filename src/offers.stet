@@ -73,7 +73,7 @@ fn make_offers(edit db: State, edit tx: Tx) {
   waits = db.waits.all().to_list().filter(((_, wait)) => wait.hold is none)
   if waits.is_empty() { return }
 
-  var ranked = mentors_with_room(db)
+  var ranked = mentors_with_room(db, Set.of(waits.map(((_, wait)) => wait.move())))
   for (id, wait) in waits {
     edit candidates = ranked.get((wait.from, wait.to)) else continue
     while candidates.last() is some(it) and db.free_places(it.mentor_id) <= 0 {
@@ -97,14 +97,13 @@ fn may_offer(db: State, wait: Wait, mentor_id: Str, now: Moment) -> Bool {
 
 data Candidate { mentor_id: Text, rank: (Int, Int) }
 
-// For each move that's waited for, the listed mentors who made it and have a free place. The best
+// For each wanted move, the listed mentors who made it and have a free place. The best
 // comes last, to be dropped once they've none. This reads each career once, however many wait.
-fn mentors_with_room(db: State) -> Map<(Text, Text), List<Candidate>> {
+fn mentors_with_room(db: State, wanted: Set<(Str, Str)>) -> Map<(Text, Text), List<Candidate>> {
   var found = Map<(Text, Text), List<Candidate>>()
   for (mentor_id, mentor) in db.mentors.all().to_list() {
     if not mentor.is_listed or db.free_places(mentor_id) <= 0 { continue }
-    for (from, to) in moves.all_moves(mentor.career) {
-      if db.waits.count_by(it => it.move, (from, to)) == 0 { continue }
+    for (from, to) in moves.made_among(mentor.career, wanted) {
       best = moves.best_move(mentor.career, from, to) else panic("the career has that move")
       found.get_or_insert((from, to), []).push(Candidate { mentor_id, rank: best.rank() })
     }

@@ -31,12 +31,12 @@ export query wanted(_: Staff, db: State) -> List<WantedMove> { wanted_moves(db) 
 
 // The most wanted move comes first, and ties go by the jobs' names.
 pub fn wanted_moves(db: State) -> List<WantedMove> {
-  var mentor_counts = Map.of(db.waits.all().values(), wait => ((wait.from, wait.to), 0))
+  waits = db.waits.all().values()
+  waited_for = Set.of(waits.map(wait => wait.move()))
+  var mentor_counts = Map.of(waits, wait => ((wait.from, wait.to), 0))
   for mentor in db.mentors.all().values() {
     if not mentor.is_listed { continue }
-    for move in moves.all_moves(mentor.career) {
-      if edit mentor_counts.get(move) is some(count) { count += 1 }
-    }
+    for move in moves.made_among(mentor.career, waited_for) { mentor_counts[move] += 1 }
   }
 
   listed = mentor_counts.map((move, mentor_count) => WantedMove {

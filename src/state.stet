@@ -158,6 +158,8 @@ pub data Wait {
   ask_again_at: Moment? = none,
 }
 
+pub fn Wait.move(self) -> (Str, Str) { (@from, @to) }
+
 pub data WaitIndexes {
   member: store.Index<Text>,
   move: store.Index<(Text, Text)>,
@@ -235,7 +237,9 @@ pub fn State.mentee_count(self, mentor_id: Str) -> Int {
   @requests.count_by(it => it.accepted_by, mentor_id)
 }
 
-pub fn State.held_count(self, mentor_id: Str) -> Int { @waits.count_by(it => it.held_by, mentor_id) }
+pub fn State.held_count(self, mentor_id: Str) -> Int {
+  @waits.count_by(it => it.held_by, mentor_id)
+}
 
 pub fn State.is_held_for(self, member_id: Str, mentor_id: Str) -> Bool {
   @waits.count_by(it => it.held_pair, (member_id, mentor_id)) > 0

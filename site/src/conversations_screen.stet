@@ -12,7 +12,12 @@ view ConversationsScreen(edit side: Side? = none) at "/conversations" in Shell {
   live waits = await Server.waiting.mine()
 
   // This is a var, so that a request that arrives later doesn't switch the tab.
-  var first_side: Side = if @mine.received.is_empty() and @mine.held == 0 { :member } else { :mentor }
+  var first_side: Side = if @mine.received.is_empty() and @mine.held == 0 {
+    :member
+  } else {
+    :mentor
+  }
+
   live shown_side = @side else @first_side
 
   <title>"Conversations"</title>
@@ -67,10 +72,16 @@ view Received(conversations: List<Conversation>, places: Int, held: Int) {
 
   <div class="row places">
     <span class="seats" aria-hidden="true">
-      for place in 0..places { <span class.taken={place < @taken} class.held={@taken <= place < @taken + held}></span> }
+      for place in 0..places {
+        <span class.taken={place < @taken} class.held={@taken <= place < @taken + held}></span>
+      }
     </span>
     <b>"{@taken} of {places.with_noun("place", "places")} taken"</b>
-    if held > 0 { <span>"{held} held for {if held == 1 { "a waiting member" } else { "waiting members" }}"</span> }
+    if held > 0 {
+      <span>
+        "{held} held for {if held == 1 { "a waiting member" } else { "waiting members" }}"
+      </span>
+    }
     <a class="end" href="/career">"Change your number of mentees"</a>
   </div>
   if conversations.is_empty() {

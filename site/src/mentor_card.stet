@@ -48,6 +48,8 @@ view Standing(mentor: FoundMentor, on.ask) {
       "Declined. You can ask again from {locale.date_time(ask_again_at)}."
     </span>
     :full => <span class="status">"No place free just now"</span>
-    :held => <span class="status">"All remaining places are held for members who were waiting"</span>
+    :held => <span class="status">
+      "All remaining places are held for members who were waiting"
+    </span>
   }
 }

@@ -12,7 +12,9 @@ pub view WaitCard(wait: OwnWait, children: view()) {
     <div class="card-head">
       <hgroup>
         <h3><a href="/?from={@move.from_id}&to={@move.to_id}">"{@move.from} → {@move.to}"</a></h3>
-        <p class="muted">"You're on the waiting list, with {ahead_text(wait.ahead)} ahead of you."</p>
+        <p class="muted">
+          "You're on the waiting list, with {ahead_text(wait.ahead)} ahead of you."
+        </p>
       </hgroup>
       <LeaveButton move={@move}/>
     </div>
