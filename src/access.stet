@@ -134,6 +134,11 @@ pub fn messages(db: State, user: User, request_id: Str) -> Messages? {
 // ## Waiting lists
 
 pub fn own_waits(db: State, user: User) -> List<(Text, Wait)> {
+  claim every (id, wait) in result { db.waits.row(id) == wait and wait.member_id == user.id }
+  claim every id: Text {
+    if db.waits.row(id) is some(saved) and saved.member_id == user.id { result.has((id, saved)) }
+  }
+
   db.waits.all_with_key(it => it.member, user.id).to_list()
 }
 

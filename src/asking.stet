@@ -5,6 +5,7 @@ import server/private_rows { Private }
 import ./access
 import ./account
 import ./contacts
+import ./fairness
 import ./moves
 import ./offers
 import ./request_mail
@@ -45,7 +46,7 @@ pub fn next_end_of_decline(db: State, member_id: Str, now: Moment) -> Moment? {
 }
 
 // Whether this member has no open request to this mentor, and wasn't declined in the last 30 days.
-spec fn is_free_to_ask(db: State, member_id: Str, mentor_id: Str, now: Moment) -> Bool {
+pub spec fn is_free_to_ask(db: State, member_id: Str, mentor_id: Str, now: Moment) -> Bool {
   every id: Text {
     if db.requests.row(id) is some(sent)
         and sent.member_id == member_id
@@ -74,7 +75,7 @@ export mutation ask(
   claim if user.id == tx.user_id {
     succeeds
       == (is_fair_request(old db, user, mentor_id, from, to, tx.now)
-        and db.places_open_to(user.id, mentor_id) > 0)
+        and (db.room(mentor_id) > 0 or db.has_hold(user.id, mentor_id)))
   }
 
   claim if succeeds {
@@ -82,6 +83,17 @@ export mutation ask(
       and (saved.member_id, saved.mentor_id) == (tx.user_id, mentor_id)
       and (saved.from, saved.to) == (from, to)
       and db.messages.row(result) == Private(result, Messages { question })
+  }
+
+  // Nobody asks for a place that a waiting member is due, even one that has only just come due.
+  claim every id: Text {
+    if succeeds
+        and db.room(mentor_id) > 0
+        and db.waits.row(id) is some(wait)
+        and wait.hold is none
+        and fairness.suits(old db, wait, mentor_id, tx.now) {
+      db.has_hold(wait.member_id, mentor_id)
+    }
   }
 
   if mentor_id == tx.user_id { fail calls.invalid("You can't be your own mentor.") }
@@ -95,10 +107,21 @@ export mutation ask(
   offers.settle(edit db, edit tx)
   check_standing(standing(db, user.id, tx.now, mentor_id), name)
   check_daily_limit(db, user, tx.now)
+  prove every id: Text {
+    if db.waits.row(id) is some(wait) and wait.hold is none {
+      not fairness.is_due(db, wait, mentor_id, tx.now)
+    }
+  }
+
+  prove every id: Text {
+    if db.waits.row(id) is some(wait) {
+      fairness.suits(old db, wait, mentor_id, tx.now) == fairness.suits(db, wait, mentor_id, tx.now)
+    }
+  }
 
   contacts.fill_in_if_missing(edit db, tx)
   id = tx.new_id()
-  db.requests.insert(id, Request {
+  save_request(edit db, id, question, Request {
     member_id: tx.user_id,
     mentor_id,
     from,
@@ -108,10 +131,24 @@ export mutation ask(
     changed_at: tx.now,
   })
 
-  db.messages.insert(id, Private(id, Messages { question }))
   offers.take_up(edit db, tx, mentor_id, id)
   request_mail.notify(edit tx, mentor_id, :asked)
   id
+}
+
+fn save_request(edit db: State, id: Str, question: Question, request: Request) {
+  proved require request.status is :waiting
+  claim db.requests.differs_only_at(old db.requests, id)
+    and db.messages.differs_only_at(old db.messages, id)
+  claim (old db.requests).row(id) is none and (old db.messages).row(id) is none
+  claim db.requests.row(id) == request and db.messages.row(id) == Private(id, Messages { question })
+  claim every mentor_id: Text { db.mentees_of(mentor_id) == (old db).mentees_of(mentor_id) }
+
+  db.requests.insert(id, request)
+  db.messages.insert(id, Private(id, Messages { question }))
+  prove every mentor_id: Text { db.mentees_of(mentor_id) == (old db).mentees_of(mentor_id) } by {
+    state.only_accepting_adds_mentees(old db, db, id, mentor_id)
+  }
 }
 
 spec fn is_fair_request(

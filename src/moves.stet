@@ -45,19 +45,52 @@ spec fn is_covered(best: Move?, jobs: [Job], from: Str, to: Str, start: Int, end
 }
 
 // A lower rank is better.
-pub fn Move.rank(self) -> (Int, Int) { (@steps(), -@year) }
+fn Move.rank(self) -> (Int, Int) { (@steps(), -@year) }
 
 // Those of the wanted moves that this career has. Each is the types of two jobs.
 pub fn made_among(jobs: [Job], wanted: Set<(Str, Str)>) -> Set<(Text, Text)> {
+  claim every from: Text {
+    every to: Text {
+      result.has((from, to)) == (wanted.has((from, to)) and best_move(jobs, from, to) is not none)
+    }
+  }
+
   var found = Set<(Text, Text)>()
   for end in 0..jobs.size {
+    invariant every move in found {
+      wanted.has(move) and best_move(jobs, move.0, move.1) is not none
+    }
+
+    invariant every second in 0..end {
+      every first in 0..second { is_noted(found, wanted, jobs[first], jobs[second]) }
+    }
+
     for start in 0..end {
+      invariant every move in found {
+        wanted.has(move) and best_move(jobs, move.0, move.1) is not none
+      }
+
+      invariant every second in 0..end {
+        every first in 0..second { is_noted(found, wanted, jobs[first], jobs[second]) }
+      }
+
+      invariant every first in 0..start { is_noted(found, wanted, jobs[first], jobs[end]) }
+
       move: (Str, Str) = (jobs[start].type_id, jobs[end].type_id)
       if wanted.has(move) { found.add(move) }
     }
   }
 
   found
+}
+
+spec fn is_noted(
+  found: Set<(Text, Text)>,
+  wanted: Set<(Str, Str)>,
+  first: Job,
+  second: Job,
+) -> Bool {
+  if wanted.has((first.type_id, second.type_id)) { found.has((first.type_id, second.type_id)) }
 }
 
 // `candidate` is the career's position among those that were searched.

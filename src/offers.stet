@@ -2,9 +2,11 @@
 import server/backend { Tx }
 import server/jobs
 import ./asking
+import ./fairness
 import ./moves
+import ./openings { is_ranking, Rank, rank_of }
 import ./request_mail
-import ./state { database, Hold, State, Wait }
+import ./state { database, Hold, Request, State, Wait }
 
 const time_to_decide = 72h
 const longest_after_asking = 24h * 14
@@ -13,9 +15,42 @@ const longest_after_asking = 24h * 14
 // free a place or take one ends with this, so that a place is held before anyone else can ask for
 // it. Asking and joining begin with it, since `keep_time` may be a moment late.
 pub fn settle(edit db: State, edit tx: Tx) {
+  claim db.differs_only_in_waits(old db) and fairness.holds_fit(db)
+  claim (tx.now, tx.user_id, tx.role) == (old tx.now, old tx.user_id, old tx.role)
+    and identical(tx.members, old tx.members)
+
+  // A wait ends just if its offer was missed. The others keep their turns, and none is added.
+  claim every id: Text {
+    fairness.keeps_turn((old db.waits).row(id), db.waits.row(id), tx.now)
+  }
+
+  // No place is left free that a wait is due, and no wait is offered one that an older wait is due.
+  claim fairness.is_settled(db, tx.now)
+  claim every id: Text {
+    every younger_id: Text {
+      if id < younger_id {
+        not fairness.is_overtaken(old db, db, id, younger_id, tx.now)
+      }
+    }
+  }
+
+  // Each hold is one that still stands, or else a new offer of the best mentor who has a place.
+  claim every id: Text {
+    if db.waits.row(id) is some(wait) and wait.hold is some(hold) {
+      if (old db.waits).row(id)?.hold == hold {
+        rank_of(db, hold.mentor_id, (wait.from, wait.to)) is not none
+      } else {
+        fairness.is_best_offer(db, wait, hold, tx.now)
+      }
+    }
+  }
+
   catch_up(edit db, tx.now)
   end_excess_holds(edit db)
   make_offers(edit db, edit tx)
+  prove every mentor_id: Text { db.holds_with(mentor_id) == 0 or db.room(mentor_id) >= 0 } by {
+    state.counted_hold_exists(db, mentor_id)
+  }
 }
 
 // Settles whenever a wait's time has come, until the server stops.
@@ -28,6 +63,17 @@ fn on_time(edit db: State, edit tx: Tx, _wait_id: Str) { settle(edit db, edit tx
 // ## Ending holds
 
 fn catch_up(edit db: State, now: Moment) {
+  claim every id: Text {
+    fairness.keeps_turn((old db.waits).row(id), db.waits.row(id), now)
+  }
+
+  claim every id: Text {
+    if db.waits.row(id) is some(wait) and wait.hold is some(hold) {
+      (old db.waits).row(id)?.hold == hold
+        and rank_of(db, hold.mentor_id, (wait.from, wait.to)) is not none
+    }
+  }
+
   for (id, was) in db.waits.all().to_list() {
     if caught_up(db, was, now) is some(wait) {
       if wait != was { db.waits.put(id, wait) }
@@ -60,9 +106,23 @@ fn still_stands(db: State, wait: Wait, hold: Hold) -> Bool {
 
 // The youngest wait gives way first.
 fn end_excess_holds(edit db: State) {
-  for (id, wait) in reverse db.waits.all().to_list() {
+  claim every id: Text {
+    was = (old db.waits).row(id)
+    db.waits.row(id) == was
+      or (was is some(wait) and db.waits.row(id) == Wait { ..wait, hold: none })
+  }
+
+  claim fairness.has_room_for_holds(db)
+
+  waits = db.waits.all().to_list()
+  for at, (id, wait) in reverse waits {
+    invariant every older in 0..at { db.waits.row(waits[older].0) == waits[older].1 }
+    invariant every younger in at..waits.size {
+      if db.waits.row(waits[younger].0)?.hold is some(hold) { db.room(hold.mentor_id) >= 0 }
+    }
+
     if wait.hold is some(hold) and db.free_places(hold.mentor_id) < 0 {
-      db.waits.put(id, Wait { ..wait, hold: none })
+      db.put_wait(id, Wait { ..copy wait, hold: none })
     }
   }
 }
@@ -70,24 +130,86 @@ fn end_excess_holds(edit db: State) {
 // ## Making offers
 
 fn make_offers(edit db: State, edit tx: Tx) {
-  waits = db.waits.all().to_list().filter(((_, wait)) => wait.hold is none)
-  if waits.is_empty() { return }
+  proved require fairness.has_room_for_holds(db)
+  claim every id: Text {
+    fairness.is_same_or_offered(old db, (old db.waits).row(id), db.waits.row(id), tx.now)
+  }
 
-  var ranked = mentors_with_room(db, Set.of(waits.map(((_, wait)) => wait.move())))
-  for (id, wait) in waits {
-    edit candidates = ranked.get((wait.from, wait.to)) else continue
-    while candidates.last() is some(it) and db.free_places(it.mentor_id) <= 0 {
-      _ = candidates.pop()
+  claim fairness.has_room_for_holds(db)
+  claim every id: Text { fairness.beats_free_places(old db, db, id, tx.now) }
+  claim every id: Text {
+    every younger_id: Text {
+      if id < younger_id { fairness.beats_younger(old db, db, id, younger_id, tx.now) }
+    }
+  }
+
+  waits = db.waits.all().to_list()
+  wanted = wanted_moves(waits)
+  if wanted.is_empty() { return }
+
+  var ranked = openings.by_move(db, wanted)
+  for done, (id, wait) in waits {
+    invariant every key: Text {
+      fairness.is_same_or_offered(old db, (old db.waits).row(key), db.waits.row(key), tx.now)
     }
 
-    best = candidates.last_where(it => may_offer(db, wait, it.mentor_id, tx.now)) else continue
-    hold = Hold { mentor_id: best.mentor_id, until: tx.now + time_to_decide }
-    db.waits.put(id, Wait { ..wait, hold })
+    invariant every at in done..waits.size { db.waits.row(waits[at].0) == waits[at].1 }
+    invariant fairness.has_room_for_holds(db)
+
+    invariant every move: (Text, Text) {
+      if wanted.has(move) { is_ranking(ranked.get(move) else [], db, move) }
+    }
+
+    invariant every at in 0..done { fairness.beats_free_places(old db, db, waits[at].0, tx.now) }
+    invariant every later in 0..done {
+      every at in 0..later {
+        fairness.beats_younger(old db, db, waits[at].0, waits[later].0, tx.now)
+      }
+    }
+
+    if wait.hold is not none { continue }
+    edit ranks = ranked.get((wait.from, wait.to)) else continue
+    mentor_id = best_mentor(db, wait, edit ranks, tx.now) else continue
+    hold_place(edit db, id, wait, Hold { mentor_id, until: tx.now + time_to_decide })
     request_mail.notify(edit tx, wait.member_id, :offered)
   }
 }
 
+fn wanted_moves(waits: [(Text, Wait)]) -> Set<(Str, Str)> {
+  claim every (_, wait) in waits {
+    if wait.hold is none { result.has((wait.from, wait.to)) }
+  }
+
+  var wanted = Set<(Str, Str)>()
+  for (_, wait) in waits {
+    if wait.hold is none { wanted.add(wait.move()) }
+  }
+
+  wanted
+}
+
+fn best_mentor(db: State, wait: Wait, edit ranks: List<Rank>, now: Moment) -> Text? {
+  proved require is_ranking(ranks, db, (wait.from, wait.to))
+  claim is_ranking(ranks, db, (wait.from, wait.to))
+  claim if result is some(best) { fairness.is_due(db, wait, best, now) }
+  claim every other: Text {
+    if fairness.is_due(db, wait, other, now) {
+      result is some(best)
+        and rank_of(db, best, (wait.from, wait.to)) is some(given)
+        and rank_of(db, other, (wait.from, wait.to)) is some(rank)
+        and given <= rank
+    }
+  }
+
+  openings.drop_full(edit ranks, db)
+  ranks.last_where(it => may_offer(db, wait, it.mentor_id, now))?.mentor_id
+}
+
 fn may_offer(db: State, wait: Wait, mentor_id: Str, now: Moment) -> Bool {
+  claim if rank_of(db, mentor_id, (wait.from, wait.to)) is not none {
+    result == fairness.is_due(db, wait, mentor_id, now)
+  }
+
   db.free_places(mentor_id) > 0
     and mentor_id != wait.member_id
     and not wait.tried.has(mentor_id)
@@ -95,41 +217,98 @@ fn may_offer(db: State, wait: Wait, mentor_id: Str, now: Moment) -> Bool {
     and asking.standing(db, wait.member_id, now, mentor_id) is :may_ask
 }
 
-data Candidate { mentor_id: Text, rank: (Int, Int) }
+fn hold_place(edit db: State, id: Str, wait: Wait, hold: Hold) {
+  proved require db.waits.row(id) == wait and wait.hold is none and db.room(hold.mentor_id) > 0
+  claim db.waits.differs_only_at(old db.waits, id) and db.waits.row(id) == Wait { ..wait, hold }
+  claim every mentor_id: Text {
+    db.room(mentor_id) == (old db).room(mentor_id) - if mentor_id == hold.mentor_id { 1 } else { 0 }
+  }
 
-// For each wanted move, the listed mentors who made it and have a free place. The best
-// comes last, to be dropped once they've none. This reads each career once, however many wait.
-fn mentors_with_room(db: State, wanted: Set<(Str, Str)>) -> Map<(Text, Text), List<Candidate>> {
-  var found = Map<(Text, Text), List<Candidate>>()
-  for (mentor_id, mentor) in db.mentors.all().to_list() {
-    if not mentor.is_listed or db.free_places(mentor_id) <= 0 { continue }
-    for (from, to) in moves.made_among(mentor.career, wanted) {
-      best = moves.best_move(mentor.career, from, to) else panic("the career has that move")
-      found.get_or_insert((from, to), []).push(Candidate { mentor_id, rank: best.rank() })
+  claim every member_id: Text {
+    every mentor_id: Text {
+      db.has_hold(member_id, mentor_id)
+        == ((old db).has_hold(member_id, mentor_id)
+          or (member_id == wait.member_id and mentor_id == hold.mentor_id))
     }
   }
 
-  for _, edit candidates in found {
-    candidates.sort_by(it => it.rank)
-    candidates.reverse()
-  }
-
-  found
+  db.put_wait(id, Wait { ..wait, hold })
 }
 
-// ## Following a member's requests
+// ## Following a member
 
 // If a place of this mentor's is held for this member, it now waits for the request's answer.
 pub fn take_up(edit db: State, tx: Tx, mentor_id: Str, request_id: Str) {
+  // Every wait keeps its turn, and every place stays held for the same member.
+  claim every id: Text {
+    (was, saved) = ((old db.waits).row(id), db.waits.row(id))
+    (saved?.member_id, saved?.from, saved?.to) == (was?.member_id, was?.from, was?.to)
+      and saved?.hold?.mentor_id == was?.hold?.mentor_id
+  }
+
+  claim every id: Text { db.holds_with(id) == (old db).holds_with(id) }
+  claim every id: Text {
+    db.has_hold(id, mentor_id) == (old db).has_hold(id, mentor_id)
+  }
+
+  claim every id: Text {
+    if db.waits.row(id)?.hold is none { db.waits.row(id) == (old db.waits).row(id) }
+  }
+
   (id, wait) = db.waits.find(it => it.held_pair, (tx.user_id, mentor_id)) else return
   hold = Hold { mentor_id, until: tx.now + longest_after_asking, request_id }
-  db.waits.put(id, Wait { ..wait, hold, tried: wait.tried + [Text(mentor_id)] })
+  db.put_wait(id, Wait { ..wait, hold, tried: wait.tried + [Text(mentor_id)] })
+}
+
+// Follows a request that has just been given its present status.
+pub fn follow_request(edit db: State, edit tx: Tx, request: Request) {
+  claim db.differs_only_in_waits(old db) and fairness.holds_fit(db)
+  claim every id: Text {
+    fairness.follows(request, (old db.waits).row(id), db.waits.row(id), tx.now)
+  }
+
+  if request.status is :accepted { db.end_wait(request.member_id, request.from, request.to) }
+  if request.status is :declined { note_decline(edit db, request.member_id, tx.now) }
+  settle(edit db, edit tx)
 }
 
 // The mentor who has just declined this member may be offered to them in 30 days.
-pub fn note_decline(edit db: State, member_id: Str, now: Moment) {
+fn note_decline(edit db: State, member_id: Str, now: Moment) {
+  claim every id: Text {
+    db.waits.row(id) == (old db.waits).row(id)
+      or ((old db.waits).row(id) is some(was)
+        and db.waits.row(id) is some(saved)
+        and saved == Wait { ..was, ask_again_at: saved.ask_again_at })
+  }
+
   ask_again_at = asking.next_end_of_decline(db, member_id, now)
   for id in db.waits.all_with_key(it => it.member, member_id).keys() {
     _ = db.waits.update(id, wait => { wait.ask_again_at = ask_again_at })
   }
+}
+
+// Follows an account that has just been disabled, once its requests are closed.
+pub fn follow_disabling(edit db: State, edit tx: Tx, user_id: Str) {
+  claim db.differs_only_in_waits(old db) and fairness.holds_fit(db)
+
+  // All of their waits end, and everyone else keeps their turn.
+  claim every id: Text {
+    was = (old db.waits).row(id)
+    if was?.member_id == user_id {
+      db.waits.row(id) is none
+    } else {
+      fairness.keeps_turn(was, db.waits.row(id), tx.now)
+    }
+  }
+
+  ids = db.waits.all_with_key(it => it.member, user_id).keys()
+  for done, id in ids {
+    invariant every key: Text {
+      db.waits.row(key) == if ids[..done].has(key) { none } else { (old db.waits).row(key) }
+    }
+
+    db.waits.remove(id)
+  }
+
+  settle(edit db, edit tx)
 }

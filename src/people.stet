@@ -158,6 +158,10 @@ export mutation set_disabled(
     }
   }
 
+  claim every key: Text {
+    if succeeds and is_disabled { db.waits.row(key)?.member_id != id }
+  }
+
   claim if not is_disabled { identical(db, old db) }
 
   roles.check_is_admin(tx.role)
@@ -168,8 +172,7 @@ export mutation set_disabled(
     if not rules.is_disabled(tx, id) { panic("the account has just been disabled") }
     db.hide_mentor(id)
     cancel_open_requests(edit db, id, tx.now)
-    for key in db.waits.all_with_key(it => it.member, id).keys() { db.waits.remove(key) }
-    offers.settle(edit db, edit tx)
+    offers.follow_disabling(edit db, edit tx, id)
   } else {
     members.enable(edit tx, id, members.as_staff(staff), database)
   }

@@ -4,6 +4,7 @@ import time
 import server/backend { Tx, User }
 import ./access
 import ./careers { Career, Job, max_jobs, Year }
+import ./fairness
 import ./offers
 import ./state { Introduction, Mentor, Places, State }
 
@@ -49,6 +50,18 @@ export mutation save(user: User, edit db: State, edit tx: Tx, change: Edit<Profi
           and says_the_same(stored, result)
       }
     }
+  }
+
+  // The store's rules need these: nobody else's profile changes, and nobody loses their turn.
+  claim db.mentors.differs_only_at(old db.mentors, user.id)
+  claim if succeeds {
+    db.mentors.row(user.id) is some(stored)
+      and (every job in stored.career { db.job_types.row(job.type_id) is not none })
+      and db.mentee_count(user.id) <= stored.places
+      and fairness.holds_fit(db)
+      and every id: Text {
+        fairness.keeps_turn((old db.waits).row(id), db.waits.row(id), tx.now)
+      }
   }
 
   saved = profile_of(access.own_mentor(db, user))
@@ -98,6 +111,10 @@ fn checked_career(db: State, entries: [JobEntry], saved: [JobEntry], this_year: 
     every job in result {
       job.since <= this_year and (job.until else job.since) <= this_year
     }
+  }
+
+  claim if succeeds {
+    every job in result { db.job_types.row(job.type_id) is not none }
   }
 
   jobs = entries.map(entry => Job {

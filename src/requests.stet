@@ -5,6 +5,7 @@ import server/backend { Tx, User }
 import server/private_rows { Private }
 import ./access
 import ./contacts
+import ./fairness
 import ./offers
 import ./request_mail
 import ./state { Messages, Question, Request, State, Status }
@@ -51,7 +52,22 @@ spec fn has_reply(db: State, id: Str, reply: Reply) -> Bool {
 fn change_status(edit db: State, edit tx: Tx, id: Str, status: Status) {
   // The store's rules would also hold if every change were refused, so this says just when one is.
   claim succeeds == may_become(old db, id, status, tx.user_id)
-  claim if succeeds { db.requests.row(id)?.status == status }
+  claim if succeeds {
+    (old db.requests).row(id) is some(was)
+      and db.requests.row(id) == Request { ..was, status, changed_at: tx.now }
+  }
+
+  claim if succeeds { fairness.holds_fit(db) }
+  claim every key: Text {
+    if succeeds and db.requests.row(id) is some(saved) {
+      fairness.follows(saved, (old db.waits).row(key), db.waits.row(key), tx.now)
+    }
+  }
+
+  claim if succeeds and status is :accepted {
+    db.mentors.row(tx.user_id) is some(mentor) and db.mentee_count(tx.user_id) <= mentor.places
+  }
+
   claim db.requests.differs_only_at(old db.requests, id)
 
   request = access.request_to_change(db, tx, id, status)
@@ -59,10 +75,9 @@ fn change_status(edit db: State, edit tx: Tx, id: Str, status: Status) {
   if request.status != expected { fail calls.invalid(explain(request.status)) }
   if status is :accepted { check_place_is_free(db, request.mentor_id) }
 
-  db.requests.put(id, Request { ..request, status, changed_at: tx.now })
-  if status is :accepted { db.end_wait(request.member_id, request.from, request.to) }
-  if status is :declined { offers.note_decline(edit db, request.member_id, tx.now) }
-  offers.settle(edit db, edit tx)
+  changed = Request { ..request, status, changed_at: tx.now }
+  db.requests.put(id, changed)
+  offers.follow_request(edit db, edit tx, changed)
 }
 
 spec fn may_become(db: State, id: Str, status: Status, user_id: Str) -> Bool {
@@ -101,6 +116,14 @@ fn check_place_is_free(db: State, mentor_id: Str) {
 }
 
 fn send_reply(edit db: State, edit tx: Tx, user: User, id: Str, reply: Reply) {
+  claim db.messages.differs_only_at(old db.messages, id)
+  claim if succeeds {
+    any earlier: Messages {
+      (old db.messages).row(id) == Private(id, earlier)
+        and db.messages.row(id) == Private(id, Messages { ..earlier, reply })
+    }
+  }
+
   request = db.requests.get(id) else fail calls.not_found()
   messages = access.messages(db, user, id) else fail calls.not_found()
   db.messages.put(id, Private(id, Messages { ..messages, reply }))

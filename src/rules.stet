@@ -107,9 +107,8 @@ pub fn only_available_mentors_asked(before: State, after: State) -> Bool {
     if earlier is not none { return true }
     request = saved else return true
     mentor = after.mentors.get(request.mentor_id) else return false
-    mentees = after.requests.count_by(it => it.accepted_by, request.mentor_id)
-    held = after.waits.count_by(it => it.held_by, request.mentor_id)
-    is_theirs = after.waits.count_by(it => it.held_pair, (request.member_id, request.mentor_id)) > 0
+    (mentees, held) = (after.mentee_count(request.mentor_id), after.held_count(request.mentor_id))
+    is_theirs = after.is_held_for(request.member_id, request.mentor_id)
     mentor.is_listed and mentees < mentor.places and (is_theirs or mentees + held < mentor.places)
   })
 }
@@ -159,30 +158,24 @@ pub spec fn one_open_request_each(db: State) -> Bool {
 
 pub proof fn new_state_has_one_open_request_each() { claim one_open_request_each(State()) }
 
-// This could be broken by changing a mentor's places, by removing a mentor, by accepting a request,
-// or by holding a place.
+// This could be broken by changing a mentor's places, by removing a mentor, or by accepting a
+// request.
 pub fn within_places(before: State, after: State) -> Bool {
   places_are_enough = after.mentors.all_changes(before.mentors, (id, earlier, saved) => {
-    earlier?.places == saved?.places or has_room(after, id)
+    earlier?.places == saved?.places or has_room_for_mentees(after, id)
   })
 
   mentees_fit = after.requests.all_changes(before.requests, (_, _, saved) => {
     request = saved else return true
-    request.status is not :accepted or has_room(after, request.mentor_id)
+    request.status is not :accepted or has_room_for_mentees(after, request.mentor_id)
   })
 
-  holds_fit = after.waits.all_changes(before.waits, (_, _, saved) => {
-    hold = saved?.hold else return true
-    has_room(after, hold.mentor_id)
-  })
-
-  places_are_enough and mentees_fit and holds_fit
+  places_are_enough and mentees_fit
 }
 
-fn has_room(db: State, mentor_id: Str) -> Bool {
+fn has_room_for_mentees(db: State, mentor_id: Str) -> Bool {
   places: Int = if db.mentors.get(mentor_id) is some(mentor) { mentor.places } else { 0 }
-  mentees = db.requests.count_by(it => it.accepted_by, mentor_id)
-  mentees + db.waits.count_by(it => it.held_by, mentor_id) <= places
+  db.requests.count_by(it => it.accepted_by, mentor_id) <= places
 }
 
 // ## Waiting lists
@@ -220,6 +213,29 @@ fn may_end(wait: Wait, after: State, tx: Tx) -> Bool {
     })
 }
 
+// This could be broken in the same ways as `within_places`, or by holding a place.
+pub fn holds_within_places(before: State, after: State) -> Bool {
+  places_are_enough = after.mentors.all_changes(before.mentors, (id, earlier, saved) => {
+    earlier?.places == saved?.places or holds_fit(after, id)
+  })
+
+  mentees_leave_room = after.requests.all_changes(before.requests, (_, _, saved) => {
+    request = saved else return true
+    request.status is not :accepted or holds_fit(after, request.mentor_id)
+  })
+
+  new_holds_fit = after.waits.all_changes(before.waits, (_, _, saved) => {
+    hold = saved?.hold else return true
+    holds_fit(after, hold.mentor_id)
+  })
+
+  places_are_enough and mentees_leave_room and new_holds_fit
+}
+
+fn holds_fit(db: State, mentor_id: Str) -> Bool {
+  db.held_count(mentor_id) == 0 or db.free_places(mentor_id) >= 0
+}
+
 // ## Messages
 
 // The question is saved with the request, and the reply with its answer. A request is made once and
@@ -246,16 +262,18 @@ fn opened(request_id: Str, stored: Private<Messages>?) -> Messages? {
 
 // Otherwise a list of conversations would panic, or an accepted member would have nobody to reach.
 pub spec fn has_rows_for_requests(db: State) -> Bool {
-  are_under_owners = every id: Text {
-    (db.contacts.row(id)?.owner else id) == id and (db.messages.row(id)?.owner else id) == id
-  }
-
-  are_under_owners and every id: Text {
+  are_under_owners(db) and every id: Text {
     if db.requests.row(id) is some(request) {
       db.messages.row(id) is not none
         and db.contacts.row(request.member_id) is not none
         and (request.status is not :accepted or db.contacts.row(request.mentor_id) is not none)
     }
+  }
+}
+
+pub spec fn are_under_owners(db: State) -> Bool {
+  every id: Text {
+    (db.contacts.row(id)?.owner else id) == id and (db.messages.row(id)?.owner else id) == id
   }
 }
 

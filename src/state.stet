@@ -230,29 +230,108 @@ pub fn State.hide_mentor(edit self, id: Str) {
 pub fn State.mentee_count(self, mentor_id: Str) -> Int {
   // The index counts each request that this mentor has accepted, and no other. A store stops
   // counting at 2^50.
-  spec accepted = @requests.contents()
-    .filter((_, request) => request.mentor_id == mentor_id and request.status is :accepted)
-  claim result == min(accepted.size(), 1 << 50)
+  claim result == min(@mentees_of(mentor_id), 1 << 50)
 
   @requests.count_by(it => it.accepted_by, mentor_id)
 }
 
+pub spec fn State.mentees_of(self, mentor_id: Str) -> Int {
+  @requests.contents()
+    .filter((_, request) => request.mentor_id == mentor_id and request.status is :accepted)
+    .size()
+}
+
+pub proof fn only_accepting_adds_mentees(before: State, after: State, id: Str, mentor_id: Str) {
+  require after.requests.differs_only_at(before.requests, id)
+  require before.requests.row(id) is none and after.requests.row(id)?.status == :waiting
+  claim after.mentees_of(mentor_id) == before.mentees_of(mentor_id)
+
+  earlier = before.requests.contents()
+    .filter((_, request) => request.mentor_id == mentor_id and request.status is :accepted)
+  later = after.requests.contents()
+    .filter((_, request) => request.mentor_id == mentor_id and request.status is :accepted)
+  prove every key: Text { earlier.has(key) == later.has(key) }
+}
+
 pub fn State.held_count(self, mentor_id: Str) -> Int {
+  claim result == min(@holds_with(mentor_id), 1 << 50)
+
   @waits.count_by(it => it.held_by, mentor_id)
 }
 
+pub spec fn State.holds_with(self, mentor_id: Str) -> Int {
+  @waits.contents().filter((_, wait) => wait.hold?.mentor_id == mentor_id).size()
+}
+
+pub proof fn counted_hold_exists(db: State, mentor_id: Str) {
+  claim db.holds_with(mentor_id) == 0
+    or any id: Text { db.waits.row(id)?.hold?.mentor_id == mentor_id }
+}
+
+// This is a plain `put`, with what a proof needs to know about the counts.
+pub fn State.put_wait(edit self, id: Str, take wait: Wait) {
+  claim @waits.differs_only_at(old @waits, id) and @waits.row(id) == wait
+  claim every mentor_id: Text { moves_by_one_wait(old self, self, id, mentor_id) }
+
+  @waits.put(id, wait)
+  prove every mentor_id: Text { moves_by_one_wait(old self, self, id, mentor_id) } by {
+    holds_follow_edit(old self, self, id, mentor_id)
+  }
+}
+
+spec fn moves_by_one_wait(before: State, after: State, id: Str, mentor_id: Str) -> Bool {
+  after.holds_with(mentor_id) - holds_in(after.waits.row(id), mentor_id)
+    == before.holds_with(mentor_id) - holds_in(before.waits.row(id), mentor_id)
+}
+
+proof fn holds_follow_edit(before: State, after: State, id: Str, mentor_id: Str) {
+  require after.waits.differs_only_at(before.waits, id)
+  claim moves_by_one_wait(before, after, id, mentor_id)
+
+  earlier = before.waits.contents().filter((_, wait) => wait.hold?.mentor_id == mentor_id)
+  later = after.waits.contents().filter((_, wait) => wait.hold?.mentor_id == mentor_id)
+  prove earlier.size() == earlier.without(id).size() + holds_in(before.waits.row(id), mentor_id)
+  prove later.size() == later.without(id).size() + holds_in(after.waits.row(id), mentor_id)
+  prove every key: Text { earlier.without(id).get(key) == later.without(id).get(key) }
+  prove earlier.without(id).size() == later.without(id).size()
+}
+
+spec fn holds_in(wait: Wait?, mentor_id: Str) -> Int {
+  if wait?.hold?.mentor_id == mentor_id { 1 } else { 0 }
+}
+
 pub fn State.is_held_for(self, member_id: Str, mentor_id: Str) -> Bool {
+  claim result == @has_hold(member_id, mentor_id)
+
   @waits.count_by(it => it.held_pair, (member_id, mentor_id)) > 0
 }
 
-// The places that are neither taken nor held.
+pub spec fn State.has_hold(self, member_id: Str, mentor_id: Str) -> Bool {
+  any id: Text {
+    @waits.row(id) is some(wait)
+      and wait.member_id == member_id
+      and wait.hold?.mentor_id == mentor_id
+  }
+}
+
 pub fn State.free_places(self, mentor_id: Str) -> Int {
+  claim result == @room(mentor_id)
+
   places: Int = @mentors.read(mentor_id, mentor => Int(mentor.places)) else 0
   places - @mentee_count(mentor_id) - @held_count(mentor_id)
 }
 
+// The places that are neither taken nor held.
+pub spec fn State.room(self, mentor_id: Str) -> Int {
+  (@mentors.row(mentor_id)?.places else 0)
+    - min(@mentees_of(mentor_id), 1 << 50)
+    - min(@holds_with(mentor_id), 1 << 50)
+}
+
 // A place that's held for a member is free to them.
 pub fn State.places_open_to(self, member_id: Str, mentor_id: Str) -> Int {
+  claim result == @room(mentor_id) + if @has_hold(member_id, mentor_id) { 1 } else { 0 }
+
   @free_places(mentor_id) + if @is_held_for(member_id, mentor_id) { 1 } else { 0 }
 }
 
@@ -262,6 +341,10 @@ pub fn State.wait_for(self, member_id: Str, from: Str, to: Str) -> (Text, Wait)?
 
 pub fn State.end_wait(edit self, member_id: Str, from: Str, to: Str) {
   if @wait_for(member_id, from, to) is some((id, _)) { @waits.remove(id) }
+}
+
+pub spec fn State.differs_only_in_waits(self, was: State) -> Bool {
+  identical(self, State { ..was, waits: @waits })
 }
 
 pub State is store.Tables
@@ -387,6 +470,12 @@ pub State is saved_state.Stored {
     )
     proved require turns_kept
 
+    holds_fit = tx.keeps_rule(
+      "a mentor's mentees and held places together fit their number",
+      rules.holds_within_places(before, after),
+    )
+    proved require holds_fit
+
     // This needs no guard here, since `open_pair` is a unique index.
     if not tx.skips_proof {
       proved require if rules.one_open_request_each(before) { rules.one_open_request_each(after) }
@@ -396,7 +485,7 @@ pub State is saved_state.Stored {
   // This runs after every change too, and a new release tests it on the rows that it starts with.
   fn invariants(before: State, after: State, edit checks: saved_state.Checks) {
     within_places = checks.keeps_rule(
-      "no mentor has more mentees and held places than they stated",
+      "no mentor has more mentees than they stated",
       rules.within_places(before, after),
     )
     proved require within_places
@@ -418,6 +507,11 @@ pub State is saved_state.Stored {
       rules.private_rows_stay(before, after),
     )
     proved require rows_stay
+
+    // The first of these is only a step toward the second.
+    proved require if rules.are_under_owners(before) and checks.have_passed() {
+      rules.are_under_owners(after)
+    }
 
     proved require if rules.has_rows_for_requests(before) and checks.have_passed() {
       rules.has_rows_for_requests(after)
