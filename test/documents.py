@@ -4,64 +4,13 @@
 The server draws a visit's first screen into its document, along with the results of that screen's
 queries. Only a built server does that, so src/replies.tests can't see it.
 """
-import contextlib
-import gzip
-import json
-import os
 import re
-import subprocess
-import time
-import urllib.request
-import uuid
 from pathlib import Path
 
-URL = os.environ["URL"]
+from support.built import PASSWORD, Browser, logged, server
+
 SECRET = "top-secret"
 ADMIN_EMAIL = f"{SECRET}-admin@example.com"
-PASSWORD = "a-long-password"
-LOG = Path("server.log")
-
-
-class Browser:
-    def __init__(self):
-        self.opener = urllib.request.build_opener(
-            urllib.request.ProxyHandler({}), urllib.request.HTTPCookieProcessor()
-        )
-
-    def call(self, export, **arguments):
-        headers = {"Content-Type": "application/json", "Idempotency-Key": str(uuid.uuid4())}
-        body = json.dumps(arguments).encode()
-        request = urllib.request.Request(f"{URL}/_calls/{export}", body, headers)
-        return json.load(self.opener.open(request, timeout=30))
-
-    def compressed_text(self, path):
-        """Returns what's at this path, or "" if it comes uncompressed."""
-        headers = {"Accept": "text/html", "Accept-Encoding": "gzip"}
-        reply = self.opener.open(urllib.request.Request(URL + path, headers=headers), timeout=30)
-        return gzip.decompress(reply.read()).decode() if reply.headers["Content-Encoding"] else ""
-
-
-def logged(pattern):
-    for _ in range(600):
-        if found := re.search(pattern, LOG.read_text()):
-            return found
-        time.sleep(0.1)
-    raise AssertionError(f"the server never logged {pattern}:\n{LOG.read_text()}")
-
-
-@contextlib.contextmanager
-def server():
-    settings = {"ADMIN_EMAIL": ADMIN_EMAIL, "ADMIN_PASSWORD": PASSWORD, "SMTP": "log", "DATA": "data"}
-    with LOG.open("w") as log:
-        process = subprocess.Popen(
-            [os.environ["PROGRAM"]], env={**os.environ, **settings}, stdout=log, stderr=log
-        )
-    try:
-        logged(r"ready \d+")
-        yield
-    finally:
-        process.kill()
-        process.wait()
 
 
 def mentor_and_mentee():
@@ -90,7 +39,7 @@ def screens():
     return [path for file in sources for path in re.findall(r'\sat "(/[^"]*)"', file.read_text())]
 
 
-with server():
+with server(ADMIN_EMAIL):
     mentor, mentee, search = mentor_and_mentee()
     assert "/conversations" in screens()
     telltale = {
