@@ -10,6 +10,7 @@ import ./people
 import ./requests
 import ./search
 import ./job_types
+import ./waiting { nurse_turned_teacher, wait_for }
 
 fn accepting_gzip(person: TestClient) -> TestClient {
   person.with_header("accept-encoding", "gzip")
@@ -49,6 +50,18 @@ test "a search for 30 mentors is compressed, but not the list of their accounts"
 
     accounts = accepting_gzip(admin).post_call(Server.people.list())
     expect not is_compressed(accounts) and accounts.contains("mentor-29@example.com")
+  })
+}
+
+// A mentor could otherwise put a job's name in their own, and tell by the size what's waited for.
+test "a member's waits aren't compressed" with scenarios {
+  play(() => {
+    add_job_types()
+    ann = joined("ann")
+    for to in ["Teacher", "Doctor", "Lawyer", "Trainer", "Founder"] { wait_for(ann, "Nurse", to) }
+    rename_to(nurse_turned_teacher("mia").client, "🙂".repeat(100))
+    reply = accepting_gzip(ann).post_call(Server.waiting.mine())
+    expect reply.bytes().size > 1_024 and not is_compressed(reply)
   })
 }
 
