@@ -1,9 +1,9 @@
 # Someone Who Made That Move
 
-A mentor finder for a professional association. Mentors enter their careers, using job types that a coordinator keeps. A member picks where they are and where they hope to go, sees a map of the ways that mentors got there, and asks one for a conversation. If the mentor accepts, each sees the other's contact details. NOTES.md has the rules, and the open questions.
+A mentor finder for a professional association. Mentors enter their careers, using job types that a coordinator keeps. A member picks where they are and where they hope to go, sees a map of the ways that mentors got there, and asks one for a conversation. If the mentor accepts, each sees the other's contact details. If there's nobody to ask, the member can wait for that move, and a place is held for them when their turn comes. Coordinators see which moves are wanted. NOTES.md has the rules, and the open questions.
 
 ## Starting it
-It's written in Stet. Its tests and `stet run --watch` need Node 22.15 or later, and test/documents.py needs Python 3.8.
+It's written in Stet. Its tests and `stet run --watch` need Node 22.15 or later, and the scripts in test/ need Python 3.8.
 
     ADMIN_EMAIL=you@example.com ADMIN_PASSWORD=… stet run --watch    # http://127.0.0.1:8081
 
@@ -20,30 +20,35 @@ Anyone can choose any name, so under **People** an admin can confirm one, and ca
 ## What's proved
 The proofs are about the server. They trust Stet's store and sign-in, and say nothing of a call that panics.
 
-- **A search** (src/search.stet, src/moves.stet) for two different jobs gives just the listed mentors, other than the caller, who have the first before the second. Each is there once, by their shortest route, with their own id, name, career, steps, year and free places. Fewer steps rank first, then more recent moves, and then lower ids. That ids follow the order of joining is only tested.
+- **A search** (src/search.stet, src/moves.stet) for two different jobs gives just the listed mentors, other than the caller, who have the first before the second. Each is there once, by their shortest route, with their own id, name, career, steps, year and free places, which leave out those held for anyone else. Fewer steps rank first, then more recent moves, and then lower ids. That ids follow the order of joining is only tested.
 - **A career** (src/careers.stet, src/profile.stet) has 2 to 20 jobs in order of their first years. None ends before it starts, and no type comes twice in a row. The check on a form keeps the jobs as they were entered, and refuses a year after the present one. Working out that year is only tested.
 - **A mentor's form** (src/profile.stet) saves the number of mentees, the jobs, the introduction and the choice to be listed just as they were sent, and gives the same back.
 - **A name is shown as confirmed** in a search, in a conversation and to its owner exactly when the store has a confirmation of that name for that account. Confirming succeeds just for an admin who sends the account's present name, and confirms no other (src/people.stet). Taking it back removes it, and so does any renaming, even an admin's, but not saving a name unchanged (src/account.stet). An invitation confirms no name but the one given. That it does confirm the invited account, what People shows, and that the page sends the name that the admin saw are only tested.
 - **No change that the server saves** (src/rules.stet):
   - gives a mentor more mentees than they stated, counting their accepted requests and no others;
+  - leaves a mentor's mentees and held places together over that number;
   - lets anyone but an admin confirm a name, or end a confirmation without changing that name, or leaves one in place when the name changes;
   - hides someone else from searches, or closes other people's request, unless an admin does it and that mentor's account, or one of those two people's, is disabled;
-  - makes a request in another's name, to oneself, to a mentor who is on a break or full, from a job to the same job, or about a move that the mentor didn't make;
+  - makes a request in another's name, to oneself, to a mentor who is on a break or full, for a place that's held for someone else, from a job to the same job, or about a move that the mentor didn't make;
   - gives a member a second open request to one mentor, or gives a request a false time;
   - lets anyone but the mentor answer a request, or anyone but the member withdraw it, or reopens one;
   - writes a message, except the member's as they ask and the mentor's as they answer, or rewrites or deletes one;
   - leaves a request without its messages, or an accepted one without both people's contact details;
   - alters another person's career, number of mentees or contact details;
+  - begins a wait in another's name, from a job to the same job, for an unknown job, or for a member who has five;
+  - gives a wait another member or move, or ends one, unless that member does it, they've missed an offer, a mentor has just accepted them for that move, or an admin does it and their account is disabled;
   - puts a job type that isn't on the list into a career, deletes a type, or lets a member change one.
-- **A request is saved exactly when it's fair** (src/asking.stet): it keeps those rules, that mentor hasn't declined the member in 30 days, and the member has sent fewer than five in 24 hours. The step that changes its status refuses nothing that the right person may do (src/requests.stet). Accepting, declining, withdrawing and finishing each save that status, and an answer saves the reply that was sent.
+- **A request is saved exactly when it's fair** (src/asking.stet): it keeps those rules, that mentor hasn't declined the member in 30 days, and the member has sent fewer than five in 24 hours. The holds are settled first, so nobody asks for a place that a waiting member is due. The step that changes a request's status refuses nothing that the right person may do, whatever is held (src/requests.stet). Accepting, declining, withdrawing and finishing each save that status, and an answer saves the reply that was sent.
+- **Settling the waiting lists** (src/offers.stet, in the terms of src/fairness.stet) ends just the waits whose offers were missed. It leaves no place free that a wait without a hold could be offered, and offers no wait a place that an older one is due. A new offer is for 72 hours, with a listed mentor who made the move, whom that member could ask and that wait hasn't tried, and no such mentor who ranks better is left with a place for them. No hold is left with a mentor who is on a break or no longer has the move. That every change which frees a place settles, and that time does too, are only tested. So are the 14 days, passing, which holds give way, that no other hold ends, and that waits' ids follow the order of joining.
+- **The check on a move to wait for** (src/waiting.stet) passes exactly when it's between two different known jobs, and there's nobody whom the member could ask. A member's list has all of their own waits and nobody else's, each with its own hold's mentor and deadline. The number ahead of them is only tested.
 - **The check on contact details** (src/contacts.stet) keeps them as they were typed, puts the sign-in address in place of a blank email, and never refuses that address. They're saved as they were typed. The dialogs are given the saved details, or else that address. Finding that address is only tested.
-- **Disabling an account** (src/people.stet) hides that mentor and leaves them with no open request. It touches no other mentor or request, and enabling one touches none.
+- **Disabling an account** (src/people.stet) hides that mentor and leaves them with no open request or wait. It touches no other mentor or request, and enabling one touches none.
 - **A person's conversations** (src/conversations.stet) are all of their own requests and nobody else's, each with its own messages. An entry has contact details exactly when it's accepted, and they're the other person's. The entries' order, and that none is repeated, are only tested.
-- **No query gives away saved contact details or messages** that its caller may not see, even by a count, an order or a refusal (src/privacy.stet). That covers the ten queries that are given the app's tables, and the function behind the dialogs' query for one's own details. A new one has to be added there. The only other is the list of accounts, which is proved to refuse all but admins. That nothing leaks by a mutation, a mail or a sign-in address, and that other members can't tell who asked whom, are only tested. Nothing checks how long a reply takes.
+- **No query gives away saved contact details or messages** that its caller may not see, even by a count, an order or a refusal (src/privacy.stet). That covers the twelve queries that are given the app's tables, and the function behind the dialogs' query for one's own details. A new one has to be added there. The only other is the list of accounts, which is proved to refuse all but admins. That nothing leaks by a mutation, a mail or a sign-in address, that other members can't tell who asked whom, and that nobody is told who is waiting or whom a place is held for, are only tested. Nothing checks how long a reply takes.
 
 The rules allow the removal of a name that's still in use, which no route does. It would make the queries that show that person panic.
 
-The rules about changes don't cover rows that another release saved. The server tests those as it starts, for the limit on mentees, for confirmations of other names, for missing messages and contact details, and for two open requests.
+The rules about changes don't cover rows that another release saved. The server tests those as it starts, for the limit on mentees, for confirmations of other names, for missing messages and contact details, and for two open requests, but not for held places.
 
 ## What the compiler checks
 By package.stet, only src/contacts.stet, src/request_mail.stet and src/rules.stet can call `Members.get`, which gives an account's address, and Stet's dialog can be drawn only through `FormDialog`, which guards what's typed in it. Only src/replies.stet can use the library that compresses replies.
@@ -51,21 +56,21 @@ By package.stet, only src/contacts.stet, src/request_mail.stet and src/rules.ste
 By src/main.stet, only the career form's route can save a mentor's profile, only disabling can otherwise hide one, and only confirming and inviting can confirm a name.
 
 ## What's checked as it runs
-The store refuses to give a job type the same name as another. It also checks the proved rules again at each change. Disabling checks that Stet's sign-in did disable the account before it hides anyone.
+The store refuses to give a job type the same name as another, or a member a second wait for one move or a second hold with one mentor. It also checks the proved rules again at each change. Disabling checks that Stet's sign-in did disable the account before it hides anyone.
 
 ## What's only tested
-Everything else: all that the page shows, the suggested moves and totals, retired types, the limit on suggestions, the mail, and accounts.
+Everything else: all that the page shows, the suggested moves, the wanted moves and the totals, retired types, the limit on suggestions, the mail, and accounts.
 
-The tests include calls that race, lost replies, crashes and screens that are out of date. src/rules.tests breaks each rule on purpose, since one that allowed too much would still be proved. src/model.tests compares the running server with a plain list of requests. src/access.tests tries the routes as strangers would, and compares what they're sent when a phone number or a message differs. src/growth.tests limits the work that a member's queries do among 6,000 mentors.
+The tests include calls that race, lost replies, crashes and screens that are out of date. src/rules.tests breaks each rule on purpose, since one that allowed too much would still be proved. src/model.tests compares the running server with a plain list of requests, and src/waiting_model.tests with a plain waiting list. src/access.tests tries the routes as strangers would, and compares what they're sent when a phone number, a message or who is waiting differs. src/growth.tests limits the work that a member's queries do among 6,000 mentors, and the work of settling 24,000 waits. test/earlier_data.py opens data from before there were waits.
 
-A compressed reply's size can give away a secret in it, so only the page's files and the queries that src/replies.stet lists are compressed. The server compresses each screen that it draws, so it leaves Conversations and Your account to the browser, and logs that it has. src/replies.tests and test/documents.py look for secrets in whatever comes compressed.
+A compressed reply's size can give away a secret in it, so only the page's files and the queries that src/replies.stet lists are compressed. The server compresses each screen that it draws, so it leaves Conversations and Your account to the browser, and logs that it has. The browser also fetches a search's waiting list by itself. src/replies.tests and test/documents.py look for secrets in whatever comes compressed.
 
 ## Finding your way
-- src/ is the server. Start with state.stet, rules.stet and access.stet, and then search.stet, asking.stet and requests.stet.
+- src/ is the server. Start with state.stet, rules.stet and access.stet, and then search.stet, asking.stet and requests.stet. The waiting lists are in waiting.stet and offers.stet.
 - site/src/ is the page. app.stet lists its screens.
 - After changing a saved type, run `stet accept`, and commit saved/. Commit whatever `stet prove` adds to proofs/ too.
 
-The page uses Stet's look, data table, sortable list, combobox, dialogs, menus, tabs and toasts. Stet has no part for charts, so the map, routes and timelines are drawn here. Mentors and requests are cards, and not data tables, since they hold drawings and messages and their order is fixed.
+The page uses Stet's look, data table, sortable list, combobox, dialogs, menus, tabs and toasts. Stet has no part for charts, so the map, routes and timelines are drawn here. Mentors, requests and waits are cards, and not data tables, since they hold drawings, messages and offers, and their order is fixed.
 
 ## Putting it online
 Stet's pages are experimental, and `stet doc KNOWN.pages` lists their known bugs.
@@ -75,5 +80,6 @@ For a hosting service, run `stet release --verify --target x86_64-linux-gnu` and
 - STET_BEHIND_PROXY=https says that a proxy in front of it handles TLS. With no proxy, as on a local network, set it to `none`. Passwords and cookies then travel unencrypted. Turn off the proxy's own compression, or the size of a reply could give away contact details.
 - DATA is the folder that it saves in, which has to be on a disk that lasts. After the first start, set DATA_THERE=1, so that it won't start empty if that disk is missing. Back it up with `out/backup --from FOLDER --to NEW_FOLDER`, and never with cp.
 - Once a name has been confirmed, a release from before confirmed names won't start on that data, unless you let it drop them. Its log says how.
+- Likewise, a release from before waiting lists refuses data that has waits, and can't send a queued mail about an offer.
 - ADMIN_EMAIL and ADMIN_PASSWORD add an admin. Use an address that's yours, since its mail can reset the password. If no admin can sign in, a new address adds another.
 - SMTP is the mail relay's HOST:PORT, and SMTP_LOGIN is user:password@HOST if it needs a login. MAIL_FROM is the sender's address, and SITE_URL is where a mail's links lead.
