@@ -1,11 +1,11 @@
 # Notes
 
 ## Open questions for the owner
-- **May a member use a held place to ask about another of that mentor's moves?** For now they may,
-  since the ticket says only "ask that mentor". That takes up the offer. If they're accepted, the wait
-  for the move that they asked about ends, and the one that had the offer goes on.
-- **Should it be possible to work out who waits?** Nobody is told. But a mentor can guess from who asks
-  while their only place is held, and an admin who disables an account can see the counts fall.
+- **Should an undo take back a place that's now held for a waiting member?** For now it does, as
+  accepting a request would, or else a mentor with a waiting list could never undo. That member keeps
+  their turn, but has been mailed about an offer that's gone, and is mailed again at each new finish.
+- **Should an undo be refused if the two have had another request since, which is now closed?** For now
+  it isn't. So a member who finished, asked again and was declined can still undo within the 24 hours.
 
 ## Rules that must always hold
 Who may see and do what:
@@ -42,7 +42,10 @@ Privacy:
 Requests:
 - A mentor's mentees and held places together never exceed the number that they entered.
 - Nobody asks in my name, and I can't ask myself.
-- Only the mentor accepts or declines, and only the member withdraws. A closed request stays closed.
+- Only the mentor accepts or declines, and only the member withdraws. A closed request stays closed,
+  unless its finishing is undone.
+- Only the person who finished a mentoring can undo that, and only within 24 hours.
+- An undo changes nothing that either person wrote.
 - I have at most one open request to each mentor.
 - A mentor who is on a break, or has no free place, can't be asked.
 - The member writes the question as they ask, and the mentor the reply as they answer. Nobody can
@@ -80,7 +83,18 @@ Careers:
 - A waiting request holds no place, unless it took up an offer. It can be accepted whenever the mentor
   has fewer mentees than their number.
 - A request doesn't expire, and its messages are kept, even once an account is disabled.
-- Either person can finish a mentoring, which frees the place.
+- Either person can finish a mentoring, which frees the place at once.
+- For 24 hours, whoever finished it has Undo on its card, and sees when that runs out. That time runs
+  while the server is down. Each finish gives 24 hours of its own. A mentoring from before there was
+  Undo has none, and nor has a request that was closed in any other way.
+- An undo puts the same mentoring back under way, and its card says "Resumed". It isn't one of the five
+  requests a day, and sends no mail of its own. A mentor's break or change of career doesn't prevent it.
+- An undo is refused while the mentor's mentees fill their number, while the member has another open
+  request to that mentor, or while either account is disabled. The button stays, and gives the reason.
+- An undo ends no wait. It ends that member's hold with that mentor, and then any hold that no longer
+  fits. Either can bring a new offer, with its usual mail.
+- The count beside Conversations is of the requests that I have yet to answer, and the offers that I
+  have yet to take up or pass on.
 - A mentor states 1 to 20 mentees, and can't go below the number that they have now.
 - A mentor who takes a break is hidden from searches, keeps their mentees, and can still answer.
 - After a decline, I wait 30 days before asking that mentor again.
@@ -95,6 +109,8 @@ Careers:
   offer. A hold isn't swapped for a better mentor who comes later, or taken for an older wait.
 - I have 72 hours to ask or pass, or else my wait ends. That time runs while the server is down, and
   while I've used up my five requests.
+- I may use an offer to ask about another of that mentor's moves, which takes it up. If I'm accepted,
+  my wait for the move that I asked about ends, and the one that had the offer goes on.
 - Once I ask, the hold lasts until the request is answered or withdrawn, or for 14 days from asking.
 - A wait is never offered a mentor again once I've passed on their offer or taken it up. My other
   waits can be, and I can still ask for a place of theirs that's free.
