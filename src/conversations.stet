@@ -90,9 +90,10 @@ spec fn shows_contact(shown: ContactDetails?, db: State, request: Request, other
     and db.contacts.row(other_id) == Private(other_id, Contact { email, phone, note })
 }
 
-// How many requests are waiting for this user's answer.
+// How many requests and offers are waiting for this user's answer.
 export query waiting_count(user: User, db: State) -> Int {
   access.received_requests(db, user).count(((_, request)) => request.status is :waiting)
+    + access.own_waits(db, user).count(((_, wait)) => wait.has_offer())
 }
 
 fn describe_all(db: State, user: User, requests: [(Text, Request)]) -> List<Conversation> {

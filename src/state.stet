@@ -160,6 +160,8 @@ pub data Wait {
 
 pub fn Wait.move(self) -> (Str, Str) { (@from, @to) }
 
+pub fn Wait.has_offer(self) -> Bool { @hold is some(hold) and hold.request_id is none }
+
 pub data WaitIndexes {
   member: store.Index<Text>,
   move: store.Index<(Text, Text)>,

@@ -297,6 +297,10 @@ fn check_screens(model: Model, scene: Scene, who: Int, move: (Int, Int)) {
       == turn.held.map(it => (names[it.mentor], it.is_asked))
   }
 
+  expect client.send(Server.conversations.waiting_count())
+    == own.count(it => it.held?.is_asked == false)
+      + model.asked.count(it => it.mentor == who and it.status is :waiting)
+
   expect client.send(Server.conversations.mine()).held == model.holders(who).size
   found = client.send(Server.search.mentors(scene.types[move.0], scene.types[move.1]))
   askable = model.could_ask(who, move)

@@ -1,11 +1,12 @@
 // What the page shows of waits and holds. The move is Nurse → Teacher.
 import test_tabs { css }
 import server/scenarios { becomes_true, wait }
-import ./account { joined }
-import ./association { add_job_types, edit_profile, open_search }
+import ./account { joined, signed_in }
+import ./association { add_job_types, edit_profile, new_mentor, open_search }
 import ./main { play }
 import ./offers { held_for, three_waiting_for_mia }
-import ./waiting { ahead_of, nurse_turned_teacher, take_place, wait_for }
+import ./people
+import ./waiting { ahead_of, asking_of, nurse_turned_teacher, take_place, wait_for }
 
 test "a search with nobody to ask offers the waiting list, which I can join and leave"
     with scenarios, test_tabs {
@@ -111,5 +112,34 @@ test "a mentor sees how many places are held, and no name" with scenarios, test_
     edit_profile(mia.client, it => { it.places = 4 })
     expect becomes_true(3s, () => tab.is_visible("3 held for waiting members"))
     expect tab.count(css(".seats .held")) == 3 and not tab.screen().contains("bob")
+  })
+}
+
+test "the count beside Conversations has my offer on every screen, until I pass or ask"
+    with scenarios, test_tabs {
+  play(() => {
+    add_job_types()
+    lou = nurse_turned_teacher("lou")
+    signed_in("admin").send(Server.people.set_role(lou.id, :admin))
+    _ = joined("ann").send(asking_of(lou))
+    wait_for(lou.client, "Lawyer", "Doctor")
+    tab = lou.client.open_tab("/")
+    expect tab.texts(css(".count")) == ["1"]
+
+    kit = new_mentor("kit", [("Lawyer", 2010), ("Doctor", 2018)])
+    expect becomes_true(3s, () => tab.texts(css(".count")) == ["2"])
+    for path in ["/", "/career", "/account", "/job-types", "/wanted", "/people", "/conversations"] {
+      tab.visit(path)
+      expect tab.texts(css(".count")) == ["2"]
+    }
+
+    if each(false, true) {
+      tab.click("Pass on kit")
+      tab.click("Pass on this place")
+    } else {
+      _ = lou.client.send(asking_of(kit, "Lawyer", "Doctor"))
+    }
+
+    expect becomes_true(3s, () => tab.texts(css(".count")) == ["1"])
   })
 }
