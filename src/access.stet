@@ -119,6 +119,21 @@ table status_refusal(status: Status, is_mentor: Bool) -> Str? {
   _                      | _     => none
 }
 
+// Returns the mentoring if whoever is making this change finished it.
+pub fn finish_to_undo(db: State, tx: Tx, id: Str) -> Request {
+  request = db.requests.get(id) else refuse_stranger()
+  if not request.involves(tx.user_id) { refuse_stranger() }
+  if request.status is :accepted { fail calls.invalid("That mentoring is already under way.") }
+  if request.status is not :finished { fail calls.invalid("Only finishing can be undone.") }
+
+  finisher = request.finished_by
+    else fail calls.invalid("That mentoring was finished before there was a way to undo it.")
+  if finisher != tx.user_id { fail calls.forbidden("Only the person who finished can undo that.") }
+  request
+}
+
+fn refuse_stranger() -> never { fail calls.not_found("You have no such conversation.") }
+
 pub fn messages(db: State, user: User, request_id: Str) -> Messages? {
   claim if result is not none {
     db.requests.get(request_id) is some(saved)

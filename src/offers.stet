@@ -272,6 +272,14 @@ pub fn follow_request(edit db: State, edit tx: Tx, request: Request) {
   settle(edit db, edit tx)
 }
 
+// Follows a mentoring that's under way again. Finishing may have offered the member their own
+// place, which they can no longer ask for, so they'd lose their wait by missing the offer.
+pub fn follow_undo(edit db: State, edit tx: Tx, request: Request) {
+  held = db.waits.find(it => it.held_pair, (request.member_id, request.mentor_id))
+  if held is some((id, wait)) { db.waits.put(id, Wait { ..wait, hold: none }) }
+  settle(edit db, edit tx)
+}
+
 // The mentor who has just declined this member may be offered to them in 30 days.
 fn note_decline(edit db: State, member_id: Str, now: Moment) {
   claim every id: Text {

@@ -1,5 +1,5 @@
-// What happens to a request once it has been made. Only its status can change, so testing that is
-// enough to catch a screen that's out of date.
+// What happens to a request once it has been made. Its people and its move never change, so testing
+// its status is enough to catch a screen that's out of date.
 import calls
 import server/backend { Tx, User }
 import server/private_rows { Private }
@@ -38,7 +38,9 @@ export mutation withdraw(edit db: State, edit tx: Tx, id: Text) {
 }
 
 export mutation finish(edit db: State, edit tx: Tx, id: Text) {
-  claim if succeeds { db.requests.row(id)?.status == :finished }
+  claim if succeeds {
+    db.requests.row(id)?.status == :finished and db.requests.row(id)?.finished_by == tx.user_id
+  }
 
   change_status(edit db, edit tx, id, :finished)
 }
@@ -54,7 +56,12 @@ fn change_status(edit db: State, edit tx: Tx, id: Str, status: Status) {
   claim succeeds == may_become(old db, id, status, tx.user_id)
   claim if succeeds {
     (old db.requests).row(id) is some(was)
-      and db.requests.row(id) == Request { ..was, status, changed_at: tx.now }
+      and db.requests.row(id) == Request {
+        ..was,
+        status,
+        changed_at: tx.now,
+        finished_by: if status is :finished { some(tx.user_id) } else { was.finished_by },
+      }
   }
 
   claim if succeeds { fairness.holds_fit(db) }
@@ -75,7 +82,8 @@ fn change_status(edit db: State, edit tx: Tx, id: Str, status: Status) {
   if request.status != expected { fail calls.invalid(explain(request.status)) }
   if status is :accepted { check_place_is_free(db, request.mentor_id) }
 
-  changed = Request { ..request, status, changed_at: tx.now }
+  var changed = Request { ..request, status, changed_at: tx.now }
+  if status is :finished { changed.finished_by = tx.user_id }
   db.requests.put(id, changed)
   offers.follow_request(edit db, edit tx, changed)
 }

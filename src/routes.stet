@@ -18,6 +18,7 @@ import ./reset
 import ./search
 import ./state { database }
 import ./suggestions
+import ./undoing
 import ./waiting
 
 // To keep one user from filling the server, add `calls_per_tenant` (`stet doc OVERLOAD`).
@@ -42,6 +43,7 @@ pub fn add(edit router: backend.Router) {
   reset.add_routes(edit router)
   search.add_routes(edit router)
   suggestions.add_routes(edit router)
+  undoing.add_routes(edit router)
   waiting.add_routes(edit router)
   backend.add_sign_out(edit router, database)
   router.background(() => account_mail.send_codes(database))

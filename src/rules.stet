@@ -97,6 +97,7 @@ pub fn requests_begin_fairly(before: State, after: State, tx: Tx) -> Bool {
     request.member_id == tx.user_id
       and request.mentor_id != tx.user_id
       and request.status is :waiting
+      and request.finished_by is none
       and request.from != request.to
       and moves.best_move(mentor.career, request.from, request.to) is not none
   })
@@ -113,7 +114,8 @@ pub fn only_available_mentors_asked(before: State, after: State) -> Bool {
   })
 }
 
-// The limit on requests in a day, and the wait after a decline, are counted from these times.
+// The limit on requests in a day, the wait after a decline and the time to undo a finish are all
+// counted from these times.
 pub fn requests_have_true_times(before: State, after: State, tx: Tx) -> Bool {
   after.requests.all_changes(before.requests, (_, earlier, saved) => {
     request = saved else return true
@@ -125,15 +127,19 @@ pub fn requests_change_fairly(before: State, after: State, tx: Tx) -> Bool {
   after.requests.all_changes(before.requests, (_, earlier, saved) => {
     was = earlier else return true
     request = saved else return false
-    if request != (Request { ..was, status: request.status, changed_at: request.changed_at }) {
-      return false
-    }
+    (status, changed_at) = (request.status, request.changed_at)
+    finished_by: Text? = if status is :finished { tx.user_id } else { was.finished_by }
+    if request != (Request { ..was, status, changed_at, finished_by }) { return false }
 
     (is_member, is_mentor) = (tx.user_id == was.member_id, tx.user_id == was.mentor_id)
-    match (was.status, request.status) {
+    match (was.status, status) {
       (:waiting, :accepted) | (:waiting, :declined) => is_mentor
       (:waiting, :withdrawn) => is_member
       (:accepted, :finished) => is_member or is_mentor
+      (:finished, :accepted) => was.finished_by == tx.user_id
+        and tx.now < was.changed_at + 24h
+        and not is_disabled(tx, was.member_id)
+        and not is_disabled(tx, was.mentor_id)
       (:waiting, :canceled) | (:accepted, :canceled) => tx.role >= Role.admin.rank()
         and (is_disabled(tx, was.member_id) or is_disabled(tx, was.mentor_id))
       else => false
@@ -158,8 +164,8 @@ pub spec fn one_open_request_each(db: State) -> Bool {
 
 pub proof fn new_state_has_one_open_request_each() { claim one_open_request_each(State()) }
 
-// This could be broken by changing a mentor's places, by removing a mentor, or by accepting a
-// request.
+// This could be broken by changing a mentor's places, by removing a mentor, or by accepting or
+// resuming a request.
 pub fn within_places(before: State, after: State) -> Bool {
   places_are_enough = after.mentors.all_changes(before.mentors, (id, earlier, saved) => {
     earlier?.places == saved?.places or has_room_for_mentees(after, id)
@@ -207,6 +213,7 @@ fn may_end(wait: Wait, after: State, tx: Tx) -> Bool {
     or (tx.role >= Role.admin.rank() and is_disabled(tx, wait.member_id))
     or after.requests.all_with_key(it => it.pair, (wait.member_id, tx.user_id)).values().any(it => {
       it.status is :accepted
+        and not it.is_resumed()
         and it.changed_at == tx.now
         and it.from == wait.from
         and it.to == wait.to

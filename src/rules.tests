@@ -51,6 +51,14 @@ fn request(member_id: Str, status: Status) -> Request {
   }
 }
 
+// A request as this user would save it, which names them if it's finished.
+fn changed_by(user_id: Str, changed: Request) -> Request {
+  Request {
+    ..changed,
+    finished_by: if changed.status is :finished { some(Text(user_id)) } else { none },
+  }
+}
+
 fn mentor(places: Int = 2, last_job: Str = "analyst") -> Mentor {
   career: List<Job> = [
     Job { type_id: "nurse", since: 2010 },
@@ -193,7 +201,7 @@ test "only an admin hides a mentor or cancels a request, and only for a disabled
     }
     else => {
       status = each(Status.declined, Status.withdrawn, Status.finished)
-      after.requests.put("open", Request { ..open, status })
+      after.requests.put("open", changed_by("al", Request { ..open, status }))
       false
     }
   }
@@ -222,6 +230,7 @@ test "a member asks in their own name, of someone else who made the move" {
   for unfair in [
     new_request("flo", "max"),
     Request { ..fair, status: :finished },
+    Request { ..fair, finished_by: "ed" },
     Request { ..fair, mentor_id: "ann" },
     Request { ..fair, from: "nurse", to: "nurse" },
     Request { ..new_request("ed", "mia"), from: "analyst", to: "nurse" },
@@ -263,7 +272,7 @@ fn broken_by_writing(
   reply: Str,
 ) -> Text {
   broken_by(user_id, :admin, db => {
-    db.requests.put(member_id, request(member_id, status))
+    db.requests.put(member_id, changed_by(user_id, request(member_id, status)))
     write(edit db, member_id, question, reply)
   })
 }
@@ -303,7 +312,8 @@ test "nobody rewrites, deletes or hands over a message" {
 
 // Tries this change of status on the request that `member_id` made.
 fn may_set(user_id: Str, member_id: Str, status: Status) -> Bool {
-  broken = broken_by(user_id, db => db.requests.put(member_id, request(member_id, status)))
+  changed = changed_by(user_id, request(member_id, status))
+  broken = broken_by(user_id, db => db.requests.put(member_id, changed))
   not broken.contains("only moves forward")
 }
 
@@ -322,7 +332,8 @@ test "a request is never reopened, deleted or handed to someone else" {
 }
 
 // Who may take Cy's request to Mia from one status to another. Al is an admin, and Bo a
-// coordinator. No account is disabled, so nobody may cancel it.
+// coordinator. No account is disabled, so nobody may cancel it. If it's finished, that was before
+// there was Undo.
 table may_change(was: Status, status: Status) -> List<Text> {
   :waiting  | :accepted or :declined => ["mia"]
   :waiting  | :withdrawn             => ["cy"]
@@ -339,11 +350,65 @@ test "each change of status is left to just the right people, and a closed reque
 
   var allowed = List<Text>()
   for (id, role) in [("cy", Role.member), ("mia", :member), ("bo", :coordinator), ("al", :admin)] {
-    broken = broken_from(before, id, role, db => db.requests.put("cy", request("cy", status)))
+    changed = changed_by(id, request("cy", status))
+    broken = broken_from(before, id, role, db => db.requests.put("cy", changed))
     if broken == "" { allowed.push(id) }
   }
 
   expect allowed == may_change(was, status)
+}
+
+test "a finish names whoever made it, and no other change names anyone" {
+  for finished_by in [none, some("mia")] {
+    finished = Request { ..request("ann", :finished), finished_by }
+    expect broken_by("ann", db => db.requests.put("ann", finished)).contains("right person")
+  }
+
+  withdrawn = Request { ..request("cy", :withdrawn), finished_by: "cy" }
+  expect broken_by("cy", db => db.requests.put("cy", withdrawn)).contains("right person")
+}
+
+test "only whoever finished can undo that, within 24 hours, and nothing else is reopened" {
+  (finisher, age, status) = (each("ann", "mia"), each(24h - 1ms, 24h), each(Status.all))
+  if status is :waiting | :accepted { return }
+  resumed = Request { ..request("ann", :accepted), finished_by: finisher }
+  var before = sample_state()
+  before.requests.put("ann", Request { ..resumed, status, changed_at: Moment.epoch() - age })
+  for user_id in ["ann", "mia", "al"] {
+    broken = broken_from(before, user_id, :admin, db => db.requests.put("ann", resumed))
+    may_undo = user_id == finisher and age < 24h and status is :finished
+    expect if may_undo { broken == "" } else { broken.contains("right person") }
+  }
+}
+
+test "an undo doesn't resume a mentoring with a disabled account" {
+  disabled = each("member", "mentor", "bystander")
+  var tx = saved_state.fake_tx("", Moment.epoch(), 0)
+  (sample, finished) = between_accounts(edit tx, :finished, disabled)
+  finisher = each(finished.member_id, finished.mentor_id)
+  saved_state.act_as(edit tx, finisher)
+
+  var before = copy sample
+  add_contact(edit before, finished.mentor_id)
+  before.requests.put("open", Request { ..finished, finished_by: finisher })
+  var after = copy before
+  after.requests.put("open", Request { ..finished, status: :accepted, finished_by: finisher })
+  saved_state.run_rules(before, after, edit tx)
+  expect (tx.broken_rule is none) == (disabled == "bystander")
+}
+
+test "an undo writes no message, and ends no wait" {
+  resumed = Request { ..request("ann", :accepted), finished_by: "mia" }
+  var before = sample_state()
+  before.requests.put("ann", Request { ..resumed, status: :finished })
+  before.waits.put("first", wait_by("ann"))
+  is_writing = each(false, true)
+  broken = broken_from(before, "mia", :member, db => {
+    db.requests.put("ann", resumed)
+    if is_writing { write(edit db, "ann", "How?", "Again") } else { db.waits.remove("first") }
+  })
+
+  expect broken.contains(if is_writing { "own message" } else { "keeps its turn" })
 }
 
 // No claim can tell `add_unique` from `add`, and only that guards rows which another release saved.

@@ -69,6 +69,8 @@ pub MentorIndexes is store.Indexes<Text, Mentor> {
 pub type Status = waiting | accepted | declined | withdrawn | finished | canceled
 
 // `from` and `to` are the ids of job types, and `changed_at` is when it got its present status.
+// `finished_by` is the id of whoever last finished it, and stays if they undo that. It's none for a
+// mentoring that was finished before there was Undo.
 pub data Request {
   member_id: Text,
   mentor_id: Text,
@@ -77,9 +79,12 @@ pub data Request {
   status: Status,
   asked_at: Moment,
   changed_at: Moment,
+  finished_by: Text? = none,
 }
 
 pub fn Request.is_open(self) -> Bool { @status is :waiting | :accepted }
+
+pub fn Request.is_resumed(self) -> Bool { @status is :accepted and @finished_by is not none }
 
 pub fn Request.involves(self, user_id: Str) -> Bool {
   @member_id == user_id or @mentor_id == user_id
@@ -443,7 +448,7 @@ pub State is saved_state.Stored {
     proved require mentor_available
 
     fair_changes = tx.keeps_rule(
-      "a request only moves forward, and by the right person",
+      "a request only moves forward, and by the right person, who may undo a finish for 24 hours",
       rules.requests_change_fairly(before, after, tx),
     )
     proved require fair_changes

@@ -1,0 +1,248 @@
+// In each scene Mia was a Nurse and then a Teacher, and begins with Ann as her only mentee.
+import calls { Edit }
+import server/scenarios { TestClient, checkpoint, kill, move_clock, start, stored_rows, wait }
+import ./account { joined, signed_in }
+import ./association { TestMentor, add_job_types, edit_profile, entries }
+import ./contacts { ContactDetails }
+import ./conversations { Conversation }
+import ./main { play }
+import ./offers { held_for }
+import ./overview
+import ./people { invited }
+import ./requests
+import ./waiting { ahead_of, asking_of, nurse_turned_teacher, take_place, wait_for }
+
+// Returns Mia, Ann and their request's id.
+pub fn mia_and_ann(places: Int = 2) -> (TestMentor, TestClient, Text) {
+  add_job_types()
+  (mia, ann) = (nurse_turned_teacher("mia", places: places), joined("ann"))
+  id = ann.send(asking_of(mia))
+  mia.client.send(Server.requests.accept(id, "Gladly"))
+  (mia, ann, id)
+}
+
+pub fn finish(person: TestClient, id: Str) { person.send(Server.requests.finish(id)) }
+
+fn undo(person: TestClient, id: Str) { person.send(Server.undoing.undo_finish(id)) }
+
+// Returns the reason that an undo is refused, which has to leave every row as it was.
+fn refusal(person: TestClient, id: Str) -> Text {
+  tables = ["requests", "messages", "waits"]
+  rows = tables.map(name => stored_rows(name))
+  undo(person, id) catch e {
+    expect tables.map(name => stored_rows(name)) == rows
+    return copy e.message
+  }
+
+  panic("the undo wasn't refused")
+}
+
+fn cards(person: TestClient) -> List<Conversation> {
+  own = person.send(Server.conversations.mine())
+  own.sent + own.received
+}
+
+test "an undo after 23:59 brings back the same mentoring for both, and mails neither"
+    with scenarios {
+  play(() => {
+    (mia, ann, id) = mia_and_ann()
+    finish(mia.client, id)
+    expect (cards(ann) + cards(mia.client)).all(it => it.contact is none)
+    wait(23h + 59m)
+    since = checkpoint()
+    undo(mia.client, id)
+
+    for (person, email) in [(ann, "mia@example.com"), (mia.client, "ann@example.com")] {
+      [card] = cards(person) else panic("there's one conversation")
+      expect (card.id, card.status, card.question, card.reply) == (id, :accepted, "How?", "Gladly")
+      expect (card.move.from, card.move.to) == ("Nurse", "Teacher") and card.contact?.email == email
+    }
+
+    expect signed_in("admin").send(Server.overview.totals()).under_way == 1
+    wait(1m)
+    expect ["ann", "mia"].all(name => since.outgoing_calls("MAIL {name}@example.com").is_empty())
+  })
+}
+
+test "only whoever finished can undo, even after a break, a new career and a restart"
+    with scenarios {
+  play(() => {
+    (mia, ann, id) = mia_and_ann()
+    finish(ann, id)
+    expect refusal(mia.client, id) == "Only the person who finished can undo that."
+    for stranger in [joined("bob"), signed_in("admin")] {
+      for tried in [id, "no such id"] {
+        expect refusal(stranger, tried) == "You have no such conversation."
+      }
+    }
+
+    saved = mia.client.send(Server.contacts.mine())
+    changed = ContactDetails { ..saved, phone: "555 0199" }
+    _ = mia.client.send(Server.contacts.save(Edit.of(saved, changed)))
+    edit_profile(mia.client, it => {
+      it.is_listed = false
+      it.jobs = entries(ann, [("Lawyer", 2010), ("Doctor", 2018)])
+    })
+
+    kill()
+    start([])
+    undo(ann, id)
+    expect cards(ann).map(it => it.contact) == [some(changed)]
+  })
+}
+
+test "the 24 hours run out, whether or not the server is running" with scenarios {
+  play(() => {
+    (_, ann, id) = mia_and_ann()
+    finish(ann, id)
+    is_running = each(false, true)
+    if not is_running { kill() }
+    move_clock(24h + 1m)
+    if not is_running { start([]) }
+    expect refusal(ann, id) == "The 24 hours for undoing that have passed."
+  })
+}
+
+test "a second finish gives whoever made it 24 hours of their own" with scenarios {
+  play(() => {
+    (mia, ann, id) = mia_and_ann()
+    finish(mia.client, id)
+    wait(1h)
+    undo(mia.client, id)
+    expect refusal(mia.client, id) == "That mentoring is already under way."
+
+    wait(20h)
+    finish(ann, id)
+    expect refusal(mia.client, id) == "Only the person who finished can undo that."
+    wait(23h)
+    undo(ann, id)
+  })
+}
+
+test "an undo isn't one of the five requests a day" with scenarios {
+  play(() => {
+    (_, ann, id) = mia_and_ann()
+    lou = nurse_turned_teacher("lou")
+    for _ in 0..4 {
+      finish(ann, id)
+      undo(ann, id)
+      ann.send(Server.requests.withdraw(ann.send(asking_of(lou))))
+    }
+
+    expect ann.send(asking_of(lou)) fails e and e.message.starts_with("You can send 5 requests")
+    finish(ann, id)
+    undo(ann, id)
+  })
+}
+
+test "declining, withdrawing and closing by disabling can't be undone" with scenarios {
+  play(() => {
+    (mia, _, _) = mia_and_ann()
+    (bob, cy, (dee, dee_id), admin) =
+      (joined("bob"), joined("cy"), invited("dee"), signed_in("admin"))
+    ids = [bob, cy, dee].map(member => member.send(asking_of(mia)))
+    expect refusal(mia.client, ids[0]) == "Only finishing can be undone."
+    mia.client.send(Server.requests.decline(ids[0], ""))
+    cy.send(Server.requests.withdraw(ids[1]))
+
+    // Dee's request still names Mia as the last to have finished it.
+    mia.client.send(Server.requests.accept(ids[2], ""))
+    finish(mia.client, ids[2])
+    undo(mia.client, ids[2])
+    for is_disabled in [true, false] { admin.send(Server.people.set_disabled(dee_id, is_disabled)) }
+
+    for at, member in [bob, cy, signed_in("dee")] {
+      for person in [member, mia.client] {
+        expect refusal(person, ids[at]) == "Only finishing can be undone."
+      }
+    }
+  })
+}
+
+// ## What can happen in between
+
+test "an undo waits for a place, if the mentor has filled it or given it up" with scenarios {
+  play(() => {
+    (mia, ann, id) = mia_and_ann()
+    (finisher, whose) = each((ann, "mia's"), (mia.client, "your"))
+    bobs = take_place(mia, "bob")
+    finish(finisher, id)
+    if each(false, true) {
+      _ = take_place(mia, "cy")
+    } else {
+      edit_profile(mia.client, it => { it.places = 1 })
+    }
+
+    expect refusal(finisher, id) == "That can't be undone while all {whose} places are taken."
+    finish(mia.client, bobs)
+    undo(finisher, id)
+  })
+}
+
+test "an undo doesn't give a member a second open request to one mentor" with scenarios {
+  play(() => {
+    (mia, ann, id) = mia_and_ann()
+    finish(mia.client, id)
+    second = ann.send(asking_of(mia))
+    reason = "That can't be undone while you and ann have another request open."
+    expect refusal(mia.client, id) == reason
+    mia.client.send(Server.requests.accept(second, ""))
+    expect refusal(mia.client, id) == reason
+
+    finish(mia.client, second)
+    undo(mia.client, id)
+    expect refusal(mia.client, second) == reason
+  })
+}
+
+test "an undo doesn't show the details of someone whose account is disabled" with scenarios {
+  play(() => {
+    (mia, ann, id) = mia_and_ann()
+    (finisher, other) = each((ann, "mia"), (mia.client, "ann"))
+    finish(finisher, id)
+    admin = signed_in("admin")
+    other_id = admin.send(Server.people.list()).first_where(it => it.name == other)?.id
+      else panic("they have an account")
+    admin.send(Server.people.set_disabled(other_id, true))
+    expect refusal(finisher, id) == "That can't be undone, because an account has been disabled."
+
+    admin.send(Server.people.set_disabled(other_id, false))
+    undo(finisher, id)
+  })
+}
+
+test "an undo takes the place back from the youngest wait, which keeps its turn" with scenarios {
+  play(() => {
+    (mia, ann, id) = mia_and_ann()
+    evas = take_place(mia, "eva")
+    (bob, cy) = (joined("bob"), joined("cy"))
+    for member in [bob, cy] { wait_for(member) }
+    for finished in [id, evas] { finish(mia.client, finished) }
+    expect [bob, cy].map(held_for) == [["mia"], ["mia"]]
+    if each(false, true) { _ = cy.send(asking_of(mia)) }
+
+    undo(mia.client, id)
+    expect [bob, cy].map(held_for) == [["mia"], [""]] and [bob, cy].map(ahead_of) == [[0], [1]]
+    expect cards(ann).map(it => it.status) == [:accepted]
+  })
+}
+
+test "a member who was offered their own place keeps their wait, and the offer moves on"
+    with scenarios {
+  play(() => {
+    (mia, ann, id) = mia_and_ann()
+    wait_for(ann)
+    evas = take_place(mia, "eva")
+    bob = joined("bob")
+    wait_for(bob)
+    finisher = each(ann, mia.client)
+    finish(finisher, id)
+    expect [ann, bob].map(held_for) == [["mia"], [""]]
+
+    finish(mia.client, evas)
+    undo(finisher, id)
+    expect [ann, bob].map(held_for) == [[""], ["mia"]]
+    wait(73h)
+    expect ahead_of(ann) == [0]
+  })
+}
