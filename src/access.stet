@@ -119,6 +119,10 @@ table status_refusal(status: Status, is_mentor: Bool) -> Str? {
   _                      | _     => none
 }
 
+pub fn is_finisher(request: Request, user_id: Str) -> Bool {
+  request.status is :finished and request.finished_by == user_id
+}
+
 // Returns the mentoring if whoever is making this change finished it.
 pub fn finish_to_undo(db: State, tx: Tx, id: Str) -> Request {
   request = db.requests.get(id) else refuse_stranger()
@@ -126,9 +130,14 @@ pub fn finish_to_undo(db: State, tx: Tx, id: Str) -> Request {
   if request.status is :accepted { fail calls.invalid("That mentoring is already under way.") }
   if request.status is not :finished { fail calls.invalid("Only finishing can be undone.") }
 
-  finisher = request.finished_by
-    else fail calls.invalid("That mentoring was finished before there was a way to undo it.")
-  if finisher != tx.user_id { fail calls.forbidden("Only the person who finished can undo that.") }
+  if request.finished_by is none {
+    fail calls.invalid("That mentoring was finished before there was a way to undo it.")
+  }
+
+  if not is_finisher(request, tx.user_id) {
+    fail calls.forbidden("Only the person who finished can undo that.")
+  }
+
   request
 }
 

@@ -1,5 +1,5 @@
 // The requests that someone has sent and received, as they're shown to that person.
-import server/backend { User }
+import server/backend { Now, User }
 import server/private_rows { Private }
 import ./access
 import ./account
@@ -7,10 +7,12 @@ import ./contacts { ContactDetails }
 import ./job_types
 import ./rules
 import ./state { Contact, Messages, Question, Reply, Request, State }
+import ./undoing
 
 pub type Status = state.Status
 
-// `name`, `is_name_confirmed` and `contact` are the other person's.
+// `name`, `is_name_confirmed` and `contact` are the other person's. `undo_until` is there only for
+// whoever finished it, while they have time to undo that.
 pub data Conversation {
   key id: Text,
   name: Text,
@@ -19,6 +21,8 @@ pub data Conversation {
   move: job_types.NamedMove,
   status: Status,
   changed_at: Moment,
+  is_resumed: Bool,
+  undo_until: Moment?,
   question: Text,
   reply: Text,
 }
@@ -32,7 +36,7 @@ pub data Conversations {
   held: Int,
 }
 
-export query mine(user: User, db: State) -> Conversations {
+export query mine(user: User, db: State, now: Now) -> Conversations {
   // Each entry is one of the caller's own requests, and is about the other person in it.
   claim succeeds and every entry in result.sent {
     db.requests.row(entry.id) is some(saved)
@@ -63,8 +67,8 @@ export query mine(user: User, db: State) -> Conversations {
   claim succeeds and result.held == db.held_count(user.id)
 
   Conversations {
-    sent: describe_all(db, user, access.sent_requests(db, user)),
-    received: describe_all(db, user, access.received_requests(db, user)),
+    sent: describe_all(db, user, now, access.sent_requests(db, user)),
+    received: describe_all(db, user, now, access.received_requests(db, user)),
     places: access.own_mentor(db, user)?.places,
     held: db.held_count(user.id),
   }
@@ -96,7 +100,12 @@ export query waiting_count(user: User, db: State) -> Int {
     + access.own_waits(db, user).count(((_, wait)) => wait.has_offer())
 }
 
-fn describe_all(db: State, user: User, requests: [(Text, Request)]) -> List<Conversation> {
+fn describe_all(
+  db: State,
+  user: User,
+  now: Moment,
+  requests: [(Text, Request)],
+) -> List<Conversation> {
   proved require every (id, request) in requests { db.requests.row(id) == request }
 
   claim every entry in result {
@@ -109,10 +118,10 @@ fn describe_all(db: State, user: User, requests: [(Text, Request)]) -> List<Conv
     any entry in result { entry.id == id }
   }
 
-  requests.reversed().map(((id, request)) => describe(db, user, id, request))
+  requests.reversed().map(((id, request)) => describe(db, user, now, id, request))
 }
 
-fn describe(db: State, user: User, id: Str, request: Request) -> Conversation {
+fn describe(db: State, user: User, now: Moment, id: Str, request: Request) -> Conversation {
   claim result.id == id
   claim if db.requests.row(id) == request {
     shows(result, db, request, request.other_person(user.id))
@@ -128,6 +137,8 @@ fn describe(db: State, user: User, id: Str, request: Request) -> Conversation {
     move: job_types.named_move(db, request.from, request.to),
     status: request.status,
     changed_at: request.changed_at,
+    is_resumed: request.is_resumed(),
+    undo_until: undoing.deadline(request, user, now),
     question: messages.question,
     reply: messages.reply,
   }

@@ -69,7 +69,7 @@ type Query = conversations | waiting_count | ideas | job_types | search | waits 
 fn run(query: Query, db: State) {
   user = fake_user("0")
   match query {
-    :conversations => _ = conversations.mine(user, db)
+    :conversations => _ = conversations.mine(user, db, Moment.epoch())
     :waiting_count => _ = conversations.waiting_count(user, db)
     :ideas => _ = ideas.near(user, db, "", "")
     :job_types => _ = job_types.list(user, db)

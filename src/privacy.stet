@@ -108,13 +108,13 @@ pub fn contacts_as_shared(
   agree(db, other, it => contacts.as_shared(user, it, address))
 }
 
-pub fn conversations_mine(db: State, other: State, user: User) -> ProofOnly<Bool> {
+pub fn conversations_mine(db: State, other: State, user: User, now: Now) -> ProofOnly<Bool> {
   proved require differ_only_in_secrets(db, other, user.id)
   claim result
 
   changed = with_private_rows(db, other)
-  first = conversations.mine(user, db) catch _ { return proof_only(false) }
-  second = conversations.mine(user, changed) catch _ { return proof_only(false) }
+  first = conversations.mine(user, db, now) catch _ { return proof_only(false) }
+  second = conversations.mine(user, changed, now) catch _ { return proof_only(false) }
   prove identical(access.sent_requests(db, user), access.sent_requests(changed, user))
   prove identical(access.received_requests(db, user), access.received_requests(changed, user))
   prove first.sent.size == second.sent.size and first.received.size == second.received.size

@@ -1,6 +1,6 @@
 // Whoever finished a mentoring puts it back under way.
 import calls
-import server/backend { Tx }
+import server/backend { Tx, User }
 import ./access
 import ./account
 import ./offers
@@ -8,6 +8,12 @@ import ./rules
 import ./state { Request, State }
 
 const time_to_undo = 24h
+
+// When this user's time to undo a finish runs out, if they have any left.
+pub fn deadline(request: Request, user: User, now: Moment) -> Moment? {
+  until = request.changed_at + time_to_undo
+  if access.is_finisher(request, user.id) and now < until { until } else { none }
+}
 
 export mutation undo_finish(edit db: State, edit tx: Tx, id: Text) {
   request = access.finish_to_undo(db, tx, id)

@@ -1,6 +1,9 @@
 // In each scene Mia was a Nurse and then a Teacher, and begins with Ann as her only mentee.
 import calls { Edit }
-import server/scenarios { TestClient, checkpoint, kill, move_clock, start, stored_rows, wait }
+import test_tabs { css }
+import server/scenarios {
+  TestClient, becomes_true, checkpoint, kill, move_clock, start, stored_rows, wait,
+}
 import ./account { joined, signed_in }
 import ./association { TestMentor, add_job_types, edit_profile, entries }
 import ./contacts { ContactDetails }
@@ -13,7 +16,7 @@ import ./requests
 import ./waiting { ahead_of, asking_of, nurse_turned_teacher, take_place, wait_for }
 
 // Returns Mia, Ann and their request's id.
-pub fn mia_and_ann(places: Int = 2) -> (TestMentor, TestClient, Text) {
+fn mia_and_ann(places: Int = 2) -> (TestMentor, TestClient, Text) {
   add_job_types()
   (mia, ann) = (nurse_turned_teacher("mia", places: places), joined("ann"))
   id = ann.send(asking_of(mia))
@@ -21,7 +24,7 @@ pub fn mia_and_ann(places: Int = 2) -> (TestMentor, TestClient, Text) {
   (mia, ann, id)
 }
 
-pub fn finish(person: TestClient, id: Str) { person.send(Server.requests.finish(id)) }
+fn finish(person: TestClient, id: Str) { person.send(Server.requests.finish(id)) }
 
 fn undo(person: TestClient, id: Str) { person.send(Server.undoing.undo_finish(id)) }
 
@@ -153,6 +156,7 @@ test "declining, withdrawing and closing by disabling can't be undone" with scen
 
     for at, member in [bob, cy, signed_in("dee")] {
       for person in [member, mia.client] {
+        expect cards(person).all(it => it.undo_until is none)
         expect refusal(person, ids[at]) == "Only finishing can be undone."
       }
     }
@@ -244,5 +248,65 @@ test "a member who was offered their own place keeps their wait, and the offer m
     expect [ann, bob].map(held_for) == [[""], ["mia"]]
     wait(73h)
     expect ahead_of(ann) == [0]
+  })
+}
+
+// ## Through the page
+
+test "only whoever finished has Undo, and pressing it brings back both people's details"
+    with scenarios, test_tabs {
+  play(() => {
+    (mia, ann, _) = mia_and_ann()
+    wait(2h)
+    (mias, anns) = (mia.client.open_tab("/conversations"), ann.open_tab("/conversations"))
+    (own, other, name) = each((mias, anns, "ann"), (anns, mias, "mia"))
+    own.click("Finish with {name}")
+    expect own.screen().contains("You can undo it for 24 hours")
+    own.click("Finish mentoring")
+    expect own.has_text(css("#closed li"), "You can undo this until Mar 2, 2027, 11:0")
+    expect becomes_true(15s, () => other.count(css("#closed li")) == 1)
+    expect not other.screen().lower_ascii().contains("undo")
+    expect mias.count(css("address")) == 0 and anns.count(css("address")) == 0
+
+    own.set_network(each(:ok, :lost_reply(1)))
+    own.click("Undo finishing with {name}")
+    wait(45s)
+    for (tab, email) in [(mias, "ann@example.com"), (anns, "mia@example.com")] {
+      expect tab.count(css(".conversation")) == 1 and tab.texts(css("address p")) == [email]
+      expect tab.has_text(css("#under_way hgroup"), "Nurse → Teacher · Resumed")
+      expect not tab.screen().lower_ascii().contains("undo")
+      expect not tab.screen().contains("already under way")
+    }
+  })
+}
+
+test "after 24 hours the card has no Undo, and a screen that was left open is told why"
+    with scenarios, test_tabs {
+  play(() => {
+    (_, ann, id) = mia_and_ann()
+    finish(ann, id)
+    left_open = ann.open_tab("/conversations")
+    move_clock(24h + 1m)
+    expect not ann.open_tab("/conversations").screen().lower_ascii().contains("undo")
+
+    left_open.click("Undo finishing with mia")
+    expect left_open.is_visible("The 24 hours for undoing that have passed.")
+    expect cards(ann).map(it => it.status) == [:finished]
+  })
+}
+
+test "an undo that finds the place filled says so, and can be tried again"
+    with scenarios, test_tabs {
+  play(() => {
+    (mia, ann, id) = mia_and_ann(places: 1)
+    finish(ann, id)
+    _ = take_place(mia, "bob")
+    tab = ann.open_tab("/conversations")
+    tab.click("Undo finishing with mia")
+    expect tab.is_visible("That can't be undone while all mia's places are taken.")
+
+    edit_profile(mia.client, it => { it.places = 2 })
+    tab.click("Undo finishing with mia")
+    expect tab.texts(css("#under_way h3")) == ["mia"]
   })
 }

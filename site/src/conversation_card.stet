@@ -1,10 +1,12 @@
 // One request, as either of the two people in it sees it.
 import avatar { Avatar }
 import icons { Icon }
+import locale
 import widgets/dialog
 import widgets/relative_time { RelativeTime }
 import ../../src/conversations { Conversation, Status }
 import ../../src/requests
+import ../../src/undoing
 import ./contact_card { ContactCard }
 import ./name_check { NameNote }
 
@@ -14,13 +16,14 @@ pub table Side | label: Str {
   member       | "Mentors I asked"
 }
 
-table latest_event(status: Status) -> Str {
-  :waiting   => "Asked"
-  :accepted  => "Accepted"
-  :declined  => "Declined"
-  :withdrawn => "Withdrawn"
-  :finished  => "Finished"
-  :canceled  => "Closed when an account was disabled"
+table latest_event(status: Status, is_resumed: Bool) -> Str {
+  :waiting   | _     => "Asked"
+  :accepted  | false => "Accepted"
+  :accepted  | true  => "Resumed"
+  :declined  | _     => "Declined"
+  :withdrawn | _     => "Withdrawn"
+  :finished  | _     => "Finished"
+  :canceled  | _     => "Closed when an account was disabled"
 }
 
 // `on.answer` is given true for Accept, and false for Decline.
@@ -34,7 +37,7 @@ pub view ConversationCard(conversation: Conversation, side: Side, is_full: Bool,
         <h3>{conversation.name}</h3>
         <p class="muted">
           <a href="/?from={@move.from_id}&to={@move.to_id}">"{@move.from} → {@move.to}"</a>
-          " · {latest_event(conversation.status)} "
+          " · {latest_event(conversation.status, conversation.is_resumed)} "
           <RelativeTime at={conversation.changed_at} is_past={true}/>
           " · "
           <NameNote is_confirmed={conversation.is_name_confirmed}/>
@@ -49,6 +52,7 @@ pub view ConversationCard(conversation: Conversation, side: Side, is_full: Bool,
           />
           (:waiting, :member) => <WithdrawButton conversation={conversation}/>
           (:accepted, _) => <FinishButton conversation={conversation}/>
+          (:finished, _) => <UndoButton conversation={conversation}/>
           else => {}
         }
       </div>
@@ -105,6 +109,7 @@ view FinishButton(conversation: Conversation) {
     aria-label="Finish with {conversation.name}"
     on.click={
       detail = "This frees the place, and you'll no longer see each other's contact details here."
+        + " You can undo it for 24 hours, unless the place is filled."
       if await dialog.confirm(
         "Finish with {conversation.name}?",
         detail: detail,
@@ -115,5 +120,16 @@ view FinishButton(conversation: Conversation) {
     }
   >
     "Finish"
+  </button>
+}
+
+view UndoButton(conversation: Conversation) {
+  until = conversation.undo_until else return
+  <small class="muted">"You can undo this until {locale.date_time(until)}."</small>
+  <button
+    aria-label="Undo finishing with {conversation.name}"
+    on.click={await Server.undoing.undo_finish(conversation.id)}
+  >
+    "Undo"
   </button>
 }
