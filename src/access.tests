@@ -10,6 +10,7 @@ import ./job_types { Naming }
 import ./main { play }
 import ./people { invited }
 import ./requests
+import ./undoing
 import ./waiting { wait_for }
 
 // This fails if a user can see or change what's another's, or use what's only for a coordinator. It
@@ -178,6 +179,8 @@ fn mentor_with_requests(name: Str) -> List<TestClient> {
   (mentee, asker) = (joined("mentee-{name}"), joined("asker-{name}"))
   id = mentee.send(ask_call(mentor, "A first question for {name}"))
   mentor.client.send(Server.requests.accept(id, "A reply from {name}"))
+  mentor.client.send(Server.requests.finish(id))
+  mentor.client.send(Server.undoing.undo_finish(id))
   asker.send(Server.requests.withdraw(asker.send(ask_call(mentor, "A hasty question for {name}"))))
   _ = asker.send(ask_call(mentor, "A second question for {name}"))
   add_offer(name, passer: mentee, offered: asker)

@@ -1,5 +1,5 @@
-// Three mentors ask and answer each other at random, and change names that an admin confirms. After
-// each step, what the server shows them is compared with a plain model, which is written from
+// Three mentors ask, answer, finish and undo at random, and change names that an admin confirms.
+// After each step, what the server shows them is compared with a plain model, which is written from
 // NOTES.md and uses none of the server's code.
 import calls
 import random
@@ -14,6 +14,7 @@ import ./overview { Totals }
 import ./people { confirm_call }
 import ./requests
 import ./search
+import ./undoing
 
 const names: List<Text> = ["mia", "ann", "zoe"]
 
@@ -29,6 +30,8 @@ data Asked {
   changed_at: Int = 0,
   question: Text,
   reply: Text = "",
+  finisher: Int? = none,
+  is_resumed: Bool = false,
 }
 
 data Model { people: List<Person>, asked: List<Asked> = [], now: Int = 0 }
@@ -46,6 +49,10 @@ fn Model.is_offered(self, member: Int, mentor: Int) -> Bool {
     and @free_places(mentor) > 0
     and not earlier.any(it => it.status is :waiting | :accepted)
     and not earlier.any(it => it.status is :declined and @now - it.changed_at < 30 * 24)
+}
+
+fn Model.has_undo(self, who: Int, asked: Asked) -> Bool {
+  asked.finisher == who and @now - asked.changed_at < 24
 }
 
 // ## Steps
@@ -90,6 +97,20 @@ fn decide(edit model: Model, people: [TestMentor], who: Int, at: Int, status: St
   model.asked[at].status = status
   model.asked[at].changed_at = model.now
   if status is :accepted | :declined { model.asked[at].reply = reply }
+  if status is :finished { model.asked[at].finisher = who }
+  model.asked[at].is_resumed = false
+}
+
+fn undo(edit model: Model, people: [TestMentor], who: Int, at: Int) {
+  asked = copy model.asked[at]
+  between = model.asked.filter(it => it.member == asked.member and it.mentor == asked.mentor)
+  is_allowed = model.has_undo(who, asked)
+    and model.free_places(asked.mentor) > 0
+    and not between.any(it => it.status is :waiting | :accepted)
+  expect is_saved(() => people[who].client.send(Server.undoing.undo_finish(asked.id))) == is_allowed
+  if is_allowed {
+    model.asked[at] = Asked { ..asked, status: :accepted, finisher: none, is_resumed: true }
+  }
 }
 
 fn offer(edit model: Model, people: [TestMentor], who: Int, wanted: Person) {
@@ -130,6 +151,8 @@ fn check_entries(model: Model, shown: [Conversation], expected: [Asked], who: In
     expect (entry.name, entry.status) == (model.people[other].name, asked.status)
     expect entry.is_name_confirmed == model.people[other].is_confirmed
     expect (entry.question, entry.reply) == (asked.question, asked.reply)
+    expect (entry.undo_until is not none) == model.has_undo(who, asked)
+    expect entry.is_resumed == asked.is_resumed
     expect (entry.contact is not none) == (asked.status is :accepted)
     if entry.contact is some(contact) { expect contact.email == "{names[other]}@example.com" }
   }
@@ -168,10 +191,10 @@ test "the server agrees with a plain list of requests" with scenarios {
     var people = names.map(name => nurse_turned_analyst(name, places: 1))
     var model = Model { people: names.map(name => Person { name }) }
     (from, to) = (type_id(people[0].client, "Nurse"), type_id(people[0].client, "Data analyst"))
-    for step in 0..230 {
+    for step in 0..260 {
       who = rng.below(3)
       some_name = [names[who], names[who].upper_ascii(), names[0]][rng.below(3)]
-      match rng.below(46) {
+      match rng.below(52) {
         0 => {
           kill()
           start([])
@@ -209,6 +232,11 @@ test "the server agrees with a plain list of requests" with scenarios {
         40 | 41 => rename(edit model, people[who], who, some_name)
         42..=44 => confirm(edit model, people[who], who, some_name)
         45 => take_back(edit model, people[who], who)
+        46..=51 if not model.asked.is_empty() => {
+          last = rng.below(model.asked.size)
+          at = model.asked.find_last_where(it => it.finisher == who) else last
+          undo(edit model, people, who, if rng.below(4) > 0 { at } else { last })
+        }
         else => ask(edit model, people, who, rng.below(3), "Question {step}")
       }
 

@@ -12,7 +12,7 @@ import ./main { play }
 import ./offers { held_for }
 import ./overview
 import ./people { invited }
-import ./requests
+import ./requests { race }
 import ./waiting { ahead_of, asking_of, nurse_turned_teacher, take_place, wait_for }
 
 // Returns Mia, Ann and their request's id.
@@ -248,6 +248,38 @@ test "a member who was offered their own place keeps their wait, and the offer m
     expect [ann, bob].map(held_for) == [[""], ["mia"]]
     wait(73h)
     expect ahead_of(ann) == [0]
+  })
+}
+
+// ## Two things at once
+
+test "the last place goes to an undo or to a new mentee, and never to both" with scenarios {
+  play(() => {
+    (mia, ann, id) = mia_and_ann(places: 1)
+    finish(ann, id)
+    bobs = joined("bob").send(asking_of(mia))
+    (is_undone, is_filled) = race(
+      () => ann.post_call(Server.undoing.undo_finish(id)),
+      () => mia.client.post_call(Server.requests.accept(bobs, "")),
+    )
+
+    expect is_undone != is_filled
+    expect cards(mia.client).count(it => it.status is :accepted) == 1
+  })
+}
+
+test "a member who asks again as their mentor undoes has one open request" with scenarios {
+  play(() => {
+    (mia, ann, id) = mia_and_ann()
+    finish(mia.client, id)
+    asking_again = asking_of(mia)
+    (is_undone, is_asked) = race(
+      () => mia.client.post_call(Server.undoing.undo_finish(id)),
+      () => ann.post_call(asking_again),
+    )
+
+    expect is_undone != is_asked
+    expect cards(ann).count(it => it.status is :waiting | :accepted) == 1
   })
 }
 

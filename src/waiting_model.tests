@@ -1,6 +1,6 @@
-// Five people wait, ask, answer and change their careers at random, as time passes. After each
-// step, what the server shows and mails them is compared with a plain model, which is written from
-// the rules for waiting lists and uses none of the server's code.
+// Five people wait, ask, answer, undo and change their careers at random, as time passes. After
+// each step, what the server shows and mails them is compared with a plain model, which is written
+// from the rules for waiting lists and uses none of the server's code.
 import random
 import server/scenarios { TestClient, checkpoint, kill, move_clock, start, wait }
 import ./account { signed_in }
@@ -14,6 +14,7 @@ import ./people { invited }
 import ./profile { JobEntry, Profile }
 import ./requests
 import ./search
+import ./undoing
 import ./waiting
 
 const names: List<Text> = ["mia", "ann", "zoe", "bob", "kit"]
@@ -190,6 +191,22 @@ fn move_on(edit model: Model, scene: Scene, at: Int, answer: Status) {
   }
 }
 
+// Here it's always the member who finished.
+fn undo(edit model: Model, scene: Scene, at: Int) {
+  Asked { id, member, mentor, changed_at, .. } = copy model.asked[at]
+  between = model.asked.filter(it => it.member == member and it.mentor == mentor)
+  is_allowed = model.now - changed_at < 24
+    and model.unfilled(mentor) > 0
+    and not between.any(it => it.status is :waiting | :accepted)
+  expect is_saved(() => scene.clients[member].send(Server.undoing.undo_finish(id))) == is_allowed
+  if not is_allowed { return }
+
+  model.asked[at].status = :accepted
+  for edit turn in model.turns {
+    if turn.member == member and turn.held?.mentor == mentor { turn.held = none }
+  }
+}
+
 fn save_career(edit model: Model, scene: Scene, who: Int, wanted: Person) {
   is_allowed = wanted.places >= model.people[who].places - model.unfilled(who)
   entries = List.filled_by(wanted.career.size, at => JobEntry {
@@ -247,7 +264,7 @@ fn take_step(edit model: Model, edit scene: Scene, edit rng: random.Rng) {
   }
 
   open = model.asked.filter(it => it.status is :waiting | :accepted)
-  match rng.below(40) {
+  match rng.below(43) {
     0 => disable_briefly(edit model, edit scene, rng.below(5))
     1..=3 => pass_time(
       edit model,
@@ -275,8 +292,16 @@ fn take_step(edit model: Model, edit scene: Scene, edit rng: random.Rng) {
         at,
         [Status.accepted, :accepted, :declined, :withdrawn][rng.below(4)],
       )
+
+      // An undo that came only at random would seldom find the place still on offer.
+      if model.asked[at].status is :finished and rng.below(2) == 0 {
+        model.follow_up()
+        undo(edit model, scene, at)
+      }
     }
     21..=29 => ask(edit model, scene, who, move, mentor)
+    40..=42 if model.asked.find_last_where(it => it.status is :finished) is some(at) =>
+      undo(edit model, scene, at)
     else => join(edit model, scene, rng.below(5), all_moves[rng.below(3)])
   }
 
@@ -340,7 +365,7 @@ test "the server agrees with a plain waiting list" with scenarios {
     }
 
     since = checkpoint()
-    for step in 0..200 {
+    for step in 0..215 {
       take_step(edit model, edit scene, edit rng)
       wait(2s)  // A mail that's still queued isn't sent if its member is disabled.
       for who in 0..5 {
