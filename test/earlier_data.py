@@ -4,15 +4,9 @@
 That release wrote the archive. Its admin went from accountant to consultant, and has two places.
 Ann is their mentee, and Bo's request is waiting for an answer.
 """
-import tarfile
-from pathlib import Path
+from support.built import PASSWORD, Browser, server, unpack_data
 
-from support.built import PASSWORD, Browser, server
-
-Path("data").mkdir(mode=0o700)
-with tarfile.open(Path(__file__).resolve().parent / "support/data_before_waits.tar.gz") as archive:
-    for member in archive:
-        Path(member.name).write_bytes(archive.extractfile(member).read())
+unpack_data("data_before_waits.tar.gz")
 
 with server("early-admin@example.com"):
     mentor, ann, bo = Browser(), Browser(), Browser()

@@ -5,6 +5,7 @@ import json
 import os
 import re
 import subprocess
+import tarfile
 import time
 import urllib.request
 import uuid
@@ -40,6 +41,14 @@ def logged(pattern):
             return found
         time.sleep(0.1)
     raise AssertionError(f"the server never logged {pattern}:\n{LOG.read_text()}")
+
+
+def unpack_data(name):
+    """Gives the server the data that an earlier release wrote."""
+    Path("data").mkdir(mode=0o700)
+    with tarfile.open(Path(__file__).resolve().parent / name) as archive:
+        for member in archive:
+            Path(member.name).write_bytes(archive.extractfile(member).read())
 
 
 @contextlib.contextmanager
