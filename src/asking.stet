@@ -82,7 +82,36 @@ export mutation ask(
     db.requests.row(result) is some(saved)
       and (saved.member_id, saved.mentor_id) == (tx.user_id, mentor_id)
       and (saved.from, saved.to) == (from, to)
+      and (saved.asked_at, saved.changed_at) == (tx.now, tx.now)
+      and saved.status is :waiting
+      and saved.finished_by is none
       and db.messages.row(result) == Private(result, Messages { question })
+  }
+
+  // It adds that one request and touches no other.
+  claim if succeeds {
+    db.requests.differs_only_at(old db.requests, result)
+      and db.messages.differs_only_at(old db.messages, result)
+      and (old db.requests).row(result) is none
+      and (old db.messages).row(result) is none
+  }
+
+  // The member can be reached, and nobody else's details change.
+  claim if succeeds {
+    db.contacts.differs_only_at(old db.contacts, tx.user_id)
+      and db.contacts.row(tx.user_id) is some(own)
+      and (own.owner == tx.user_id or identical(db.contacts, old db.contacts))
+  }
+
+  // Every wait keeps its turn, and the mentor has as many mentees as before.
+  claim if succeeds {
+    fairness.holds_fit(db) and db.mentees_of(mentor_id) == (old db).mentees_of(mentor_id)
+  }
+
+  claim every id: Text {
+    if succeeds {
+      fairness.stays_in_line((old db.waits).row(id), db.waits.row(id), tx.now)
+    }
   }
 
   // Nobody asks for a place that a waiting member is due, even one that has only just come due.
@@ -120,6 +149,7 @@ export mutation ask(
   }
 
   contacts.fill_in_if_missing(edit db, tx)
+  prove db.contacts.differs_only_at(old db.contacts, tx.user_id)
   id = tx.new_id()
   save_request(edit db, id, question, Request {
     member_id: tx.user_id,

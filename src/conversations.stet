@@ -50,6 +50,10 @@ export query mine(user: User, db: State, now: Now) -> Conversations {
       and shows(entry, db, saved, saved.member_id)
   }
 
+  // Only whoever finished a mentoring is offered Undo, for just the 24 hours.
+  claim succeeds and every entry in result.sent { shows_undo(entry, db, user.id, now) }
+  claim succeeds and every entry in result.received { shows_undo(entry, db, user.id, now) }
+
   // None of their requests is left out.
   claim succeeds and every id: Text {
     if db.requests.row(id)?.member_id == user.id {
@@ -94,6 +98,13 @@ spec fn shows_contact(shown: ContactDetails?, db: State, request: Request, other
     and db.contacts.row(other_id) == Private(other_id, Contact { email, phone, note })
 }
 
+spec fn shows_undo(entry: Conversation, db: State, user_id: Str, now: Moment) -> Bool {
+  request = db.requests.row(entry.id) else return false
+  until = request.changed_at + 24h
+  has_undo = request.status is :finished and request.finished_by == user_id and now < until
+  entry.undo_until == if has_undo { some(until) } else { none }
+}
+
 // How many requests and offers are waiting for this user's answer.
 export query waiting_count(user: User, db: State) -> Int {
   access.received_requests(db, user).count(((_, request)) => request.status is :waiting)
@@ -114,6 +125,7 @@ fn describe_all(
     }
   }
 
+  claim every entry in result { shows_undo(entry, db, user.id, now) }
   claim every (id, _) in requests {
     any entry in result { entry.id == id }
   }
@@ -125,6 +137,7 @@ fn describe(db: State, user: User, now: Moment, id: Str, request: Request) -> Co
   claim result.id == id
   claim if db.requests.row(id) == request {
     shows(result, db, request, request.other_person(user.id))
+      and shows_undo(result, db, user.id, now)
   }
 
   messages = access.messages(db, user, id) else panic("a request is saved with its messages")
@@ -137,7 +150,7 @@ fn describe(db: State, user: User, now: Moment, id: Str, request: Request) -> Co
     move: job_types.named_move(db, request.from, request.to),
     status: request.status,
     changed_at: request.changed_at,
-    is_resumed: request.is_resumed(),
+    is_resumed: request.status is :accepted and request.finished_by is not none,
     undo_until: undoing.deadline(request, user, now),
     question: messages.question,
     reply: messages.reply,

@@ -18,6 +18,13 @@ pub spec fn keeps_turn(earlier: Wait?, saved: Wait?, now: Moment) -> Bool {
     and wait.tried == was.tried
 }
 
+// Likewise, but the member may have taken up an offer.
+pub spec fn stays_in_line(earlier: Wait?, saved: Wait?, now: Moment) -> Bool {
+  was = earlier else return saved is none
+  wait = saved else return was.hold is some(hold) and hold.request_id is none and now >= hold.until
+  (wait.member_id, wait.from, wait.to) == (was.member_id, was.from, was.to)
+}
+
 // Being accepted ends that member's wait for that move, and no other.
 pub spec fn follows(request: Request, earlier: Wait?, saved: Wait?, now: Moment) -> Bool {
   keeps_turn(earlier, saved, now)

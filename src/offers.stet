@@ -275,8 +275,17 @@ pub fn follow_request(edit db: State, edit tx: Tx, request: Request) {
 // Follows a mentoring that's under way again. Finishing may have offered the member their own
 // place, which they can no longer ask for, so they'd lose their wait by missing the offer.
 pub fn follow_undo(edit db: State, edit tx: Tx, request: Request) {
+  claim db.differs_only_in_waits(old db) and fairness.holds_fit(db)
+  claim every id: Text {
+    fairness.keeps_turn((old db.waits).row(id), db.waits.row(id), tx.now)
+  }
+
+  // An offer that has already been missed is left for `settle`, which ends its wait.
   held = db.waits.find(it => it.held_pair, (request.member_id, request.mentor_id))
-  if held is some((id, wait)) { db.waits.put(id, Wait { ..wait, hold: none }) }
+  if held is some((id, wait)) and wait.hold is some(hold) and tx.now < hold.until {
+    db.waits.put(id, Wait { ..wait, hold: none })
+  }
+
   settle(edit db, edit tx)
 }
 

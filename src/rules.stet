@@ -202,22 +202,27 @@ pub fn waits_begin_fairly(before: State, after: State, tx: Tx) -> Bool {
 pub fn waits_keep_their_turn(before: State, after: State, tx: Tx) -> Bool {
   after.waits.all_changes(before.waits, (_, earlier, saved) => {
     was = earlier else return true
-    wait = saved else return may_end(was, after, tx)
+    wait = saved else return may_end(was, before, after, tx)
     (wait.member_id, wait.from, wait.to) == (was.member_id, was.from, was.to)
   })
 }
 
-fn may_end(wait: Wait, after: State, tx: Tx) -> Bool {
+fn may_end(wait: Wait, before: State, after: State, tx: Tx) -> Bool {
   wait.member_id == tx.user_id
     or (wait.hold is some(hold) and hold.request_id is none and tx.now >= hold.until)
     or (tx.role >= Role.admin.rank() and is_disabled(tx, wait.member_id))
-    or after.requests.all_with_key(it => it.pair, (wait.member_id, tx.user_id)).values().any(it => {
-      it.status is :accepted
-        and not it.is_resumed()
-        and it.changed_at == tx.now
-        and it.from == wait.from
-        and it.to == wait.to
-    })
+    or was_just_accepted(wait, before, after, tx)
+}
+
+// A mentoring that's resumed doesn't count.
+fn was_just_accepted(wait: Wait, before: State, after: State, tx: Tx) -> Bool {
+  asked = after.requests.all_with_key(it => it.pair, (wait.member_id, tx.user_id)).to_list()
+  asked.any(((id, request)) => {
+    before.requests.get(id)?.status == :waiting
+      and request.status is :accepted
+      and request.changed_at == tx.now
+      and (request.from, request.to) == (wait.from, wait.to)
+  })
 }
 
 // This could be broken in the same ways as `within_places`, or by holding a place.

@@ -84,8 +84,6 @@ pub data Request {
 
 pub fn Request.is_open(self) -> Bool { @status is :waiting | :accepted }
 
-pub fn Request.is_resumed(self) -> Bool { @status is :accepted and @finished_by is not none }
-
 pub fn Request.involves(self, user_id: Str) -> Bool {
   @member_id == user_id or @mentor_id == user_id
 }

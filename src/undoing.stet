@@ -3,6 +3,7 @@ import calls
 import server/backend { Tx, User }
 import ./access
 import ./account
+import ./fairness
 import ./offers
 import ./rules
 import ./state { Request, State }
@@ -16,6 +17,32 @@ pub fn deadline(request: Request, user: User, now: Moment) -> Moment? {
 }
 
 export mutation undo_finish(edit db: State, edit tx: Tx, id: Text) {
+  // The store's rules would also hold if every undo were refused, so this says just when one is.
+  claim succeeds == may_undo(old db, old tx, id)
+  claim if fails { identical(db, old db) }
+  claim if succeeds {
+    (old db.requests).row(id) is some(was)
+      and db.requests.row(id) == Request { ..was, status: :accepted, changed_at: tx.now }
+  }
+
+  // The mentor has room for this mentee, and can be reached.
+  claim if succeeds {
+    fairness.holds_fit(db)
+      and db.requests.row(id) is some(saved)
+      and db.mentors.row(saved.mentor_id) is some(mentor)
+      and db.mentee_count(saved.mentor_id) <= mentor.places
+      and db.contacts.row(saved.mentor_id) is not none
+  }
+
+  // Nobody loses what they wrote, another request, or their turn on a waiting list.
+  claim identical(db.messages, old db.messages) and identical(db.contacts, old db.contacts)
+  claim db.requests.differs_only_at(old db.requests, id)
+  claim every key: Text {
+    if succeeds {
+      fairness.keeps_turn((old db.waits).row(key), db.waits.row(key), tx.now)
+    }
+  }
+
   request = access.finish_to_undo(db, tx, id)
   if tx.now >= request.changed_at + time_to_undo {
     fail calls.invalid("The 24 hours for undoing that have passed.")
@@ -28,6 +55,23 @@ export mutation undo_finish(edit db: State, edit tx: Tx, id: Text) {
   resumed = Request { ..request, status: :accepted, changed_at: tx.now }
   db.requests.put(id, resumed)
   offers.follow_undo(edit db, edit tx, resumed)
+}
+
+spec fn may_undo(db: State, tx: Tx, id: Str) -> Bool {
+  request = db.requests.row(id) else return false
+  mentor = db.mentors.row(request.mentor_id) else return false
+  request.status is :finished
+    and request.finished_by == tx.user_id
+    and (tx.user_id == request.member_id or tx.user_id == request.mentor_id)
+    and tx.now < request.changed_at + 24h
+    and not rules.is_disabled(tx, request.member_id)
+    and not rules.is_disabled(tx, request.mentor_id)
+    and db.mentee_count(request.mentor_id) < mentor.places
+    and every key: Text {
+      if db.requests.row(key) is some(other) and other.status is :waiting | :accepted {
+        other.member_id != request.member_id or other.mentor_id != request.mentor_id
+      }
+    }
 }
 
 // Much can have happened since the finish. A hold gives way to a mentee, so it doesn't count here.

@@ -125,6 +125,7 @@ view FinishButton(conversation: Conversation) {
 
 view UndoButton(conversation: Conversation) {
   until = conversation.undo_until else return
+
   <small class="muted">"You can undo this until {locale.date_time(until)}."</small>
   <button
     aria-label="Undo finishing with {conversation.name}"
