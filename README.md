@@ -1,6 +1,6 @@
 # Someone Who Made That Move
 
-A mentor finder for a professional association. Mentors enter their careers, using job types that a coordinator keeps. A member picks where they are and where they hope to go, sees a map of the ways that mentors got there, and asks one for a conversation. If the mentor accepts, each sees the other's contact details. If there's nobody to ask, the member can wait for that move, and a place is held for them when their turn comes. Coordinators see which moves are wanted. NOTES.md has the rules, and the open questions.
+A mentor finder for a professional association. Mentors enter their careers, using job types that a coordinator keeps. A member picks where they are and where they hope to go, sees a map of the ways that mentors got there, and asks one for a conversation. If the mentor accepts, each sees the other's contact details until one of them finishes, which that person can undo for 24 hours. If there's nobody to ask, the member can wait for that move, and a place is held for them when their turn comes. Coordinators see which moves are wanted. NOTES.md has the rules, and the open questions.
 
 ## Starting it
 It's written in Stet. Its tests and `stet run --watch` need Node 22.15 or later, and the scripts in test/ need Python 3.8.
@@ -14,6 +14,8 @@ An address with an accent before the @, such as zoë@example.com, can't be used 
 Admins can demote or disable each other, and they see the address that each person signs in with.
 
 Anyone can choose any name, so under **People** an admin can confirm one, and cards and dialogs say whether it's confirmed. **A confirmation is only an admin's word.** The app checks nobody's identity, two people can have the same confirmed name, and an admin can be mistaken, or confirm a false name of their own.
+
+Nobody is told who is on a waiting list, but **it can sometimes be guessed.** A mentor can guess from who asks while their only place is held, and an admin who disables an account can see the counts fall.
 
     stet prove --thorough && stet test --thorough --scripts    # checks all that follows
 
@@ -31,19 +33,21 @@ The proofs are about the server. They trust Stet's store and sign-in, and say no
   - hides someone else from searches, or closes other people's request, unless an admin does it and that mentor's account, or one of those two people's, is disabled;
   - makes a request in another's name, to oneself, to a mentor who is on a break or full, for a place that's held for someone else, from a job to the same job, or about a move that the mentor didn't make;
   - gives a member a second open request to one mentor, or gives a request a false time;
-  - lets anyone but the mentor answer a request, or anyone but the member withdraw it, or reopens one;
+  - lets anyone but the mentor answer a request, or anyone but the member withdraw it;
+  - reopens a request, unless whoever finished it does so within 24 hours and neither account is disabled, or names the wrong person as having finished one;
   - writes a message, except the member's as they ask and the mentor's as they answer, or rewrites or deletes one;
   - leaves a request without its messages, or an accepted one without both people's contact details;
   - alters another person's career, number of mentees or contact details;
   - begins a wait in another's name, from a job to the same job, for an unknown job, or for a member who has five;
-  - gives a wait another member or move, or ends one, unless that member does it, they've missed an offer, a mentor has just accepted them for that move, or an admin does it and their account is disabled;
+  - gives a wait another member or move, or ends one, unless that member does it, they've missed an offer, a mentor has just accepted their waiting request for that move, or an admin does it and their account is disabled;
   - puts a job type that isn't on the list into a career, deletes a type, or lets a member change one.
 - **A request is saved exactly when it's fair** (src/asking.stet): it keeps those rules, that mentor hasn't declined the member in 30 days, and the member has sent fewer than five in 24 hours. The holds are settled first, so nobody asks for a place that a waiting member is due. The step that changes a request's status refuses nothing that the right person may do, whatever is held (src/requests.stet). Accepting, declining, withdrawing and finishing each save that status, and an answer saves the reply that was sent.
+- **A finish is undone exactly when** (src/undoing.stet) the caller is the one who finished it, under 24 hours have passed, neither account is disabled, the mentor has fewer mentees than their number, and the member has no other open request to that mentor. The same request is then under way again. No message, contact details or other request change, and no wait ends unless its offer had been missed. A refusal changes nothing. Its reasons, which holds give way, and that neither person is mailed are only tested.
 - **Settling the waiting lists** (src/offers.stet, in the terms of src/fairness.stet) ends just the waits whose offers were missed. It leaves no place free that a wait without a hold could be offered, and offers no wait a place that an older one is due. A new offer is for 72 hours, with a listed mentor who made the move, whom that member could ask and that wait hasn't tried, and no such mentor who ranks better is left with a place for them. No hold is left with a mentor who is on a break or no longer has the move. That every change which frees a place settles, and that time does too, are only tested. So are the 14 days, passing, which holds give way, that no other hold ends, and that waits' ids follow the order of joining.
 - **The check on a move to wait for** (src/waiting.stet) passes exactly when it's between two different known jobs, and there's nobody whom the member could ask. A member's list has all of their own waits and nobody else's, each with its own hold's mentor and deadline. The number ahead of them is only tested.
 - **The check on contact details** (src/contacts.stet) keeps them as they were typed, puts the sign-in address in place of a blank email, and never refuses that address. They're saved as they were typed. The dialogs are given the saved details, or else that address. Finding that address is only tested.
 - **Disabling an account** (src/people.stet) hides that mentor and leaves them with no open request or wait. It touches no other mentor or request, and enabling one touches none.
-- **A person's conversations** (src/conversations.stet) are all of their own requests and nobody else's, each with its own messages. An entry has contact details exactly when it's accepted, and they're the other person's. The entries' order, and that none is repeated, are only tested.
+- **A person's conversations** (src/conversations.stet) are all of their own requests and nobody else's, each with its own messages. An entry has contact details exactly when it's accepted, and they're the other person's. It has a deadline for Undo exactly when it's finished, by the caller, under 24 hours ago. The entries' order, that none is repeated, and the count in the top bar are only tested.
 - **No query gives away saved contact details or messages** that its caller may not see, even by a count, an order or a refusal (src/privacy.stet). That covers the twelve queries that are given the app's tables, and the function behind the dialogs' query for one's own details. A new one has to be added there. The only other is the list of accounts, which is proved to refuse all but admins. That nothing leaks by a mutation, a mail or a sign-in address, that other members can't tell who asked whom, and that nobody is told who is waiting or whom a place is held for, are only tested. Nothing checks how long a reply takes.
 
 The rules allow the removal of a name that's still in use, which no route does. It would make the queries that show that person panic.
@@ -61,12 +65,12 @@ The store refuses to give a job type the same name as another, or a member a sec
 ## What's only tested
 Everything else: all that the page shows, the suggested moves, the wanted moves and the totals, retired types, the limit on suggestions, the mail, and accounts.
 
-The tests include calls that race, lost replies, crashes and screens that are out of date. src/rules.tests breaks each rule on purpose, since one that allowed too much would still be proved. src/model.tests compares the running server with a plain list of requests, and src/waiting_model.tests with a plain waiting list. src/access.tests tries the routes as strangers would, and compares what they're sent when a phone number, a message or who is waiting differs. src/growth.tests limits the work that a member's queries do among 6,000 mentors, and the work of settling 24,000 waits. test/earlier_data.py opens data from before there were waits.
+The tests include calls that race, lost replies, crashes and screens that are out of date. src/rules.tests breaks each rule on purpose, since one that allowed too much would still be proved. src/model.tests compares the running server with a plain list of requests, and src/waiting_model.tests with a plain waiting list. src/access.tests tries the routes as strangers would, and compares what they're sent when a phone number, a message or who is waiting differs. src/growth.tests limits the work that a member's queries do among 6,000 mentors, and the work of settling 24,000 waits. test/earlier_data.py opens data from before there were waits, and test/earlier_finish.py from before there was Undo.
 
 A compressed reply's size can give away a secret in it, so only the page's files and the queries that src/replies.stet lists are compressed. The server compresses each screen that it draws, so it leaves Conversations and Your account to the browser, and logs that it has. The browser also fetches a search's waiting list by itself. src/replies.tests and test/documents.py look for secrets in whatever comes compressed.
 
 ## Finding your way
-- src/ is the server. Start with state.stet, rules.stet and access.stet, and then search.stet, asking.stet and requests.stet. The waiting lists are in waiting.stet and offers.stet.
+- src/ is the server. Start with state.stet, rules.stet and access.stet, and then search.stet, asking.stet, requests.stet and undoing.stet. The waiting lists are in waiting.stet and offers.stet.
 - site/src/ is the page. app.stet lists its screens.
 - After changing a saved type, run `stet accept`, and commit saved/. Commit whatever `stet prove` adds to proofs/ too.
 
@@ -81,5 +85,6 @@ For a hosting service, run `stet release --verify --target x86_64-linux-gnu` and
 - DATA is the folder that it saves in, which has to be on a disk that lasts. After the first start, set DATA_THERE=1, so that it won't start empty if that disk is missing. Back it up with `out/backup --from FOLDER --to NEW_FOLDER`, and never with cp.
 - Once a name has been confirmed, a release from before confirmed names won't start on that data, unless you let it drop them. Its log says how.
 - Likewise, a release from before waiting lists refuses data that has waits, and can't send a queued mail about an offer.
+- A release from before Undo won't start on this one's data, unless you let it drop who finished each mentoring.
 - ADMIN_EMAIL and ADMIN_PASSWORD add an admin. Use an address that's yours, since its mail can reset the password. If no admin can sign in, a new address adds another.
 - SMTP is the mail relay's HOST:PORT, and SMTP_LOGIN is user:password@HOST if it needs a login. MAIL_FROM is the sender's address, and SITE_URL is where a mail's links lead.
