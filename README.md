@@ -20,39 +20,69 @@ Nobody is told who is on a waiting list, but **it can sometimes be guessed.** A 
     stet prove --thorough && stet test --thorough --scripts    # checks all that follows
 
 ## What's proved
-The proofs are about the server. They trust Stet's store and sign-in, and say nothing of a call that panics.
+The proofs are about the server, and not the page. They trust Stet's store and sign-in, and say nothing of a call that panics. Several rules also rest on these things, which are only tested:
+- The app reads a person's role, and whether their account is disabled, correctly.
+- Accounts and waits get their ids in the order that they're made. Below, "joined first" and "older" go by those ids.
+- A valid career or contact form is accepted. The proofs say only what's saved if it is.
 
-- **A search** (src/search.stet, src/moves.stet) for two different jobs gives just the listed mentors, other than the caller, who have the first before the second. Each is there once, by their shortest route, with their own id, name, career, steps, year and free places, which leave out those held for anyone else. Fewer steps rank first, then more recent moves, and then lower ids. That ids follow the order of joining is only tested.
-- **A career** (src/careers.stet, src/profile.stet) has 2 to 20 jobs in order of their first years. None ends before it starts, and no type comes twice in a row. The check on a form keeps the jobs as they were entered, and refuses a year after the present one. Working out that year is only tested.
+### Mentors and searches
+- **A search** (src/search.stet, src/moves.stet) for two different jobs gives just the listed mentors, other than the caller, who had the first before the second. Each is there once, by their shortest route, with their own name, career, steps and year. Their free places leave out those held for anyone else. Fewer steps rank first, then more recent moves, and then whoever joined first.
+- **A career** (src/careers.stet, src/profile.stet) has 2 to 20 jobs, in order of their first years. None ends before it starts, and no type comes twice in a row. The form's check refuses a year after the present one. Working out the present year is only tested.
 - **A mentor's form** (src/profile.stet) saves the number of mentees, the jobs, the introduction and the choice to be listed just as they were sent, and gives the same back.
-- **A name is shown as confirmed** in a search, in a conversation and to its owner exactly when the store has a confirmation of that name for that account. Confirming succeeds just for an admin who sends the account's present name, and confirms no other (src/people.stet). Taking it back removes it, and so does any renaming, even an admin's, but not saving a name unchanged (src/account.stet). An invitation confirms no name but the one given. That it does confirm the invited account, what People shows, and that the page sends the name that the admin saw are only tested.
-- **No change that the server saves** (src/rules.stet):
-  - gives a mentor more mentees than they stated, counting their accepted requests and no others;
-  - leaves a mentor's mentees and held places together over that number;
-  - lets anyone but an admin confirm a name, or end a confirmation without changing that name, or leaves one in place when the name changes;
-  - hides someone else from searches, or closes other people's request, unless an admin does it and that mentor's account, or one of those two people's, is disabled;
-  - makes a request in another's name, to oneself, to a mentor who is on a break or full, for a place that's held for someone else, from a job to the same job, or about a move that the mentor didn't make;
-  - gives a member a second open request to one mentor, or gives a request a false time;
-  - lets anyone but the mentor answer a request, or anyone but the member withdraw it;
-  - reopens a request, unless whoever finished it does so within 24 hours and neither account is disabled, or names the wrong person as having finished one;
-  - writes a message, except the member's as they ask and the mentor's as they answer, or rewrites or deletes one;
-  - leaves a request without its messages, or an accepted one without both people's contact details;
-  - alters another person's career, number of mentees or contact details;
-  - begins a wait in another's name, from a job to the same job, for an unknown job, or for a member who has five;
-  - gives a wait another member or move, or ends one, unless that member does it, they've missed an offer, a mentor has just accepted their waiting request for that move, or an admin does it and their account is disabled;
-  - puts a job type that isn't on the list into a career, deletes a type, or lets a member change one.
-- **A request is saved exactly when it's fair** (src/asking.stet): it keeps those rules, that mentor hasn't declined the member in 30 days, and the member has sent fewer than five in 24 hours. The holds are settled first, so nobody asks for a place that a waiting member is due. The step that changes a request's status refuses nothing that the right person may do, whatever is held (src/requests.stet). Accepting, declining, withdrawing and finishing each save that status, and an answer saves the reply that was sent.
-- **A finish is undone exactly when** (src/undoing.stet) the caller is the one who finished it, under 24 hours have passed, neither account is disabled, the mentor has fewer mentees than their number, and the member has no other open request to that mentor. The same request is then under way again. No message, contact details or other request change, and no wait ends unless its offer had been missed. A refusal changes nothing. Its reasons, which holds give way, and that neither person is mailed are only tested.
-- **Settling the waiting lists** (src/offers.stet, in the terms of src/fairness.stet) ends just the waits whose offers were missed. It leaves no place free that a wait without a hold could be offered, and offers no wait a place that an older one is due. A new offer is for 72 hours, with a listed mentor who made the move, whom that member could ask and that wait hasn't tried, and no such mentor who ranks better is left with a place for them. No hold is left with a mentor who is on a break or no longer has the move. That every change which frees a place settles, and that time does too, are only tested. So are the 14 days, passing, which holds give way, that no other hold ends, and that waits' ids follow the order of joining.
-- **The check on a move to wait for** (src/waiting.stet) passes exactly when it's between two different known jobs, and there's nobody whom the member could ask. A member's list has all of their own waits and nobody else's, each with its own hold's mentor and deadline. The number ahead of them is only tested.
-- **The check on contact details** (src/contacts.stet) keeps them as they were typed, puts the sign-in address in place of a blank email, and never refuses that address. They're saved as they were typed. The dialogs are given the saved details, or else that address. Finding that address is only tested.
-- **Disabling an account** (src/people.stet) hides that mentor and leaves them with no open request or wait. It touches no other mentor or request, and enabling one touches none.
-- **A person's conversations** (src/conversations.stet) are all of their own requests and nobody else's, each with its own messages. An entry has contact details exactly when it's accepted, and they're the other person's. It has a deadline for Undo exactly when it's finished, by the caller, under 24 hours ago. The entries' order, that none is repeated, and the count in the top bar are only tested.
-- **No query gives away saved contact details or messages** that its caller may not see, even by a count, an order or a refusal (src/privacy.stet). That covers the twelve queries that are given the app's tables, and the function behind the dialogs' query for one's own details. A new one has to be added there. The only other is the list of accounts, which is proved to refuse all but admins. That nothing leaks by a mutation, a mail or a sign-in address, that other members can't tell who asked whom, and that nobody is told who is waiting or whom a place is held for, are only tested. Nothing checks how long a reply takes.
 
-The rules allow the removal of a name that's still in use, which no route does. It would make the queries that show that person panic.
+### Requests
+- **A request is saved exactly when** (src/asking.stet) the mentor is someone else, is listed, made that move, and has a place that's free or held for this member. The member must also have no open request to them, no decline from them in 30 days, and fewer than five requests in 24 hours. A place that a waiting member is due doesn't count as free.
+- **Accepting, declining, withdrawing and finishing** (src/requests.stet) each save that status, and an answer saves the reply that was sent. The step that they share refuses nothing that the right person may do, even if places are held.
+- **A finish is undone exactly when** (src/undoing.stet) the caller is the one who finished, under 24 hours have passed, neither account is disabled, the mentor has fewer mentees than their number, and the member has no other open request to that mentor. So a later decline doesn't prevent it, and each new finish gives another 24 hours.
+- **An undo** puts the same request back under way. It changes no message, contact details or other request, and ends no wait unless its offer had been missed. A refusal changes nothing. The reasons for refusing, and that an undo sends no mail of its own, are only tested.
+- **A person's conversations** (src/conversations.stet) are all of their own requests and nobody else's, each with its own messages. Each has the other person's contact details exactly when it's accepted. It has a deadline for Undo exactly when the caller finished it under 24 hours ago. Their order, that none is repeated, and the count in the top bar are only tested.
 
-The rules about changes don't cover rows that another release saved. The server tests those as it starts, for the limit on mentees, for confirmations of other names, for missing messages and contact details, and for two open requests, but not for held places.
+### Waiting lists
+- **Each time that places are offered** (src/offers.stet, src/fairness.stet):
+  - no place is left free that a wait without a hold could have, and no wait is offered one that an older wait is due;
+  - a new offer is for 72 hours, with the best-ranked mentor who has a place left for that wait. That mentor is listed, made the move, can be asked by that member, and isn't one whom the wait has tried;
+  - just the waits whose offers were missed end;
+  - no hold is left with a mentor who is on a break or no longer has the move.
+- **A member's list** (src/waiting.stet) has all of their own waits and nobody else's, each with its own hold's mentor and deadline.
+- **The check on a move to wait for** passes exactly when it's between two different known jobs, and there's nobody whom the member could ask.
+
+The rest of waiting is only tested:
+- that joining uses that check and saves the wait, leaving, passing, and the number ahead;
+- that places are offered whenever a change or the time frees one;
+- **that a hold lasts** its 72 hours, or 14 days after asking, and which holds give way to a mentee;
+- that a wait remembers the mentors whom it has tried;
+- that nobody is told who is waiting, or whom a place is held for.
+
+### Accounts and privacy
+- **No query gives away saved contact details or messages** that its caller may not see, even by a count, an order or a refusal (src/privacy.stet). That covers today's queries, and a new one has to be added there. The list of accounts is instead proved to refuse all but admins. That nothing leaks by a change, a mail or a sign-in address, and that other members can't tell who asked whom, are only tested. Nothing checks how long a reply takes.
+- **The contact form** (src/contacts.stet) saves what was typed. Its check takes a blank email to mean the sign-in address, and never refuses that address. The dialogs are given the saved details, or else that address. Finding that address, and that asking or accepting never replaces saved details with it, are only tested.
+- **A name is shown as confirmed** in a search, in a conversation and to its owner exactly when that name is confirmed for that account. Confirming works just for an admin who sends the account's present name (src/people.stet). Taking it back ends it, and so does any renaming, but not saving a name unchanged (src/account.stet). An invitation confirms no name but the one given. That it does confirm that one, and what People shows and sends, are only tested.
+- **Disabling an account** (src/people.stet) hides that mentor, and leaves that person with no open request or wait. It touches no other mentor or request, and enabling touches none.
+
+### Every saved change
+No change that the server saves (src/rules.stet):
+- gives a mentor more mentees than their number, or more mentees and held places together;
+- alters another person's career, number of mentees or contact details;
+- hides someone else from searches, unless an admin does it and that account is disabled;
+- lets anyone but an admin confirm a name, or end a confirmation without changing the name;
+- leaves a confirmation in place when the name changes;
+- makes a request in another's name, to oneself, from a job to the same job, or about a move that the mentor didn't make;
+- makes a request to a mentor who is on a break or full, or for a place that's held for someone else;
+- gives a member a second open request to one mentor, or gives a request a false time;
+- lets anyone but the mentor answer a request, or anyone but the member withdraw it;
+- closes other people's request, unless an admin does it and one of their accounts is disabled;
+- reopens a request, unless whoever last finished it does so within 24 hours and neither account is disabled;
+- names the wrong person as having finished a mentoring;
+- rewrites or deletes a message, or writes any but the member's as they ask and the mentor's as they answer;
+- leaves a request without its messages, or an accepted one without both people's contact details;
+- begins a wait in another's name, from a job to the same job, for an unknown job, or for a member who has five;
+- gives a wait another member or move;
+- ends someone else's wait, unless they've missed an offer, have just been accepted for that move, or are disabled and an admin does it;
+- puts a job type that isn't on the list into a career, deletes a type, or lets a member change one.
+
+These rules would allow removing a name that's still in use, and the queries that show that person would then panic. No route does that.
+
+They also don't cover data that another release saved. As it starts, the server checks that data for too many mentees, confirmations of other names, missing messages or contact details, and two open requests. It doesn't check the held places.
 
 ## What the compiler checks
 By package.stet, only src/contacts.stet, src/request_mail.stet and src/rules.stet can call `Members.get`, which gives an account's address, and Stet's dialog can be drawn only through `FormDialog`, which guards what's typed in it. Only src/replies.stet can use the library that compresses replies.
@@ -60,7 +90,7 @@ By package.stet, only src/contacts.stet, src/request_mail.stet and src/rules.ste
 By src/main.stet, only the career form's route can save a mentor's profile, only disabling can otherwise hide one, and only confirming and inviting can confirm a name.
 
 ## What's checked as it runs
-The store refuses to give a job type the same name as another, or a member a second wait for one move or a second hold with one mentor. It also checks the proved rules again at each change. Disabling checks that Stet's sign-in did disable the account before it hides anyone.
+The store refuses to give a job type the same name as another, or a member a second wait for one move or a second hold with one mentor. It also checks the proved rules again at each change. Disabling checks that Stet's sign-in did disable the account before it hides anyone. Undoing checks that the mentor's contact details are still saved.
 
 ## What's only tested
 Everything else: all that the page shows, the suggested moves, the wanted moves and the totals, retired types, the limit on suggestions, the mail, and accounts.
