@@ -163,6 +163,72 @@ test "declining, withdrawing and closing by disabling can't be undone" with scen
   })
 }
 
+// ## When a finish is final
+
+test "once a member has asked again, neither can undo the earlier finish" with scenarios {
+  set_time_limit(2m)
+  play(() => {
+    (mia, ann, id) = mia_and_ann(places: 1)
+    (finisher, other) = each((ann, "mia"), (mia.client, "ann"))
+    finish(finisher, id)
+    second = ann.send(asking_of(mia))
+    match each(0..3) {
+      0 => mia.client.send(Server.requests.decline(second, ""))
+      1 => ann.send(Server.requests.withdraw(second))
+      else => {
+        mia.client.send(Server.requests.accept(second, ""))
+        finish(mia.client, second)
+      }
+    }
+
+    expect refusal(finisher, id)
+      == "That can't be undone, because there's been another request between you and {other}."
+    expect cards(ann).all(it => it.contact is none)
+    expect cards(finisher).all(it => it.id != id or it.undo_until is none)
+  })
+}
+
+test "a member can undo their second mentoring, but not the first" with scenarios {
+  play(() => {
+    (mia, ann, id) = mia_and_ann(places: 1)
+    finish(ann, id)
+    second = ann.send(asking_of(mia))
+    mia.client.send(Server.requests.accept(second, ""))
+    finish(ann, second)
+    expect refusal(ann, id).contains("another request")
+    expect cards(ann).filter(it => it.undo_until is not none).map(it => it.id) == [second]
+    undo(ann, second)
+  })
+}
+
+test "a later decline stands, even if the server's clock was set back before it" with scenarios {
+  play(() => {
+    (mia, ann, id) = mia_and_ann(places: 1)
+    finish(ann, id)
+    move_clock(0s - 1h)
+    mia.client.send(Server.requests.decline(ann.send(asking_of(mia)), ""))
+    expect refusal(ann, id).contains("another request")
+  })
+}
+
+test "each of the two undoes a mentoring once, even across a restart" with scenarios {
+  play(() => {
+    (mia, ann, id) = mia_and_ann(places: 1)
+    (first, second) = each((ann, mia.client), (mia.client, ann))
+    for person in [first, second] {
+      finish(person, id)
+      undo(person, id)
+    }
+
+    kill()
+    start([])
+    finisher = each(first, second)
+    finish(finisher, id)
+    expect refusal(finisher, id) == "You've already undone finishing that mentoring once."
+    expect (cards(ann) + cards(mia.client)).all(it => it.undo_until is none and it.contact is none)
+  })
+}
+
 // ## What can happen in between
 
 test "an undo waits for a place, if the mentor has filled it or given it up" with scenarios {
@@ -340,5 +406,39 @@ test "an undo that finds the place filled says so, and can be tried again"
     edit_profile(mia.client, it => { it.places = 2 })
     tab.click("Undo finishing with mia")
     expect tab.texts(css("#under_way h3")) == ["mia"]
+  })
+}
+
+test "the dialog says when finishing is final, and the card then has no Undo"
+    with scenarios, test_tabs {
+  play(() => {
+    (mia, ann, id) = mia_and_ann(places: 1)
+    finish(ann, id)
+    undo(ann, id)
+    (mias, anns) = (mia.client.open_tab("/conversations"), ann.open_tab("/conversations"))
+    mias.click("Finish with ann")
+    expect mias.has_text(css("dialog"), "You can undo it for 24 hours, just once, unless ann asks")
+    expect not mias.has_text(css("dialog"), "final")
+
+    anns.click("Finish with mia")
+    expect anns.has_text(css("dialog"), "This time it's final")
+    expect not anns.has_text(css("dialog"), "You can undo")
+    anns.click("Finish mentoring")
+    expect anns.count(css("#closed li")) == 1 and not anns.screen().lower_ascii().contains("undo")
+  })
+}
+
+test "asking again takes Undo off the card, and a screen that missed that is told why"
+    with scenarios, test_tabs {
+  play(() => {
+    (mia, ann, id) = mia_and_ann(places: 1)
+    finish(ann, id)
+    left_open = ann.open_tab("/conversations")
+    left_open.set_network(:offline)
+    mia.client.send(Server.requests.decline(ann.send(asking_of(mia)), ""))
+    left_open.click("Undo finishing with mia")
+    left_open.set_network(:ok)
+    expect becomes_true(30s, () => left_open.screen().contains("there's been another request"))
+    expect left_open.count(css("#closed button")) == 0 and left_open.count(css("address")) == 0
   })
 }
