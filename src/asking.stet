@@ -85,6 +85,7 @@ export mutation ask(
       and (saved.asked_at, saved.changed_at) == (tx.now, tx.now)
       and saved.status is :waiting
       and saved.finished_by is none
+      and not (saved.member_has_undone or saved.mentor_has_undone)
       and db.messages.row(result) == Private(result, Messages { question })
   }
 

@@ -32,6 +32,7 @@ data Asked {
   reply: Text = "",
   finisher: Int? = none,
   is_resumed: Bool = false,
+  undoers: List<Int> = [],
 }
 
 data Model { people: List<Person>, asked: List<Asked> = [], now: Int = 0 }
@@ -52,7 +53,11 @@ fn Model.is_offered(self, member: Int, mentor: Int) -> Bool {
 }
 
 fn Model.has_undo(self, who: Int, asked: Asked) -> Bool {
-  asked.finisher == who and @now - asked.changed_at < 24
+  latest = @asked.last_where(it => it.member == asked.member and it.mentor == asked.mentor)
+  asked.finisher == who
+    and @now - asked.changed_at < 24
+    and not asked.undoers.has(who)
+    and latest?.id == asked.id
 }
 
 // ## Steps
@@ -103,13 +108,11 @@ fn decide(edit model: Model, people: [TestMentor], who: Int, at: Int, status: St
 
 fn undo(edit model: Model, people: [TestMentor], who: Int, at: Int) {
   asked = copy model.asked[at]
-  between = model.asked.filter(it => it.member == asked.member and it.mentor == asked.mentor)
-  is_allowed = model.has_undo(who, asked)
-    and model.free_places(asked.mentor) > 0
-    and not between.any(it => it.status is :waiting | :accepted)
+  is_allowed = model.has_undo(who, asked) and model.free_places(asked.mentor) > 0
   expect is_saved(() => people[who].client.send(Server.undoing.undo_finish(asked.id))) == is_allowed
   if is_allowed {
     model.asked[at] = Asked { ..asked, status: :accepted, finisher: none, is_resumed: true }
+    model.asked[at].undoers.push(who)
   }
 }
 

@@ -98,6 +98,7 @@ pub fn requests_begin_fairly(before: State, after: State, tx: Tx) -> Bool {
       and request.mentor_id != tx.user_id
       and request.status is :waiting
       and request.finished_by is none
+      and not (request.member_has_undone or request.mentor_has_undone)
       and request.from != request.to
       and moves.best_move(mentor.career, request.from, request.to) is not none
   })
@@ -129,14 +130,23 @@ pub fn requests_change_fairly(before: State, after: State, tx: Tx) -> Bool {
     request = saved else return false
     (status, changed_at) = (request.status, request.changed_at)
     finished_by: Text? = if status is :finished { tx.user_id } else { was.finished_by }
-    if request != (Request { ..was, status, changed_at, finished_by }) { return false }
-
     (is_member, is_mentor) = (tx.user_id == was.member_id, tx.user_id == was.mentor_id)
+    expected = Request {
+      ..was,
+      status,
+      changed_at,
+      finished_by,
+      member_has_undone: was.member_has_undone or (was.status is :finished and is_member),
+      mentor_has_undone: was.mentor_has_undone or (was.status is :finished and is_mentor),
+    }
+
+    if request != expected { return false }
     match (was.status, status) {
       (:waiting, :accepted) | (:waiting, :declined) => is_mentor
       (:waiting, :withdrawn) => is_member
       (:accepted, :finished) => is_member or is_mentor
       (:finished, :accepted) => was.finished_by == tx.user_id
+        and ((is_member and not was.member_has_undone) or (is_mentor and not was.mentor_has_undone))
         and tx.now < was.changed_at + 24h
         and not is_disabled(tx, was.member_id)
         and not is_disabled(tx, was.mentor_id)
@@ -144,6 +154,17 @@ pub fn requests_change_fairly(before: State, after: State, tx: Tx) -> Bool {
         and (is_disabled(tx, was.member_id) or is_disabled(tx, was.mentor_id))
       else => false
     }
+  })
+}
+
+// Of a member's requests to one mentor, only the last to be made and to change can be reopened. So
+// whatever the mentor has said since, such as a decline, stands.
+pub fn only_latest_resumed(before: State, after: State) -> Bool {
+  after.requests.all_changes(before.requests, (id, earlier, saved) => {
+    was = earlier else return true
+    if was.is_open() or saved?.status != :accepted { return true }
+    between = before.requests.all_with_key(it => it.pair, (was.member_id, was.mentor_id)).to_list()
+    between.all(((other_id, other)) => other_id <= id and other.changed_at <= was.changed_at)
   })
 }
 

@@ -231,6 +231,8 @@ test "a member asks in their own name, of someone else who made the move" {
     new_request("flo", "max"),
     Request { ..fair, status: :finished },
     Request { ..fair, finished_by: "ed" },
+    Request { ..fair, member_has_undone: true },
+    Request { ..fair, mentor_has_undone: true },
     Request { ..fair, mentor_id: "ann" },
     Request { ..fair, from: "nurse", to: "nurse" },
     Request { ..new_request("ed", "mia"), from: "analyst", to: "nurse" },
@@ -368,17 +370,75 @@ test "a finish names whoever made it, and no other change names anyone" {
   expect broken_by("cy", db => db.requests.put("cy", withdrawn)).contains("right person")
 }
 
+// Ann's request to Mia, once this person has undone finishing it.
+fn resumed_by(finisher: Str) -> Request {
+  with_undos(
+    Request { ..ended_by(finisher), status: :accepted },
+    (finisher == "ann", finisher == "mia"),
+  )
+}
+
+fn with_undos(changed: Request, undos: (Bool, Bool)) -> Request {
+  Request { ..changed, member_has_undone: undos.0, mentor_has_undone: undos.1 }
+}
+
+fn ended_by(finisher: Str) -> Request { changed_by(finisher, request("ann", :finished)) }
+
 test "only whoever finished can undo that, within 24 hours, and nothing else is reopened" {
   (finisher, age, status) = (each("ann", "mia"), each(24h - 1ms, 24h), each(Status.all))
   if status is :waiting | :accepted { return }
-  resumed = Request { ..request("ann", :accepted), finished_by: finisher }
   var before = sample_state()
-  before.requests.put("ann", Request { ..resumed, status, changed_at: Moment.epoch() - age })
+  before.requests.put("ann", Request {
+    ..ended_by(finisher),
+    status,
+    changed_at: Moment.epoch() - age,
+  })
+
   for user_id in ["ann", "mia", "al"] {
+    resumed = with_undos(resumed_by(finisher), (user_id == "ann", user_id == "mia"))
     broken = broken_from(before, user_id, :admin, db => db.requests.put("ann", resumed))
     may_undo = user_id == finisher and age < 24h and status is :finished
     expect if may_undo { broken == "" } else { broken.contains("right person") }
   }
+}
+
+test "an undo is recorded, and nobody has a second or is given theirs back" {
+  pairs = [(false, false), (false, true), (true, false), (true, true)]
+  (who, earlier, saved) = (each("ann", "mia"), each(pairs), each(pairs))
+  (finished, resumed) = (ended_by(who), resumed_by(who))
+  (has_undone, recorded) = if who == "ann" {
+    (earlier.0, (true, earlier.1))
+  } else {
+    (earlier.1, (earlier.0, true))
+  }
+
+  for (was, changed, is_fair) in [
+    (finished, resumed, not has_undone and saved == recorded),
+    (resumed, finished, saved == earlier),
+  ] {
+    var before = sample_state()
+    before.requests.put("ann", with_undos(was, earlier))
+    broken =
+      broken_from(before, who, :member, db => db.requests.put("ann", with_undos(changed, saved)))
+    expect if is_fair { broken == "" } else { broken.contains("undo a finish once") }
+  }
+}
+
+test "an undo overrides no request that was made or changed later" {
+  (finisher, status) = (each("ann", "mia"), each(Status.declined, :withdrawn, :finished, :canceled))
+  (other_id, after_finish, mentor_id) = (each("a", "z"), each(0ms, 1ms), each("mia", "max"))
+  var before = sample_state()
+  before.requests.put("ann", ended_by(finisher))
+  add_request(edit before, other_id, Request {
+    ..request("ann", status),
+    mentor_id,
+    changed_at: Moment.epoch() + after_finish,
+  })
+
+  broken =
+    broken_from(before, finisher, :member, db => db.requests.put("ann", resumed_by(finisher)))
+  is_later = mentor_id == "mia" and (other_id == "z" or after_finish > 0ms)
+  expect if is_later { broken.contains("no later request") } else { broken == "" }
 }
 
 test "an undo doesn't resume a mentoring with a disabled account" {
@@ -392,19 +452,25 @@ test "an undo doesn't resume a mentoring with a disabled account" {
   add_contact(edit before, finished.mentor_id)
   before.requests.put("open", Request { ..finished, finished_by: finisher })
   var after = copy before
-  after.requests.put("open", Request { ..finished, status: :accepted, finished_by: finisher })
+  after.requests.put("open", Request {
+    ..finished,
+    status: :accepted,
+    finished_by: finisher,
+    member_has_undone: finisher == finished.member_id,
+    mentor_has_undone: finisher == finished.mentor_id,
+  })
+
   saved_state.run_rules(before, after, edit tx)
   expect (tx.broken_rule is none) == (disabled == "bystander")
 }
 
 test "an undo writes no message, and ends no wait" {
-  resumed = Request { ..request("ann", :accepted), finished_by: "mia" }
   var before = sample_state()
-  before.requests.put("ann", Request { ..resumed, status: :finished })
+  before.requests.put("ann", ended_by("mia"))
   before.waits.put("first", wait_by("ann"))
   is_writing = each(false, true)
   broken = broken_from(before, "mia", :member, db => {
-    db.requests.put("ann", resumed)
+    db.requests.put("ann", resumed_by("mia"))
     if is_writing { write(edit db, "ann", "How?", "Again") } else { db.waits.remove("first") }
   })
 

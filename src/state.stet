@@ -70,7 +70,7 @@ pub type Status = waiting | accepted | declined | withdrawn | finished | cancele
 
 // `from` and `to` are the ids of job types, and `changed_at` is when it got its present status.
 // `finished_by` is the id of whoever last finished it, and stays if they undo that. It's none for a
-// mentoring that was finished before there was Undo.
+// mentoring that was finished before there was Undo. Each of the two has one undo.
 pub data Request {
   member_id: Text,
   mentor_id: Text,
@@ -80,6 +80,8 @@ pub data Request {
   asked_at: Moment,
   changed_at: Moment,
   finished_by: Text? = none,
+  member_has_undone: Bool = false,
+  mentor_has_undone: Bool = false,
 }
 
 pub fn Request.is_open(self) -> Bool { @status is :waiting | :accepted }
@@ -446,10 +448,16 @@ pub State is saved_state.Stored {
     proved require mentor_available
 
     fair_changes = tx.keeps_rule(
-      "a request only moves forward, and by the right person, who may undo a finish for 24 hours",
+      "a request only moves forward, and by the right person, who may undo a finish once",
       rules.requests_change_fairly(before, after, tx),
     )
     proved require fair_changes
+
+    last_word = tx.keeps_rule(
+      "an undo overrides no later request between the same two people",
+      rules.only_latest_resumed(before, after),
+    )
+    proved require last_word
 
     true_times = tx.keeps_rule(
       "a request has the times when it was made and last changed",

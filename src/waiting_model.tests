@@ -33,6 +33,7 @@ data Asked {
   status: Status,
   asked_at: Int,
   changed_at: Int = 0,
+  undoers: List<Int> = [],
 }
 
 data Held { mentor: Int, until: Int, is_asked: Bool = false }
@@ -193,15 +194,16 @@ fn move_on(edit model: Model, scene: Scene, at: Int, answer: Status) {
 
 // Here it's always the member who finished.
 fn undo(edit model: Model, scene: Scene, at: Int) {
-  Asked { id, member, mentor, changed_at, .. } = copy model.asked[at]
-  between = model.asked.filter(it => it.member == member and it.mentor == mentor)
+  Asked { id, member, mentor, changed_at, undoers, .. } = copy model.asked[at]
   is_allowed = model.now - changed_at < 24
     and model.unfilled(mentor) > 0
-    and not between.any(it => it.status is :waiting | :accepted)
+    and not undoers.has(member)
+    and not model.asked[at + 1..].any(it => it.member == member and it.mentor == mentor)
   expect is_saved(() => scene.clients[member].send(Server.undoing.undo_finish(id))) == is_allowed
   if not is_allowed { return }
 
   model.asked[at].status = :accepted
+  model.asked[at].undoers.push(member)
   for edit turn in model.turns {
     if turn.member == member and turn.held?.mentor == mentor { turn.held = none }
   }
