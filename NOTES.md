@@ -4,8 +4,9 @@
 - **Should an undo take back a place that's now held for a waiting member?** For now it does, as
   accepting a request would, or else a mentor with a waiting list could never undo. That member keeps
   their turn, but has been mailed about an offer that's gone, and is mailed again at each new finish.
-- **Should an undo be refused if the two have had another request since, which is now closed?** For now
-  it isn't. So a member who finished, asked again and was declined can still undo within the 24 hours.
+- **Can a mentoring be undone if the last release resumed it after a later request?** For now it can't,
+  even if it's finished after that request, since resuming may have overridden a decline. Its dialog
+  says that finishing is final.
 
 ## Rules that must always hold
 Who may see and do what:
@@ -45,6 +46,9 @@ Requests:
 - Only the mentor accepts or declines, and only the member withdraws. A closed request stays closed,
   unless its finishing is undone.
 - Only the person who finished a mentoring can undo that, and only within 24 hours.
+- Each of the two can undo a given mentoring once. Undos from before that limit don't count.
+- Once the member has sent that mentor another request, whatever becomes of it, neither can undo the
+  earlier finish. So no member's undo overrides a mentor's later decline or finish.
 - An undo changes nothing that either person wrote.
 - I have at most one open request to each mentor.
 - A mentor who is on a break, or has no free place, can't be asked.
@@ -89,8 +93,10 @@ Careers:
   Undo has none, and nor has a request that was closed in any other way.
 - An undo puts the same mentoring back under way, and its card says "Resumed". It isn't one of the five
   requests a day, and sends no mail of its own. A mentor's break or change of career doesn't prevent it.
-- An undo is refused while the mentor's mentees fill their number, while the member has another open
-  request to that mentor, or while either account is disabled. The button stays, and gives the reason.
+- A card has no Undo once that person has used theirs, or the member has asked again. One from an old
+  screen is refused, with the reason. The dialog for finishing gives those limits, or says that it's final.
+- An undo is refused while the mentor's mentees fill their number, or while either account is disabled.
+  The button stays, and gives the reason.
 - An undo ends no wait. It ends that member's hold with that mentor, and then any hold that no longer
   fits. Either can bring a new offer, with its usual mail.
 - The count beside Conversations is of the requests that I have yet to answer, and the offers that I

@@ -123,7 +123,19 @@ pub fn is_finisher(request: Request, user_id: Str) -> Bool {
   request.status is :finished and request.finished_by == user_id
 }
 
-// Returns the mentoring if whoever is making this change finished it.
+pub fn has_undone(request: Request, user_id: Str) -> Bool {
+  if user_id == request.member_id { request.member_has_undone } else { request.mentor_has_undone }
+}
+
+pub fn with_undo_used(request: Request, user_id: Str) -> Request {
+  Request {
+    ..request,
+    member_has_undone: request.member_has_undone or user_id == request.member_id,
+    mentor_has_undone: request.mentor_has_undone or user_id == request.mentor_id,
+  }
+}
+
+// Returns the mentoring if whoever is making this change finished it, and still has their undo.
 pub fn finish_to_undo(db: State, tx: Tx, id: Str) -> Request {
   request = db.requests.get(id) else refuse_stranger()
   if not request.involves(tx.user_id) { refuse_stranger() }
@@ -136,6 +148,10 @@ pub fn finish_to_undo(db: State, tx: Tx, id: Str) -> Request {
 
   if not is_finisher(request, tx.user_id) {
     fail calls.forbidden("Only the person who finished can undo that.")
+  }
+
+  if has_undone(request, tx.user_id) {
+    fail calls.invalid("You've already undone finishing that mentoring once.")
   }
 
   request

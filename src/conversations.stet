@@ -12,7 +12,8 @@ import ./undoing
 pub type Status = state.Status
 
 // `name`, `is_name_confirmed` and `contact` are the other person's. `undo_until` is there only for
-// whoever finished it, while they have time to undo that.
+// whoever finished it, while they may undo that. `is_finish_final` says that it's under way, and
+// that the caller couldn't undo finishing it.
 pub data Conversation {
   key id: Text,
   name: Text,
@@ -23,6 +24,7 @@ pub data Conversation {
   changed_at: Moment,
   is_resumed: Bool,
   undo_until: Moment?,
+  is_finish_final: Bool,
   question: Text,
   reply: Text,
 }
@@ -50,7 +52,7 @@ export query mine(user: User, db: State, now: Now) -> Conversations {
       and shows(entry, db, saved, saved.member_id)
   }
 
-  // Only whoever finished a mentoring is offered Undo, for just the 24 hours.
+  // Only whoever finished a mentoring is offered Undo, for just the 24 hours, unless it's final.
   claim succeeds and every entry in result.sent { shows_undo(entry, db, user.id, now) }
   claim succeeds and every entry in result.received { shows_undo(entry, db, user.id, now) }
 
@@ -101,8 +103,12 @@ spec fn shows_contact(shown: ContactDetails?, db: State, request: Request, other
 spec fn shows_undo(entry: Conversation, db: State, user_id: Str, now: Moment) -> Bool {
   request = db.requests.row(entry.id) else return false
   until = request.changed_at + 24h
-  has_undo = request.status is :finished and request.finished_by == user_id and now < until
-  entry.undo_until == if has_undo { some(until) } else { none }
+  is_final =
+    not undoing.has_undo_left(request, user_id) or not undoing.is_latest(db, entry.id, request)
+  has_undo =
+    request.status is :finished and request.finished_by == user_id and now < until and not is_final
+  entry.is_finish_final == (request.status is :accepted and is_final)
+    and entry.undo_until == if has_undo { some(until) } else { none }
 }
 
 // How many requests and offers are waiting for this user's answer.
@@ -151,7 +157,8 @@ fn describe(db: State, user: User, now: Moment, id: Str, request: Request) -> Co
     status: request.status,
     changed_at: request.changed_at,
     is_resumed: request.status is :accepted and request.finished_by is not none,
-    undo_until: undoing.deadline(request, user, now),
+    undo_until: undoing.deadline(db, id, request, user, now),
+    is_finish_final: request.status is :accepted and undoing.is_final(db, id, request, user),
     question: messages.question,
     reply: messages.reply,
   }

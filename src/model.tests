@@ -156,6 +156,7 @@ fn check_entries(model: Model, shown: [Conversation], expected: [Asked], who: In
     expect (entry.question, entry.reply) == (asked.question, asked.reply)
     expect (entry.undo_until is not none) == model.has_undo(who, asked)
     expect entry.is_resumed == asked.is_resumed
+    expect entry.is_finish_final == (asked.status is :accepted and asked.undoers.has(who))
     expect (entry.contact is not none) == (asked.status is :accepted)
     if entry.contact is some(contact) { expect contact.email == "{names[other]}@example.com" }
   }

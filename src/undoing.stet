@@ -11,9 +11,38 @@ import ./state { Request, State }
 const time_to_undo = 24h
 
 // When this user's time to undo a finish runs out, if they have any left.
-pub fn deadline(request: Request, user: User, now: Moment) -> Moment? {
+pub fn deadline(db: State, id: Str, request: Request, user: User, now: Moment) -> Moment? {
   until = request.changed_at + time_to_undo
-  if access.is_finisher(request, user.id) and now < until { until } else { none }
+  is_in_time = access.is_finisher(request, user.id) and now < until
+  if is_in_time and not is_final(db, id, request, user) { until } else { none }
+}
+
+// Whether a finish by this user is beyond undoing, however soon they try.
+pub fn is_final(db: State, id: Str, request: Request, user: User) -> Bool {
+  access.has_undone(request, user.id) or has_later_request(db, id, request)
+}
+
+// Ids are in order even if the clock is set back. An older request can have changed later, since an
+// earlier release let it be resumed.
+fn has_later_request(db: State, id: Str, request: Request) -> Bool {
+  claim result == not is_latest(db, id, request)
+
+  access.requests_between(db, request.member_id, request.mentor_id).any(((other_id, other)) => {
+    other_id > id or other.changed_at > request.changed_at or (other_id != id and other.is_open())
+  })
+}
+
+// Whether no other request from this member to this mentor is newer, changed later or is open.
+pub spec fn is_latest(db: State, id: Str, request: Request) -> Bool {
+  every key: Text {
+    if db.requests.row(key) is some(other)
+        and other.member_id == request.member_id
+        and other.mentor_id == request.mentor_id {
+      key <= id
+        and other.changed_at <= request.changed_at
+        and (key == id or other.status is not :waiting | :accepted)
+    }
+  }
 }
 
 export mutation undo_finish(edit db: State, edit tx: Tx, id: Text) {
@@ -22,7 +51,13 @@ export mutation undo_finish(edit db: State, edit tx: Tx, id: Text) {
   claim if fails { identical(db, old db) }
   claim if succeeds {
     (old db.requests).row(id) is some(was)
-      and db.requests.row(id) == Request { ..was, status: :accepted, changed_at: tx.now }
+      and db.requests.row(id) == Request {
+        ..was,
+        status: :accepted,
+        changed_at: tx.now,
+        member_has_undone: was.member_has_undone or tx.user_id == was.member_id,
+        mentor_has_undone: was.mentor_has_undone or tx.user_id == was.mentor_id,
+      }
   }
 
   // The mentor has room for this mentee, and can be reached.
@@ -48,11 +83,16 @@ export mutation undo_finish(edit db: State, edit tx: Tx, id: Text) {
     fail calls.invalid("The 24 hours for undoing that have passed.")
   }
 
-  check_can_resume(db, tx, request)
+  check_can_resume(db, tx, id, request)
 
   // The store's rules need this, and their proof doesn't know that the request was once accepted.
   if not db.contacts.has(request.mentor_id) { panic("accepting saves the mentor's details") }
-  resumed = Request { ..request, status: :accepted, changed_at: tx.now }
+  resumed = Request {
+    ..access.with_undo_used(request, tx.user_id),
+    status: :accepted,
+    changed_at: tx.now,
+  }
+
   db.requests.put(id, resumed)
   offers.follow_undo(edit db, edit tx, resumed)
 }
@@ -67,23 +107,27 @@ spec fn may_undo(db: State, tx: Tx, id: Str) -> Bool {
     and not rules.is_disabled(tx, request.member_id)
     and not rules.is_disabled(tx, request.mentor_id)
     and db.mentee_count(request.mentor_id) < mentor.places
-    and every key: Text {
-      if db.requests.row(key) is some(other) and other.status is :waiting | :accepted {
-        other.member_id != request.member_id or other.mentor_id != request.mentor_id
-      }
-    }
+    and has_undo_left(request, tx.user_id)
+    and is_latest(db, id, request)
+}
+
+pub spec fn has_undo_left(request: Request, user_id: Str) -> Bool {
+  (user_id == request.member_id and not request.member_has_undone)
+    or (user_id != request.member_id and not request.mentor_has_undone)
 }
 
 // Much can have happened since the finish. A hold gives way to a mentee, so it doesn't count here.
-fn check_can_resume(db: State, tx: Tx, request: Request) {
+fn check_can_resume(db: State, tx: Tx, id: Str, request: Request) {
   (member_id, mentor_id) = (request.member_id, request.mentor_id)
   if rules.is_disabled(tx, member_id) or rules.is_disabled(tx, mentor_id) {
     fail calls.invalid("That can't be undone, because an account has been disabled.")
   }
 
   name = account.name_of(db, request.other_person(tx.user_id))
-  if access.requests_between(db, member_id, mentor_id).any(((_, other)) => other.is_open()) {
-    fail calls.invalid("That can't be undone while you and {name} have another request open.")
+  if has_later_request(db, id, request) {
+    fail calls.invalid(
+      "That can't be undone, because there's been another request between you and {name}."
+    )
   }
 
   mentor = db.mentors.get(mentor_id) else fail calls.not_found()

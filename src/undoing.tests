@@ -126,11 +126,12 @@ test "an undo isn't one of the five requests a day" with scenarios {
   play(() => {
     (_, ann, id) = mia_and_ann()
     lou = nurse_turned_teacher("lou")
-    for _ in 0..4 {
-      finish(ann, id)
-      undo(ann, id)
-      ann.send(Server.requests.withdraw(ann.send(asking_of(lou))))
-    }
+    lous = ann.send(asking_of(lou))
+    lou.client.send(Server.requests.accept(lous, ""))
+    finish(ann, lous)
+    undo(ann, lous)
+    finish(ann, lous)
+    for _ in 0..3 { ann.send(Server.requests.withdraw(ann.send(asking_of(lou)))) }
 
     expect ann.send(asking_of(lou)) fails e and e.message.starts_with("You can send 5 requests")
     finish(ann, id)
@@ -254,14 +255,14 @@ test "an undo doesn't give a member a second open request to one mentor" with sc
     (mia, ann, id) = mia_and_ann()
     finish(mia.client, id)
     second = ann.send(asking_of(mia))
-    reason = "That can't be undone while you and ann have another request open."
+    reason = "That can't be undone, because there's been another request between you and ann."
     expect refusal(mia.client, id) == reason
     mia.client.send(Server.requests.accept(second, ""))
     expect refusal(mia.client, id) == reason
 
     finish(mia.client, second)
-    undo(mia.client, id)
-    expect refusal(mia.client, second) == reason
+    undo(mia.client, second)
+    expect refusal(mia.client, id) == reason
   })
 }
 

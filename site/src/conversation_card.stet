@@ -51,7 +51,7 @@ pub view ConversationCard(conversation: Conversation, side: Side, is_full: Bool,
             on.answer={on.answer(value)}
           />
           (:waiting, :member) => <WithdrawButton conversation={conversation}/>
-          (:accepted, _) => <FinishButton conversation={conversation}/>
+          (:accepted, _) => <FinishButton conversation={conversation} side={side}/>
           (:finished, _) => <UndoButton conversation={conversation}/>
           else => {}
         }
@@ -104,12 +104,22 @@ view WithdrawButton(conversation: Conversation) {
   </button>
 }
 
-view FinishButton(conversation: Conversation) {
+fn undo_terms(conversation: Conversation, side: Side) -> Text {
+  if conversation.is_finish_final { return "This time it's final, and can't be undone." }
+  limits = match side {
+    :mentor => "{conversation.name} asks you again or the place is filled"
+    :member => "you ask {conversation.name} again or the place is filled"
+  }
+
+  "You can undo it for 24 hours, just once, unless {limits}."
+}
+
+view FinishButton(conversation: Conversation, side: Side) {
   <button
     aria-label="Finish with {conversation.name}"
     on.click={
       detail = "This frees the place, and you'll no longer see each other's contact details here."
-        + " You can undo it for 24 hours, unless the place is filled."
+        + " {undo_terms(conversation, side)}"
       if await dialog.confirm(
         "Finish with {conversation.name}?",
         detail: detail,
