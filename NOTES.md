@@ -30,6 +30,8 @@ Matching:
 - A mentor matches only if they held the first job before the second, however many jobs lie between.
 - Mentors who took fewer steps come first. Among those, the more recent move comes first.
 - A mentor can be asked only about a move that they made, between two different jobs.
+- The mentors shown made the move that's chosen, and a request is saved for the move that its dialog
+  shows.
 
 Privacy:
 - My contact details are shown to another person only while one of us has accepted the other as a
@@ -83,6 +85,9 @@ Careers:
 - Mentors who tie on both steps and year are in the order that they joined. Someone who was invited
   counts from their invitation.
 - I never find myself, so "No mentor has made that move yet" leaves out me and anyone on a break.
+- Until the chosen move's answer comes, the page says that it's searching, or can't reach the server.
+  It shows no mentors, suggestions or waiting list. Refreshing the same search, even in an outage,
+  leaves its results and an open dialog in place.
 - A mentor with no free place keeps their rank.
 - A waiting request holds no place, unless it took up an offer. It can be accepted whenever the mentor
   has fewer mentees than their number.

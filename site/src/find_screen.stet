@@ -1,15 +1,13 @@
 // The first screen, where a member looks for a mentor. The move is in the address, so that a search
 // can be bookmarked or shared.
 import ../../src/job_types
-import ../../src/search
 import ./idea_list { IdeaList }
 import ./layout { Shell }
 import ./move_picker { MovePicker }
-import ./results { Results }
+import ./results { Search }
 
 view FindScreen(edit from: Text = "", edit to: Text = "") at "/" in Shell {
   live types = await Server.job_types.list()
-  live found = await Server.search.mentors(@from, @to)
 
   // A link from an old request may name a retired type that no mentor has any more.
   live searchable = @types.filter(it => {
@@ -30,8 +28,10 @@ view FindScreen(edit from: Text = "", edit to: Text = "") at "/" in Shell {
   <MovePicker from={edit @from} to={edit @to} types={@searchable}/>
   if @from != "" and @from == @to {
     <p class="alert" role="status">"Choose two different jobs."</p>
-  } else if @from != "" and @to != "" {
-    <Results key={(@from, @to)} found={@found} from={@from} to={@to}/>
   }
-  if @found.is_empty() { <IdeaList from={@from} to={@to}/> }
+  if @from != "" and @to != "" and @from != @to {
+    <Search key={(@from, @to)} from={@from} to={@to}/>
+  } else {
+    <IdeaList from={@from} to={@to}/>
+  }
 }

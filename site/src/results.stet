@@ -1,14 +1,34 @@
 // The mentors who made one move.
+import calls { CallError }
 import ../../src/search { FoundMentor }
 import ../../src/waiting
 import ./ask_dialog { AskDialog }
+import ./idea_list { IdeaList }
 import ./mentor_card { MentorCard }
 import ./route_map { RouteMap }
 import ./wait_card { WaitCard }
 
 const cards_at_a_time = 10
 
-pub view Results(found: List<FoundMentor>, from: Str, to: Str) {
+// The query isn't awaited, since an awaited one keeps its last result while its arguments change.
+pub view Search(from: Str, to: Str) {
+  live answer = Server.search.mentors(from, to)
+
+  if @answer is some(found) {
+    <Results found={found} from={from} to={to}/>
+    if found.is_empty() { <IdeaList from={from} to={to}/> }
+  } else {
+    <p class="alert" role="status">{why_no_answer(@answer.failure)}</p>
+  }
+}
+
+fn why_no_answer(failure: CallError?) -> Text {
+  error = failure else return "Searching…"
+  if error.kind is not :unreachable { return error.message }
+  "Can't reach the server. This search will be tried again."
+}
+
+view Results(found: List<FoundMentor>, from: Str, to: Str) {
   // The dialog isn't part of a card, so a message isn't cut short if that mentor leaves the list.
   var asked: FoundMentor? = none
 
