@@ -5,7 +5,7 @@ import server/scenarios {
   TestClient, becomes_true, checkpoint, kill, move_clock, start, stored_rows, wait,
 }
 import ./account { joined, signed_in }
-import ./association { TestMentor, add_job_types, edit_profile, entries }
+import ./association { TestMentor, add_job_types, edit_profile, entries, type_id }
 import ./contacts { ContactDetails }
 import ./conversations { Conversation }
 import ./main { play }
@@ -282,7 +282,8 @@ test "an undo doesn't show the details of someone whose account is disabled" wit
   })
 }
 
-test "an undo takes the place back from the youngest wait, which keeps its turn" with scenarios {
+test "a mentor's undo takes the place back from the youngest wait, which keeps its turn"
+    with scenarios {
   play(() => {
     (mia, ann, id) = mia_and_ann()
     evas = take_place(mia, "eva")
@@ -295,6 +296,19 @@ test "an undo takes the place back from the youngest wait, which keeps its turn"
     undo(mia.client, id)
     expect [bob, cy].map(held_for) == [["mia"], [""]] and [bob, cy].map(ahead_of) == [[0], [1]]
     expect cards(ann).map(it => it.status) == [:accepted]
+  })
+}
+
+test "a mentor's undo ends the hold on their only place, and its member keeps their turn"
+    with scenarios {
+  play(() => {
+    (mia, _, id) = mia_and_ann(places: 1)
+    bob = joined("bob")
+    wait_for(bob)
+    finish(mia.client, id)
+    expect held_for(bob) == ["mia"]
+    undo(mia.client, id)
+    expect held_for(bob) == [""] and ahead_of(bob) == [0]
   })
 }
 
@@ -315,6 +329,100 @@ test "a member who was offered their own place keeps their wait, and the offer m
     expect [ann, bob].map(held_for) == [[""], ["mia"]]
     wait(73h)
     expect ahead_of(ann) == [0]
+  })
+}
+
+// ## A place that's held for someone else
+
+const is_held = "That can't be undone while mia's remaining places are held for waiting members."
+
+// Ann has just finished, and Mia's one place is held for Bob. Cy waits behind him.
+fn bob_and_cy_waiting() -> (TestMentor, TestClient, Text, TestClient, TestClient) {
+  (mia, ann, id) = mia_and_ann(places: 1)
+  (bob, cy) = (joined("bob"), joined("cy"))
+  for member in [bob, cy] { wait_for(member) }
+  finish(ann, id)
+  expect [bob, cy].map(held_for) == [["mia"], [""]]
+  (mia, ann, id, bob, cy)
+}
+
+test "a member's undo doesn't take a held place, before or after it's asked for" with scenarios {
+  play(() => {
+    (mia, ann, id, bob, _) = bob_and_cy_waiting()
+    expect refusal(ann, id) == is_held
+    bobs = bob.send(asking_of(mia))
+    expect refusal(ann, id) == is_held
+    mia.client.send(Server.requests.accept(bobs, ""))
+  })
+}
+
+test "a member whose undo was refused can undo once everyone has passed" with scenarios, test_tabs {
+  play(() => {
+    (mia, ann, _, bob, cy) = bob_and_cy_waiting()
+    tab = ann.open_tab("/conversations")
+    for member in [bob, cy] {
+      tab.click("Undo finishing with mia")
+      expect tab.is_visible(is_held)
+      member.send(Server.waiting.pass(type_id(ann, "Nurse"), type_id(ann, "Teacher"), mia.id))
+      wait(1s)
+    }
+
+    tab.click("Undo finishing with mia")
+    expect tab.texts(css("#under_way h3")) == ["mia"]
+  })
+}
+
+test "only a member's dialog warns that the place may be held" with scenarios, test_tabs {
+  play(() => {
+    (mia, ann, _) = mia_and_ann(places: 1)
+    (person, other) = each((ann, "mia"), (mia.client, "ann"))
+    tab = person.open_tab("/conversations")
+    tab.click("Finish with {other}")
+    expect tab.has_text(css("dialog"), "held for another member") == (other == "mia")
+  })
+}
+
+test "a member's undo may take a free place, or one that's held for their other move"
+    with scenarios {
+  play(() => {
+    (mia, ann, id) = mia_and_ann(places: 1)
+    jobs = entries(ann, [("Nurse", 2010), ("Teacher", 2014), ("Lawyer", 2018)])
+    edit_profile(mia.client, it => { it.jobs = jobs })
+    (bob, is_bob_waiting) = (joined("bob"), each(false, true))
+    wait_for(if is_bob_waiting { bob } else { ann }, "Nurse", "Lawyer")
+    finish(ann, id)
+    expect held_for(ann) + held_for(bob) == ["mia"]
+    if is_bob_waiting {
+      edit_profile(mia.client, it => { it.places = 2 })
+    }
+
+    undo(ann, id)
+    expect held_for(ann) + held_for(bob) == [if is_bob_waiting { "mia" } else { "" }]
+  })
+}
+
+// `move_clock` changes the date at once, and the background task takes a moment to notice.
+test "an undo leaves a place that has just come due, and takes one whose offer has just run out"
+    with scenarios {
+  play(() => {
+    (mia, ann, id) = mia_and_ann()
+    (bob, is_due) = (joined("bob"), each(true, false))
+    if is_due {
+      mia.client.send(Server.requests.decline(bob.send(asking_of(mia)), ""))
+      wait_for(bob)
+      move_clock(24h * 30 - 1h)
+    } else {
+      evas = take_place(mia, "eva")
+      wait_for(bob)
+      finish(mia.client, evas)
+      move_clock(71h)
+    }
+
+    (mentor, member) = (signed_in("mia"), signed_in("ann"))
+    finish(member, id)
+    edit_profile(mentor, it => { it.places = 1 })
+    move_clock(1h)
+    if is_due { expect undo(member, id) fails e and e.message == is_held } else { undo(member, id) }
   })
 }
 
