@@ -269,6 +269,32 @@ fn holds_fit(db: State, mentor_id: Str) -> Bool {
   db.held_count(mentor_id) == 0 or db.free_places(mentor_id) >= 0
 }
 
+// Unless it's the mentor's own doing, a new mentee costs nobody else their hold. A proof has to
+// allow for holds that already didn't fit.
+pub fn no_held_place_taken(before: State, after: State, tx: Tx) -> Bool {
+  after.requests.all_changes(before.requests, (_, _, saved) => {
+    request = saved else return true
+    if request.status is not :accepted or tx.user_id == request.mentor_id { return true }
+    if before.free_places(request.mentor_id) < 0 { return true }
+    held = before.waits.all_with_key(it => it.held_by, request.mentor_id).to_list()
+    held.all(((id, wait)) => {
+      wait.member_id == request.member_id
+        or not has_hold_in_force(before, wait, tx.now)
+        or after.waits.get(id)?.hold == wait.hold
+    })
+  })
+}
+
+// Whether this wait has a hold, and nothing has happened that ends one.
+pub fn has_hold_in_force(db: State, wait: Wait, now: Moment) -> Bool {
+  hold = wait.hold else return false
+  mentor = db.mentors.get(hold.mentor_id) else return false
+  if hold.request_id is some(id) and db.requests.get(id)?.status != :waiting { return false }
+  now < hold.until
+    and mentor.is_listed
+    and moves.best_move(mentor.career, wait.from, wait.to) is not none
+}
+
 // ## Messages
 
 // The question is saved with the request, and the reply with its answer. A request is made once and

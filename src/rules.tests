@@ -607,6 +607,21 @@ test "mentees and held places together fit the number that a mentor stated" {
   }
 }
 
+test "only a mentor's own undo takes a place that's held for someone else" {
+  (finisher, holder, left) = (each("ann", "mia"), each("ann", "cy"), each(0ms, 1ms))
+  hold = Hold { mentor_id: "mia", until: Moment.epoch() + left, request_id: each(none, some("cy")) }
+  var before = sample_state()
+  before.requests.put("ann", ended_by(finisher))
+  before.waits.put("first", Wait { ..wait_by(holder), hold })
+  broken = broken_from(before, finisher, :member, db => {
+    db.requests.put("ann", resumed_by(finisher))
+    db.waits.put("first", wait_by(holder))
+  })
+
+  is_taken = finisher == "ann" and holder == "cy" and left > 0ms
+  expect if is_taken { broken.contains("no member takes") } else { broken == "" }
+}
+
 test "the store refuses a member's second wait for a move, or second hold with a mentor" {
   var db = State()
   db.waits.put("first", held_for("ed", "max"))

@@ -489,6 +489,12 @@ pub State is saved_state.Stored {
     )
     proved require holds_fit
 
+    holds_respected = tx.keeps_rule(
+      "no member takes a place that's held for another",
+      rules.no_held_place_taken(before, after, tx),
+    )
+    proved require holds_respected
+
     // This needs no guard here, since `open_pair` is a unique index.
     if not tx.skips_proof {
       proved require if rules.one_open_request_each(before) { rules.one_open_request_each(after) }

@@ -33,6 +33,7 @@ data Asked {
   status: Status,
   asked_at: Int,
   changed_at: Int = 0,
+  finisher: Int = 0,
   undoers: List<Int> = [],
 }
 
@@ -166,7 +167,8 @@ fn ask(edit model: Model, scene: Scene, member: Int, move: (Int, Int), mentor: I
   model.turns[at].never_again.push(mentor)
 }
 
-// An accepted request is finished, and a waiting one is given the status `answer`.
+// A waiting request is given the status `answer`. An accepted one is finished, by the mentor if
+// that's a decline and otherwise by the member.
 fn move_on(edit model: Model, scene: Scene, at: Int, answer: Status) {
   Asked { id, member, mentor, move, status: was, .. } = copy model.asked[at]
   status: Status = if was is :accepted { :finished } else { answer }
@@ -174,7 +176,7 @@ fn move_on(edit model: Model, scene: Scene, at: Int, answer: Status) {
     :accepted => (mentor, Server.requests.accept(id, ""))
     :declined => (mentor, Server.requests.decline(id, ""))
     :withdrawn => (member, Server.requests.withdraw(id))
-    else => (member, Server.requests.finish(id))
+    else => (if answer is :declined { mentor } else { member }, Server.requests.finish(id))
   }
 
   is_allowed = status is not :accepted or model.unfilled(mentor) > 0
@@ -183,6 +185,7 @@ fn move_on(edit model: Model, scene: Scene, at: Int, answer: Status) {
 
   model.asked[at].status = status
   model.asked[at].changed_at = model.now
+  if status is :finished { model.asked[at].finisher = sender }
   if status is :accepted {
     model.turns.retain(it => it.member != member or it.move != move)
   }
@@ -192,18 +195,18 @@ fn move_on(edit model: Model, scene: Scene, at: Int, answer: Status) {
   }
 }
 
-// Here it's always the member who finished.
 fn undo(edit model: Model, scene: Scene, at: Int) {
-  Asked { id, member, mentor, changed_at, undoers, .. } = copy model.asked[at]
+  Asked { id, member, mentor, changed_at, finisher, undoers, .. } = copy model.asked[at]
+  places = if finisher == mentor { model.unfilled(mentor) } else { model.free_to(member, mentor) }
   is_allowed = model.now - changed_at < 24
-    and model.unfilled(mentor) > 0
-    and not undoers.has(member)
+    and places > 0
+    and not undoers.has(finisher)
     and not model.asked[at + 1..].any(it => it.member == member and it.mentor == mentor)
-  expect is_saved(() => scene.clients[member].send(Server.undoing.undo_finish(id))) == is_allowed
+  expect is_saved(() => scene.clients[finisher].send(Server.undoing.undo_finish(id))) == is_allowed
   if not is_allowed { return }
 
   model.asked[at].status = :accepted
-  model.asked[at].undoers.push(member)
+  model.asked[at].undoers.push(finisher)
   for edit turn in model.turns {
     if turn.member == member and turn.held?.mentor == mentor { turn.held = none }
   }
