@@ -1,9 +1,6 @@
 # Notes
 
 ## Open questions for the owner
-- **Should an undo take back a place that's now held for a waiting member?** For now it does, as
-  accepting a request would, or else a mentor with a waiting list could never undo. That member keeps
-  their turn, but has been mailed about an offer that's gone, and is mailed again at each new finish.
 - **Can a mentoring be undone if the last release resumed it after a later request?** For now it can't,
   even if it's finished after that request, since resuming may have overridden a decline. Its dialog
   says that finishing is final.
@@ -62,10 +59,12 @@ Waiting lists:
 - Only I begin my waits. I have at most five, each for a different move between two different jobs.
 - A wait ends only when I leave it, miss an offer, am accepted for that move, or am disabled. Its hold
   ends with it. Until then it keeps its turn.
-- Nobody else can ask for a place that's held for me, or that my wait is due.
+- Nobody else can ask for a place that's held for me, or that my wait is due. Nor can another member
+  take it by an undo.
 - No younger wait is offered a place that mine is due.
 - A wait has one hold at a time, and a member has one with each mentor.
-- A hold never stops a mentor from accepting a waiting request, or from lowering their number.
+- A hold never stops a mentor from accepting a waiting request, undoing their own finish, or lowering
+  their number.
 
 Careers:
 - Only I can change my career, my number of mentees and my contact details.
@@ -101,9 +100,10 @@ Careers:
 - A card has no Undo once that person has used theirs, or the member has asked again. One from an old
   screen is refused, with the reason. The dialog for finishing gives those limits, or says that it's final.
 - An undo is refused while the mentor's mentees fill their number, or while either account is disabled.
-  The button stays, and gives the reason.
-- An undo ends no wait. It ends that member's hold with that mentor, and then any hold that no longer
-  fits. Either can bring a new offer, with its usual mail.
+  A member's is also refused unless a place is free or held for them, and their dialog for finishing
+  warns of that. The button stays, and gives the reason, which doesn't say who is waiting.
+- An undo ends no wait. It ends that member's hold with that mentor, and a mentor's undo then ends any
+  hold that no longer fits. Either can bring a new offer, with its usual mail.
 - The count beside Conversations is of the requests that I have yet to answer, and the offers that I
   have yet to take up or pass on.
 - A mentor states 1 to 20 mentees, and can't go below the number that they have now.

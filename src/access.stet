@@ -123,6 +123,9 @@ pub fn is_finisher(request: Request, user_id: Str) -> Bool {
   request.status is :finished and request.finished_by == user_id
 }
 
+// A hold gives way to a mentee whom the mentor chooses to have back.
+pub fn may_take_held_place(request: Request, user_id: Str) -> Bool { user_id == request.mentor_id }
+
 pub fn has_undone(request: Request, user_id: Str) -> Bool {
   if user_id == request.member_id { request.member_has_undone } else { request.mentor_has_undone }
 }

@@ -2,6 +2,7 @@
 // none of this is compiled.
 import ./asking
 import ./openings { rank_of }
+import ./rules
 import ./state { Hold, Request, State, Wait }
 
 // ## Keeping a turn
@@ -32,6 +33,29 @@ pub spec fn follows(request: Request, earlier: Wait?, saved: Wait?, now: Moment)
       and request.status is :accepted
       and earlier is some(wait)
       and (wait.member_id, wait.from, wait.to) == (request.member_id, request.from, request.to))
+}
+
+// A hold that's in force stays as it is, so long as its mentor has room for all of theirs.
+pub spec fn keeps_hold(before: State, after: State, id: Str, now: Moment) -> Bool {
+  if before.waits.row(id) is some(was)
+      and was.hold is some(hold)
+      and rules.has_hold_in_force(before, was, now)
+      and before.room(hold.mentor_id) >= 0 {
+    after.waits.row(id)?.hold == hold
+  }
+}
+
+pub spec fn has_no_late_holds(db: State, now: Moment) -> Bool {
+  every id: Text {
+    if db.waits.row(id)?.hold is some(hold) { now < hold.until }
+  }
+}
+
+// Whether this mentor's mentees and holds fit their number, leaving out any hold of this member's.
+pub spec fn fits_without_own_hold(db: State, request: Request) -> Bool {
+  db.room(request.mentor_id)
+      + (if db.has_hold(request.member_id, request.mentor_id) { 1 } else { 0 })
+    >= 0
 }
 
 // ## Who is due which place

@@ -6,6 +6,7 @@ import ./fairness
 import ./moves
 import ./openings { is_ranking, Rank, rank_of }
 import ./request_mail
+import ./rules
 import ./state { database, Hold, Request, State, Wait }
 
 const time_to_decide = 72h
@@ -23,6 +24,10 @@ pub fn settle(edit db: State, edit tx: Tx) {
   claim every id: Text {
     fairness.keeps_turn((old db.waits).row(id), db.waits.row(id), tx.now)
   }
+
+  // A hold lasts for as long as it should, and no longer.
+  claim every id: Text { fairness.keeps_hold(old db, db, id, tx.now) }
+  claim fairness.has_no_late_holds(db, tx.now)
 
   // No place is left free that a wait is due, and no wait is offered one that an older wait is due.
   claim fairness.is_settled(db, tx.now)
@@ -74,6 +79,10 @@ fn catch_up(edit db: State, now: Moment) {
     }
   }
 
+  claim every id: Text { fairness.keeps_hold(old db, db, id, now) }
+  claim fairness.has_no_late_holds(db, now)
+  claim every mentor_id: Text { db.holds_with(mentor_id) <= (old db).holds_with(mentor_id) }
+
   for (id, was) in db.waits.all().to_list() {
     if caught_up(db, was, now) is some(wait) {
       if wait != was { db.waits.put(id, wait) }
@@ -113,10 +122,22 @@ fn end_excess_holds(edit db: State) {
   }
 
   claim fairness.has_room_for_holds(db)
+  claim every id: Text {
+    if (old db.waits).row(id)?.hold is some(hold) and (old db).room(hold.mentor_id) >= 0 {
+      db.waits.row(id) == (old db.waits).row(id)
+    }
+  }
 
   waits = db.waits.all().to_list()
   for at, (id, wait) in reverse waits {
     invariant every older in 0..at { db.waits.row(waits[older].0) == waits[older].1 }
+    invariant every mentor_id: Text { db.room(mentor_id) >= (old db).room(mentor_id) }
+    invariant every key: Text {
+      if (old db.waits).row(key)?.hold is some(hold) and (old db).room(hold.mentor_id) >= 0 {
+        db.waits.row(key) == (old db.waits).row(key)
+      }
+    }
+
     invariant every younger in at..waits.size {
       if db.waits.row(waits[younger].0)?.hold is some(hold) { db.room(hold.mentor_id) >= 0 }
     }
@@ -280,10 +301,36 @@ pub fn follow_undo(edit db: State, edit tx: Tx, request: Request) {
     fairness.keeps_turn((old db.waits).row(id), db.waits.row(id), tx.now)
   }
 
+  // If the mentor had a place that was open to this member, nobody else loses their hold.
+  claim every id: Text {
+    if (old db.waits).row(id) is some(wait)
+        and wait.member_id != request.member_id
+        and wait.hold?.mentor_id == request.mentor_id
+        and rules.has_hold_in_force(old db, wait, tx.now)
+        and fairness.has_no_late_holds(old db, tx.now)
+        and fairness.fits_without_own_hold(old db, request) {
+      db.waits.row(id)?.hold == wait.hold
+    }
+  }
+
   // An offer that has already been missed is left for `settle`, which ends its wait.
   held = db.waits.find(it => it.held_pair, (request.member_id, request.mentor_id))
   if held is some((id, wait)) and wait.hold is some(hold) and tx.now < hold.until {
-    db.waits.put(id, Wait { ..wait, hold: none })
+    db.put_wait(id, Wait { ..wait, hold: none })
+  }
+
+  prove (held is not none) == (old db).has_hold(request.member_id, request.mentor_id)
+  prove if fairness.has_no_late_holds(old db, tx.now)
+      and fairness.fits_without_own_hold(old db, request) {
+    db.room(request.mentor_id) >= 0
+  }
+
+  prove every id: Text {
+    if (old db.waits).row(id) is some(wait) and wait.member_id != request.member_id {
+      db.waits.row(id) == wait
+        and rules.has_hold_in_force(db, wait, tx.now)
+          == rules.has_hold_in_force(old db, wait, tx.now)
+    }
   }
 
   settle(edit db, edit tx)

@@ -260,6 +260,18 @@ pub proof fn only_accepting_adds_mentees(before: State, after: State, id: Str, m
   prove every key: Text { earlier.has(key) == later.has(key) }
 }
 
+pub proof fn one_request_adds_one_mentee(before: State, after: State, id: Str, mentor_id: Str) {
+  require after.requests.differs_only_at(before.requests, id)
+  claim after.mentees_of(mentor_id) <= before.mentees_of(mentor_id) + 1
+
+  earlier = before.requests.contents()
+    .filter((_, request) => request.mentor_id == mentor_id and request.status is :accepted)
+  later = after.requests.contents()
+    .filter((_, request) => request.mentor_id == mentor_id and request.status is :accepted)
+  prove every key: Text { earlier.without(id).get(key) == later.without(id).get(key) }
+  prove earlier.without(id).size() == later.without(id).size()
+}
+
 pub fn State.held_count(self, mentor_id: Str) -> Int {
   claim result == min(@holds_with(mentor_id), 1 << 50)
 

@@ -47,8 +47,15 @@ pub spec fn is_latest(db: State, id: Str, request: Request) -> Bool {
 
 export mutation undo_finish(edit db: State, edit tx: Tx, id: Text) {
   // The store's rules would also hold if every undo were refused, so this says just when one is.
-  claim succeeds == may_undo(old db, old tx, id)
-  claim if fails { identical(db, old db) }
+  // The holds that count are those that are left once they've been settled.
+  claim if not may_undo(old db, old tx, id) { fails and identical(db, old db) }
+  claim if fails and may_undo(old db, old tx, id) {
+    db.differs_only_in_waits(old db)
+      and db.requests.row(id) is some(saved)
+      and tx.user_id != saved.mentor_id
+      and db.places_open_to(saved.member_id, saved.mentor_id) <= 0
+  }
+
   claim if succeeds {
     (old db.requests).row(id) is some(was)
       and db.requests.row(id) == Request {
@@ -78,12 +85,28 @@ export mutation undo_finish(edit db: State, edit tx: Tx, id: Text) {
     }
   }
 
+  // A member's undo costs nobody else their hold with that mentor.
+  claim every key: Text {
+    if succeeds
+        and db.requests.row(id) is some(saved)
+        and tx.user_id != saved.mentor_id
+        and (old db.waits).row(key) is some(wait)
+        and wait.member_id != saved.member_id
+        and wait.hold?.mentor_id == saved.mentor_id {
+      fairness.keeps_hold(old db, db, key, tx.now)
+    }
+  }
+
   request = access.finish_to_undo(db, tx, id)
   if tx.now >= request.changed_at + time_to_undo {
     fail calls.invalid("The 24 hours for undoing that have passed.")
   }
 
   check_can_resume(db, tx, id, request)
+  if not access.may_take_held_place(request, tx.user_id) {
+    offers.settle(edit db, edit tx)
+    check_place_is_open(db, request)
+  }
 
   // The store's rules need this, and their proof doesn't know that the request was once accepted.
   if not db.contacts.has(request.mentor_id) { panic("accepting saves the mentor's details") }
@@ -93,7 +116,25 @@ export mutation undo_finish(edit db: State, edit tx: Tx, id: Text) {
     changed_at: tx.now,
   }
 
+  spec settled = db
   db.requests.put(id, resumed)
+  proof state.one_request_adds_one_mentee(settled, db, id, request.mentor_id)
+  prove if tx.user_id != request.mentor_id {
+    fairness.has_no_late_holds(db, tx.now) and fairness.fits_without_own_hold(db, resumed)
+  }
+
+  prove every key: Text {
+    if (old db.waits).row(key) is some(was)
+        and was.hold is some(hold)
+        and rules.has_hold_in_force(old db, was, tx.now)
+        and (old db).room(hold.mentor_id) >= 0 {
+      db.waits.row(key) is some(wait)
+        and wait.member_id == was.member_id
+        and wait.hold == hold
+        and rules.has_hold_in_force(db, wait, tx.now)
+    }
+  }
+
   offers.follow_undo(edit db, edit tx, resumed)
 }
 
@@ -116,7 +157,7 @@ pub spec fn has_undo_left(request: Request, user_id: Str) -> Bool {
     or (user_id != request.member_id and not request.mentor_has_undone)
 }
 
-// Much can have happened since the finish. A hold gives way to a mentee, so it doesn't count here.
+// Much can have happened since the finish.
 fn check_can_resume(db: State, tx: Tx, id: Str, request: Request) {
   (member_id, mentor_id) = (request.member_id, request.mentor_id)
   if rules.is_disabled(tx, member_id) or rules.is_disabled(tx, mentor_id) {
@@ -135,4 +176,12 @@ fn check_can_resume(db: State, tx: Tx, id: Str, request: Request) {
     whose = if mentor_id == tx.user_id { "your" } else { "{name}'s" }
     fail calls.invalid("That can't be undone while all {whose} places are taken.")
   }
+}
+
+fn check_place_is_open(db: State, request: Request) {
+  if db.places_open_to(request.member_id, request.mentor_id) > 0 { return }
+  name = account.name_of(db, request.mentor_id)
+  fail calls.invalid(
+    "That can't be undone while {name}'s remaining places are held for waiting members."
+  )
 }

@@ -108,7 +108,8 @@ fn undo_terms(conversation: Conversation, side: Side) -> Text {
   if conversation.is_finish_final { return "This time it's final, and can't be undone." }
   limits = match side {
     :mentor => "{conversation.name} asks you again or the place is filled"
-    :member => "you ask {conversation.name} again or the place is filled"
+    :member =>
+      "you ask {conversation.name} again, or the place is filled or held for another member"
   }
 
   "You can undo it for 24 hours, just once, unless {limits}."
