@@ -1,0 +1,134 @@
+// How often a member is mailed about one mentor's offers. A scene starts at 09:00 on a Monday.
+import server/scenarios {
+  Checkpoint, OutgoingCall, TestClient, checkpoint, kill, set_peer, start, wait,
+}
+import ./account { joined, signed_in }
+import ./association { TestMentor, add_job_types, edit_profile, type_id }
+import ./main { play }
+import ./offers { held_for }
+import ./waiting { asking_of, nurse_turned_teacher, stop_waiting, wait_for }
+
+const at_once = "A place is held for you for 72 hours"
+
+fn set_shown(mentor: TestMentor, is_listed: Bool) {
+  edit_profile(mentor.client, it => { it.is_listed = is_listed })
+}
+
+// Bob waits, and Mia is on a break.
+fn bob_and_mia() -> (TestClient, TestMentor, Checkpoint) {
+  add_job_types()
+  (bob, mia) = (joined("bob"), nurse_turned_teacher("mia"))
+  set_shown(mia, false)
+  wait_for(bob)
+  (bob, mia, checkpoint())
+}
+
+fn pass_on(member: TestClient, mentor: TestMentor) {
+  member.send(Server.waiting.pass(type_id(member, "Nurse"), type_id(member, "Teacher"), mentor.id))
+}
+
+fn mails(since: Checkpoint) -> List<OutgoingCall> {
+  since.outgoing_calls("MAIL bob@example.com").filter(it => it.body.contains("held for you"))
+}
+
+fn subjects(since: Checkpoint) -> List<Text> {
+  wait(5s)
+  mails(since).map(it => it.header("subject"))
+}
+
+// Bob is mailed about an offer that ends at once. At 15:00 he gets one that lasts.
+fn offer_twice(mia: TestMentor) {
+  for is_listed in [true, false] { set_shown(mia, is_listed) }
+  wait(6h)
+  set_shown(mia, true)
+}
+
+test "50 offers bring one mail, and one that's still open is mailed after 24 hours and a restart"
+    with scenarios {
+  play(() => {
+    (bob, mia, since) = bob_and_mia()
+    for _ in 0..50 {
+      for is_listed in [true, false] { set_shown(mia, is_listed) }
+    }
+
+    expect subjects(since) == [at_once]
+    wait(6h)
+    set_shown(mia, true)
+    expect "{bob.send(Server.waiting.mine())[0].held?.until else Moment.epoch()}".starts_with(
+      "2027-03-04T15:00"
+    )
+
+    kill()
+    start([])
+    wait(18h - 1m)
+    expect subjects(since) == [at_once]
+    wait(90s)
+    expect subjects(since) == [at_once, "A place is held for you until 2027-03-04 at 15:00 UTC"]
+    expect mails(since)[1].body.lines().filter(it => not it.is_blank()) == [
+      "A place is held for you until 2027-03-04 at 15:00 UTC. You can read it here:",
+      "https://app.example/conversations?side=member",
+    ]
+
+    wait(24h * 4)
+    expect mails(since).size == 2
+  })
+}
+
+test "a later offer isn't mailed if it no longer awaits an answer" with scenarios {
+  play(() => {
+    (bob, mia, since) = bob_and_mia()
+    offer_twice(mia)
+    match each("asks", "passes", "leaves", "break", "outage") {
+      "asks" => _ = bob.send(asking_of(mia))
+      "passes" => pass_on(bob, mia)
+      "leaves" => stop_waiting(bob)
+      "break" => set_shown(mia, false)
+      else => {
+        kill()
+        wait(72h)
+        start([])
+      }
+    }
+
+    wait(48h)
+    expect subjects(since) == [at_once]
+  })
+}
+
+test "another mentor's offer is mailed at once, and so is the same one's after 24 hours"
+    with scenarios {
+  play(() => {
+    (bob, mia, since) = bob_and_mia()
+    offer_twice(mia)
+    lou = nurse_turned_teacher("lou")
+    wait(1h)
+    pass_on(bob, mia)
+    expect held_for(bob) == ["lou"] and subjects(since) == [at_once, at_once]
+
+    set_shown(lou, false)
+    wait(24h)
+    set_shown(lou, true)
+    expect subjects(since) == [at_once, at_once, at_once]
+  })
+}
+
+test "the 24 hours count from when a mail went, and an outage of the relay loses no open offer"
+    with scenarios {
+  set_time_limit(2m)
+  play(() => {
+    (_, mia, since) = bob_and_mia()
+    set_peer("smtp", :down)
+    for is_listed in [true, false] { set_shown(mia, is_listed) }
+    is_given_up = each(false, true)  // The queue tries a mail for three days.
+    wait(if is_given_up { 48h } else { 20h })
+    set_shown(mia, true)
+    wait(if is_given_up { 26h } else { 10h })
+    set_peer("smtp", :ok)
+    wait(23h)
+    expect mails(since).size == 1
+    wait(2h)
+    expect mails(since).size == if is_given_up { 1 } else { 2 }
+    expect subjects(since).last()?.contains("until") == true
+    expect held_for(signed_in("bob")) == ["mia"]
+  })
+}
