@@ -1,12 +1,14 @@
 // How often a member is mailed about one mentor's offers. A scene starts at 09:00 on a Monday.
+import random
 import server/scenarios {
   Checkpoint, OutgoingCall, TestClient, checkpoint, kill, set_peer, start, wait,
 }
 import ./account { joined, signed_in }
-import ./association { TestMentor, add_job_types, edit_profile, type_id }
+import ./association { TestMentor, add_job_types, edit_profile, entries, type_id }
 import ./main { play }
+import ./model { is_saved }
 import ./offers { held_for }
-import ./waiting { asking_of, nurse_turned_teacher, stop_waiting, wait_for }
+import ./waiting { asking_of, nurse_turned_teacher, stop_waiting, take_place, wait_for }
 
 const at_once = "A place is held for you for 72 hours"
 
@@ -130,5 +132,50 @@ test "the 24 hours count from when a mail went, and an outage of the relay loses
     expect mails(since).size == if is_given_up { 1 } else { 2 }
     expect subjects(since).last()?.contains("until") == true
     expect held_for(signed_in("bob")) == ["mia"]
+  })
+}
+
+test "whatever a mentor, the member and the relay do, no two mails come within 24 hours"
+    with scenarios {
+  set_time_limit(3m)
+  var rng = random.new(each(0..4))
+  play(() => {
+    (bob, mia, since) = bob_and_mia()
+    (there, back) = (
+      entries(bob, [("Nurse", 2010), ("Teacher", 2018)]),
+      entries(bob, [("Teacher", 2010), ("Nurse", 2018)]),
+    )
+
+    stop_waiting(bob)
+    set_shown(mia, true)
+    _ = take_place(mia, "ann")
+    for _ in 0..120 {
+      _ = is_saved(() => wait_for(bob))
+      is_open = rng.below(4) > 0
+      match rng.below(10) {
+        0 | 1 => set_shown(mia, is_open)
+        2 | 3 => edit_profile(mia.client, it => {
+          it.places = if is_open { 2 } else { 1 }
+        })
+        4 => edit_profile(mia.client, it => {
+          it.jobs = if is_open { there } else { back }
+        })
+        5 => stop_waiting(bob)
+        6 => set_peer("smtp", if is_open { :ok } else { :down }, optional: true)
+        7 => {
+          wait(5s)
+          kill()
+          start([])
+        }
+        else => wait([1m, 5h, 23h][rng.below(3)])
+      }
+
+      // Otherwise he'd seldom be able to rejoin.
+      if held_for(bob).is_empty() { set_shown(mia, false) }
+    }
+
+    times = mails(since).map(it => it.at)
+    for at in 1..times.size { expect times[at] - times[at - 1] >= 24h.ms() }
+    expect times.size >= 2
   })
 }

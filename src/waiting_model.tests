@@ -40,12 +40,15 @@ data Asked {
 data Held { mentor: Int, until: Int, is_asked: Bool = false }
 data Turn { member: Int, move: (Int, Int), held: Held? = none, never_again: List<Int> = [] }
 
-// `turns` has the oldest first, and `mails` counts each person's offers.
+// `has_news` says that this mentor has made this member another offer since the mail.
+data Mailed { member: Int, mentor: Int, at: Int, has_news: Bool = false }
+
+// `turns` and `mails` have the oldest first.
 data Model {
   people: List<Person> = List.filled(5, Person {}),
   asked: List<Asked> = [],
   turns: List<Turn> = [],
-  mails: List<Int> = List.filled(5, 0),
+  mails: List<Mailed> = [],
   now: Int = 0,
 }
 
@@ -95,7 +98,13 @@ fn Model.offer_next(edit self) -> Bool {
     }) else continue
 
     @turns[at].held = Held { mentor, until: @now + 72 }
-    @mails[turn.member] += 1
+    last = @mails.find_last_where(it => it.member == turn.member and it.mentor == mentor)
+    if last is some(recent) and @now - @mails[recent].at < 24 {
+      @mails[recent].has_news = true
+    } else {
+      @mails.push(Mailed { member: turn.member, mentor, at: @now })
+    }
+
     return true
   }
 
@@ -117,6 +126,14 @@ fn Model.follow_up(edit self) {
         @turns.find_last_where(it => it.held?.mentor == mentor) else panic("it has holders")
       @turns[youngest].held = none
     }
+  }
+
+  for at, mail in copy @mails {
+    if not mail.has_news or now - mail.at < 24 { continue }
+    @mails[at].has_news = false
+    held =
+      @turns.first_where(it => it.member == mail.member and it.held?.mentor == mail.mentor)?.held
+    if held?.is_asked == false { @mails.push(Mailed { ..mail, at: now, has_news: false }) }
   }
 
   while @offer_next() {}
@@ -375,14 +392,14 @@ test "the server agrees with a plain waiting list" with scenarios {
       wait(2s)  // A mail that's still queued isn't sent if its member is disabled.
       for who in 0..5 {
         check_screens(model, scene, who, all_moves[(step + who) % 3])
+        expect model.mails.count(it => it.member == who)
+          == since.outgoing_calls("MAIL {names[who]}@example.com")
+            .count(it => it.body.contains("held for you"))
       }
 
       if step % 20 == 19 { check_totals(model) }
     }
 
-    expect model.mails.sum() >= 10
-    expect model.mails == names.map(name => {
-      since.outgoing_calls("MAIL {name}@example.com").count(it => it.body.contains("held for you"))
-    })
+    expect model.mails.size >= 10
   })
 }
