@@ -63,6 +63,7 @@ Waiting lists:
   take it by an undo.
 - No younger wait is offered a place that mine is due.
 - A wait has one hold at a time, and a member has one with each mentor.
+- I'm mailed about one mentor's offers at most once in any 24 hours, even if I leave and rejoin.
 - A hold never stops a mentor from accepting a waiting request, undoing their own finish, or lowering
   their number.
 
@@ -103,7 +104,7 @@ Careers:
   A member's is also refused unless a place is free or held for them, and their dialog for finishing
   warns of that. The button stays, and gives the reason, which doesn't say who is waiting.
 - An undo ends no wait. It ends that member's hold with that mentor, and a mentor's undo then ends any
-  hold that no longer fits. Either can bring a new offer, with its usual mail.
+  hold that no longer fits. Either can bring a new offer.
 - The count beside Conversations is of the requests that I have yet to answer, and the offers that I
   have yet to take up or pass on.
 - A mentor states 1 to 20 mentees, and can't go below the number that they have now.
@@ -116,8 +117,11 @@ Careers:
 - Conversations, and that move's search, show my wait, its offer, and how many are ahead of me. That's
   every older wait for the same move, even one that has an offer.
 - Whenever a waiting member could ask a mentor about their move, a free place is offered and held. The
-  oldest wait across all moves goes first, and gets its best-ranked mentor. I'm mailed once for each
-  offer. A hold isn't swapped for a better mentor who comes later, or taken for an older wait.
+  oldest wait across all moves goes first, and gets its best-ranked mentor. A hold isn't swapped for a
+  better mentor who comes later, or taken for an older wait.
+- An offer is mailed at once, unless a mail about that mentor's offers went in the last 24 hours, or has
+  yet to go. It's then mailed when those hours are up, even after a restart, if it still awaits my
+  answer. That mail gives the deadline, in UTC. Mails from before this limit don't count.
 - I have 72 hours to ask or pass, or else my wait ends. That time runs while the server is down, and
   while I've used up my five requests.
 - I may use an offer to ask about another of that mentor's moves, which takes it up. If I'm accepted,

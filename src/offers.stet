@@ -4,8 +4,8 @@ import server/jobs
 import ./asking
 import ./fairness
 import ./moves
+import ./offer_mail
 import ./openings { is_ranking, Rank, rank_of }
-import ./request_mail
 import ./rules
 import ./state { database, Hold, Request, State, Wait }
 
@@ -191,8 +191,9 @@ fn make_offers(edit db: State, edit tx: Tx) {
     if wait.hold is not none { continue }
     edit ranks = ranked.get((wait.from, wait.to)) else continue
     mentor_id = best_mentor(db, wait, edit ranks, tx.now) else continue
-    hold_place(edit db, id, wait, Hold { mentor_id, until: tx.now + time_to_decide })
-    request_mail.notify(edit tx, wait.member_id, :offered)
+    hold = Hold { mentor_id, until: tx.now + time_to_decide }
+    hold_place(edit db, id, wait, hold)
+    offer_mail.announce(db, edit tx, wait.member_id, hold)
   }
 }
 

@@ -132,7 +132,7 @@ test "the oldest waits across all moves get a mentor's places, and the youngest 
     expect [ann, bob, cy].map(held_for) == [["", ""], [""], [""]]
     edit_profile(mia.client, it => { it.is_listed = true })
     expect [ann, bob, cy].map(held_for) == [["mia", ""], [""], [""]]
-    expect offers_mailed(since, ["ann", "bob", "cy"]) == [2, 1, 0]
+    expect offers_mailed(since, ["ann", "bob", "cy"]) == [1, 1, 0]
   })
 }
 

@@ -28,29 +28,34 @@ Notices is jobs.Queue {
 
 // The mail is queued as part of this change, so it's sent only if that's saved.
 pub fn notify(edit tx: Tx, user_id: Str, news: News) {
+  proved require news is not :offered  // offer_mail.stet queues those, and limits them.
+
   Notices {}.add(edit tx, user_id, Notice { user_id, news })
 }
 
 // Sends the queued mail until the server stops. account_mail logs what's wrong with the settings.
 pub fn send_notices() {
   (mailer, site_url) = (mail_settings.mailer(), mail_settings.site_url()) catch _ { return }
-  Notices {}.run_calls(database, :one_peer, job => send(mailer, site_url, job))
+  Notices {}.run_calls(database, :one_peer, job => {
+    Notice { user_id, news } = job.value
+    send(mailer, site_url, job.idempotency_key, user_id, news, news.subject)
+  })
 }
 
-fn send(mailer: Mailer, site_url: Href, job: jobs.Job<Notice>) {
-  recipient = database.members().get(job.value.user_id) else return
+pub fn send(mailer: Mailer, site_url: Href, key: Str, user_id: Str, news: News, subject: Str) {
+  recipient = database.members().get(user_id) else return
   if recipient.disabled { return }
 
   address = smtp.Address.parse_international(recipient.name)
     else fail jobs.give_up(error.other("the account's name isn't an email address"))
-  side = if job.value.news is :asked { "mentor" } else { "member" }
+  side = if news is :asked { "mentor" } else { "member" }
   link: Href = "{site_url}/conversations?side={side}"
   message = smtp.Mail {
     sender: smtp.Mailbox { name: "", address: mailer.sender },
     to: [smtp.Mailbox { name: "", address }],
-    subject: job.value.news.subject,
-    text: "{job.value.news.subject}. You can read it here:\n\n{link}\n",
+    subject,
+    text: "{subject}. You can read it here:\n\n{link}\n",
   }
 
-  jobs.require_sent(mail.try_send_smtp(mailer.relay, job.idempotency_key, message))
+  jobs.require_sent(mail.try_send_smtp(mailer.relay, key, message))
 }

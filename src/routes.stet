@@ -8,6 +8,7 @@ import ./contacts
 import ./conversations
 import ./ideas
 import ./job_types
+import ./offer_mail
 import ./offers
 import ./overview
 import ./people
@@ -50,6 +51,8 @@ pub fn add(edit router: backend.Router) {
   router.background(() => account_mail.send_links(database))
   router.background(() => request_mail.send_notices())
   router.background(() => offers.keep_time())
+  router.background(() => offer_mail.send_notices())
+  router.background(() => offer_mail.keep_time())
 }
 
 // Says who sent each request.

@@ -295,6 +295,13 @@ pub fn has_hold_in_force(db: State, wait: Wait, now: Moment) -> Bool {
     and moves.best_move(mentor.career, wait.from, wait.to) is not none
 }
 
+pub fn quiet_times_last(before: State, after: State, tx: Tx) -> Bool {
+  after.offer_mails.all_changes(before.offer_mails, (_, earlier, saved) => {
+    was = earlier else return true
+    tx.now >= was.quiet_until or (saved is some(mail) and mail.quiet_until >= was.quiet_until)
+  })
+}
+
 // ## Messages
 
 // The question is saved with the request, and the reply with its answer. A request is made once and

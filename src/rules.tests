@@ -4,7 +4,7 @@ import server/members
 import server/private_rows { Private }
 import ./careers { Job }
 import ./state {
-  Contact, database, Hold, JobType, Mentor, Messages, Request, Status, Suggestion, Wait,
+  Contact, database, Hold, JobType, Mentor, Messages, OfferMail, Request, Status, Suggestion, Wait,
 }
 
 // Mia has two places. Ann and Bo are her mentees, and Cy is waiting. She has declined Di.
@@ -641,4 +641,19 @@ test "time ends a wait only once its offer has been missed" {
 
   broken = broken_from(before, "", :member, db => db.waits.remove("first"))
   expect (broken == "") == (until == Moment.epoch() and request_id is none)
+}
+
+test "the quiet time after an offer's mail is never cut short" {
+  pair: (Text, Text) = ("ed", "max")
+  left = each(0ms, 1ms)
+  last = OfferMail { quiet_until: Moment.epoch() + left, offer_until: Moment.epoch() }
+  var before = sample_state()
+  before.offer_mails.put(pair, last)
+  sooner = OfferMail { ..last, quiet_until: last.quiet_until - 1ms }
+  for broken in [
+    broken_from(before, "", :member, db => db.offer_mails.remove(pair)),
+    broken_from(before, "", :member, db => db.offer_mails.put(pair, sooner)),
+  ] {
+    expect if left > 0ms { broken.contains("quiet time") } else { broken == "" }
+  }
 }

@@ -191,6 +191,15 @@ pub WaitIndexes is store.Indexes<Text, Wait> {
   }
 }
 
+// The last mail to a member about a mentor's offers. The next has to wait for `quiet_until`.
+// `offer_until` is the deadline of the offer that it was about, which tells that from a later one.
+pub data OfferMail { quiet_until: Moment, offer_until: Moment }
+pub data OfferMailIndexes { due: store.Due }
+
+pub OfferMailIndexes is store.Indexes<(Text, Text), OfferMail> {
+  fn add_keys(edit self, _pair: (Text, Text), mail: OfferMail) { @due.add(mail.quiet_until) }
+}
+
 // ## The store
 
 // A row about a person has their user id as its key.
@@ -212,6 +221,10 @@ pub type State {
 
   // Each row's key is a new id, so the oldest wait comes first. No key is sent to a page.
   pub waits: store.Table<Text, Wait, store.InMemory, WaitIndexes> = store.Table(),
+
+  // Each row's key is the member's id and the mentor's, so it outlasts leaving and rejoining.
+  pub offer_mails: store.Table<(Text, Text), OfferMail, store.InMemory, OfferMailIndexes> =
+    store.Table(),
 }
 
 pub fn State.new() -> State { State {} }
@@ -398,6 +411,7 @@ pub State is saved_state.Stored {
       messages: _,
       confirmed_names: _,
       waits: _,
+      offer_mails: _,
     } = after
 
     own_name = tx.keeps_rule(
@@ -506,6 +520,11 @@ pub State is saved_state.Stored {
       rules.no_held_place_taken(before, after, tx),
     )
     proved require holds_respected
+
+    tx.guard_rule(
+      "the quiet time after an offer's mail is never cut short",
+      rules.quiet_times_last(before, after, tx),
+    )
 
     // This needs no guard here, since `open_pair` is a unique index.
     if not tx.skips_proof {
