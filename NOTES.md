@@ -156,6 +156,9 @@ Careers:
   details in it.
 - Two names of job types are the same if they differ only in case, spacing or invisible characters.
   Accents count, and so do look-alike letters from another alphabet.
+- In a search and in a career, extra spaces in what I type are ignored. A job with exactly that name,
+  whatever its case, comes first, and Enter picks it. Then come the other names that have it, and then
+  the jobs whose field does, each in the order of their names.
 - A coordinator may rename a type that's in use, which changes every career that has it.
 - A retired job type can't be added to a career. It stays in those that have it, and can be searched
   for while a listed mentor has it.
