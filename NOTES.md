@@ -154,14 +154,15 @@ Careers:
 - Escape, or a click beside a dialog, asks before it discards what I've typed there. Cancel doesn't.
 - A mentor is mailed when asked, and a member when answered. The mail has no message or contact
   details in it.
-- Two names of job types are the same if they differ only in case, spacing or invisible characters.
-  Accents count, and so do look-alike letters from another alphabet.
+- Two names of job types are the same if they differ only in case, extra spaces or invisible
+  characters. Any other space counts, so Caregiver and Care giver differ. So do accents, and look-alike
+  letters from another alphabet.
 - In a search and in a career, extra spaces in what I type are ignored. A job with exactly that name,
   whatever its case, comes first, and Enter picks it. Then come the other names that have it, and then
   the jobs whose field does, each in the order of their names.
 - A coordinator may rename a type that's in use, which changes every career that has it.
-- A retired job type can't be added to a career. It stays in those that have it, and can be searched
-  for while a listed mentor has it.
+- A retired job type can't be added to a career that doesn't have it. One that does keeps it, and may
+  use it again. It can be searched for while a listed mentor has it.
 - The map draws the six shortest ways there. With no results, the twelve commonest moves from that
   job or to that goal are suggested.
 - A member can have five suggestions for job types waiting for the coordinator.

@@ -1,7 +1,7 @@
 // Comparing the names of job types.
 import unicode
 
-// Names that a page shows alike have the same key, whatever their case, their spacing and any
+// Names that a page shows alike have the same key, whatever their case, any extra spaces and any
 // invisible characters. It's empty if nothing would show.
 pub fn key(name: Str) -> Text {
   var visible = ""
@@ -16,3 +16,4 @@ pub fn key(name: Str) -> Text {
 expect key(" Data\u{a0} ANALYST\u{200b}") == "data analyst"
 expect key("Cafe\u{301} owner") == key("Café owner") and key("Café owner") != key("Cafe owner")
 expect key("C++ developer") != key("C# developer") and key("教师") != key("医生")
+expect key("Caregiver") != key("Care giver")

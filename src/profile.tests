@@ -35,13 +35,15 @@ test "a career that doesn't make sense is refused, with the reason" with scenari
   })
 }
 
-test "a retired type stays in a career that has it, but can't be added to one" with scenarios {
+test "a retired type can be kept or used again in a career that has it, but in no other"
+    with scenarios {
   play(() => {
     add_job_types()
     (ann, bo) = (nurse_turned_analyst("ann").client, joined("bo"))
     signed_in("admin").send(Server.job_types.set_retired(type_id(ann, "Nurse"), true))
 
     save_career(ann, [("Nurse", 2010), ("Doctor", 2020)])
+    save_career(ann, [("Nurse", 2010), ("Doctor", 2020), ("Nurse", 2024)])
     expect save_career(bo, [("Nurse", 2010), ("Doctor", 2020)]) fails e
       and e.message == "Job 1 can't be “Nurse”, which the coordinator has retired."
   })
