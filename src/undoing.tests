@@ -1,11 +1,14 @@
 // In each scene Mia was a Nurse and then a Teacher, and begins with Ann as her only mentee.
 import calls { Edit }
 import test_tabs { css }
+import server/private_rows { Private }
+import server/saved_state
 import server/scenarios {
   TestClient, becomes_true, checkpoint, kill, move_clock, start, stored_rows, wait,
 }
 import ./account { joined, signed_in }
 import ./association { TestMentor, add_job_types, edit_profile, entries, type_id }
+import ./careers { Job }
 import ./contacts { ContactDetails }
 import ./conversations { Conversation }
 import ./main { play }
@@ -13,6 +16,7 @@ import ./offers { held_for }
 import ./overview
 import ./people { invited }
 import ./requests { race }
+import ./state { Contact, Mentor }
 import ./waiting { ahead_of, asking_of, nurse_turned_teacher, take_place, wait_for }
 
 // Returns Mia, Ann and their request's id.
@@ -228,6 +232,45 @@ test "each of the two undoes a mentoring once, even across a restart" with scena
     expect refusal(finisher, id) == "You've already undone finishing that mentoring once."
     expect (cards(ann) + cards(mia.client)).all(it => it.undo_until is none and it.contact is none)
   })
+}
+
+// Such a row has no record of any undo. test/earlier_undo.py opens real ones.
+test "a finish from before the limit can be undone, unless the mentor has finished since" {
+  var db = State(), tx = saved_state.fake_tx("ann", Moment.epoch() + 1h)
+  career: List<Job> = [
+    Job { type_id: "nurse", since: 2010 },
+    Job { type_id: "teacher", since: 2018 },
+  ]
+  db.names.put("mia", "Mia")
+  db.save_mentor("mia", Mentor { introduction: "", career, places: 1, is_listed: true })
+  db.contacts.put("mia", Private("mia", Contact { email: "mia@example.com" }))
+  second = Request {
+    member_id: "ann",
+    mentor_id: "mia",
+    from: "nurse",
+    to: "teacher",
+    status: :finished,
+    asked_at: Moment.epoch(),
+    changed_at: Moment.epoch(),
+    finished_by: "ann",
+  }
+
+  // That release let the first mentoring be resumed after the second.
+  later_by = each(0m - 1m, 1m)
+  db.requests.put("1", Request {
+    ..second,
+    changed_at: second.changed_at + later_by,
+    finished_by: "mia",
+  })
+
+  db.requests.put("2", second)
+  if later_by > 0m {
+    expect undo_finish(edit db, edit tx, "2") fails calls.CallError(e)
+      and e.message.contains("another request")
+  } else {
+    undo_finish(edit db, edit tx, "2")
+    expect db.requests.get("2")?.member_has_undone == true
+  }
 }
 
 // ## What can happen in between
