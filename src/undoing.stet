@@ -116,6 +116,7 @@ export mutation undo_finish(edit db: State, edit tx: Tx, id: Text) {
     changed_at: tx.now,
   }
 
+  // These steps show that a member's undo leaves room for every other hold.
   spec settled = db
   db.requests.put(id, resumed)
   proof state.one_request_adds_one_mentee(settled, db, id, request.mentor_id)

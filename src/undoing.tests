@@ -501,6 +501,16 @@ test "a member who asks again as their mentor undoes has one open request" with 
   })
 }
 
+test "a held place goes to its member, even if an undo comes as they ask" with scenarios {
+  play(() => {
+    (mia, ann, id, bob, _) = bob_and_cy_waiting()
+    asking = asking_of(mia)
+    expect race(() => ann.post_call(Server.undoing.undo_finish(id)), () => bob.post_call(asking))
+      == (false, true)
+    expect held_for(bob) == ["mia"]
+  })
+}
+
 // ## Through the page
 
 test "only whoever finished has Undo, and pressing it brings back both people's details"
