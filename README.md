@@ -1,6 +1,6 @@
 # Someone Who Made That Move
 
-A mentor finder for a professional association. Mentors enter their careers, using job types that a coordinator keeps. A member picks where they are and where they hope to go, sees a map of the ways that mentors got there, and asks one for a conversation. If the mentor accepts, each sees the other's contact details until one of them finishes, which that person can undo for 24 hours. If there's nobody to ask, the member can wait for that move, and a place is held for them when their turn comes. Coordinators see which moves are wanted. NOTES.md has the rules, and the open questions.
+A mentor finder for a professional association. Mentors enter their careers, using job types that a coordinator keeps. A member picks where they are and where they hope to go, sees a map of the ways that mentors got there, and asks one for a conversation. If the mentor accepts, each sees the other's contact details until one of them finishes, which that person can undo once, within 24 hours. If there's nobody to ask, the member can wait for that move, and a place is held for them when their turn comes. Coordinators see which moves are wanted. NOTES.md has the rules, and the open questions.
 
 ## Starting it
 It's written in Stet. Its tests and `stet run --watch` need Node 22.15 or later, and the scripts in test/ need Python 3.8.
@@ -33,23 +33,24 @@ The proofs are about the server, and not the page. They trust Stet's store and s
 ### Requests
 - **A request is saved exactly when** (src/asking.stet) the mentor is someone else, is listed, made that move, and has a place that's free or held for this member. The member must also have no open request to them, no decline from them in 30 days, and fewer than five requests in 24 hours. A place that a waiting member is due doesn't count as free.
 - **Accepting, declining, withdrawing and finishing** (src/requests.stet) each save that status, and an answer saves the reply that was sent. The step that they share refuses nothing that the right person may do, even if places are held.
-- **A finish is undone exactly when** (src/undoing.stet) the caller is the one who finished, under 24 hours have passed, neither account is disabled, the mentor has fewer mentees than their number, and the member has no other open request to that mentor. So a later decline doesn't prevent it, and each new finish gives another 24 hours.
-- **An undo** puts the same request back under way. It changes no message, contact details or other request, and ends no wait unless its offer had been missed. A refusal changes nothing. The reasons for refusing, and that an undo sends no mail of its own, are only tested.
-- **A person's conversations** (src/conversations.stet) are all of their own requests and nobody else's, each with its own messages. Each has the other person's contact details exactly when it's accepted. It has a deadline for Undo exactly when the caller finished it under 24 hours ago. Their order, that none is repeated, and the count in the top bar are only tested.
+- **A finish is undone exactly when** (src/undoing.stet) the caller is the one who finished, under 24 hours have passed, neither account is disabled, the mentor has fewer mentees than their number, the caller hasn't undone this mentoring before, and no other request from that member to that mentor is newer, open or changed since. A member also needs a place that's free or held for them. That their undo leaves a place that has only just come due to a waiting member is only tested.
+- **An undo** puts the same request back under way. It changes no message, contact details or other request, and ends no wait unless its offer had been missed. A member's undo ends nobody else's hold with that mentor. A refusal changes nothing, except that one over a held place has settled the waits first, and relies on the store to discard that. The reasons for refusing, and that an undo sends no mail of its own, are only tested.
+- **A person's conversations** (src/conversations.stet) are all of their own requests and nobody else's, each with its own messages. Each has the other person's contact details exactly when it's accepted. It has a deadline for Undo exactly when the caller finished it under 24 hours ago, still has their undo, and there's been no later request. One that's under way is marked as final to finish exactly when they've used their undo, or there's been such a request. Their order, that none is repeated, and the count in the top bar are only tested.
 
 ### Waiting lists
 - **Each time that places are offered** (src/offers.stet, src/fairness.stet):
   - no place is left free that a wait without a hold could have, and no wait is offered one that an older wait is due;
   - a new offer is for 72 hours, with the best-ranked mentor who has a place left for that wait. That mentor is listed, made the move, can be asked by that member, and isn't one whom the wait has tried;
   - just the waits whose offers were missed end;
-  - no hold is left with a mentor who is on a break or no longer has the move.
+  - no hold is left past its deadline, or with a mentor who is on a break or no longer has the move. Any other is kept, unless its request is no longer waiting or its mentor has too few places for their holds.
 - **A member's list** (src/waiting.stet) has all of their own waits and nobody else's, each with its own hold's mentor and deadline.
 - **The check on a move to wait for** passes exactly when it's between two different known jobs, and there's nobody whom the member could ask.
 
 The rest of waiting is only tested:
 - that joining uses that check and saves the wait, leaving, passing, and the number ahead;
 - that places are offered whenever a change or the time frees one;
-- **that a hold lasts** its 72 hours, or 14 days after asking, and which holds give way to a mentee;
+- that asking extends a hold to 14 days, that no other change cuts one short, and which holds give way to a mentee;
+- **that a member is mailed about one mentor's offers at most once in 24 hours,** and then about one that's still open. It's proved only that the queue for other mail is never given an offer;
 - that a wait remembers the mentors whom it has tried;
 - that nobody is told who is waiting, or whom a place is held for.
 
@@ -71,7 +72,9 @@ No change that the server saves (src/rules.stet):
 - gives a member a second open request to one mentor, or gives a request a false time;
 - lets anyone but the mentor answer a request, or anyone but the member withdraw it;
 - closes other people's request, unless an admin does it and one of their accounts is disabled;
-- reopens a request, unless whoever last finished it does so within 24 hours and neither account is disabled;
+- reopens a request, unless whoever last finished it does so within 24 hours, for their first time, and neither account is disabled;
+- reopens a request if another from that member to that mentor was made or changed later, so no undo overrides a later decline or finish;
+- lets a member become a mentee at the cost of another's hold with that mentor, unless the mentor does it, or the holds already didn't fit;
 - names the wrong person as having finished a mentoring;
 - rewrites or deletes a message, or writes any but the member's as they ask and the mentor's as they answer;
 - leaves a request without its messages, or an accepted one without both people's contact details;
@@ -90,17 +93,17 @@ By package.stet, only src/contacts.stet, src/request_mail.stet and src/rules.ste
 By src/main.stet, only the career form's route can save a mentor's profile, only disabling can otherwise hide one, and only confirming and inviting can confirm a name.
 
 ## What's checked as it runs
-The store refuses to give a job type the same name as another, or a member a second wait for one move or a second hold with one mentor. It also checks the proved rules again at each change. Disabling checks that Stet's sign-in did disable the account before it hides anyone. Undoing checks that the mentor's contact details are still saved.
+The store refuses to give a job type the same name as another, or a member a second wait for one move or a second hold with one mentor, or to cut short the 24 hours after an offer's mail. It also checks the proved rules again at each change. Disabling checks that Stet's sign-in did disable the account before it hides anyone. Undoing checks that the mentor's contact details are still saved.
 
 ## What's only tested
-Everything else: all that the page shows, the suggested moves, the wanted moves and the totals, retired types, the limit on suggestions, the mail, and accounts.
+Everything else: all that the page shows, including that a search's results and dialog are for the chosen move, the job pickers, the suggested moves, the wanted moves and the totals, retired types, the limit on suggestions, the mail, and accounts.
 
-The tests include calls that race, lost replies, crashes and screens that are out of date. src/rules.tests breaks each rule on purpose, since one that allowed too much would still be proved. src/model.tests compares the running server with a plain list of requests, and src/waiting_model.tests with a plain waiting list. src/access.tests tries the routes as strangers would, and compares what they're sent when a phone number, a message or who is waiting differs. src/growth.tests limits the work that a member's queries do among 6,000 mentors, and the work of settling 24,000 waits. test/earlier_data.py opens data from before there were waits, and test/earlier_finish.py from before there was Undo.
+The tests include calls that race, lost replies, crashes and screens that are out of date. src/rules.tests breaks each rule on purpose, since one that allowed too much would still be proved. src/model.tests compares the running server with a plain list of requests, and src/waiting_model.tests with a plain waiting list. src/access.tests tries the routes as strangers would, and compares what they're sent when a phone number, a message or who is waiting differs. src/growth.tests limits the work that a member's queries do among 6,000 mentors, and the work of settling 24,000 waits. src/slow_search.tests picks moves at random on a failing connection, and src/offer_mail.tests times the mails while a mentor and the relay come and go. test/earlier_data.py opens data from before there were waits, test/earlier_finish.py from before there was Undo, and test/earlier_undo.py from before it was limited.
 
 A compressed reply's size can give away a secret in it, so only the page's files and the queries that src/replies.stet lists are compressed. The server compresses each screen that it draws, so it leaves Conversations and Your account to the browser, and logs that it has. The browser also fetches a search's waiting list by itself. src/replies.tests and test/documents.py look for secrets in whatever comes compressed.
 
 ## Finding your way
-- src/ is the server. Start with state.stet, rules.stet and access.stet, and then search.stet, asking.stet, requests.stet and undoing.stet. The waiting lists are in waiting.stet and offers.stet.
+- src/ is the server. Start with state.stet, rules.stet and access.stet, and then search.stet, asking.stet, requests.stet and undoing.stet. The waiting lists are in waiting.stet, offers.stet and offer_mail.stet.
 - site/src/ is the page. app.stet lists its screens.
 - After changing a saved type, run `stet accept`, and commit saved/. Commit whatever `stet prove` adds to proofs/ too.
 
@@ -116,5 +119,6 @@ For a hosting service, run `stet release --verify --target x86_64-linux-gnu` and
 - Once a name has been confirmed, a release from before confirmed names won't start on that data, unless you let it drop them. Its log says how.
 - Likewise, a release from before waiting lists refuses data that has waits, and can't send a queued mail about an offer.
 - A release from before Undo won't start on this one's data, unless you let it drop who finished each mentoring.
+- A release from before the limits on Undo and offer mail refuses this one's data too, and wouldn't send a queued mail about an offer.
 - ADMIN_EMAIL and ADMIN_PASSWORD add an admin. Use an address that's yours, since its mail can reset the password. If no admin can sign in, a new address adds another.
-- SMTP is the mail relay's HOST:PORT, and SMTP_LOGIN is user:password@HOST if it needs a login. MAIL_FROM is the sender's address, and SITE_URL is where a mail's links lead.
+- SMTP is the mail relay's HOST:PORT, and SMTP_LOGIN is user:password@HOST if it needs a login. MAIL_FROM is the sender's address, and SITE_URL is where a mail's links lead. Any mail can go twice, if the server stops or the connection breaks just as the relay takes it.
