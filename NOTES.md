@@ -99,7 +99,8 @@ Careers:
 - An undo puts the same mentoring back under way, and its card says "Resumed". It isn't one of the five
   requests a day, and sends no mail of its own. A mentor's break or change of career doesn't prevent it.
 - A card has no Undo once that person has used theirs, or the member has asked again. One from an old
-  screen is refused, with the reason. The dialog for finishing gives those limits, or says that it's final.
+  screen is refused, with the reason. The dialog for finishing gives those limits, or says that it's
+  final.
 - An undo is refused while the mentor's mentees fill their number, or while either account is disabled.
   A member's is also refused unless a place is free or held for them, and their dialog for finishing
   warns of that. The button stays, and gives the reason, which doesn't say who is waiting.

@@ -13,8 +13,9 @@ import ./job_types
 import ./overview
 import ./profile
 import ./search
-import ./state { ContactLine, State }
+import ./state { ContactLine, Request, State }
 import ./suggestions
+import ./undoing
 import ./waiting
 
 // ## Queries that depend on no private row
@@ -124,6 +125,12 @@ pub fn conversations_mine(db: State, other: State, user: User, now: Now) -> Proo
 
   prove every id: Text {
     identical(access.shared_contact(db, user, id), access.shared_contact(changed, user, id))
+  }
+
+  prove every id: Text {
+    every request: Request {
+      undoing.is_latest(db, id, request) == undoing.is_latest(changed, id, request)
+    }
   }
 
   prove every at in 0..first.sent.size { identical(first.sent[at], second.sent[at]) }
