@@ -4,14 +4,16 @@ import server/request_search
 import server/scenarios { TestClient, anonymous }
 import server/two_worlds
 import ./account { joined, signed_in }
-import ./association { add_job_types, ask_call, new_mentor, nurse_turned_analyst, type_id }
+import ./association {
+  add_job_types, ask_call, new_mentor, nurse_turned_analyst, type_id, wait_for,
+}
 import ./contacts { ContactDetails }
 import ./job_types { Naming }
 import ./main { play }
 import ./people { invited }
 import ./requests
 import ./undoing
-import ./waiting { wait_for }
+import ./waiting
 
 // This fails if a user can see or change what's another's, or use what's only for a coordinator. It
 // finds each export by itself. What the app is meant to share is listed here.

@@ -1,12 +1,15 @@
 // Helpers that set up an association for a scene. They name job types as people do, and not by id.
 import calls { Edit, ExportCall }
+import tasks
 import test_tabs { BrowserTab }
-import server/scenarios { TestClient }
-import ./account { signed_in }
+import server/scenarios { Reply, TestClient }
+import ./account { joined, signed_in }
 import ./asking
 import ./job_types
 import ./people { invited }
 import ./profile { JobEntry, Profile }
+import ./requests
+import ./waiting
 
 pub fn add_job_types() { signed_in("admin").send(Server.job_types.add_common()) }
 
@@ -82,4 +85,76 @@ pub fn add_teachers_and_designers() {
 pub fn ask_call(mentor: TestMentor, question: Str = "How did you start?") -> ExportCall<Text> {
   (from, to) = (type_id(mentor.client, "Nurse"), type_id(mentor.client, "Data analyst"))
   Server.asking.ask(mentor.id, from, to, question)
+}
+
+// ## Waiting lists
+
+pub fn nurse_turned_teacher(name: Str, places: Int = 1) -> TestMentor {
+  new_mentor(name, [("Nurse", 2010), ("Teacher", 2018)], places: places)
+}
+
+pub fn wait_for(member: TestClient, from: Str = "Nurse", to: Str = "Teacher") {
+  member.send(Server.waiting.join(type_id(member, from), type_id(member, to)))
+}
+
+pub fn stop_waiting(member: TestClient, from: Str = "Nurse", to: Str = "Teacher") {
+  member.send(Server.waiting.leave(type_id(member, from), type_id(member, to)))
+}
+
+pub fn asking_of(mentor: TestMentor, from: Str = "Nurse", to: Str = "Teacher") -> ExportCall<Text> {
+  Server.asking.ask(mentor.id, type_id(mentor.client, from), type_id(mentor.client, to), "How?")
+}
+
+// Gives one of a mentor's places to a new member, and returns their request's id.
+pub fn take_place(mentor: TestMentor, name: Str) -> Text {
+  id = joined(name).send(asking_of(mentor))
+  mentor.client.send(Server.requests.accept(id, ""))
+  id
+}
+
+// How many are ahead of this member, for each of their waits.
+pub fn ahead_of(member: TestClient) -> List<Int> {
+  member.send(Server.waiting.mine()).map(it => it.ahead)
+}
+
+// For each of this member's waits, the name of the mentor whose place is held for it, or "".
+pub fn held_for(member: TestClient) -> List<Text> {
+  member.send(Server.waiting.mine()).map(it => it.held?.mentor_name else "")
+}
+
+pub fn passing_on(mentor: TestMentor, from: Str = "Nurse") -> ExportCall<()> {
+  Server.waiting.pass(type_id(mentor.client, from), type_id(mentor.client, "Teacher"), mentor.id)
+}
+
+// Ann, Bob and Cy wait in that order, and then Mia enters the move with one place.
+pub fn three_waiting_for_mia() -> (TestClient, TestClient, TestClient, TestMentor) {
+  add_job_types()
+  (ann, bob, cy) = (joined("ann"), joined("bob"), joined("cy"))
+  for member in [ann, bob, cy, ann] { wait_for(member) }
+  expect [ann, bob, cy].map(ahead_of) == [[0], [1], [2]]
+  (ann, bob, cy, nurse_turned_teacher("mia"))
+}
+
+// ## Calls that may be refused
+
+// Any other failure, such as a broken rule's 500, fails the test.
+pub fn is_saved(send: fn() fails calls.CallError) -> Bool {
+  send() catch refusal {
+    if refusal.kind is :invalid | :forbidden | :not_found { return false }
+    fail refusal
+  }
+
+  true
+}
+
+// Sends both calls at the same time, and says which were saved. Any other has to be refused, and
+// not left to a rule's 500 or the index's 409.
+pub fn race(first: concurrent fn() -> Reply, second: concurrent fn() -> Reply) -> (Bool, Bool) {
+  leader = each(0, 1)
+  statuses = simulate(only: [], () => {
+    tasks.map_index(2, at => if at == leader { first().status() } else { second().status() })
+  })
+
+  expect statuses.all(it => it is 200 | 400)
+  (statuses[leader] == 200, statuses[1 - leader] == 200)
 }

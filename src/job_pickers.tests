@@ -4,10 +4,9 @@ import test_tabs { css }
 import unicode
 import server/scenarios
 import ./account { joined, signed_in }
-import ./association { add_job_types, open_search, pick }
+import ./association { add_job_types, nurse_turned_teacher, open_search, pick }
 import ./job_types { Naming }
 import ./main { play }
-import ./waiting { nurse_turned_teacher }
 
 fn add_types_with(names: [Str]) {
   add_job_types()

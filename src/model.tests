@@ -1,12 +1,11 @@
 // Three mentors ask, answer, finish and undo at random, and change names that an admin confirms.
 // After each step, what the server shows them is compared with a plain model, which is written from
 // NOTES.md and uses none of the server's code.
-import calls
 import random
 import server/scenarios { kill, start, wait }
 import ./account { rename_to, signed_in }
 import ./association {
-  TestMentor, add_job_types, ask_call, edit_profile, nurse_turned_analyst, type_id,
+  TestMentor, add_job_types, ask_call, edit_profile, is_saved, nurse_turned_analyst, type_id,
 }
 import ./conversations { Conversation, Status }
 import ./main { play }
@@ -61,16 +60,6 @@ fn Model.has_undo(self, who: Int, asked: Asked) -> Bool {
 }
 
 // ## Steps
-
-// Any other failure, such as a broken rule's 500, fails the test.
-pub fn is_saved(send: fn() fails calls.CallError) -> Bool {
-  send() catch refusal {
-    if refusal.kind is :invalid | :forbidden | :not_found { return false }
-    fail refusal
-  }
-
-  true
-}
 
 fn ask(edit model: Model, people: [TestMentor], member: Int, mentor: Int, question: Str) {
   sent_today = model.asked.count(it => it.member == member and model.now - it.asked_at < 24)

@@ -4,11 +4,12 @@ import server/scenarios {
   Checkpoint, OutgoingCall, TestClient, checkpoint, kill, set_peer, start, wait,
 }
 import ./account { joined, signed_in }
-import ./association { TestMentor, add_job_types, edit_profile, entries, type_id }
+import ./association {
+  TestMentor, add_job_types, asking_of, edit_profile, entries, held_for, is_saved,
+  nurse_turned_teacher, passing_on, stop_waiting, take_place, wait_for,
+}
 import ./main { play }
-import ./model { is_saved }
-import ./offers { held_for }
-import ./waiting { asking_of, nurse_turned_teacher, stop_waiting, take_place, wait_for }
+import ./waiting
 
 const at_once = "A place is held for you for 72 hours"
 
@@ -23,10 +24,6 @@ fn bob_and_mia() -> (TestClient, TestMentor, Checkpoint) {
   set_shown(mia, false)
   wait_for(bob)
   (bob, mia, checkpoint())
-}
-
-fn pass_on(member: TestClient, mentor: TestMentor) {
-  member.send(Server.waiting.pass(type_id(member, "Nurse"), type_id(member, "Teacher"), mentor.id))
 }
 
 fn mails(since: Checkpoint) -> List<OutgoingCall> {
@@ -82,7 +79,7 @@ test "a later offer isn't mailed if it no longer awaits an answer" with scenario
     offer_twice(mia)
     match each("asks", "passes", "leaves", "break", "outage") {
       "asks" => _ = bob.send(asking_of(mia))
-      "passes" => pass_on(bob, mia)
+      "passes" => bob.send(passing_on(mia))
       "leaves" => stop_waiting(bob)
       "break" => set_shown(mia, false)
       else => {
@@ -104,7 +101,7 @@ test "another mentor's offer is mailed at once, and so is the same one's after 2
     offer_twice(mia)
     lou = nurse_turned_teacher("lou")
     wait(1h)
-    pass_on(bob, mia)
+    bob.send(passing_on(mia))
     expect held_for(bob) == ["lou"] and subjects(since) == [at_once, at_once]
 
     set_shown(lou, false)

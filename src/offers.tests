@@ -1,30 +1,24 @@
 // The move is Nurse → Teacher, unless another is named.
-import calls { ExportCall }
 import server/scenarios {
   Checkpoint, TestClient, becomes_true, checkpoint, kill, move_clock, start, wait,
 }
 import ./account { joined, signed_in }
 import ./asking { Standing }
-import ./association { TestMentor, add_job_types, edit_profile, entries, new_mentor, type_id }
+import ./association {
+  TestMentor, add_job_types, ahead_of, asking_of, edit_profile, entries, held_for, new_mentor,
+  nurse_turned_teacher, passing_on, race, stop_waiting, take_place, three_waiting_for_mia, type_id,
+  wait_for,
+}
 import ./conversations
 import ./main { play }
 import ./overview
 import ./people { invited }
-import ./requests { race }
+import ./requests
 import ./search
-import ./waiting { ahead_of, asking_of, nurse_turned_teacher, stop_waiting, take_place, wait_for }
-
-// For each of this member's waits, the name of the mentor whose place is held for it, or "".
-pub fn held_for(member: TestClient) -> List<Text> {
-  member.send(Server.waiting.mine()).map(it => it.held?.mentor_name else "")
-}
-
-fn passing_on(mentor: TestMentor, from: Str = "Nurse") -> ExportCall<()> {
-  Server.waiting.pass(type_id(mentor.client, from), type_id(mentor.client, "Teacher"), mentor.id)
-}
+import ./waiting
 
 // The free places and the standing on each card that this member finds.
-fn cards(member: TestClient) -> List<(Int, Standing)> {
+fn places_found(member: TestClient) -> List<(Int, Standing)> {
   searching = Server.search.mentors(type_id(member, "Nurse"), type_id(member, "Teacher"))
   member.send(searching).map(it => (it.free_places, it.standing))
 }
@@ -35,15 +29,6 @@ fn offers_mailed(since: Checkpoint, names: [Str]) -> List<Int> {
   names.map(name => {
     since.outgoing_calls("MAIL {name}@example.com").count(it => it.body.contains("held for you"))
   })
-}
-
-// Ann, Bob and Cy wait in that order, and then Mia enters the move with one place.
-pub fn three_waiting_for_mia() -> (TestClient, TestClient, TestClient, TestMentor) {
-  add_job_types()
-  (ann, bob, cy) = (joined("ann"), joined("bob"), joined("cy"))
-  for member in [ann, bob, cy, ann] { wait_for(member) }
-  expect [ann, bob, cy].map(ahead_of) == [[0], [1], [2]]
-  (ann, bob, cy, nurse_turned_teacher("mia"))
 }
 
 test "a new mentor's place is held for the oldest wait, and nobody else can ask for it"
@@ -61,7 +46,7 @@ test "a new mentor's place is held for the oldest wait, and nobody else can ask 
     ]
 
     for other in [bob, joined("dee")] {
-      expect cards(other) == [(0, :held)]
+      expect places_found(other) == [(0, :held)]
       expect other.send(asking_of(mia)) fails e
         and e.message == "mia's remaining places are held for members who were waiting."
     }
@@ -71,7 +56,7 @@ test "a new mentor's place is held for the oldest wait, and nobody else can ask 
     expect signed_in("admin").send(Server.overview.totals()).free_places == 0
 
     wait_for(ann)  // Joining again changes nothing, even now that she could ask someone.
-    expect held_for(ann) == ["mia"] and cards(ann) == [(1, :may_ask)]
+    expect held_for(ann) == ["mia"] and places_found(ann) == [(1, :may_ask)]
     expect not ann.post_call(Server.waiting.mine()).contains("@")
     _ = ann.send(asking_of(mia))
   })
@@ -303,13 +288,13 @@ test "a mentor who declined is offered once the 30 days end, until the member is
     mia.client.send(Server.requests.decline(id, ""))
     wait(24h)
     if not joins_first { wait_for(ann) }
-    expect held_for(ann) == [""] and cards(dee) == [(1, :may_ask)]
+    expect held_for(ann) == [""] and places_found(dee) == [(1, :may_ask)]
 
     since = checkpoint()
     wait(24h * 29 - 1m)
     expect offers_mailed(since, ["ann"]) == [0]
     wait(110s)
-    expect offers_mailed(since, ["ann"]) == [1] and cards(signed_in("dee")) == [(0, :held)]
+    expect offers_mailed(since, ["ann"]) == [1] and places_found(signed_in("dee")) == [(0, :held)]
 
     admin = signed_in("admin")
     admin.send(Server.people.set_disabled(ann_id, true))

@@ -1,13 +1,15 @@
 import test_tabs { css }
 import server/scenarios
 import ./account { joined, rename_to, signed_in }
-import ./association { add_job_types, ask_call, edit_profile, new_mentor, nurse_turned_analyst }
+import ./association {
+  add_job_types, ask_call, edit_profile, new_mentor, nurse_turned_analyst, nurse_turned_teacher,
+  take_place, wait_for,
+}
 import ./main { play }
 import ./job_types { Naming }
 import ./people { invited }
 import ./requests
 import ./roles { Role }
-import ./waiting { nurse_turned_teacher, take_place, wait_for }
 
 test "a coordinator sees the totals, and how many mentors have held each job"
     with scenarios, test_tabs {

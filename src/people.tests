@@ -110,7 +110,7 @@ fn odd_addresses(pattern: Str) -> List<Text> {
   List.filled_by(pieces.size, at => pattern.replace("#", "{at}").replace("*", pieces[at]))
 }
 
-fn refusal(person: TestClient, call: ExportCall<()>) -> Text? {
+fn error_from(person: TestClient, call: ExportCall<()>) -> Text? {
   person.send(call) catch error { return error.message }
   none
 }
@@ -121,7 +121,7 @@ test "inviting refuses just the addresses that joining does, and mails all the o
   addresses = odd_addresses(each("*a#@x.org", "a*#@x.org", "a#*@x.org", "a#@x*y.org", "a#@x.org*"))
   play(() => {
     (admin, since) = (signed_in("admin"), checkpoint())
-    refusals = addresses.map(it => refusal(admin, Server.people.invite("Ann", it, :member)))
+    refusals = addresses.map(it => error_from(admin, Server.people.invite("Ann", it, :member)))
     wait(1m)
 
     accepted = refusals.count(it => it is none)
@@ -129,7 +129,7 @@ test "inviting refuses just the addresses that joining does, and mails all the o
     expect admin.send(Server.people.list()).count(it => it.is_invited) == accepted
     for at, address in addresses {
       joining = Server.account.join("Ann", address, "a-password", none)
-      expect (address, refusals[at]) == (address, refusal(anonymous(), joining))
+      expect (address, refusals[at]) == (address, error_from(anonymous(), joining))
     }
   })
 }

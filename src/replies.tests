@@ -2,7 +2,9 @@ import calls { Edit }
 import gzip
 import server/scenarios { Reply, TestClient, served_routes }
 import ./account { joined, rename_to, signed_in }
-import ./association { add_job_types, ask_call, nurse_turned_analyst, type_id }
+import ./association {
+  add_job_types, ask_call, nurse_turned_analyst, nurse_turned_teacher, type_id, wait_for,
+}
 import ./contacts { ContactDetails }
 import ./conversations
 import ./main { play }
@@ -10,7 +12,7 @@ import ./people
 import ./requests
 import ./search
 import ./job_types
-import ./waiting { nurse_turned_teacher, wait_for }
+import ./waiting
 
 fn accepting_gzip(person: TestClient) -> TestClient {
   person.with_header("accept-encoding", "gzip")

@@ -2,7 +2,7 @@ import calls { Edit }
 import tasks
 import server/scenarios { stored_rows, wait }
 import ./account { joined, signed_in }
-import ./association { add_job_types, ask_call, edit_profile, nurse_turned_analyst }
+import ./association { add_job_types, ask_call, edit_profile, nurse_turned_analyst, race }
 import ./conversations
 import ./main { play }
 import ./people
@@ -113,21 +113,6 @@ test "a member can ask again at once after withdrawing, but 30 days after a decl
 }
 
 // ## Two different things at once
-
-// Sends both calls at the same time, and says which were saved. Any other has to be refused, and
-// not left to a rule's 500 or the index's 409.
-pub fn race(
-  first: concurrent fn() -> scenarios.Reply,
-  second: concurrent fn() -> scenarios.Reply,
-) -> (Bool, Bool) {
-  leader = each(0, 1)
-  statuses = simulate(only: [], () => {
-    tasks.map_index(2, at => if at == leader { first().status() } else { second().status() })
-  })
-
-  expect statuses.all(it => it is 200 | 400)
-  (statuses[leader] == 200, statuses[1 - leader] == 200)
-}
 
 test "a member who asks from two devices at once makes one request" with scenarios {
   play(() => {

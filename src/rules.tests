@@ -575,13 +575,13 @@ test "a mentor who accepts a member ends only their wait for that move" {
   expect (broken == "") == (ended == "same" and status is :accepted)
 }
 
-fn held_for(member_id: Str, mentor_id: Str) -> Wait {
+fn wait_with_hold(member_id: Str, mentor_id: Str) -> Wait {
   Wait { ..wait_by(member_id), hold: Hold { mentor_id, until: Moment.epoch() + 1h } }
 }
 
 test "only the member whom a place is held for can ask for it" {
   var before = sample_state()
-  before.waits.put("first", held_for("ed", "max"))
+  before.waits.put("first", wait_with_hold("ed", "max"))
   asker = each("ed", "bo")
   broken = broken_from(before, asker, :member, db => {
     add_request(edit db, "new", new_request(asker, "max"))
@@ -594,12 +594,13 @@ test "mentees and held places together fit the number that a mentor stated" {
   var before = sample_state()
   add_contact(edit before, "max")
   before.save_mentor("mia", mentor(places: 3))
-  before.waits.put("first", held_for("ed", "mia"))
+  before.waits.put("first", wait_with_hold("ed", "mia"))
   before.waits.put("second", wait_by("di"))
-  expect broken_from(before, "", :member, db => db.waits.put("second", held_for("di", "max"))) == ""
+  expect broken_from(before, "", :member, db => db.waits.put("second", wait_with_hold("di", "max")))
+    == ""
   for broken in [
-    broken_from(before, "", :member, db => db.waits.put("second", held_for("di", "mia"))),
-    broken_from(before, "", :member, db => db.waits.put("second", held_for("di", "nobody"))),
+    broken_from(before, "", :member, db => db.waits.put("second", wait_with_hold("di", "mia"))),
+    broken_from(before, "", :member, db => db.waits.put("second", wait_with_hold("di", "nobody"))),
     broken_from(before, "mia", :member, db => db.save_mentor("mia", mentor(places: 2))),
     broken_from(before, "mia", :member, db => db.requests.put("cy", request("cy", :accepted))),
   ] {
@@ -624,11 +625,11 @@ test "only a mentor's own undo takes a place that's held for someone else" {
 
 test "the store refuses a member's second wait for a move, or second hold with a mentor" {
   var db = State()
-  db.waits.put("first", held_for("ed", "max"))
+  db.waits.put("first", wait_with_hold("ed", "max"))
   expect db.waits.has_conflict("second", wait_by("ed"))
-  expect db.waits.has_conflict("second", Wait { ..held_for("ed", "max"), to: "chef" })
-  expect not db.waits.has_conflict("second", Wait { ..held_for("ed", "mia"), to: "chef" })
-  expect not db.waits.has_conflict("second", held_for("di", "max"))
+  expect db.waits.has_conflict("second", Wait { ..wait_with_hold("ed", "max"), to: "chef" })
+  expect not db.waits.has_conflict("second", Wait { ..wait_with_hold("ed", "mia"), to: "chef" })
+  expect not db.waits.has_conflict("second", wait_with_hold("di", "max"))
 }
 
 test "time ends a wait only once its offer has been missed" {

@@ -7,17 +7,18 @@ import server/scenarios {
   TestClient, becomes_true, checkpoint, kill, move_clock, start, stored_rows, wait,
 }
 import ./account { joined, signed_in }
-import ./association { TestMentor, add_job_types, edit_profile, entries, type_id }
+import ./association {
+  TestMentor, add_job_types, ahead_of, asking_of, edit_profile, entries, held_for,
+  nurse_turned_teacher, passing_on, race, take_place, wait_for,
+}
 import ./careers { Job }
 import ./contacts { ContactDetails }
 import ./conversations { Conversation }
 import ./main { play }
-import ./offers { held_for }
 import ./overview
 import ./people { invited }
-import ./requests { race }
+import ./requests
 import ./state { Contact, Mentor }
-import ./waiting { ahead_of, asking_of, nurse_turned_teacher, take_place, wait_for }
 
 // Returns Mia, Ann and their request's id.
 fn mia_and_ann(places: Int = 2) -> (TestMentor, TestClient, Text) {
@@ -33,7 +34,7 @@ fn finish(person: TestClient, id: Str) { person.send(Server.requests.finish(id))
 fn undo(person: TestClient, id: Str) { person.send(Server.undoing.undo_finish(id)) }
 
 // Returns the reason that an undo is refused, which has to leave every row as it was.
-fn refusal(person: TestClient, id: Str) -> Text {
+fn undo_refusal(person: TestClient, id: Str) -> Text {
   tables = ["requests", "messages", "waits"]
   rows = tables.map(name => stored_rows(name))
   undo(person, id) catch e {
@@ -44,7 +45,7 @@ fn refusal(person: TestClient, id: Str) -> Text {
   panic("the undo wasn't refused")
 }
 
-fn cards(person: TestClient) -> List<Conversation> {
+fn conversations_of(person: TestClient) -> List<Conversation> {
   own = person.send(Server.conversations.mine())
   own.sent + own.received
 }
@@ -54,13 +55,13 @@ test "an undo after 23:59 brings back the same mentoring for both, and mails nei
   play(() => {
     (mia, ann, id) = mia_and_ann()
     finish(mia.client, id)
-    expect (cards(ann) + cards(mia.client)).all(it => it.contact is none)
+    expect (conversations_of(ann) + conversations_of(mia.client)).all(it => it.contact is none)
     wait(23h + 59m)
     since = checkpoint()
     undo(mia.client, id)
 
     for (person, email) in [(ann, "mia@example.com"), (mia.client, "ann@example.com")] {
-      [card] = cards(person) else panic("there's one conversation")
+      [card] = conversations_of(person) else panic("there's one conversation")
       expect (card.id, card.status, card.question, card.reply) == (id, :accepted, "How?", "Gladly")
       expect (card.move.from, card.move.to) == ("Nurse", "Teacher") and card.contact?.email == email
     }
@@ -76,10 +77,10 @@ test "only whoever finished can undo, even after a break, a new career and a res
   play(() => {
     (mia, ann, id) = mia_and_ann()
     finish(ann, id)
-    expect refusal(mia.client, id) == "Only the person who finished can undo that."
+    expect undo_refusal(mia.client, id) == "Only the person who finished can undo that."
     for stranger in [joined("bob"), signed_in("admin")] {
       for tried in [id, "no such id"] {
-        expect refusal(stranger, tried) == "You have no such conversation."
+        expect undo_refusal(stranger, tried) == "You have no such conversation."
       }
     }
 
@@ -94,7 +95,7 @@ test "only whoever finished can undo, even after a break, a new career and a res
     kill()
     start([])
     undo(ann, id)
-    expect cards(ann).map(it => it.contact) == [some(changed)]
+    expect conversations_of(ann).map(it => it.contact) == [some(changed)]
   })
 }
 
@@ -106,7 +107,7 @@ test "the 24 hours run out, whether or not the server is running" with scenarios
     if not is_running { kill() }
     move_clock(24h + 1m)
     if not is_running { start([]) }
-    expect refusal(ann, id) == "The 24 hours for undoing that have passed."
+    expect undo_refusal(ann, id) == "The 24 hours for undoing that have passed."
   })
 }
 
@@ -116,11 +117,11 @@ test "a second finish gives whoever made it 24 hours of their own" with scenario
     finish(mia.client, id)
     wait(1h)
     undo(mia.client, id)
-    expect refusal(mia.client, id) == "That mentoring is already under way."
+    expect undo_refusal(mia.client, id) == "That mentoring is already under way."
 
     wait(20h)
     finish(ann, id)
-    expect refusal(mia.client, id) == "Only the person who finished can undo that."
+    expect undo_refusal(mia.client, id) == "Only the person who finished can undo that."
     wait(23h)
     undo(ann, id)
   })
@@ -149,7 +150,7 @@ test "declining, withdrawing and closing by disabling can't be undone" with scen
     (bob, cy, (dee, dee_id), admin) =
       (joined("bob"), joined("cy"), invited("dee"), signed_in("admin"))
     ids = [bob, cy, dee].map(member => member.send(asking_of(mia)))
-    expect refusal(mia.client, ids[0]) == "Only finishing can be undone."
+    expect undo_refusal(mia.client, ids[0]) == "Only finishing can be undone."
     mia.client.send(Server.requests.decline(ids[0], ""))
     cy.send(Server.requests.withdraw(ids[1]))
 
@@ -161,8 +162,8 @@ test "declining, withdrawing and closing by disabling can't be undone" with scen
 
     for at, member in [bob, cy, signed_in("dee")] {
       for person in [member, mia.client] {
-        expect cards(person).all(it => it.undo_until is none)
-        expect refusal(person, ids[at]) == "Only finishing can be undone."
+        expect conversations_of(person).all(it => it.undo_until is none)
+        expect undo_refusal(person, ids[at]) == "Only finishing can be undone."
       }
     }
   })
@@ -186,10 +187,10 @@ test "once a member has asked again, neither can undo the earlier finish" with s
       }
     }
 
-    expect refusal(finisher, id)
+    expect undo_refusal(finisher, id)
       == "That can't be undone, because there's been another request between you and {other}."
-    expect cards(ann).all(it => it.contact is none)
-    expect cards(finisher).all(it => it.id != id or it.undo_until is none)
+    expect conversations_of(ann).all(it => it.contact is none)
+    expect conversations_of(finisher).all(it => it.id != id or it.undo_until is none)
   })
 }
 
@@ -200,8 +201,9 @@ test "a member can undo their second mentoring, but not the first" with scenario
     second = ann.send(asking_of(mia))
     mia.client.send(Server.requests.accept(second, ""))
     finish(ann, second)
-    expect refusal(ann, id).contains("another request")
-    expect cards(ann).filter(it => it.undo_until is not none).map(it => it.id) == [second]
+    expect undo_refusal(ann, id).contains("another request")
+    expect conversations_of(ann).filter(it => it.undo_until is not none).map(it => it.id)
+      == [second]
     undo(ann, second)
   })
 }
@@ -212,7 +214,7 @@ test "a later decline stands, even if the server's clock was set back before it"
     finish(ann, id)
     move_clock(0s - 1h)
     mia.client.send(Server.requests.decline(ann.send(asking_of(mia)), ""))
-    expect refusal(ann, id).contains("another request")
+    expect undo_refusal(ann, id).contains("another request")
   })
 }
 
@@ -229,8 +231,10 @@ test "each of the two undoes a mentoring once, even across a restart" with scena
     start([])
     finisher = each(first, second)
     finish(finisher, id)
-    expect refusal(finisher, id) == "You've already undone finishing that mentoring once."
-    expect (cards(ann) + cards(mia.client)).all(it => it.undo_until is none and it.contact is none)
+    expect undo_refusal(finisher, id) == "You've already undone finishing that mentoring once."
+    expect (conversations_of(ann) + conversations_of(mia.client)).all(
+      it => it.undo_until is none and it.contact is none
+    )
   })
 }
 
@@ -287,7 +291,7 @@ test "an undo waits for a place, if the mentor has filled it or given it up" wit
       edit_profile(mia.client, it => { it.places = 1 })
     }
 
-    expect refusal(finisher, id) == "That can't be undone while all {whose} places are taken."
+    expect undo_refusal(finisher, id) == "That can't be undone while all {whose} places are taken."
     finish(mia.client, bobs)
     undo(finisher, id)
   })
@@ -299,13 +303,13 @@ test "an undo doesn't give a member a second open request to one mentor" with sc
     finish(mia.client, id)
     second = ann.send(asking_of(mia))
     reason = "That can't be undone, because there's been another request between you and ann."
-    expect refusal(mia.client, id) == reason
+    expect undo_refusal(mia.client, id) == reason
     mia.client.send(Server.requests.accept(second, ""))
-    expect refusal(mia.client, id) == reason
+    expect undo_refusal(mia.client, id) == reason
 
     finish(mia.client, second)
     undo(mia.client, second)
-    expect refusal(mia.client, id) == reason
+    expect undo_refusal(mia.client, id) == reason
   })
 }
 
@@ -318,7 +322,8 @@ test "an undo doesn't show the details of someone whose account is disabled" wit
     other_id = admin.send(Server.people.list()).first_where(it => it.name == other)?.id
       else panic("they have an account")
     admin.send(Server.people.set_disabled(other_id, true))
-    expect refusal(finisher, id) == "That can't be undone, because an account has been disabled."
+    expect undo_refusal(finisher, id)
+      == "That can't be undone, because an account has been disabled."
 
     admin.send(Server.people.set_disabled(other_id, false))
     undo(finisher, id)
@@ -338,7 +343,7 @@ test "a mentor's undo takes the place back from the youngest wait, which keeps i
 
     undo(mia.client, id)
     expect [bob, cy].map(held_for) == [["mia"], [""]] and [bob, cy].map(ahead_of) == [[0], [1]]
-    expect cards(ann).map(it => it.status) == [:accepted]
+    expect conversations_of(ann).map(it => it.status) == [:accepted]
   })
 }
 
@@ -392,9 +397,9 @@ fn bob_and_cy_waiting() -> (TestMentor, TestClient, Text, TestClient, TestClient
 test "a member's undo doesn't take a held place, before or after it's asked for" with scenarios {
   play(() => {
     (mia, ann, id, bob, _) = bob_and_cy_waiting()
-    expect refusal(ann, id) == is_held
+    expect undo_refusal(ann, id) == is_held
     bobs = bob.send(asking_of(mia))
-    expect refusal(ann, id) == is_held
+    expect undo_refusal(ann, id) == is_held
     mia.client.send(Server.requests.accept(bobs, ""))
   })
 }
@@ -406,7 +411,7 @@ test "a member whose undo was refused can undo once everyone has passed" with sc
     for member in [bob, cy] {
       tab.click("Undo finishing with mia")
       expect tab.is_visible(is_held)
-      member.send(Server.waiting.pass(type_id(ann, "Nurse"), type_id(ann, "Teacher"), mia.id))
+      member.send(passing_on(mia))
       wait(1s)
     }
 
@@ -482,7 +487,7 @@ test "the last place goes to an undo or to a new mentee, and never to both" with
     )
 
     expect is_undone != is_filled
-    expect cards(mia.client).count(it => it.status is :accepted) == 1
+    expect conversations_of(mia.client).count(it => it.status is :accepted) == 1
   })
 }
 
@@ -497,7 +502,7 @@ test "a member who asks again as their mentor undoes has one open request" with 
     )
 
     expect is_undone != is_asked
-    expect cards(ann).count(it => it.status is :waiting | :accepted) == 1
+    expect conversations_of(ann).count(it => it.status is :waiting | :accepted) == 1
   })
 }
 
@@ -551,7 +556,7 @@ test "after 24 hours the card has no Undo, and a screen that was left open is to
 
     left_open.click("Undo finishing with mia")
     expect left_open.is_visible("The 24 hours for undoing that have passed.")
-    expect cards(ann).map(it => it.status) == [:finished]
+    expect conversations_of(ann).map(it => it.status) == [:finished]
   })
 }
 

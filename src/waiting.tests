@@ -1,40 +1,13 @@
 // The move is Nurse → Teacher, unless another is named.
-import calls { ExportCall }
-import server/scenarios { TestClient, kill, start }
+import server/scenarios { kill, start }
 import ./account { joined, signed_in }
-import ./asking
-import ./association { TestMentor, add_job_types, new_mentor, type_id }
+import ./association {
+  add_job_types, ahead_of, asking_of, new_mentor, nurse_turned_teacher, stop_waiting, type_id,
+  wait_for,
+}
 import ./main { play }
 import ./people { invited }
 import ./requests
-
-pub fn nurse_turned_teacher(name: Str, places: Int = 1) -> TestMentor {
-  new_mentor(name, [("Nurse", 2010), ("Teacher", 2018)], places: places)
-}
-
-pub fn wait_for(member: TestClient, from: Str = "Nurse", to: Str = "Teacher") {
-  member.send(Server.waiting.join(type_id(member, from), type_id(member, to)))
-}
-
-pub fn stop_waiting(member: TestClient, from: Str = "Nurse", to: Str = "Teacher") {
-  member.send(Server.waiting.leave(type_id(member, from), type_id(member, to)))
-}
-
-pub fn asking_of(mentor: TestMentor, from: Str = "Nurse", to: Str = "Teacher") -> ExportCall<Text> {
-  Server.asking.ask(mentor.id, type_id(mentor.client, from), type_id(mentor.client, to), "How?")
-}
-
-// Gives one of a mentor's places to a new member, and returns their request's id.
-pub fn take_place(mentor: TestMentor, name: Str) -> Text {
-  id = joined(name).send(asking_of(mentor))
-  mentor.client.send(Server.requests.accept(id, ""))
-  id
-}
-
-// How many are ahead of this member, for each of their waits.
-pub fn ahead_of(member: TestClient) -> List<Int> {
-  member.send(Server.waiting.mine()).map(it => it.ahead)
-}
 
 test "waits are in the order of joining, and only leaving loses a turn" with scenarios {
   play(() => {

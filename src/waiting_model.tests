@@ -5,10 +5,9 @@ import random
 import server/scenarios { TestClient, checkpoint, kill, move_clock, start, wait }
 import ./account { signed_in }
 import ./asking
-import ./association { add_job_types, edit_profile, type_id }
+import ./association { add_job_types, edit_profile, is_saved, type_id }
 import ./conversations { Status }
 import ./main { play }
-import ./model { is_saved }
 import ./overview
 import ./people { invited }
 import ./profile { JobEntry, Profile }

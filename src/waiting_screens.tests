@@ -2,11 +2,12 @@
 import test_tabs { css }
 import server/scenarios { becomes_true, wait }
 import ./account { joined, signed_in }
-import ./association { add_job_types, edit_profile, new_mentor, open_search }
+import ./association {
+  add_job_types, ahead_of, asking_of, edit_profile, held_for, new_mentor, nurse_turned_teacher,
+  open_search, take_place, three_waiting_for_mia, wait_for,
+}
 import ./main { play }
-import ./offers { held_for, three_waiting_for_mia }
 import ./people
-import ./waiting { ahead_of, asking_of, nurse_turned_teacher, take_place, wait_for }
 
 test "a search with nobody to ask offers the waiting list, which I can join and leave"
     with scenarios, test_tabs {
