@@ -5,7 +5,7 @@ import server/scenarios { TestClient, anonymous }
 import server/two_worlds
 import ./account { joined, signed_in }
 import ./association {
-  add_job_types, ask_call, new_mentor, nurse_turned_analyst, type_id, wait_for,
+  add_job_types, ask_call, new_mentor, nurse_turned_teacher, type_id, wait_for,
 }
 import ./contacts { ContactDetails }
 import ./job_types { Naming }
@@ -37,7 +37,7 @@ test "only an admin can tell what a member's sign-in address is" with scenarios 
   set_time_limit(5m)
   two_worlds.run(play, worlds => {
     add_two_job_types()
-    (admin, bo) = (signed_in("admin"), nurse_turned_analyst("bo").client)
+    (admin, bo) = (signed_in("admin"), nurse_turned_teacher("bo").client)
     _ = worlds.secretly_either(
       owner: admin,
       outsiders: [bo, anonymous()],
@@ -50,7 +50,7 @@ test "only an admin can tell what a member's sign-in address is" with scenarios 
 // The outsiders try every pair of ids in each search, which would take long with the whole list.
 fn add_two_job_types() {
   admin = signed_in("admin")
-  for name in ["Nurse", "Data analyst"] {
+  for name in ["Nurse", "Teacher"] {
     _ = admin.send(Server.job_types.add(Naming { name, field: "Work" }))
   }
 }
@@ -65,7 +65,7 @@ test "a mentor's phone is hidden from admins, and from those waiting, declined o
   set_time_limit(5m)
   two_worlds.run(play, worlds => {
     add_two_job_types()
-    (mia, members) = (nurse_turned_analyst("mia"), ["ann", "bo", "cy"].map(name => joined(name)))
+    (mia, members) = (nurse_turned_teacher("mia"), ["ann", "bo", "cy"].map(name => joined(name)))
     ids = members.map(member => member.send(ask_call(mia)))
     mia.client.send(Server.requests.decline(ids[1], ""))
     mia.client.send(Server.requests.accept(ids[2], ""))
@@ -87,7 +87,7 @@ test "a member's phone is hidden from a mentor who hasn't accepted" with scenari
     play,
     worlds => {
       add_two_job_types()
-      (mia, ann) = (nurse_turned_analyst("mia"), joined("ann"))
+      (mia, ann) = (nurse_turned_teacher("mia"), joined("ann"))
       _ = ann.send(ask_call(mia))
       (first, second) = (set_phone(ann, "555 0100"), set_phone(ann, "555 0199"))
       _ = worlds.secretly_either(
@@ -105,10 +105,10 @@ test "nobody else can tell whom a member asked, or what they wrote" with scenari
   set_time_limit(5m)
   two_worlds.run(play, worlds => {
     add_two_job_types()
-    (ann, bo) = (joined("ann"), nurse_turned_analyst("bo").client)
-    wait_for(bo, "Data analyst", "Nurse")  // This shows the outsiders how to join a list.
-    first = ask_call(nurse_turned_analyst("mia"), "I want to leave")
-    second = ask_call(nurse_turned_analyst("max"), "I'm only curious")
+    (ann, bo) = (joined("ann"), nurse_turned_teacher("bo").client)
+    wait_for(bo, "Teacher", "Nurse")  // This shows the outsiders how to join a list.
+    first = ask_call(nurse_turned_teacher("mia"), "I want to leave")
+    second = ask_call(nurse_turned_teacher("max"), "I'm only curious")
     _ = worlds.secretly_either(
       owner: ann,
       outsiders: [bo, anonymous()],
@@ -124,13 +124,13 @@ test "no mentor, coordinator or admin can tell who waits for which move, or has 
   is_place_freed = each(false, true)
   two_worlds.run(play, worlds => {
     add_two_job_types()
-    (mia, eve) = (nurse_turned_analyst("mia", places: 1), joined("eve"))
+    (mia, eve) = (nurse_turned_teacher("mia", places: 1), joined("eve"))
     mia.client.send(Server.requests.decline(joined("flo").send(ask_call(mia)), ""))
     id = eve.send(ask_call(mia))
     mia.client.send(Server.requests.accept(id, ""))
     (ann, bob, cy) = (joined("ann"), joined("bob"), joined("cy"))
-    (nurse, analyst) = (type_id(ann, "Nurse"), type_id(ann, "Data analyst"))
-    (forward, back) = (Server.waiting.join(nurse, analyst), Server.waiting.join(analyst, nurse))
+    (nurse, teacher) = (type_id(ann, "Nurse"), type_id(ann, "Teacher"))
+    (forward, back) = (Server.waiting.join(nurse, teacher), Server.waiting.join(teacher, nurse))
     _ = worlds.secretly_either(
       owner: ann,
       outsiders: [mia.client, bob, invited("clerk", :coordinator).0, signed_in("admin")],
@@ -177,7 +177,7 @@ fn set_up_users(name: Str) -> Customer {
 
 // Returns a mentor, their mentee, and a member who's waiting for their answer.
 fn mentor_with_requests(name: Str) -> List<TestClient> {
-  mentor = nurse_turned_analyst(name)
+  mentor = nurse_turned_teacher(name)
   (mentee, asker) = (joined("mentee-{name}"), joined("asker-{name}"))
   id = mentee.send(ask_call(mentor, "A first question for {name}"))
   mentor.client.send(Server.requests.accept(id, "A reply from {name}"))

@@ -1,4 +1,5 @@
 // Helpers that set up an association for a scene. They name job types as people do, and not by id.
+// The move is Nurse → Teacher, unless another is named.
 import calls { Edit, ExportCall }
 import tasks
 import test_tabs { BrowserTab }
@@ -10,6 +11,8 @@ import ./people { invited }
 import ./profile { JobEntry, Profile }
 import ./requests
 import ./waiting
+
+// ## Mentors and searches
 
 pub fn add_job_types() { signed_in("admin").send(Server.job_types.add_common()) }
 
@@ -47,8 +50,8 @@ pub fn new_mentor(name: Str, jobs: [(Str, Int)], places: Int = 2) -> TestMentor 
 }
 
 // A mentor for scenes in which the career doesn't matter.
-pub fn nurse_turned_analyst(name: Str, places: Int = 2) -> TestMentor {
-  new_mentor(name, [("Nurse", 2010), ("Data analyst", 2018)], places: places)
+pub fn nurse_turned_teacher(name: Str, places: Int = 2) -> TestMentor {
+  new_mentor(name, [("Nurse", 2010), ("Teacher", 2018)], places: places)
 }
 
 // Picks the first job type that a field offers for what's typed.
@@ -81,17 +84,25 @@ pub fn add_teachers_and_designers() {
   _ = new_mentor("fay", [("UX designer", 2010), ("Teacher", 2024)])
 }
 
-// The call that asks a `nurse_turned_analyst` about their move.
-pub fn ask_call(mentor: TestMentor, question: Str = "How did you start?") -> ExportCall<Text> {
-  (from, to) = (type_id(mentor.client, "Nurse"), type_id(mentor.client, "Data analyst"))
-  Server.asking.ask(mentor.id, from, to, question)
+// ## Requests
+
+pub fn ask_call(
+  mentor: TestMentor,
+  question: Str = "How?",
+  from: Str = "Nurse",
+  to: Str = "Teacher",
+) -> ExportCall<Text> {
+  Server.asking.ask(mentor.id, type_id(mentor.client, from), type_id(mentor.client, to), question)
+}
+
+// Gives one of a mentor's places to a new member, and returns their request's id.
+pub fn take_place(mentor: TestMentor, name: Str) -> Text {
+  id = joined(name).send(ask_call(mentor))
+  mentor.client.send(Server.requests.accept(id, ""))
+  id
 }
 
 // ## Waiting lists
-
-pub fn nurse_turned_teacher(name: Str, places: Int = 1) -> TestMentor {
-  new_mentor(name, [("Nurse", 2010), ("Teacher", 2018)], places: places)
-}
 
 pub fn wait_for(member: TestClient, from: Str = "Nurse", to: Str = "Teacher") {
   member.send(Server.waiting.join(type_id(member, from), type_id(member, to)))
@@ -99,17 +110,6 @@ pub fn wait_for(member: TestClient, from: Str = "Nurse", to: Str = "Teacher") {
 
 pub fn stop_waiting(member: TestClient, from: Str = "Nurse", to: Str = "Teacher") {
   member.send(Server.waiting.leave(type_id(member, from), type_id(member, to)))
-}
-
-pub fn asking_of(mentor: TestMentor, from: Str = "Nurse", to: Str = "Teacher") -> ExportCall<Text> {
-  Server.asking.ask(mentor.id, type_id(mentor.client, from), type_id(mentor.client, to), "How?")
-}
-
-// Gives one of a mentor's places to a new member, and returns their request's id.
-pub fn take_place(mentor: TestMentor, name: Str) -> Text {
-  id = joined(name).send(asking_of(mentor))
-  mentor.client.send(Server.requests.accept(id, ""))
-  id
 }
 
 // How many are ahead of this member, for each of their waits.
@@ -122,7 +122,7 @@ pub fn held_for(member: TestClient) -> List<Text> {
   member.send(Server.waiting.mine()).map(it => it.held?.mentor_name else "")
 }
 
-pub fn passing_on(mentor: TestMentor, from: Str = "Nurse") -> ExportCall<()> {
+pub fn pass_call(mentor: TestMentor, from: Str = "Nurse") -> ExportCall<()> {
   Server.waiting.pass(type_id(mentor.client, from), type_id(mentor.client, "Teacher"), mentor.id)
 }
 
@@ -132,7 +132,7 @@ pub fn three_waiting_for_mia() -> (TestClient, TestClient, TestClient, TestMento
   (ann, bob, cy) = (joined("ann"), joined("bob"), joined("cy"))
   for member in [ann, bob, cy, ann] { wait_for(member) }
   expect [ann, bob, cy].map(ahead_of) == [[0], [1], [2]]
-  (ann, bob, cy, nurse_turned_teacher("mia"))
+  (ann, bob, cy, nurse_turned_teacher("mia", places: 1))
 }
 
 // ## Calls that may be refused

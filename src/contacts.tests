@@ -1,7 +1,7 @@
 import test_tabs { css }
 import server/scenarios { becomes_true }
 import ./account { joined }
-import ./association { add_job_types, ask_call, nurse_turned_analyst, open_search }
+import ./association { add_job_types, ask_call, nurse_turned_teacher, open_search }
 import ./main { play }
 
 test "a member keeps their contact details, and a blank email is their sign-in address"
@@ -36,7 +36,7 @@ test "both dialogs show my own details, just as the other person then gets them"
   set_time_limit(2m)
   play(() => {
     add_job_types()
-    (mia, ann) = (nurse_turned_analyst("mia").client, joined("ann"))
+    (mia, ann) = (nurse_turned_teacher("mia").client, joined("ann"))
     var mias: List<Text> = ["mia@example.com"], anns: List<Text> = ["ann@example.com"]
     if each(false, true) {
       for (person, details) in [
@@ -50,7 +50,7 @@ test "both dialogs show my own details, just as the other person then gets them"
       anns = ["ann@example.com", "Evenings"]
     }
 
-    asking = open_search(ann, "Nurse", "Data analyst")
+    asking = open_search(ann, "Nurse", "Teacher")
     asking.click("Ask mia")
     expect asking.texts(css("dialog address p")) == anns
     asking.type("Your message", "How did you start?")
@@ -72,7 +72,7 @@ test "both dialogs show my own details, just as the other person then gets them"
 test "an open dialog shows details that I save in another tab" with scenarios, test_tabs {
   play(() => {
     add_job_types()
-    mia = nurse_turned_analyst("mia")
+    mia = nurse_turned_teacher("mia")
     _ = joined("eve").send(ask_call(mia))
     tab = mia.client.open_tab("/conversations")
     tab.click("Accept eve")

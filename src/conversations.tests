@@ -2,7 +2,7 @@ import calls { Edit }
 import test_tabs { css }
 import server/scenarios { TestClient, becomes_true, kill, start }
 import ./account { joined, signed_in }
-import ./association { add_job_types, ask_call, edit_profile, nurse_turned_analyst, type_id }
+import ./association { add_job_types, ask_call, edit_profile, nurse_turned_teacher, type_id }
 import ./main { play }
 import ./requests
 
@@ -16,7 +16,7 @@ test "two people have each other's details from accepting to finishing, and nobo
     with scenarios {
   play(() => {
     add_job_types()
-    (mia, ann, bo) = (nurse_turned_analyst("mia"), joined("ann"), joined("bo"))
+    (mia, ann, bo) = (nurse_turned_teacher("mia"), joined("ann"), joined("bo"))
     (anns, bos) = (ann.send(ask_call(mia)), bo.send(ask_call(mia)))
     expect emails_shown(ann).is_empty() and emails_shown(mia.client).is_empty()
 
@@ -39,7 +39,7 @@ test "a mentor accepts, and the member's open page then shows how to reach them"
     with scenarios, test_tabs {
   play(() => {
     add_job_types()
-    (mia, ann) = (nurse_turned_analyst("mia"), joined("ann"))
+    (mia, ann) = (nurse_turned_teacher("mia"), joined("ann"))
     details = ContactDetails { email: "mia@home.example", phone: "555 0100", note: "Evenings" }
     _ = mia.client.send(Server.contacts.save(Edit.of(ContactDetails {}, details)))
     _ = ann.send(ask_call(mia, "Was it hard?"))
@@ -58,7 +58,7 @@ test "a mentor accepts, and the member's open page then shows how to reach them"
     expect anns.attribute(css("address a"), "href") == "mailto:mia@home.example"
     expect anns.texts(css(".messages > *")) == ["You", "Was it hard?", "mia", "Not very."]
 
-    anns.click("Nurse → Data analyst")
+    anns.click("Nurse → Teacher")
     anns.click("See contact details")
     expect anns.is_visible("mia@home.example")
   })
@@ -67,7 +67,7 @@ test "a mentor accepts, and the member's open page then shows how to reach them"
 test "a full mentor can only decline, until they finish with a mentee" with scenarios, test_tabs {
   play(() => {
     add_job_types()
-    mia = nurse_turned_analyst("mia", places: 1)
+    mia = nurse_turned_teacher("mia", places: 1)
     ids = ["ann", "bo", "cy"].map(name => joined(name).send(ask_call(mia)))
     mia.client.send(Server.requests.accept(ids[0], ""))
     tab = mia.client.open_tab("/conversations")
@@ -80,15 +80,14 @@ test "a full mentor can only decline, until they finish with a mentee" with scen
     expect tab.is_enabled("Accept bo") and tab.is_visible("0 of 1 place taken")
     expect tab.texts(css("#closed h3")) == ["cy", "ann"]
     events = tab.texts(css("#closed hgroup p"))
-    expect events[0].starts_with("Nurse → Data analyst · Declined")
-      and events[1].contains("Finished")
+    expect events[0].starts_with("Nurse → Teacher · Declined") and events[1].contains("Finished")
   })
 }
 
 test "a mentor is told if a withdrawal overtakes their answer" with scenarios, test_tabs {
   play(() => {
     add_job_types()
-    (mia, ann) = (nurse_turned_analyst("mia"), joined("ann"))
+    (mia, ann) = (nurse_turned_teacher("mia"), joined("ann"))
     _ = ann.send(ask_call(mia))
     (mias, anns) = (mia.client.open_tab("/conversations"), ann.open_tab("/conversations"))
     mias.click("Accept ann")
@@ -103,8 +102,8 @@ test "a mentor is told if a withdrawal overtakes their answer" with scenarios, t
 test "a mentor who has asked another has a tab for each part" with scenarios, test_tabs {
   play(() => {
     add_job_types()
-    mia = nurse_turned_analyst("mia").client
-    _ = mia.send(ask_call(nurse_turned_analyst("max")))
+    mia = nurse_turned_teacher("mia").client
+    _ = mia.send(ask_call(nurse_turned_teacher("max")))
     tab = mia.open_tab("/conversations")
     expect tab.texts(css("h3")) == ["max"]
     tab.click("People who asked me")
@@ -116,15 +115,15 @@ test "a request's link names both its jobs, even once one is retired and unused"
     with scenarios, test_tabs {
   play(() => {
     add_job_types()
-    (mia, ann) = (nurse_turned_analyst("mia"), joined("ann"))
+    (mia, ann) = (nurse_turned_teacher("mia"), joined("ann"))
     _ = ann.send(ask_call(mia))
     edit_profile(mia.client, it => { it.is_listed = false })
-    retired = type_id(ann, each("Nurse", "Data analyst"))
+    retired = type_id(ann, each("Nurse", "Teacher"))
     signed_in("admin").send(Server.job_types.set_retired(retired, true))
 
     tab = ann.open_tab("/conversations")
-    tab.click("Nurse → Data analyst")
+    tab.click("Nurse → Teacher")
     expect tab.value("Where I am now") == "Nurse"
-    expect tab.value("Where I hope to go") == "Data analyst"
+    expect tab.value("Where I hope to go") == "Teacher"
   })
 }

@@ -3,7 +3,7 @@ import calls { CallError }
 import test_tabs { BrowserTab, css }
 import server/scenarios { becomes_true }
 import ./account { joined, signed_in }
-import ./association { add_job_types, ask_call, edit_profile, nurse_turned_analyst, open_search }
+import ./association { add_job_types, ask_call, edit_profile, nurse_turned_teacher, open_search }
 import ./job_types { Naming }
 import ./main { play }
 import ./requests
@@ -14,10 +14,10 @@ test "a dialog asks before it discards typing, and only if there is some"
   set_time_limit(2m)
   play(() => {
     add_job_types()
-    (mia, admin) = (nurse_turned_analyst("mia"), signed_in("admin"))
+    (mia, admin) = (nurse_turned_teacher("mia"), signed_in("admin"))
     _ = joined("bo").send(ask_call(mia))
     (tab, button, field) = match each(0..6) {
-      0 => (open_search(joined("ann"), "Nurse", "Data analyst"), "Ask mia", "Your message")
+      0 => (open_search(joined("ann"), "Nurse", "Teacher"), "Ask mia", "Your message")
       1 => (mia.client.open_tab("/conversations"), "Accept bo", "Your reply (optional)")
       2 => (mia.client.open_tab("/career"), "Is your job missing?", "Missing job type")
       3 => (admin.open_tab("/job-types"), "New job type", "Name")
@@ -55,14 +55,14 @@ test "every dialog that a row opens keeps its typing when that row goes" with sc
   set_time_limit(2m)
   play(() => {
     add_job_types()
-    (mia, ann, admin) = (nurse_turned_analyst("mia"), joined("ann"), signed_in("admin"))
+    (mia, ann, admin) = (nurse_turned_teacher("mia"), joined("ann"), signed_in("admin"))
     id = ann.send(ask_call(mia))
     mias = mia.client.open_tab("/conversations")
     check_outlasts_row(mias, "Accept ann", "Your reply (optional)", () => {
       ann.send(Server.requests.withdraw(id))
     })
 
-    check_outlasts_row(open_search(ann, "Nurse", "Data analyst"), "Ask mia", "Your message", () => {
+    check_outlasts_row(open_search(ann, "Nurse", "Teacher"), "Ask mia", "Your message", () => {
       edit_profile(mia.client, it => { it.is_listed = false })
     })
 

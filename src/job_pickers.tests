@@ -20,7 +20,7 @@ test "a search picks the job that was typed, and not one whose name has it insid
     with scenarios, test_tabs {
   play(() => {
     add_types_with(["Dental nurse", "Head teacher"])
-    _ = nurse_turned_teacher("mia")
+    _ = nurse_turned_teacher("mia", places: 1)
     tab = open_search(joined("ann"), "nurse", " Teacher ")
     expect (tab.value("Where I am now"), tab.value("Where I hope to go")) == ("Nurse", "Teacher")
     expect tab.texts(css(".mentor h3")) == ["mia"]
@@ -33,7 +33,7 @@ test "a search picks the job that was typed, and not one whose name has it insid
 test "a career ignores extra spaces in a job's name" with scenarios, test_tabs {
   play(() => {
     add_job_types()
-    tab = nurse_turned_teacher("mia").client.open_tab("/career")
+    tab = nurse_turned_teacher("mia", places: 1).client.open_tab("/career")
     pick(tab, "Job 1", "Pharmacist ")
     pick(tab, "Job 2", "Data  analyst")
     expect (tab.value("Job 1"), tab.value("Job 2")) == ("Pharmacist", "Data analyst")

@@ -5,7 +5,7 @@ import random
 import server/scenarios { kill, start, wait }
 import ./account { rename_to, signed_in }
 import ./association {
-  TestMentor, add_job_types, ask_call, edit_profile, is_saved, nurse_turned_analyst, type_id,
+  TestMentor, add_job_types, ask_call, edit_profile, is_saved, nurse_turned_teacher, type_id,
 }
 import ./conversations { Conversation, Status }
 import ./main { play }
@@ -181,9 +181,9 @@ test "the server agrees with a plain list of requests" with scenarios {
   var rng = random.new(each(0..8))
   play(() => {
     add_job_types()
-    var people = names.map(name => nurse_turned_analyst(name, places: 1))
+    var people = names.map(name => nurse_turned_teacher(name, places: 1))
     var model = Model { people: names.map(name => Person { name }) }
-    (from, to) = (type_id(people[0].client, "Nurse"), type_id(people[0].client, "Data analyst"))
+    (from, to) = (type_id(people[0].client, "Nurse"), type_id(people[0].client, "Teacher"))
     for step in 0..260 {
       who = rng.below(3)
       some_name = [names[who], names[who].upper_ascii(), names[0]][rng.below(3)]

@@ -8,7 +8,7 @@ import server/scenarios {
 }
 import ./account { joined, mailed_code, rename_to, signed_in }
 import ./association {
-  add_job_types, ask_call, edit_profile, entries, nurse_turned_analyst, open_search,
+  add_job_types, ask_call, edit_profile, entries, nurse_turned_teacher, open_search,
 }
 import ./main { play }
 import ./people { confirm_call, id_of, invited }
@@ -159,7 +159,7 @@ test "a request shows a changed name as unconfirmed, even once it's changed back
   set_time_limit(2m)
   play(() => {
     add_job_types()
-    (admin, mia, ann) = (signed_in("admin"), nurse_turned_analyst("mia"), joined("ann"))
+    (admin, mia, ann) = (signed_in("admin"), nurse_turned_teacher("mia"), joined("ann"))
     rename_to(ann, "Ann Lee")
     admin.send(confirm_call(id_of(admin, "ann"), "Ann Lee"))
     _ = ann.send(ask_call(mia))
@@ -194,7 +194,7 @@ test "a mentor can tell their colleague from someone who took her name, and may 
     with scenarios, test_tabs {
   play(() => {
     add_job_types()
-    (admin, mia) = (signed_in("admin"), nurse_turned_analyst("mia"))
+    (admin, mia) = (signed_in("admin"), nurse_turned_teacher("mia"))
     (ann, eve) = (joined("ann"), joined("eve"))
     rename_to(ann, "Ann Lee")
     admin.send(confirm_call(id_of(admin, "ann"), "Ann Lee"))
@@ -221,17 +221,15 @@ test "an invited mentor's name is confirmed until that's taken back, which leave
   play(() => {
     add_job_types()
     (admin, since) = (signed_in("admin"), checkpoint())
-    _ = nurse_turned_analyst("mia")
+    _ = nurse_turned_teacher("mia")
     admin.send(Server.people.invite("Bo Chan", "bo@example.com", :member))
     anonymous().send(Server.reset.set_password(mailed_code("bo", since), "a-password"))
     bo = signed_in("bo")
-    edit_profile(bo, it => {
-      it.jobs = entries(bo, [("Nurse", 2010), ("Data analyst", 2018)])
-    })
+    edit_profile(bo, it => { it.jobs = entries(bo, [("Nurse", 2010), ("Teacher", 2018)]) })
 
-    _ = nurse_turned_analyst("max")
+    _ = nurse_turned_teacher("max")
 
-    tab = open_search(joined("ann"), "Nurse", "Data analyst")
+    tab = open_search(joined("ann"), "Nurse", "Teacher")
     expect tab.texts(css(".mentor :is(h3, .name-note)"))
       == ["mia", "Name confirmed", "Bo Chan", "Name confirmed", "max", "Name confirmed"]
     tab.click("Ask Bo Chan")
@@ -251,10 +249,10 @@ test "an invited mentor's name is confirmed until that's taken back, which leave
 test "an open dialog follows a change of name, and keeps its typing" with scenarios, test_tabs {
   play(() => {
     add_job_types()
-    (mia, max) = (nurse_turned_analyst("mia"), nurse_turned_analyst("max").client)
+    (mia, max) = (nurse_turned_teacher("mia"), nurse_turned_teacher("max").client)
     _ = max.send(ask_call(mia))
     (tab, button, field) = if each(true, false) {
-      (open_search(mia.client, "Nurse", "Data analyst"), "Ask max", "Your message")
+      (open_search(mia.client, "Nurse", "Teacher"), "Ask max", "Your message")
     } else {
       (mia.client.open_tab("/conversations"), "Accept max", "Your reply (optional)")
     }
@@ -272,8 +270,8 @@ test "the dialog for asking stops vouching for a mentor whose name it can no lon
     with scenarios, test_tabs {
   play(() => {
     add_job_types()
-    mia = nurse_turned_analyst("mia").client
-    tab = open_search(joined("ann"), "Nurse", "Data analyst")
+    mia = nurse_turned_teacher("mia").client
+    tab = open_search(joined("ann"), "Nurse", "Teacher")
     tab.click("Ask mia")
     edit_profile(mia, it => { it.is_listed = false })
     expect becomes_true(15s, () => notices(tab) == ["This mentor is no longer in the results."])

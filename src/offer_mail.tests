@@ -5,8 +5,8 @@ import server/scenarios {
 }
 import ./account { joined, signed_in }
 import ./association {
-  TestMentor, add_job_types, asking_of, edit_profile, entries, held_for, is_saved,
-  nurse_turned_teacher, passing_on, stop_waiting, take_place, wait_for,
+  TestMentor, add_job_types, ask_call, edit_profile, entries, held_for, is_saved,
+  nurse_turned_teacher, pass_call, stop_waiting, take_place, wait_for,
 }
 import ./main { play }
 import ./waiting
@@ -20,7 +20,7 @@ fn set_shown(mentor: TestMentor, is_listed: Bool) {
 // Bob waits, and Mia is on a break.
 fn bob_and_mia() -> (TestClient, TestMentor, Checkpoint) {
   add_job_types()
-  (bob, mia) = (joined("bob"), nurse_turned_teacher("mia"))
+  (bob, mia) = (joined("bob"), nurse_turned_teacher("mia", places: 1))
   set_shown(mia, false)
   wait_for(bob)
   (bob, mia, checkpoint())
@@ -78,8 +78,8 @@ test "a later offer isn't mailed if it no longer awaits an answer" with scenario
     (bob, mia, since) = bob_and_mia()
     offer_twice(mia)
     match each("asks", "passes", "leaves", "break", "outage") {
-      "asks" => _ = bob.send(asking_of(mia))
-      "passes" => bob.send(passing_on(mia))
+      "asks" => _ = bob.send(ask_call(mia))
+      "passes" => bob.send(pass_call(mia))
       "leaves" => stop_waiting(bob)
       "break" => set_shown(mia, false)
       else => {
@@ -99,9 +99,9 @@ test "another mentor's offer is mailed at once, and so is the same one's after 2
   play(() => {
     (bob, mia, since) = bob_and_mia()
     offer_twice(mia)
-    lou = nurse_turned_teacher("lou")
+    lou = nurse_turned_teacher("lou", places: 1)
     wait(1h)
-    bob.send(passing_on(mia))
+    bob.send(pass_call(mia))
     expect held_for(bob) == ["lou"] and subjects(since) == [at_once, at_once]
 
     set_shown(lou, false)

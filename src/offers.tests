@@ -5,8 +5,8 @@ import server/scenarios {
 import ./account { joined, signed_in }
 import ./asking { Standing }
 import ./association {
-  TestMentor, add_job_types, ahead_of, asking_of, edit_profile, entries, held_for, new_mentor,
-  nurse_turned_teacher, passing_on, race, stop_waiting, take_place, three_waiting_for_mia, type_id,
+  TestMentor, add_job_types, ahead_of, ask_call, edit_profile, entries, held_for, new_mentor,
+  nurse_turned_teacher, pass_call, race, stop_waiting, take_place, three_waiting_for_mia, type_id,
   wait_for,
 }
 import ./conversations
@@ -47,7 +47,7 @@ test "a new mentor's place is held for the oldest wait, and nobody else can ask 
 
     for other in [bob, joined("dee")] {
       expect places_found(other) == [(0, :held)]
-      expect other.send(asking_of(mia)) fails e
+      expect other.send(ask_call(mia)) fails e
         and e.message == "mia's remaining places are held for members who were waiting."
     }
 
@@ -58,7 +58,7 @@ test "a new mentor's place is held for the oldest wait, and nobody else can ask 
     wait_for(ann)  // Joining again changes nothing, even now that she could ask someone.
     expect held_for(ann) == ["mia"] and places_found(ann) == [(1, :may_ask)]
     expect not ann.post_call(Server.waiting.mine()).contains("@")
-    _ = ann.send(asking_of(mia))
+    _ = ann.send(ask_call(mia))
   })
 }
 
@@ -67,16 +67,16 @@ test "a place goes down the list as members are declined or pass, and they keep 
   play(() => {
     (ann, bob, cy, mia) = three_waiting_for_mia()
     wait(71h)
-    anns = ann.send(asking_of(mia))
+    anns = ann.send(ask_call(mia))
     wait(48h)
     expect [ann, bob].map(held_for) == [["mia"], [""]]
 
     mia.client.send(Server.requests.decline(anns, ""))
     expect [ann, bob].map(held_for) == [[""], ["mia"]] and ahead_of(ann) == [0]
-    bob.send(passing_on(mia))
+    bob.send(pass_call(mia))
     expect [bob, cy].map(held_for) == [[""], ["mia"]] and ahead_of(bob) == [1]
 
-    cys = cy.send(asking_of(mia))
+    cys = cy.send(ask_call(mia))
     expect details_seen(cy, mia) == (none, none)
     mia.client.send(Server.requests.accept(cys, ""))
     expect details_seen(cy, mia) == ("mia@example.com", "cy@example.com")
@@ -84,8 +84,8 @@ test "a place goes down the list as members are declined or pass, and they keep 
 
     cy.send(Server.requests.finish(cys))
     expect [ann, bob].map(held_for) == [[""], [""]]
-    _ = joined("dee").send(asking_of(mia))
-    _ = nurse_turned_teacher("lou")
+    _ = joined("dee").send(ask_call(mia))
+    _ = nurse_turned_teacher("lou", places: 1)
     expect [ann, bob].map(held_for) == [["lou"], [""]]
   })
 }
@@ -126,8 +126,8 @@ test "a freed place is held before anyone can ask for it, and a wait has one hol
   set_time_limit(3m)
   play(() => {
     add_job_types()
-    (mia, ann, dee) = (nurse_turned_teacher("mia"), joined("ann"), joined("dee"))
-    (finishing, asking) = (Server.requests.finish(take_place(mia, "eve")), asking_of(mia))
+    (mia, ann, dee) = (nurse_turned_teacher("mia", places: 1), joined("ann"), joined("dee"))
+    (finishing, asking) = (Server.requests.finish(take_place(mia, "eve")), ask_call(mia))
     wait_for(ann)
     since = checkpoint()
     expect race(() => mia.client.post_call(finishing), () => dee.post_call(asking)) == (true, false)
@@ -136,8 +136,8 @@ test "a freed place is held before anyone can ask for it, and a wait has one hol
     lou = new_mentor("lou", [("Nurse", 2010), ("Trainer", 2014), ("Teacher", 2022)], places: 1)
     kit = new_mentor("kit", [("Nurse", 2000), ("Teacher", 2010)], places: 1)
     expect held_for(ann) == ["mia"] and offers_mailed(since, ["ann"]) == [1]
-    for mentor in [lou, kit] { _ = dee.send(asking_of(mentor)) }
-    ann.send(passing_on(mia))
+    for mentor in [lou, kit] { _ = dee.send(ask_call(mentor)) }
+    ann.send(pass_call(mia))
     expect held_for(ann) == ["kit"]
   })
 }
@@ -150,10 +150,10 @@ test "of mentors with as few steps, the most recent is offered first, and then t
       new_mentor(name, [("Nurse", 2000), ("Teacher", year)], places: 3)
     })
 
-    ann.send(passing_on(mia))
+    ann.send(pass_call(mia))
     for (at, name) in [(2, "kit"), (0, "zed"), (1, "abe")] {
       expect held_for(ann) == [name]
-      ann.send(passing_on(mentors[at]))
+      ann.send(pass_call(mentors[at]))
     }
 
     expect held_for(ann) == [""]
@@ -165,15 +165,15 @@ test "only an open offer can be passed on" with scenarios {
     (ann, bob, _, mia) = three_waiting_for_mia()
     lawyer = new_mentor("lou", [("Lawyer", 2010), ("Teacher", 2018)])
     for (member, call) in [
-      (bob, passing_on(mia)),
-      (joined("dee"), passing_on(mia)),
-      (ann, passing_on(lawyer)),
+      (bob, pass_call(mia)),
+      (joined("dee"), pass_call(mia)),
+      (ann, pass_call(lawyer)),
     ] {
       expect member.send(call) fails e and e.message == "That offer is no longer open."
     }
 
-    _ = ann.send(asking_of(mia))
-    expect ann.send(passing_on(mia)) fails e and e.message == "That offer is no longer open."
+    _ = ann.send(ask_call(mia))
+    expect ann.send(pass_call(mia)) fails e and e.message == "That offer is no longer open."
     expect held_for(ann) == ["mia"]
   })
 }
@@ -185,11 +185,11 @@ test "the next member gets a place when the first leaves, withdraws or is accept
     way = each("leaves", "withdraws", "elsewhere")
     match way {
       "leaves" => stop_waiting(ann)
-      "withdraws" => ann.send(Server.requests.withdraw(ann.send(asking_of(mia))))
+      "withdraws" => ann.send(Server.requests.withdraw(ann.send(ask_call(mia))))
       else => {
         lou = nurse_turned_teacher("lou", places: 3)
-        lou.client.send(Server.requests.accept(ann.send(asking_of(lou)), ""))
-        bob.send(passing_on(lou))
+        lou.client.send(Server.requests.accept(ann.send(ask_call(lou)), ""))
+        bob.send(pass_call(lou))
       }
     }
 
@@ -202,7 +202,7 @@ test "a hold ends if its mentor is disabled or no longer has the move, and the t
     with scenarios {
   play(() => {
     (ann, _, _, mia) = three_waiting_for_mia()
-    if each(false, true) { _ = ann.send(asking_of(mia)) }
+    if each(false, true) { _ = ann.send(ask_call(mia)) }
     if each(false, true) {
       signed_in("admin").send(Server.people.set_disabled(mia.id, true))
     } else {
@@ -220,7 +220,7 @@ test "a held place can be used to ask about another of that mentor's moves" with
     ann = joined("ann")
     for from in ["Trainer", "Nurse"] { wait_for(ann, from, "Teacher") }
     mia = new_mentor("mia", [("Nurse", 2010), ("Trainer", 2014), ("Teacher", 2018)], places: 1)
-    id = ann.send(asking_of(mia))
+    id = ann.send(ask_call(mia))
     expect ann.send(Server.waiting.mine()).map(it => it.held?.is_asked) == [true, none]
 
     mia.client.send(Server.requests.accept(id, ""))
@@ -249,7 +249,7 @@ test "an offer lasts 72 hours and a request's hold 14 days, with a restart and n
     expect ahead_of(ann) == [2]
 
     wait(10h)
-    id = signed_in("bob").send(asking_of(mia))
+    id = signed_in("bob").send(ask_call(mia))
     wait(24h * 14 - 1m)
     expect offers_mailed(since, ["cy"]) == [0]
     wait(110s)
@@ -261,7 +261,7 @@ test "an offer lasts 72 hours and a request's hold 14 days, with a restart and n
 
     mentor.send(Server.requests.accept(id, ""))
     expect [bob, cy].map(held_for) == [[], [""]] and ahead_of(cy) == [0]
-    expect cy.send(asking_of(TestMentor { client: mentor, id: mia.id })) fails e
+    expect cy.send(ask_call(TestMentor { client: mentor, id: mia.id })) fails e
       and e.message == "mia has no place free just now."
   })
 }
@@ -281,8 +281,9 @@ test "a mentor who declined is offered once the 30 days end, until the member is
     with scenarios {
   play(() => {
     add_job_types()
-    (mia, (ann, ann_id), dee) = (nurse_turned_teacher("mia"), invited("ann"), joined("dee"))
-    (asking, joins_first) = (asking_of(mia), each(false, true))
+    (mia, (ann, ann_id), dee) =
+      (nurse_turned_teacher("mia", places: 1), invited("ann"), joined("dee"))
+    (asking, joins_first) = (ask_call(mia), each(false, true))
     id = ann.send(asking)
     if joins_first { wait_for(ann) }
     mia.client.send(Server.requests.decline(id, ""))
@@ -307,10 +308,10 @@ test "a mentor who declined is offered once the 30 days end, until the member is
 test "the end of an earlier decline doesn't hide the end of a later one" with scenarios {
   play(() => {
     add_job_types()
-    (lou, mia) = (nurse_turned_teacher("lou"), nurse_turned_teacher("mia"))
+    (lou, mia) = (nurse_turned_teacher("lou", places: 1), nurse_turned_teacher("mia", places: 1))
     ann = joined("ann")
     for mentor in [lou, mia] {
-      mentor.client.send(Server.requests.decline(ann.send(asking_of(mentor)), ""))
+      mentor.client.send(Server.requests.decline(ann.send(ask_call(mentor)), ""))
       wait(1h)
     }
 
@@ -326,7 +327,7 @@ test "the end of an earlier decline doesn't hide the end of a later one" with sc
 test "a deadline counts from its very moment, even if the background task is late" with scenarios {
   play(() => {
     (ann, bob, _, mia) = three_waiting_for_mia()
-    (asking, passing) = (asking_of(mia), passing_on(mia))
+    (asking, passing) = (ask_call(mia), pass_call(mia))
     joining = Server.waiting.join(type_id(ann, "Nurse"), type_id(ann, "Teacher"))
     move_clock(72h)
     expect ann.send(passing) fails e and e.message == "That offer is no longer open."
@@ -341,7 +342,7 @@ test "a crash as a place is offered loses neither the hold nor its mail" with sc
   play(() => {
     (ann, bob, cy, mia) = three_waiting_for_mia()
     wait(5s)
-    (passing, since) = (passing_on(mia), checkpoint())
+    (passing, since) = (pass_call(mia), checkpoint())
     repeating = ann.with_header("idempotency-key", "first-pass")
     _ = simulate(() => repeating.post_call(passing))
     repeating.send(passing)

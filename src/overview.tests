@@ -2,8 +2,7 @@ import test_tabs { css }
 import server/scenarios
 import ./account { joined, rename_to, signed_in }
 import ./association {
-  add_job_types, ask_call, edit_profile, new_mentor, nurse_turned_analyst, nurse_turned_teacher,
-  take_place, wait_for,
+  add_job_types, ask_call, edit_profile, new_mentor, nurse_turned_teacher, take_place, wait_for,
 }
 import ./main { play }
 import ./job_types { Naming }
@@ -15,9 +14,9 @@ test "a coordinator sees the totals, and how many mentors have held each job"
     with scenarios, test_tabs {
   play(() => {
     add_job_types()
-    mia = nurse_turned_analyst("mia", places: 5)
+    mia = nurse_turned_teacher("mia", places: 5)
     _ = new_mentor("max", [("Nurse", 2000), ("Lecturer", 2005), ("Nurse", 2010)], places: 3)
-    edit_profile(nurse_turned_analyst("mo").client, it => { it.is_listed = false })
+    edit_profile(nurse_turned_teacher("mo").client, it => { it.is_listed = false })
     ids = ["ann", "bo", "cy", "di", "ed"].map(name => joined(name).send(ask_call(mia)))
     mia.client.send(Server.requests.accept(ids[0], ""))
     mia.client.send(Server.requests.decline(ids[1], ""))
@@ -41,7 +40,7 @@ test "a coordinator sees the wanted moves, most wanted first, and a member is re
     tab.click("Wanted")
     expect tab.is_visible("Nobody is waiting for a move.")
 
-    _ = take_place(nurse_turned_teacher("mia"), "eve")
+    _ = take_place(nurse_turned_teacher("mia", places: 1), "eve")
     wait_for(joined("cy"), "Lawyer", "Doctor")
     for name in ["ann", "bob"] { wait_for(joined(name)) }
     wait_for(joined("dee"), "Doctor", "Lawyer")
@@ -68,7 +67,7 @@ test "wanted moves tie by name in any case, and count each listed mentor once" w
 
     _ = new_mentor("max", [("Nurse", 2000), ("Teacher", 2005), ("Nurse", 2010), ("Teacher", 2015)])
     _ = new_mentor("fay", [("Teacher", 2000), ("Nurse", 2005)])
-    edit_profile(nurse_turned_teacher("mo").client, it => { it.is_listed = false })
+    edit_profile(nurse_turned_teacher("mo", places: 1).client, it => { it.is_listed = false })
     expect admin.send(Server.overview.wanted()).map(it => "{it.from} {it.to} {it.mentor_count}")
       == ["baker Teacher 0", "Nurse baker 0", "Nurse Doctor 0", "Nurse Teacher 1"]
   })
@@ -78,7 +77,7 @@ test "the top bar has room for the link to the wanted moves" with scenarios, tes
   set_time_limit(2m)
   play(() => {
     add_job_types()
-    mia = nurse_turned_analyst("mia")
+    mia = nurse_turned_teacher("mia")
     _ = joined("ann").send(ask_call(mia))
     signed_in("admin").send(Server.people.set_role(mia.id, each(Role.coordinator, Role.admin)))
     rename_to(mia.client, "Mia Featherstonehaugh-Smith")

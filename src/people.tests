@@ -2,7 +2,7 @@ import calls { ExportCall, Seen }
 import test_tabs { open_tab }
 import server/scenarios { TestClient, anonymous, checkpoint, wait }
 import ./account { joined, mailed_code, signed_in }
-import ./association { add_job_types, ask_call, nurse_turned_analyst, type_id }
+import ./association { add_job_types, ask_call, nurse_turned_teacher, type_id }
 import ./main { play }
 import ./people
 import ./reset
@@ -138,7 +138,7 @@ test "disabling someone hides them, and closes their requests on both sides" wit
   play(() => {
     add_job_types()
     (mia, max, ann) =
-      (nurse_turned_analyst("mia"), nurse_turned_analyst("max", places: 1), joined("ann"))
+      (nurse_turned_teacher("mia"), nurse_turned_teacher("max", places: 1), joined("ann"))
     (asking_mia, asking_max) = (ask_call(mia), ask_call(max))
     (_, anns_to_max) = (ann.send(asking_mia), ann.send(asking_max))
     max.client.send(Server.requests.accept(mia.client.send(asking_max), ""))
@@ -155,13 +155,13 @@ test "nothing else that an admin does to a mentor's account hides them or closes
     with scenarios {
   play(() => {
     add_job_types()
-    (admin, mia) = (signed_in("admin"), nurse_turned_analyst("mia"))
+    (admin, mia) = (signed_in("admin"), nurse_turned_teacher("mia"))
     mia.client.send(Server.requests.accept(joined("ann").send(ask_call(mia)), ""))
     _ = joined("bo").send(ask_call(mia))
     before = mia.client.send(Server.conversations.mine())
     expect before.received.map(it => it.status) == [:waiting, :accepted]
 
-    searching = Server.search.mentors(type_id(admin, "Nurse"), type_id(admin, "Data analyst"))
+    searching = Server.search.mentors(type_id(admin, "Nurse"), type_id(admin, "Teacher"))
     for call in [
       Server.people.set_role(mia.id, :coordinator),
       Server.people.set_role(mia.id, :member),

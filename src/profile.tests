@@ -2,7 +2,7 @@ import random
 import test_tabs { BrowserTab, css }
 import server/scenarios { TestClient }
 import ./account { joined, signed_in }
-import ./association { add_job_types, edit_profile, entries, nurse_turned_analyst, pick, type_id }
+import ./association { add_job_types, edit_profile, entries, nurse_turned_teacher, pick, type_id }
 import ./main { play }
 import ./job_types
 import ./search
@@ -39,7 +39,7 @@ test "a retired type can be kept or used again in a career that has it, but in n
     with scenarios {
   play(() => {
     add_job_types()
-    (ann, bo) = (nurse_turned_analyst("ann").client, joined("bo"))
+    (ann, bo) = (nurse_turned_teacher("ann").client, joined("bo"))
     signed_in("admin").send(Server.job_types.set_retired(type_id(ann, "Nurse"), true))
 
     save_career(ann, [("Nurse", 2010), ("Doctor", 2020)])
@@ -52,7 +52,7 @@ test "a retired type can be kept or used again in a career that has it, but in n
 test "a form that's out of date can't undo a change from another device" with scenarios {
   play(() => {
     add_job_types()
-    ann = nurse_turned_analyst("ann", places: 5).client
+    ann = nurse_turned_teacher("ann", places: 5).client
     opened = ann.send(Server.profile.mine())
     edit_profile(ann, it => { it.places = 1 })
     late_change = Edit.of(opened, Profile { ..opened, introduction: "Hello again." })
@@ -66,8 +66,8 @@ test "any number of mentees that's typed in the form is read back, and offered i
   set_time_limit(2m)
   play(() => {
     add_job_types()
-    (mia, ann) = (nurse_turned_analyst("mia").client, joined("ann"))
-    searching = Server.search.mentors(type_id(ann, "Nurse"), type_id(ann, "Data analyst"))
+    (mia, ann) = (nurse_turned_teacher("mia").client, joined("ann"))
+    searching = Server.search.mentors(type_id(ann, "Nurse"), type_id(ann, "Teacher"))
     tab = mia.open_tab("/career")
     for places in 1..=20 {
       tab.type("Most mentees at a time", "{places}")
@@ -124,7 +124,7 @@ test "a mentor adds an earlier job, moves it into place, and removes another"
     with scenarios, test_tabs {
   play(() => {
     add_job_types()
-    ann = nurse_turned_analyst("ann").client
+    ann = nurse_turned_teacher("ann").client
     tab = ann.open_tab("/career")
     tab.click("Add a job")
     fill_job(tab, 3, "clinical", "2015", "2018")
@@ -163,7 +163,7 @@ fn jobs_in_fields(tab: BrowserTab) -> List<Text> {
 fn make_random_edit(tab: BrowserTab, edit rng: random.Rng) {
   count = tab.count(css(".job-type"))
   number = 1 + rng.below(count)
-  typed = ["teach", "lawy", "found", "pharm"][rng.below(4)]
+  typed = ["train", "lawy", "found", "pharm"][rng.below(4)]
   (since, until) = ("{2000 + rng.below(9)}", ["", "2020", "2025"][rng.below(3)])
   match rng.below(5) {
     0 => pick(tab, "Job {number}", typed)
@@ -182,7 +182,7 @@ test "after any edits, the drawing has just the jobs that the fields do" with sc
   var rng = random.new(each(0..3))
   play(() => {
     add_job_types()
-    tab = nurse_turned_analyst("ann").client.open_tab("/career")
+    tab = nurse_turned_teacher("ann").client.open_tab("/career")
     for _ in 0..12 {
       make_random_edit(tab, edit rng)
       expect tab.texts(css(".timeline p")) == jobs_in_fields(tab)
@@ -245,7 +245,7 @@ test "any unsaved edits outlast any way of leaving the form" with scenarios, tes
   var rng = random.new(Int(interruption))
   play(() => {
     add_job_types()
-    ann = nurse_turned_analyst("ann").client
+    ann = nurse_turned_teacher("ann").client
     tab = ann.open_tab("/career")
     for _ in 0..8 { make_random_edit(tab, edit rng) }
     tab.type("Introduction", "Ask me about night shifts.")
@@ -261,10 +261,10 @@ test "a mentor who replaces a retired type by mistake can pick it again" with sc
   set_time_limit(2m)
   play(() => {
     add_job_types()
-    ann = nurse_turned_analyst("ann").client
+    ann = nurse_turned_teacher("ann").client
     signed_in("admin").send(Server.job_types.set_retired(type_id(ann, "Nurse"), true))
     tab = ann.open_tab("/career")
-    pick(tab, "Job 1", "teach")
+    pick(tab, "Job 1", "doct")
     pick(tab, "Job 1", "nurs")
     expect tab.value("Job 1") == "Nurse"
   })
@@ -286,7 +286,7 @@ test "the form offers just the job types that the server would save" with scenar
   set_time_limit(2m)
   play(() => {
     add_job_types()
-    (ann, admin) = (nurse_turned_analyst("ann").client, signed_in("admin"))
+    (ann, admin) = (nurse_turned_teacher("ann").client, signed_in("admin"))
     for name in ["Nurse", "Doctor"] {
       admin.send(Server.job_types.set_retired(type_id(ann, name), each(false, true)))
     }

@@ -2,9 +2,7 @@ import calls { Edit }
 import gzip
 import server/scenarios { Reply, TestClient, served_routes }
 import ./account { joined, rename_to, signed_in }
-import ./association {
-  add_job_types, ask_call, nurse_turned_analyst, nurse_turned_teacher, type_id, wait_for,
-}
+import ./association { add_job_types, ask_call, nurse_turned_teacher, type_id, wait_for }
 import ./contacts { ContactDetails }
 import ./conversations
 import ./main { play }
@@ -24,7 +22,7 @@ test "the size of a mentor's conversations doesn't tell a right guess at a phone
     with scenarios {
   play(() => {
     add_job_types()
-    (mia, ann, eve) = (nurse_turned_analyst("mia"), joined("ann"), joined("eve"))
+    (mia, ann, eve) = (nurse_turned_teacher("mia"), joined("ann"), joined("eve"))
     details = ContactDetails { phone: "07700 900461" }
     _ = ann.send(Server.contacts.save(Edit.of(ContactDetails {}, details)))
     mia.client.send(Server.requests.accept(ann.send(ask_call(mia, "Why? ".repeat(180))), ""))
@@ -44,9 +42,9 @@ test "a search for 30 mentors is compressed, but not the list of their accounts"
   set_time_limit(2m)
   play(() => {
     add_job_types()
-    for number in 0..30 { _ = nurse_turned_analyst("mentor-{number}") }
+    for number in 0..30 { _ = nurse_turned_teacher("mentor-{number}") }
     admin = signed_in("admin")
-    searching = Server.search.mentors(type_id(admin, "Nurse"), type_id(admin, "Data analyst"))
+    searching = Server.search.mentors(type_id(admin, "Nurse"), type_id(admin, "Teacher"))
     expect admin.send(searching).size == 30
     expect is_compressed(accepting_gzip(admin).post_call(searching))
 
@@ -61,7 +59,7 @@ test "a member's waits aren't compressed" with scenarios {
     add_job_types()
     ann = joined("ann")
     for to in ["Teacher", "Doctor", "Lawyer", "Trainer", "Founder"] { wait_for(ann, "Nurse", to) }
-    rename_to(nurse_turned_teacher("mia").client, "🙂".repeat(100))
+    rename_to(nurse_turned_teacher("mia", places: 1).client, "🙂".repeat(100))
     reply = accepting_gzip(ann).post_call(Server.waiting.mine())
     expect reply.bytes().size > 1_024 and not is_compressed(reply)
   })
@@ -85,7 +83,7 @@ test "no route compresses a secret, whichever query's result comes with its repl
   set_time_limit(2m)
   play(() => {
     add_job_types()
-    (mia, ann) = (nurse_turned_analyst("mia"), joined("ann"))
+    (mia, ann) = (nurse_turned_teacher("mia"), joined("ann"))
     signed_in("admin").send(Server.people.set_role(mia.id, :admin))
 
     // A reply of under 1,024 bytes is never compressed, so each secret is long.
@@ -101,7 +99,7 @@ test "no route compresses a secret, whichever query's result comes with its repl
       mia.client.send(Server.people.invite("Guest", "top-secret-{number}@example.com", :member))
     }
 
-    searching = Server.search.mentors(type_id(ann, "Nurse"), type_id(ann, "Data analyst"))
+    searching = Server.search.mentors(type_id(ann, "Nurse"), type_id(ann, "Teacher"))
     paths = served_routes().filter_map(((method, path)) => {
       if method == "POST" and path != "/_calls/sign_out" { some(path) } else { none }
     })

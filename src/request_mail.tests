@@ -1,13 +1,13 @@
 import server/scenarios { checkpoint, wait }
 import ./account { joined }
-import ./association { add_job_types, ask_call, nurse_turned_analyst }
+import ./association { add_job_types, ask_call, nurse_turned_teacher }
 import ./main { play }
 import ./requests
 
 test "the mentor is mailed a link to a request, and the member one to its answer" with scenarios {
   play(() => {
     add_job_types()
-    (mia, ann) = (nurse_turned_analyst("mia"), joined("ann"))
+    (mia, ann) = (nurse_turned_teacher("mia"), joined("ann"))
     since = checkpoint()
     id = ann.send(ask_call(mia, "A secret question"))
     mia.client.send(

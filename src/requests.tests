@@ -2,7 +2,7 @@ import calls { Edit }
 import tasks
 import server/scenarios { stored_rows, wait }
 import ./account { joined, signed_in }
-import ./association { add_job_types, ask_call, edit_profile, nurse_turned_analyst, race }
+import ./association { add_job_types, ask_call, edit_profile, nurse_turned_teacher, race }
 import ./conversations
 import ./main { play }
 import ./people
@@ -12,7 +12,7 @@ test "a full mentor can't accept, be asked or offer fewer places, until one is f
     with scenarios {
   play(() => {
     add_job_types()
-    mentor = nurse_turned_analyst("mia", places: 2)
+    mentor = nurse_turned_teacher("mia", places: 2)
     (mia, members) = (mentor.client, ["ann", "bo", "cy"].map(name => joined(name)))
     ids = members.map(member => member.send(ask_call(mentor)))
     for id in ids[..2] { mia.send(Server.requests.accept(id, "")) }
@@ -34,7 +34,7 @@ test "a full mentor can't accept, be asked or offer fewer places, until one is f
 test "a mentor who states 11 mentees can accept just eleven of twelve requests" with scenarios {
   play(() => {
     add_job_types()
-    mia = nurse_turned_analyst("mia", places: 11)
+    mia = nurse_turned_teacher("mia", places: 11)
     ids = List.filled_by(12, number => joined("member-{number}").send(ask_call(mia)))
     for id in ids[..11] { mia.client.send(Server.requests.accept(id, "")) }
     expect mia.client.send(Server.requests.accept(ids[11], "")) fails e
@@ -46,7 +46,7 @@ test "of four requests that are accepted at once, two get the two places" with s
   set_time_limit(2m)
   play(() => {
     add_job_types()
-    mia = nurse_turned_analyst("mia", places: 2)
+    mia = nurse_turned_teacher("mia", places: 2)
     ids = ["ann", "bo", "cy", "di"].map(name => joined(name).send(ask_call(mia)))
     replies = simulate(only: [], () => {
       tasks.map_index(ids.size, i => mia.client.post_call(Server.requests.accept(ids[i], "")))
@@ -61,7 +61,7 @@ test "a mentee takes one place, even if the server crashes as they're accepted" 
   set_time_limit(2m)
   play(() => {
     add_job_types()
-    mia = nurse_turned_analyst("mia", places: 2)
+    mia = nurse_turned_teacher("mia", places: 2)
     ids = ["ann", "bo", "cy"].map(name => joined(name).send(ask_call(mia)))
     repeating = mia.client.with_header("idempotency-key", "first-answer")
     _ = simulate(() => repeating.post_call(Server.requests.accept(ids[0], "")))
@@ -75,7 +75,7 @@ test "a mentee takes one place, even if the server crashes as they're accepted" 
 test "each person takes only their own part in a request, and others can't find it" with scenarios {
   play(() => {
     add_job_types()
-    (mia, ann) = (nurse_turned_analyst("mia"), joined("ann"))
+    (mia, ann) = (nurse_turned_teacher("mia"), joined("ann"))
     id = ann.send(ask_call(mia))
     (accepting, declining) = (Server.requests.accept(id, ""), Server.requests.decline(id, ""))
     (withdrawing, finishing) = (Server.requests.withdraw(id), Server.requests.finish(id))
@@ -95,7 +95,7 @@ test "a member can ask again at once after withdrawing, but 30 days after a decl
     with scenarios {
   play(() => {
     add_job_types()
-    (mia, ann) = (nurse_turned_analyst("mia"), joined("ann"))
+    (mia, ann) = (nurse_turned_teacher("mia"), joined("ann"))
     call = ask_call(mia)
     first = ann.send(call)
     ann.send(Server.requests.withdraw(first))
@@ -117,7 +117,7 @@ test "a member can ask again at once after withdrawing, but 30 days after a decl
 test "a member who asks from two devices at once makes one request" with scenarios {
   play(() => {
     add_job_types()
-    (call, laptop) = (ask_call(nurse_turned_analyst("mia")), joined("ann"))
+    (call, laptop) = (ask_call(nurse_turned_teacher("mia")), joined("ann"))
     phone = signed_in("ann")
     (by_laptop, by_phone) = race(() => laptop.post_call(call), () => phone.post_call(call))
     expect by_laptop != by_phone and stored_rows("requests").size == 1
@@ -128,7 +128,7 @@ test "a request is either accepted or withdrawn, and details show only if it's a
     with scenarios {
   play(() => {
     add_job_types()
-    (mia, ann) = (nurse_turned_analyst("mia"), joined("ann"))
+    (mia, ann) = (nurse_turned_teacher("mia"), joined("ann"))
     id = ann.send(ask_call(mia))
     (is_accepted, is_withdrawn) = race(
       () => mia.client.post_call(Server.requests.accept(id, "Gladly")),
@@ -144,7 +144,7 @@ test "a request is either accepted or withdrawn, and details show only if it's a
 test "a mentor can't both give up a place and fill it" with scenarios {
   play(() => {
     add_job_types()
-    mia = nurse_turned_analyst("mia", places: 2)
+    mia = nurse_turned_teacher("mia", places: 2)
     ids = ["ann", "bo"].map(name => joined(name).send(ask_call(mia)))
     mia.client.send(Server.requests.accept(ids[0], ""))
     saved = mia.client.send(Server.profile.mine())
@@ -163,7 +163,7 @@ test "a mentor can't both give up a place and fill it" with scenarios {
 test "a member who is disabled as they're accepted holds no place" with scenarios {
   play(() => {
     add_job_types()
-    (mia, (ann, ann_id)) = (nurse_turned_analyst("mia"), people.invited("ann"))
+    (mia, (ann, ann_id)) = (nurse_turned_teacher("mia"), people.invited("ann"))
     (admin, id) = (signed_in("admin"), ann.send(ask_call(mia)))
     (is_disabled, _) = race(
       () => admin.post_call(Server.people.set_disabled(ann_id, true)),

@@ -3,7 +3,7 @@ import server/scenarios { TestClient, anonymous, kill, start }
 import ./account { joined, signed_in }
 import ./association {
   add_job_types, add_teachers_and_designers, edit_profile, entries, new_mentor,
-  nurse_turned_analyst, open_search, pick, type_id,
+  nurse_turned_teacher, open_search, pick, type_id,
 }
 import ./main { play }
 import ./people { invited }
@@ -46,12 +46,12 @@ test "mentors who tie are in the order that they joined, and not that of their n
     start([])
     tied += [invited("ed").0, joined("al"), joined("cy")]
     for at in [3, 5, 0, 4, 2, 1] {
-      jobs = entries(tied[at], [("Nurse", 2010 + at % 3), ("Data analyst", 2018)])
+      jobs = entries(tied[at], [("Nurse", 2010 + at % 3), ("Teacher", 2018)])
       edit_profile(tied[at], it => { it.jobs = jobs })
     }
 
     ann = joined("ann")
-    found = ann.send(Server.search.mentors(type_id(ann, "Nurse"), type_id(ann, "Data analyst")))
+    found = ann.send(Server.search.mentors(type_id(ann, "Nurse"), type_id(ann, "Teacher")))
     expect found.map(it => it.name) == ["di", "fay", "bo", "ed", "al", "cy"]
   })
 }
@@ -169,8 +169,8 @@ test "a search with no answer says why" with scenarios, test_tabs {
     ann = joined("ann")
     expect ann.open_tab("/").is_visible("The coordinator hasn't listed any job types yet.")
     add_job_types()
-    _ = nurse_turned_analyst("mia")
-    tab = open_search(ann, "Data analyst", "Nurse")
+    _ = nurse_turned_teacher("mia")
+    tab = open_search(ann, "Teacher", "Nurse")
     expect tab.is_visible("No mentor has made that move yet.")
     pick(tab, "Where I am now", "Nurse")
     expect tab.is_visible("Choose two different jobs.")
@@ -180,8 +180,8 @@ test "a search with no answer says why" with scenarios, test_tabs {
 test "a long list of mentors is shown ten at a time" with scenarios, test_tabs {
   play(() => {
     add_job_types()
-    for number in 1..=11 { _ = nurse_turned_analyst("mentor{number}") }
-    tab = open_search(joined("ann"), "Nurse", "Data analyst")
+    for number in 1..=11 { _ = nurse_turned_teacher("mentor{number}") }
+    tab = open_search(joined("ann"), "Nurse", "Teacher")
     expect tab.count(css(".mentor")) == 10
     tab.click("Show more mentors")
     expect tab.texts(css(".mentor h3")) == List.filled_by(11, i => "mentor{i + 1}")
@@ -192,7 +192,8 @@ test "a long list of mentors is shown ten at a time" with scenarios, test_tabs {
 test "a retired type can be searched for only while a mentor has it" with scenarios, test_tabs {
   play(() => {
     add_job_types()
-    (_, admin) = (nurse_turned_analyst("mia"), signed_in("admin"))
+    _ = new_mentor("mia", [("Nurse", 2010), ("Data analyst", 2018)])
+    admin = signed_in("admin")
     for name in ["Data analyst", "Data scientist"] {
       admin.send(Server.job_types.set_retired(type_id(admin, name), true))
     }
@@ -206,8 +207,8 @@ test "a retired type can be searched for only while a mentor has it" with scenar
 test "a mentor isn't found by a visitor, by themselves, or during a break" with scenarios {
   play(() => {
     add_job_types()
-    (mia, ann) = (nurse_turned_analyst("mia").client, joined("ann"))
-    searching = Server.search.mentors(type_id(ann, "Nurse"), type_id(ann, "Data analyst"))
+    (mia, ann) = (nurse_turned_teacher("mia").client, joined("ann"))
+    searching = Server.search.mentors(type_id(ann, "Nurse"), type_id(ann, "Teacher"))
     expect ann.send(searching).size == 1 and mia.send(searching).is_empty()
     expect anonymous().send(searching) fails e and e.kind is :signed_out
     edit_profile(mia, it => { it.is_listed = false })

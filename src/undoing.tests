@@ -8,8 +8,8 @@ import server/scenarios {
 }
 import ./account { joined, signed_in }
 import ./association {
-  TestMentor, add_job_types, ahead_of, asking_of, edit_profile, entries, held_for,
-  nurse_turned_teacher, passing_on, race, take_place, wait_for,
+  TestMentor, add_job_types, ahead_of, ask_call, edit_profile, entries, held_for,
+  nurse_turned_teacher, pass_call, race, take_place, wait_for,
 }
 import ./careers { Job }
 import ./contacts { ContactDetails }
@@ -24,7 +24,7 @@ import ./state { Contact, Mentor }
 fn mia_and_ann(places: Int = 2) -> (TestMentor, TestClient, Text) {
   add_job_types()
   (mia, ann) = (nurse_turned_teacher("mia", places: places), joined("ann"))
-  id = ann.send(asking_of(mia))
+  id = ann.send(ask_call(mia))
   mia.client.send(Server.requests.accept(id, "Gladly"))
   (mia, ann, id)
 }
@@ -130,15 +130,15 @@ test "a second finish gives whoever made it 24 hours of their own" with scenario
 test "an undo isn't one of the five requests a day" with scenarios {
   play(() => {
     (_, ann, id) = mia_and_ann()
-    lou = nurse_turned_teacher("lou")
-    lous = ann.send(asking_of(lou))
+    lou = nurse_turned_teacher("lou", places: 1)
+    lous = ann.send(ask_call(lou))
     lou.client.send(Server.requests.accept(lous, ""))
     finish(ann, lous)
     undo(ann, lous)
     finish(ann, lous)
-    for _ in 0..3 { ann.send(Server.requests.withdraw(ann.send(asking_of(lou)))) }
+    for _ in 0..3 { ann.send(Server.requests.withdraw(ann.send(ask_call(lou)))) }
 
-    expect ann.send(asking_of(lou)) fails e and e.message.starts_with("You can send 5 requests")
+    expect ann.send(ask_call(lou)) fails e and e.message.starts_with("You can send 5 requests")
     finish(ann, id)
     undo(ann, id)
   })
@@ -149,7 +149,7 @@ test "declining, withdrawing and closing by disabling can't be undone" with scen
     (mia, _, _) = mia_and_ann()
     (bob, cy, (dee, dee_id), admin) =
       (joined("bob"), joined("cy"), invited("dee"), signed_in("admin"))
-    ids = [bob, cy, dee].map(member => member.send(asking_of(mia)))
+    ids = [bob, cy, dee].map(member => member.send(ask_call(mia)))
     expect undo_refusal(mia.client, ids[0]) == "Only finishing can be undone."
     mia.client.send(Server.requests.decline(ids[0], ""))
     cy.send(Server.requests.withdraw(ids[1]))
@@ -177,7 +177,7 @@ test "once a member has asked again, neither can undo the earlier finish" with s
     (mia, ann, id) = mia_and_ann(places: 1)
     (finisher, other) = each((ann, "mia"), (mia.client, "ann"))
     finish(finisher, id)
-    second = ann.send(asking_of(mia))
+    second = ann.send(ask_call(mia))
     match each(0..3) {
       0 => mia.client.send(Server.requests.decline(second, ""))
       1 => ann.send(Server.requests.withdraw(second))
@@ -198,7 +198,7 @@ test "a member can undo their second mentoring, but not the first" with scenario
   play(() => {
     (mia, ann, id) = mia_and_ann(places: 1)
     finish(ann, id)
-    second = ann.send(asking_of(mia))
+    second = ann.send(ask_call(mia))
     mia.client.send(Server.requests.accept(second, ""))
     finish(ann, second)
     expect undo_refusal(ann, id).contains("another request")
@@ -213,7 +213,7 @@ test "a later decline stands, even if the server's clock was set back before it"
     (mia, ann, id) = mia_and_ann(places: 1)
     finish(ann, id)
     move_clock(0s - 1h)
-    mia.client.send(Server.requests.decline(ann.send(asking_of(mia)), ""))
+    mia.client.send(Server.requests.decline(ann.send(ask_call(mia)), ""))
     expect undo_refusal(ann, id).contains("another request")
   })
 }
@@ -301,7 +301,7 @@ test "an undo doesn't give a member a second open request to one mentor" with sc
   play(() => {
     (mia, ann, id) = mia_and_ann()
     finish(mia.client, id)
-    second = ann.send(asking_of(mia))
+    second = ann.send(ask_call(mia))
     reason = "That can't be undone, because there's been another request between you and ann."
     expect undo_refusal(mia.client, id) == reason
     mia.client.send(Server.requests.accept(second, ""))
@@ -339,7 +339,7 @@ test "a mentor's undo takes the place back from the youngest wait, which keeps i
     for member in [bob, cy] { wait_for(member) }
     for finished in [id, evas] { finish(mia.client, finished) }
     expect [bob, cy].map(held_for) == [["mia"], ["mia"]]
-    if each(false, true) { _ = cy.send(asking_of(mia)) }
+    if each(false, true) { _ = cy.send(ask_call(mia)) }
 
     undo(mia.client, id)
     expect [bob, cy].map(held_for) == [["mia"], [""]] and [bob, cy].map(ahead_of) == [[0], [1]]
@@ -398,7 +398,7 @@ test "a member's undo doesn't take a held place, before or after it's asked for"
   play(() => {
     (mia, ann, id, bob, _) = bob_and_cy_waiting()
     expect undo_refusal(ann, id) == is_held
-    bobs = bob.send(asking_of(mia))
+    bobs = bob.send(ask_call(mia))
     expect undo_refusal(ann, id) == is_held
     mia.client.send(Server.requests.accept(bobs, ""))
   })
@@ -411,7 +411,7 @@ test "a member whose undo was refused can undo once everyone has passed" with sc
     for member in [bob, cy] {
       tab.click("Undo finishing with mia")
       expect tab.is_visible(is_held)
-      member.send(passing_on(mia))
+      member.send(pass_call(mia))
       wait(1s)
     }
 
@@ -456,7 +456,7 @@ test "an undo leaves a place that has just come due, and takes one whose offer h
     (mia, ann, id) = mia_and_ann()
     (bob, is_due) = (joined("bob"), each(true, false))
     if is_due {
-      mia.client.send(Server.requests.decline(bob.send(asking_of(mia)), ""))
+      mia.client.send(Server.requests.decline(bob.send(ask_call(mia)), ""))
       wait_for(bob)
       move_clock(24h * 30 - 1h)
     } else {
@@ -480,7 +480,7 @@ test "the last place goes to an undo or to a new mentee, and never to both" with
   play(() => {
     (mia, ann, id) = mia_and_ann(places: 1)
     finish(ann, id)
-    bobs = joined("bob").send(asking_of(mia))
+    bobs = joined("bob").send(ask_call(mia))
     (is_undone, is_filled) = race(
       () => ann.post_call(Server.undoing.undo_finish(id)),
       () => mia.client.post_call(Server.requests.accept(bobs, "")),
@@ -495,7 +495,7 @@ test "a member who asks again as their mentor undoes has one open request" with 
   play(() => {
     (mia, ann, id) = mia_and_ann()
     finish(mia.client, id)
-    asking_again = asking_of(mia)
+    asking_again = ask_call(mia)
     (is_undone, is_asked) = race(
       () => mia.client.post_call(Server.undoing.undo_finish(id)),
       () => ann.post_call(asking_again),
@@ -509,7 +509,7 @@ test "a member who asks again as their mentor undoes has one open request" with 
 test "a held place goes to its member, even if an undo comes as they ask" with scenarios {
   play(() => {
     (mia, ann, id, bob, _) = bob_and_cy_waiting()
-    asking = asking_of(mia)
+    asking = ask_call(mia)
     expect race(() => ann.post_call(Server.undoing.undo_finish(id)), () => bob.post_call(asking))
       == (false, true)
     expect held_for(bob) == ["mia"]
@@ -602,7 +602,7 @@ test "asking again takes Undo off the card, and a screen that missed that is tol
     finish(ann, id)
     left_open = ann.open_tab("/conversations")
     left_open.set_network(:offline)
-    mia.client.send(Server.requests.decline(ann.send(asking_of(mia)), ""))
+    mia.client.send(Server.requests.decline(ann.send(ask_call(mia)), ""))
     left_open.click("Undo finishing with mia")
     left_open.set_network(:ok)
     expect becomes_true(30s, () => left_open.screen().contains("there's been another request"))

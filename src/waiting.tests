@@ -2,7 +2,7 @@
 import server/scenarios { kill, start }
 import ./account { joined, signed_in }
 import ./association {
-  add_job_types, ahead_of, asking_of, new_mentor, nurse_turned_teacher, stop_waiting, type_id,
+  add_job_types, ahead_of, ask_call, new_mentor, nurse_turned_teacher, stop_waiting, type_id,
   wait_for,
 }
 import ./main { play }
@@ -50,8 +50,8 @@ test "joining is refused for one job, an unknown job or a sixth move" with scena
 test "joining is refused if I could ask someone, even after five requests today" with scenarios {
   play(() => {
     add_job_types()
-    (mia, ann) = (nurse_turned_teacher("mia"), joined("ann"))
-    for _ in 0..each(0, 5) { ann.send(Server.requests.withdraw(ann.send(asking_of(mia)))) }
+    (mia, ann) = (nurse_turned_teacher("mia", places: 1), joined("ann"))
+    for _ in 0..each(0, 5) { ann.send(Server.requests.withdraw(ann.send(ask_call(mia)))) }
     expect wait_for(ann) fails e and e.message.starts_with("There's a mentor whom you can ask")
 
     // She can't ask herself.
@@ -65,7 +65,7 @@ test "being accepted for a move ends that wait, and being disabled ends them all
     add_job_types()
     mia = new_mentor("mia", [("Nurse", 2010), ("Trainer", 2014), ("Teacher", 2018)], places: 1)
     ((ann, ann_id), admin) = (invited("ann"), signed_in("admin"))
-    id = ann.send(asking_of(mia))
+    id = ann.send(ask_call(mia))
     for to in ["Teacher", "Trainer", "Doctor"] { wait_for(ann, "Nurse", to) }
     mia.client.send(Server.requests.accept(id, ""))
     expect ann.send(Server.waiting.mine()).map(it => it.move.to) == ["Trainer", "Doctor"]

@@ -3,7 +3,7 @@ import test_tabs { css }
 import server/scenarios { becomes_true, wait }
 import ./account { joined, signed_in }
 import ./association {
-  add_job_types, ahead_of, asking_of, edit_profile, held_for, new_mentor, nurse_turned_teacher,
+  add_job_types, ahead_of, ask_call, edit_profile, held_for, new_mentor, nurse_turned_teacher,
   open_search, take_place, three_waiting_for_mia, wait_for,
 }
 import ./main { play }
@@ -13,7 +13,10 @@ test "a search with nobody to ask offers the waiting list, which I can join and 
     with scenarios, test_tabs {
   play(() => {
     add_job_types()
-    if each(false, true) { _ = take_place(nurse_turned_teacher("mia"), "eve") }
+    if each(false, true) {
+      _ = take_place(nurse_turned_teacher("mia", places: 1), "eve")
+    }
+
     for name in ["ann", "bob"] { wait_for(joined(name)) }
     cy = joined("cy")
     tab = open_search(cy, "Nurse", "Teacher")
@@ -42,7 +45,7 @@ test "the waiting list isn't offered if there's someone to ask, and a sixth move
     with scenarios, test_tabs {
   play(() => {
     add_job_types()
-    (_, ann) = (nurse_turned_teacher("mia"), joined("ann"))
+    (_, ann) = (nurse_turned_teacher("mia", places: 1), joined("ann"))
     for to in ["Doctor", "Lawyer", "Trainer", "Founder", "Student"] { wait_for(ann, "Nurse", to) }
     tab = open_search(ann, "Nurse", "Teacher")
     expect tab.is_visible("Ask mia") and not tab.is_visible("Join the waiting list")
@@ -120,9 +123,9 @@ test "the count beside Conversations has my offer on every screen, until I pass 
     with scenarios, test_tabs {
   play(() => {
     add_job_types()
-    lou = nurse_turned_teacher("lou")
+    lou = nurse_turned_teacher("lou", places: 1)
     signed_in("admin").send(Server.people.set_role(lou.id, :admin))
-    _ = joined("ann").send(asking_of(lou))
+    _ = joined("ann").send(ask_call(lou))
     wait_for(lou.client, "Lawyer", "Doctor")
     tab = lou.client.open_tab("/")
     expect tab.texts(css(".count")) == ["1"]
@@ -138,7 +141,7 @@ test "the count beside Conversations has my offer on every screen, until I pass 
       tab.click("Pass on kit")
       tab.click("Pass on this place")
     } else {
-      _ = lou.client.send(asking_of(kit, "Lawyer", "Doctor"))
+      _ = lou.client.send(ask_call(kit, from: "Lawyer", to: "Doctor"))
     }
 
     expect becomes_true(3s, () => tab.texts(css(".count")) == ["1"])
