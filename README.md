@@ -98,7 +98,7 @@ The store refuses to give a job type the same name as another, or a member a sec
 ## What's only tested
 Everything else: all that the page shows, including that a search's results and dialog are for the chosen move, the job pickers, the suggested moves, the wanted moves and the totals, retired types, the limit on suggestions, the mail, and accounts.
 
-The tests include calls that race, lost replies, crashes and screens that are out of date. src/rules.tests breaks each rule on purpose, since one that allowed too much would still be proved. src/model.tests compares the running server with a plain list of requests, and src/waiting_model.tests with a plain waiting list. src/access.tests tries the routes as strangers would, and compares what they're sent when a phone number, a message or who is waiting differs. src/growth.tests limits the work that a member's queries do among 6,000 mentors, and the work of settling 24,000 waits. src/slow_search.tests picks moves at random on a failing connection, and src/offer_mail.tests times the mails while a mentor and the relay come and go. test/earlier_data.py opens data from before there were waits, test/earlier_finish.py from before there was Undo, and test/earlier_undo.py from before it was limited.
+The tests include calls that race, lost replies, crashes and screens that are out of date. src/rules.tests breaks each rule on purpose, since one that allowed too much would still be proved. src/model.tests compares the running server with a plain list of requests, and src/waiting_model.tests with a plain waiting list. src/access.tests tries the routes as strangers would, and compares what they're sent when a phone number, a message or who is waiting differs. src/growth.tests limits the work that a member's queries do among 6,000 mentors, and the work of settling 24,000 waits. src/slow_search.tests picks moves at random on a failing connection, and src/offer_mail.tests times the mails while a mentor and the relay come and go. Each test/data_before_*.py opens the data of an earlier release.
 
 A compressed reply's size can give away a secret in it, so only the page's files and the queries that src/replies.stet lists are compressed. The server compresses each screen that it draws, so it leaves Conversations and Your account to the browser, and logs that it has. The browser also fetches a search's waiting list by itself. src/replies.tests and test/documents.py look for secrets in whatever comes compressed.
 

@@ -238,7 +238,7 @@ test "each of the two undoes a mentoring once, even across a restart" with scena
   })
 }
 
-// Such a row has no record of any undo. test/earlier_undo.py opens real ones.
+// Such a row has no record of any undo. test/data_before_undo_limit.py opens real ones.
 test "a finish from before the limit can be undone, unless the mentor has finished since" {
   var db = State(), tx = saved_state.fake_tx("ann", Moment.epoch() + 1h)
   career: List<Job> = [

@@ -7,6 +7,7 @@ import re
 import subprocess
 import tarfile
 import time
+import urllib.error
 import urllib.request
 import uuid
 from pathlib import Path
@@ -28,6 +29,14 @@ class Browser:
         request = urllib.request.Request(f"{URL}/_calls/{export}", body, headers)
         return json.load(self.opener.open(request, timeout=30))
 
+    def refusal(self, export, **arguments):
+        """Returns the reply to a call that has to be refused."""
+        try:
+            self.call(export, **arguments)
+        except urllib.error.HTTPError as refusal:
+            return refusal.read().decode()
+        raise AssertionError(f"{export} wasn't refused")
+
     def compressed_text(self, path):
         """Returns what's at this path, or "" if it comes uncompressed."""
         headers = {"Accept": "text/html", "Accept-Encoding": "gzip"}
@@ -43,14 +52,6 @@ def logged(pattern):
     raise AssertionError(f"the server never logged {pattern}:\n{LOG.read_text()}")
 
 
-def unpack_data(name):
-    """Gives the server the data that an earlier release wrote."""
-    Path("data").mkdir(mode=0o700)
-    with tarfile.open(Path(__file__).resolve().parent / name) as archive:
-        for member in archive:
-            Path(member.name).write_bytes(archive.extractfile(member).read())
-
-
 @contextlib.contextmanager
 def server(admin_email):
     settings = {"ADMIN_EMAIL": admin_email, "ADMIN_PASSWORD": PASSWORD, "SMTP": "log", "DATA": "data"}
@@ -64,3 +65,21 @@ def server(admin_email):
     finally:
         process.kill()
         process.wait()
+
+
+@contextlib.contextmanager
+def server_on_earlier_data(archive_name):
+    """Starts the server on the data that an earlier release wrote, and signs in its three people.
+
+    In each archive they are the admin, who is the mentor, and then Ann and Bo.
+    """
+    Path("data").mkdir(mode=0o700)
+    with tarfile.open(Path(__file__).resolve().parent / archive_name) as archive:
+        for member in archive:
+            Path(member.name).write_bytes(archive.extractfile(member).read())
+
+    with server("early-admin@example.com"):
+        people = Browser(), Browser(), Browser()
+        for person, name in zip(people, ["admin", "ann", "bo"]):
+            person.call("account/sign_in", email=f"early-{name}@example.com", password=PASSWORD)
+        yield people

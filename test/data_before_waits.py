@@ -4,14 +4,10 @@
 That release wrote the archive. Its admin went from accountant to consultant, and has two places.
 Ann is their mentee, and Bo's request is waiting for an answer.
 """
-from support.built import PASSWORD, Browser, server, unpack_data
+from support.built import server_on_earlier_data
 
-unpack_data("data_before_waits.tar.gz")
-
-with server("early-admin@example.com"):
-    mentor, ann, bo = Browser(), Browser(), Browser()
-    for person, name in [(mentor, "admin"), (ann, "ann"), (bo, "bo")]:
-        person.call("account/sign_in", email=f"early-{name}@example.com", password=PASSWORD)
+with server_on_earlier_data("data_before_waits.tar.gz") as (mentor, ann, bo):
+    for person in (mentor, ann, bo):
         assert person.call("waiting/mine") == []
 
     assert mentor.call("overview/wanted") == []

@@ -4,9 +4,7 @@
 The last release without Undo wrote the archive. Its admin accepted Ann and Bo, and Ann finished.
 The reason for the refusal shows that it isn't for the archive's age.
 """
-import urllib.error
-
-from support.built import PASSWORD, Browser, server, unpack_data
+from support.built import server_on_earlier_data
 
 
 def cards(person):
@@ -14,24 +12,15 @@ def cards(person):
     return own["sent"] + own["received"]
 
 
-unpack_data("data_before_undo.tar.gz")
-
-with server("early-admin@example.com"):
-    mentor, ann, bo = Browser(), Browser(), Browser()
-    for person, name in [(mentor, "admin"), (ann, "ann"), (bo, "bo")]:
-        person.call("account/sign_in", email=f"early-{name}@example.com", password=PASSWORD)
-
+with server_on_earlier_data("data_before_undo.tar.gz") as (mentor, ann, bo):
     earlier = cards(mentor)
     assert [(it["name"], it["status"]) for it in earlier] == [("Bo", "accepted"), ("Ann", "finished")]
     assert all((it["question"], it["reply"], it["is_resumed"]) == ("How?", "Gladly", False) for it in earlier)
 
     for person in (mentor, ann):
         assert not any(it.get("undo_until") for it in cards(person))
-        try:
-            person.call("undoing/undo_finish", id=earlier[1]["id"])
-            raise AssertionError("the undo wasn't refused")
-        except urllib.error.HTTPError as refusal:
-            assert "finished before there was a way to undo it" in refusal.read().decode()
+        refusal = person.refusal("undoing/undo_finish", id=earlier[1]["id"])
+        assert "finished before there was a way to undo it" in refusal
     assert cards(mentor) == earlier
 
     # One that was still under way is like any other.
