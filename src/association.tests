@@ -102,6 +102,15 @@ pub fn take_place(mentor: TestMentor, name: Str) -> Text {
   id
 }
 
+// Mia has accepted Ann. Returns the two, and their request's id.
+pub fn mia_and_ann(places: Int = 2) -> (TestMentor, TestClient, Text) {
+  add_job_types()
+  (mia, ann) = (nurse_turned_teacher("mia", places: places), joined("ann"))
+  id = ann.send(ask_call(mia))
+  mia.client.send(Server.requests.accept(id, "Gladly"))
+  (mia, ann, id)
+}
+
 // ## Waiting lists
 
 pub fn wait_for(member: TestClient, from: Str = "Nurse", to: Str = "Teacher") {
@@ -133,6 +142,16 @@ pub fn three_waiting_for_mia() -> (TestClient, TestClient, TestClient, TestMento
   for member in [ann, bob, cy, ann] { wait_for(member) }
   expect [ann, bob, cy].map(ahead_of) == [[0], [1], [2]]
   (ann, bob, cy, nurse_turned_teacher("mia", places: 1))
+}
+
+// Ann has just finished, and Mia's one place is held for Bob. Cy waits behind him.
+pub fn bob_and_cy_waiting() -> (TestMentor, TestClient, Text, TestClient, TestClient) {
+  (mia, ann, id) = mia_and_ann(places: 1)
+  (bob, cy) = (joined("bob"), joined("cy"))
+  for member in [bob, cy] { wait_for(member) }
+  ann.send(Server.requests.finish(id))
+  expect [bob, cy].map(held_for) == [["mia"], [""]]
+  (mia, ann, id, bob, cy)
 }
 
 // ## Calls that may be refused

@@ -73,6 +73,20 @@ test "50 offers bring one mail, and one that's still open is mailed after 24 hou
   })
 }
 
+test "a mail that had to wait goes within a minute, and gives its deadline with leading zeros"
+    with scenarios {
+  play(() => {
+    (_, mia, since) = bob_and_mia()
+    for is_listed in [true, false] { set_shown(mia, is_listed) }
+    wait(18h + 5m)
+    set_shown(mia, true)
+    wait(5h + 54m)
+    expect subjects(since) == [at_once]
+    wait(90s)
+    expect subjects(since) == [at_once, "A place is held for you until 2027-03-05 at 03:05 UTC"]
+  })
+}
+
 test "a later offer isn't mailed if it no longer awaits an answer" with scenarios {
   play(() => {
     (bob, mia, since) = bob_and_mia()

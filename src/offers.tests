@@ -1,15 +1,17 @@
 // The move is Nurse → Teacher, unless another is named.
+import calls { Edit }
 import server/scenarios {
   Checkpoint, TestClient, becomes_true, checkpoint, kill, move_clock, start, wait,
 }
 import ./account { joined, signed_in }
 import ./asking { Standing }
 import ./association {
-  TestMentor, add_job_types, ahead_of, ask_call, edit_profile, entries, held_for, new_mentor,
-  nurse_turned_teacher, pass_call, race, stop_waiting, take_place, three_waiting_for_mia, type_id,
-  wait_for,
+  TestMentor, add_job_types, ahead_of, ask_call, bob_and_cy_waiting, edit_profile, entries,
+  held_for, new_mentor, nurse_turned_teacher, pass_call, race, stop_waiting, take_place,
+  three_waiting_for_mia, type_id, wait_for,
 }
 import ./conversations
+import ./job_types { Naming }
 import ./main { play }
 import ./overview
 import ./people { invited }
@@ -225,6 +227,56 @@ test "a held place can be used to ask about another of that mentor's moves" with
 
     mia.client.send(Server.requests.accept(id, ""))
     expect ann.send(Server.waiting.mine()).map(it => (it.move.from, it.held)) == [("Trainer", none)]
+  })
+}
+
+test "a member who asks and then leaves the list gives up the hold, and can still be accepted"
+    with scenarios {
+  play(() => {
+    (mia, _, _, bob, cy) = bob_and_cy_waiting()
+    bobs = bob.send(ask_call(mia))
+    stop_waiting(bob)
+    expect bob.send(Server.conversations.mine()).sent.map(it => it.status) == [:waiting]
+    expect held_for(cy) == ["mia"]
+
+    mia.client.send(Server.requests.accept(bobs, ""))
+    expect held_for(cy) == [""] and ahead_of(cy) == [0]
+  })
+}
+
+test "renaming a job type shows everywhere, and keeps each hold and turn" with scenarios {
+  play(() => {
+    (_, ann, _, bob, cy) = bob_and_cy_waiting()
+    clerk = invited("clerk", :coordinator).0
+    saved = Naming { name: "Teacher", field: "Education and research" }
+    renaming = Edit.of(saved, Naming { ..saved, name: "Schoolteacher" })
+    _ = clerk.send(Server.job_types.rename(type_id(clerk, "Teacher"), renaming))
+
+    expect ann.send(Server.conversations.mine()).sent.map(it => it.move.to) == ["Schoolteacher"]
+    for member in [bob, cy] {
+      expect member.send(Server.waiting.mine()).map(it => it.move.to) == ["Schoolteacher"]
+    }
+
+    expect clerk.send(Server.overview.wanted()).map(it => it.to) == ["Schoolteacher"]
+    expect [bob, cy].map(held_for) == [["mia"], [""]] and ahead_of(cy) == [1]
+  })
+}
+
+test "a wait for a retired type stays, and is met once that's restored" with scenarios {
+  play(() => {
+    add_job_types()
+    (admin, bob, cy) = (signed_in("admin"), joined("bob"), joined("cy"))
+    (doctor, jobs) = (type_id(cy, "Doctor"), entries(cy, [("Lawyer", 2010), ("Doctor", 2018)]))
+    wait_for(bob, "Lawyer", "Doctor")
+    admin.send(Server.job_types.set_retired(doctor, true))
+    expect held_for(bob) == [""]
+    expect admin.send(Server.overview.wanted()).map(it => (it.from, it.to))
+      == [("Lawyer", "Doctor")]
+    expect edit_profile(cy, it => { it.jobs = jobs }) fails e and e.message.contains("has retired")
+
+    admin.send(Server.job_types.set_retired(doctor, false))
+    edit_profile(cy, it => { it.jobs = jobs })
+    expect held_for(bob) == ["cy"]
   })
 }
 

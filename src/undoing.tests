@@ -8,8 +8,8 @@ import server/scenarios {
 }
 import ./account { joined, signed_in }
 import ./association {
-  TestMentor, add_job_types, ahead_of, ask_call, edit_profile, entries, held_for,
-  nurse_turned_teacher, pass_call, race, take_place, wait_for,
+  ahead_of, ask_call, bob_and_cy_waiting, edit_profile, entries, held_for, mia_and_ann,
+  nurse_turned_teacher, pass_call, race, take_place, type_id, wait_for,
 }
 import ./careers { Job }
 import ./contacts { ContactDetails }
@@ -18,16 +18,8 @@ import ./main { play }
 import ./overview
 import ./people { invited }
 import ./requests
+import ./search
 import ./state { Contact, Mentor }
-
-// Returns Mia, Ann and their request's id.
-fn mia_and_ann(places: Int = 2) -> (TestMentor, TestClient, Text) {
-  add_job_types()
-  (mia, ann) = (nurse_turned_teacher("mia", places: places), joined("ann"))
-  id = ann.send(ask_call(mia))
-  mia.client.send(Server.requests.accept(id, "Gladly"))
-  (mia, ann, id)
-}
 
 fn finish(person: TestClient, id: Str) { person.send(Server.requests.finish(id)) }
 
@@ -313,6 +305,50 @@ test "an undo doesn't give a member a second open request to one mentor" with sc
   })
 }
 
+test "when several things stop an undo, the reasons come in a fixed order" with scenarios {
+  play(() => {
+    (mia, ann, id) = mia_and_ann(places: 1)
+    has_used_undo = each(false, true)
+    if has_used_undo {
+      finish(ann, id)
+      undo(ann, id)
+    }
+
+    finish(ann, id)
+    ann.send(Server.requests.withdraw(ann.send(ask_call(mia))))
+    _ = take_place(mia, "bob")
+    var reasons: List<Text> = [undo_refusal(ann, id)]
+    signed_in("admin").send(Server.people.set_disabled(mia.id, true))
+    reasons.push(undo_refusal(ann, id))
+    wait(25h)
+    reasons.push(undo_refusal(ann, id))
+
+    if has_used_undo {
+      expect reasons.all(it => it == "You've already undone finishing that mentoring once.")
+    } else {
+      expect reasons == [
+        "That can't be undone, because there's been another request between you and mia.",
+        "That can't be undone, because an account has been disabled.",
+        "The 24 hours for undoing that have passed.",
+      ]
+    }
+  })
+}
+
+test "an undo doesn't show a mentor in searches again, once disabling has hidden them"
+    with scenarios {
+  play(() => {
+    (mia, ann, id) = mia_and_ann(places: 1)
+    finish(ann, id)
+    admin = signed_in("admin")
+    for is_disabled in [true, false] { admin.send(Server.people.set_disabled(mia.id, is_disabled)) }
+    undo(ann, id)
+    expect conversations_of(ann).map(it => it.status) == [:accepted]
+    expect ann.send(Server.search.mentors(type_id(ann, "Nurse"), type_id(ann, "Teacher")))
+      .is_empty()
+  })
+}
+
 test "an undo doesn't show the details of someone whose account is disabled" with scenarios {
   play(() => {
     (mia, ann, id) = mia_and_ann()
@@ -383,16 +419,6 @@ test "a member who was offered their own place keeps their wait, and the offer m
 // ## A place that's held for someone else
 
 const is_held = "That can't be undone while mia's remaining places are held for waiting members."
-
-// Ann has just finished, and Mia's one place is held for Bob. Cy waits behind him.
-fn bob_and_cy_waiting() -> (TestMentor, TestClient, Text, TestClient, TestClient) {
-  (mia, ann, id) = mia_and_ann(places: 1)
-  (bob, cy) = (joined("bob"), joined("cy"))
-  for member in [bob, cy] { wait_for(member) }
-  finish(ann, id)
-  expect [bob, cy].map(held_for) == [["mia"], [""]]
-  (mia, ann, id, bob, cy)
-}
 
 test "a member's undo doesn't take a held place, before or after it's asked for" with scenarios {
   play(() => {
