@@ -119,48 +119,17 @@ table status_refusal(status: Status, is_mentor: Bool) -> Str? {
   _                      | _     => none
 }
 
+pub fn own_request(db: State, tx: Tx, id: Str) -> Request {
+  if db.requests.get(id) is some(request) and request.involves(tx.user_id) { return request }
+  fail calls.not_found("You have no such conversation.")
+}
+
 pub fn is_finisher(request: Request, user_id: Str) -> Bool {
   request.status is :finished and request.finished_by == user_id
 }
 
 // A hold gives way to a mentee whom the mentor chooses to have back.
 pub fn may_take_held_place(request: Request, user_id: Str) -> Bool { user_id == request.mentor_id }
-
-pub fn has_undone(request: Request, user_id: Str) -> Bool {
-  if user_id == request.member_id { request.member_has_undone } else { request.mentor_has_undone }
-}
-
-pub fn with_undo_used(request: Request, user_id: Str) -> Request {
-  Request {
-    ..request,
-    member_has_undone: request.member_has_undone or user_id == request.member_id,
-    mentor_has_undone: request.mentor_has_undone or user_id == request.mentor_id,
-  }
-}
-
-// Returns the mentoring if whoever is making this change finished it, and still has their undo.
-pub fn finish_to_undo(db: State, tx: Tx, id: Str) -> Request {
-  request = db.requests.get(id) else refuse_stranger()
-  if not request.involves(tx.user_id) { refuse_stranger() }
-  if request.status is :accepted { fail calls.invalid("That mentoring is already under way.") }
-  if request.status is not :finished { fail calls.invalid("Only finishing can be undone.") }
-
-  if request.finished_by is none {
-    fail calls.invalid("That mentoring was finished before there was a way to undo it.")
-  }
-
-  if not is_finisher(request, tx.user_id) {
-    fail calls.forbidden("Only the person who finished can undo that.")
-  }
-
-  if has_undone(request, tx.user_id) {
-    fail calls.invalid("You've already undone finishing that mentoring once.")
-  }
-
-  request
-}
-
-fn refuse_stranger() -> never { fail calls.not_found("You have no such conversation.") }
 
 pub fn messages(db: State, user: User, request_id: Str) -> Messages? {
   claim if result is not none {

@@ -4,7 +4,9 @@
 import random
 import server/scenarios { kill, start, wait }
 import ./account { rename_to, signed_in }
-import ./association { TestMentor, add_job_types, ask_call, edit_profile, is_saved, nurse_turned_teacher, type_id }
+import ./association {
+  TestMentor, add_job_types, ask_call, edit_profile, is_saved, nurse_turned_teacher, type_id,
+}
 import ./conversations { Conversation, Status }
 import ./main { play }
 import ./overview { Totals }

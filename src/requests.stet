@@ -80,7 +80,9 @@ fn change_status(edit db: State, edit tx: Tx, id: Str, status: Status) {
   request = access.request_to_change(db, tx, id, status)
   expected: Status = if status is :finished { :accepted } else { :waiting }
   if request.status != expected { fail calls.invalid(explain(request.status)) }
-  if status is :accepted { check_place_is_free(db, request.mentor_id) }
+  if status is :accepted and is_full(db, request.mentor_id) {
+    fail calls.invalid("All your places are taken. Finish with a mentee, or offer more places.")
+  }
 
   var changed = Request { ..request, status, changed_at: tx.now }
   if status is :finished { changed.finished_by = tx.user_id }
@@ -111,16 +113,15 @@ table explain(status: Status) -> Str {
   :canceled  => "That request was closed, because an account was disabled."
 }
 
-// A hold gives way to a mentee, so it doesn't count here.
-fn check_place_is_free(db: State, mentor_id: Str) {
+// Whether this mentor's mentees fill their number. Holds don't count, since one gives way to a
+// mentee whom the mentor chooses.
+pub fn is_full(db: State, mentor_id: Str) -> Bool {
   // The limit would also hold if every mentee were refused, so this says just when one isn't.
-  claim succeeds
+  claim (succeeds and not result)
     == (db.mentors.get(mentor_id) is some(saved) and db.mentee_count(mentor_id) < saved.places)
 
   mentor = db.mentors.get(mentor_id) else fail calls.not_found()
-  if db.mentee_count(mentor_id) >= mentor.places {
-    fail calls.invalid("All your places are taken. Finish with a mentee, or offer more places.")
-  }
+  db.mentee_count(mentor_id) >= mentor.places
 }
 
 fn send_reply(edit db: State, edit tx: Tx, user: User, id: Str, reply: Reply) {
