@@ -88,7 +88,7 @@ These rules would allow removing a name that's still in use, and the queries tha
 They also don't cover data that another release saved. As it starts, the server checks that data for too many mentees, confirmations of other names, missing messages or contact details, and two open requests. It doesn't check the held places.
 
 ## What the compiler checks
-By package.stet, only src/contacts.stet, src/request_mail.stet and src/rules.stet can call `Members.get`, which gives an account's address, and Stet's dialog can be drawn only through `FormDialog`, which guards what's typed in it. Only src/replies.stet can use the library that compresses replies.
+By package.stet, only src/contacts.stet, src/conversation_mail.stet and src/rules.stet can call `Members.get`, which gives an account's address, and Stet's dialog can be drawn only through `FormDialog`, which guards what's typed in it. Only src/replies.stet can use the library that compresses replies.
 
 By src/main.stet, only the career form's route can save a mentor's profile, only disabling can otherwise hide one, and only confirming and inviting can confirm a name.
 

@@ -10,7 +10,7 @@ limits src/main.stet
   // A change that called this would be let off the proofs of the store's rules.
   nobody may use saved_state.Tx.skip_proof
   // An account has its sign-in address, which is often its owner's contact email too.
-  only src/contacts, src/request_mail, src/rules, deps/server may use server/members.Members.get
+  only src/contacts, src/conversation_mail, src/rules, deps/server may use server/members.Members.get
   // A compressed reply's size can give away a secret in it.
   only src/replies, deps/server may use server/compression
 

@@ -4,7 +4,9 @@ import server/request_search
 import server/scenarios { TestClient, anonymous }
 import server/two_worlds
 import ./account { joined, signed_in }
-import ./association { add_job_types, ask_call, new_mentor, nurse_turned_teacher, type_id, wait_for }
+import ./association {
+  add_job_types, ask_call, new_mentor, nurse_turned_teacher, type_id, wait_for,
+}
 import ./contacts { ContactDetails }
 import ./job_types { Naming }
 import ./main { play }

@@ -1,7 +1,9 @@
 import test_tabs { css }
 import server/scenarios { kill, start, stored_rows, wait }
 import ./account { joined }
-import ./association { add_job_types, ask_call, edit_profile, nurse_turned_teacher, open_search, type_id }
+import ./association {
+  add_job_types, ask_call, edit_profile, nurse_turned_teacher, open_search, type_id,
+}
 import ./main { play }
 import ./conversations
 import ./requests

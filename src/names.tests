@@ -7,7 +7,9 @@ import server/scenarios {
   TestClient, anonymous, becomes_true, checkpoint, kill, start, stored_rows, wait,
 }
 import ./account { joined, mailed_code, rename_to, signed_in }
-import ./association { add_job_types, ask_call, edit_profile, entries, nurse_turned_teacher, open_search }
+import ./association {
+  add_job_types, ask_call, edit_profile, entries, nurse_turned_teacher, open_search,
+}
 import ./main { play }
 import ./people { confirm_call, id_of, invited }
 import ./reset

@@ -5,27 +5,28 @@ import json { Json }
 import time
 import server/backend { Tx }
 import server/jobs
+import ./conversation_mail
 import ./mail_settings { Mailer }
-import ./request_mail { News }
 import ./state { database, Hold, OfferMail, State }
 
 const time_between_mails = 24h
+pub const usual_subject = "A place is held for you for 72 hours"
 
 // `until` is the offer's deadline, and `is_late` says that its mail had to wait.
-data Notice { member_id: Text, mentor_id: Text, until: Moment, is_late: Bool }
+data OfferNotice { member_id: Text, mentor_id: Text, until: Moment, is_late: Bool }
 
-Notice is Json { is_saved = true }
+OfferNotice is Json { is_saved = true }
 
-data Notices {}
+data OfferNotices {}
 
-Notices is jobs.Queue {
+OfferNotices is jobs.Queue {
   name = "offer_notices"
-  Value = Notice
+  Value = OfferNotice
 }
 
 // Queues the mail for a new offer. If it's too soon for one, `end_quiet_time` will see to it.
 pub fn announce(db: State, edit tx: Tx, member_id: Str, hold: Hold) {
-  queue(db, edit tx, Notice {
+  queue(db, edit tx, OfferNotice {
     member_id,
     mentor_id: hold.mentor_id,
     until: hold.until,
@@ -33,12 +34,12 @@ pub fn announce(db: State, edit tx: Tx, member_id: Str, hold: Hold) {
   })
 }
 
-fn queue(db: State, edit tx: Tx, notice: Notice) {
+fn queue(db: State, edit tx: Tx, notice: OfferNotice) {
   last = db.offer_mails.get((notice.member_id, notice.mentor_id))
   if last is some(mail) and tx.now < mail.quiet_until { return }
 
   pair = "{notice.member_id} {notice.mentor_id}"
-  if Notices {}.count_for(tx, pair) == 0 { Notices {}.add(edit tx, pair, notice) }
+  if OfferNotices {}.count_for(tx, pair) == 0 { OfferNotices {}.add(edit tx, pair, notice) }
 }
 
 // Mails the offers that had to wait, each when its time comes, until the server stops.
@@ -53,7 +54,7 @@ fn end_quiet_time(edit db: State, edit tx: Tx, pair: (Text, Text)) {
   (member_id, mentor_id) = pair
   until = open_offer_until(db, member_id, mentor_id, tx.now) else return
   if until != last.offer_until {
-    queue(db, edit tx, Notice { member_id, mentor_id, until, is_late: true })
+    queue(db, edit tx, OfferNotice { member_id, mentor_id, until, is_late: true })
   }
 }
 
@@ -64,21 +65,20 @@ fn open_offer_until(db: State, member_id: Str, mentor_id: Str, now: Moment) -> M
   if wait.has_offer() and now < until { until } else { none }
 }
 
-// Sends the queued mail until the server stops. account_mail logs what's wrong with the settings.
-pub fn send_notices() {
-  (mailer, site_url) = (mail_settings.mailer(), mail_settings.site_url()) catch _ { return }
-  Notices {}.run(database, :one_peer, job => send(mailer, site_url, job), record)
+// Runs until the server stops.
+pub fn send_queued(mailer: Mailer) {
+  OfferNotices {}.run(database, :one_peer, job => send(mailer, job), record)
 }
 
 // Returns whether it was sent.
-fn send(mailer: Mailer, site_url: Href, job: jobs.Job<Notice>) -> Bool {
-  Notice { member_id, mentor_id, until, is_late } = job.value
+fn send(mailer: Mailer, job: jobs.Job<OfferNotice>) -> Bool {
+  OfferNotice { member_id, mentor_id, until, is_late } = job.value
   if is_late and open_offer_until(database.state(), member_id, mentor_id, Clock.now()) != until {
     return false
   }
 
-  subject = if is_late { late_subject(until) } else { News.offered.subject }
-  request_mail.send(mailer, site_url, job.idempotency_key, member_id, :offered, subject) catch e {
+  subject = if is_late { late_subject(until) } else { usual_subject }
+  conversation_mail.send(mailer, job.idempotency_key, member_id, :member, subject) catch e {
     if not job.is_last_try { fail e }
 
     // If the queue gave up instead, nothing would mail an offer that was made meanwhile.
@@ -96,7 +96,7 @@ fn late_subject(until: Moment) -> Text {
 }
 
 // After a mail that didn't go, a later offer has nothing to wait for.
-fn record(edit db: State, edit tx: Tx, notice: Notice, was_sent: Bool) {
+fn record(edit db: State, edit tx: Tx, notice: OfferNotice, was_sent: Bool) {
   db.offer_mails.put((notice.member_id, notice.mentor_id), OfferMail {
     quiet_until: if was_sent { tx.now + time_between_mails } else { tx.now },
     offer_until: notice.until,

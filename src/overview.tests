@@ -1,7 +1,9 @@
 import test_tabs { css }
 import server/scenarios
 import ./account { joined, rename_to, signed_in }
-import ./association { add_job_types, ask_call, edit_profile, new_mentor, nurse_turned_teacher, take_place, wait_for }
+import ./association {
+  add_job_types, ask_call, edit_profile, new_mentor, nurse_turned_teacher, take_place, wait_for,
+}
 import ./main { play }
 import ./job_types { Naming }
 import ./people { invited }

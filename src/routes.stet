@@ -8,6 +8,7 @@ import ./contacts
 import ./conversations
 import ./ideas
 import ./job_types
+import ./mail_settings { with_mailer }
 import ./offer_mail
 import ./offers
 import ./overview
@@ -47,11 +48,11 @@ pub fn add(edit router: backend.Router) {
   undoing.add_routes(edit router)
   waiting.add_routes(edit router)
   backend.add_sign_out(edit router, database)
-  router.background(() => account_mail.send_codes(database))
+  router.background(() => with_mailer(mailer => account_mail.send_codes(database, mailer)))
   router.background(() => account_mail.send_links(database))
-  router.background(() => request_mail.send_notices())
+  router.background(() => with_mailer(request_mail.send_queued))
   router.background(() => offers.keep_time())
-  router.background(() => offer_mail.send_notices())
+  router.background(() => with_mailer(offer_mail.send_queued))
   router.background(() => offer_mail.keep_time())
 }
 

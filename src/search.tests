@@ -1,7 +1,10 @@
 import test_tabs { css }
 import server/scenarios { TestClient, anonymous, kill, start }
 import ./account { joined, signed_in }
-import ./association { add_job_types, add_teachers_and_designers, edit_profile, entries, new_mentor, nurse_turned_teacher, open_search, pick, type_id }
+import ./association {
+  add_job_types, add_teachers_and_designers, edit_profile, entries, new_mentor,
+  nurse_turned_teacher, open_search, pick, type_id,
+}
 import ./main { play }
 import ./people { invited }
 

@@ -1,7 +1,10 @@
 // The move is Nurse → Teacher, unless another is named.
 import server/scenarios { kill, start }
 import ./account { joined, signed_in }
-import ./association { add_job_types, ahead_of, ask_call, new_mentor, nurse_turned_teacher, stop_waiting, type_id, wait_for }
+import ./association {
+  add_job_types, ahead_of, ask_call, new_mentor, nurse_turned_teacher, stop_waiting, type_id,
+  wait_for,
+}
 import ./main { play }
 import ./people { invited }
 import ./requests

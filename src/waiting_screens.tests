@@ -2,7 +2,10 @@
 import test_tabs { css }
 import server/scenarios { becomes_true, wait }
 import ./account { joined, signed_in }
-import ./association { add_job_types, ahead_of, ask_call, edit_profile, held_for, new_mentor, nurse_turned_teacher, open_search, take_place, three_waiting_for_mia, wait_for }
+import ./association {
+  add_job_types, ahead_of, ask_call, edit_profile, held_for, new_mentor, nurse_turned_teacher,
+  open_search, take_place, three_waiting_for_mia, wait_for,
+}
 import ./main { play }
 import ./people
 
