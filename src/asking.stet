@@ -10,6 +10,7 @@ import ./moves
 import ./offers
 import ./request_mail
 import ./state { Messages, Request, State }
+import ./wait_changes
 
 pub type Question = state.Question
 
@@ -162,7 +163,7 @@ export mutation ask(
     changed_at: tx.now,
   })
 
-  offers.take_up(edit db, tx, mentor_id, id)
+  wait_changes.after_asking(edit db, tx, mentor_id, id)
   request_mail.notify(edit tx, mentor_id, :asked)
   id
 }

@@ -11,10 +11,10 @@ import server/members
 import server/password_reset
 import ./account { UserName }
 import ./account_mail
-import ./offers
 import ./roles { Role }
 import ./rules
 import ./state { database, Request, State }
+import ./wait_changes
 
 // If the role went to whoever joined first, a stranger could take over a new server. If no admin
 // can sign in, a new ADMIN_EMAIL adds another, who can then disable the old ones.
@@ -172,7 +172,7 @@ export mutation set_disabled(
     if not rules.is_disabled(tx, id) { panic("the account has just been disabled") }
     db.hide_mentor(id)
     cancel_open_requests(edit db, id, tx.now)
-    offers.follow_disabling(edit db, edit tx, id)
+    wait_changes.after_disabling(edit db, edit tx, id)
   } else {
     members.enable(edit tx, id, members.as_staff(staff), database)
   }

@@ -6,9 +6,9 @@ import server/private_rows { Private }
 import ./access
 import ./contacts
 import ./fairness
-import ./offers
 import ./request_mail
 import ./state { Messages, Question, Request, State, Status }
+import ./wait_changes
 
 pub type Reply = state.Reply
 
@@ -87,7 +87,7 @@ fn change_status(edit db: State, edit tx: Tx, id: Str, status: Status) {
   var changed = Request { ..request, status, changed_at: tx.now }
   if status is :finished { changed.finished_by = tx.user_id }
   db.requests.put(id, changed)
-  offers.follow_request(edit db, edit tx, changed)
+  wait_changes.after_status_change(edit db, edit tx, changed)
 }
 
 spec fn may_become(db: State, id: Str, status: Status, user_id: Str) -> Bool {

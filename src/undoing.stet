@@ -4,10 +4,11 @@ import server/backend { Tx, User }
 import ./access
 import ./account
 import ./fairness
-import ./offers
 import ./requests
 import ./rules
 import ./state { Request, State, Wait }
+import ./wait_changes
+import ./offers
 
 const time_to_undo = 24h
 
@@ -35,7 +36,7 @@ export mutation undo_finish(edit db: State, edit tx: Tx, id: Text) {
 
   finished = finish_to_undo(edit db, edit tx, id)
   resumed = resume(edit db, tx, id, finished)
-  offers.follow_undo(edit db, edit tx, resumed)
+  wait_changes.after_undo(edit db, edit tx, resumed)
 }
 
 // Returns the finished mentoring, or else refuses with the first of these reasons that applies.
