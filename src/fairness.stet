@@ -1,5 +1,5 @@
-// What it means for the waiting lists to be fair. The claims in offers.stet are in these terms, and
-// none of this is compiled.
+// What it means for the waiting lists to be fair. The claims in offers.stet and wait_changes.stet
+// are in these terms, and none of this is compiled.
 import ./asking
 import ./openings { rank_of }
 import ./rules
@@ -60,16 +60,20 @@ pub spec fn fits_without_own_hold(db: State, request: Request) -> Bool {
 
 // ## Who is due which place
 
-// Whether no mentor has more places held than their mentees leave.
-pub spec fn holds_fit(db: State) -> Bool {
-  has_room_for_holds(db)
-    and every mentor_id: Text { db.holds_with(mentor_id) == 0 or db.room(mentor_id) >= 0 }
-}
+// Whether no mentor has more places held than their mentees leave. The two halves say the same.
+// Settling goes through the waits, so it proves the first, but the store's rule counts each
+// mentor's holds, so it needs the second. Getting there takes a lemma, which `offers.settle` uses
+// so that its callers needn't.
+pub spec fn holds_fit(db: State) -> Bool { holds_fit_by_wait(db) and holds_fit_by_mentor(db) }
 
-pub spec fn has_room_for_holds(db: State) -> Bool {
+pub spec fn holds_fit_by_wait(db: State) -> Bool {
   every id: Text {
     if db.waits.row(id)?.hold is some(hold) { db.room(hold.mentor_id) >= 0 }
   }
+}
+
+spec fn holds_fit_by_mentor(db: State) -> Bool {
+  every mentor_id: Text { db.holds_with(mentor_id) == 0 or db.room(mentor_id) >= 0 }
 }
 
 // Whether this wait may have a place of this mentor's, leaving aside how many there are.

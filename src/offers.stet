@@ -84,7 +84,7 @@ fn catch_up(edit db: State, now: Moment) {
 
   for (id, was) in db.waits.all().to_list() {
     if caught_up(db, was, now) is some(wait) {
-      if wait != was { db.waits.put(id, wait) }
+      if wait != was { db.put_wait(id, wait) }
     } else {
       db.waits.remove(id)
     }
@@ -106,6 +106,8 @@ fn caught_up(db: State, wait: Wait, now: Moment) -> Wait? {
   updated
 }
 
+// `rules.has_hold_in_force` checks this, so it's a copy on purpose. If one called the other, a slip
+// would change the code and its check together.
 fn still_stands(db: State, wait: Wait, hold: Hold) -> Bool {
   if hold.request_id is some(id) and db.requests.get(id)?.status != :waiting { return false }
   mentor = db.mentors.get(hold.mentor_id) else return false
@@ -120,7 +122,7 @@ fn end_excess_holds(edit db: State) {
       or (was is some(wait) and db.waits.row(id) == Wait { ..wait, hold: none })
   }
 
-  claim fairness.has_room_for_holds(db)
+  claim fairness.holds_fit_by_wait(db)
   claim every id: Text {
     if (old db.waits).row(id)?.hold is some(hold) and (old db).room(hold.mentor_id) >= 0 {
       db.waits.row(id) == (old db.waits).row(id)
@@ -150,12 +152,12 @@ fn end_excess_holds(edit db: State) {
 // ## Making offers
 
 fn make_offers(edit db: State, edit tx: Tx) {
-  proved require fairness.has_room_for_holds(db)
+  proved require fairness.holds_fit_by_wait(db)
   claim every id: Text {
     fairness.is_same_or_offered(old db, (old db.waits).row(id), db.waits.row(id), tx.now)
   }
 
-  claim fairness.has_room_for_holds(db)
+  claim fairness.holds_fit_by_wait(db)
   claim every id: Text { fairness.beats_free_places(old db, db, id, tx.now) }
   claim every id: Text {
     every younger_id: Text {
@@ -174,7 +176,7 @@ fn make_offers(edit db: State, edit tx: Tx) {
     }
 
     invariant every at in done..waits.size { db.waits.row(waits[at].0) == waits[at].1 }
-    invariant fairness.has_room_for_holds(db)
+    invariant fairness.holds_fit_by_wait(db)
 
     invariant every move: (Text, Text) {
       if wanted.has(move) { is_ranking(ranked.get(move) else [], db, move) }

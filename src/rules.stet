@@ -249,23 +249,23 @@ fn was_just_accepted(wait: Wait, before: State, after: State, tx: Tx) -> Bool {
 // This could be broken in the same ways as `within_places`, or by holding a place.
 pub fn holds_within_places(before: State, after: State) -> Bool {
   places_are_enough = after.mentors.all_changes(before.mentors, (id, earlier, saved) => {
-    earlier?.places == saved?.places or holds_fit(after, id)
+    earlier?.places == saved?.places or has_room_for_holds(after, id)
   })
 
   mentees_leave_room = after.requests.all_changes(before.requests, (_, _, saved) => {
     request = saved else return true
-    request.status is not :accepted or holds_fit(after, request.mentor_id)
+    request.status is not :accepted or has_room_for_holds(after, request.mentor_id)
   })
 
   new_holds_fit = after.waits.all_changes(before.waits, (_, _, saved) => {
     hold = saved?.hold else return true
-    holds_fit(after, hold.mentor_id)
+    has_room_for_holds(after, hold.mentor_id)
   })
 
   places_are_enough and mentees_leave_room and new_holds_fit
 }
 
-fn holds_fit(db: State, mentor_id: Str) -> Bool {
+fn has_room_for_holds(db: State, mentor_id: Str) -> Bool {
   db.held_count(mentor_id) == 0 or db.free_places(mentor_id) >= 0
 }
 
@@ -285,7 +285,8 @@ pub fn no_held_place_taken(before: State, after: State, tx: Tx) -> Bool {
   })
 }
 
-// Whether this wait has a hold, and nothing has happened that ends one.
+// Whether this wait has a hold, and nothing has happened that ends one. This checks
+// `offers.still_stands`, so keep the two apart.
 pub fn has_hold_in_force(db: State, wait: Wait, now: Moment) -> Bool {
   hold = wait.hold else return false
   mentor = db.mentors.get(hold.mentor_id) else return false

@@ -300,7 +300,8 @@ pub proof fn counted_hold_exists(db: State, mentor_id: Str) {
     or any id: Text { db.waits.row(id)?.hold?.mentor_id == mentor_id }
 }
 
-// This is a plain `put`, with what a proof needs to know about the counts.
+// The server saves every wait with this. It's a plain `put`, with what a proof needs to know about
+// the counts.
 pub fn State.put_wait(edit self, id: Str, take wait: Wait) {
   claim @waits.differs_only_at(old @waits, id) and @waits.row(id) == wait
   claim every mentor_id: Text { moves_by_one_wait(old self, self, id, mentor_id) }

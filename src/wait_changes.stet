@@ -55,8 +55,8 @@ fn note_decline(edit db: State, member_id: Str, now: Moment) {
   }
 
   ask_again_at = asking.next_end_of_decline(db, member_id, now)
-  for id in db.waits.all_with_key(it => it.member, member_id).keys() {
-    _ = db.waits.update(id, wait => { wait.ask_again_at = ask_again_at })
+  for (id, wait) in db.waits.all_with_key(it => it.member, member_id).to_list() {
+    db.put_wait(id, Wait { ..copy wait, ask_again_at })
   }
 }
 

@@ -124,7 +124,7 @@ export mutation pass(edit db: State, edit tx: Tx, from: Text, to: Text, mentor_i
     refuse_pass()
   }
 
-  db.waits.put(id, Wait { ..wait, hold: none, tried: wait.tried + [mentor_id] })
+  db.put_wait(id, Wait { ..wait, hold: none, tried: wait.tried + [mentor_id] })
   offers.settle(edit db, edit tx)
 }
 
