@@ -1,5 +1,5 @@
 // The rules about saved data. Each function says whether a change from `before` to `after` keeps
-// one of them. state.stet names them, and applies them to every change.
+// one of them. state_rules.stet names them, and applies them to every change.
 import server/private_rows { Private }
 import server/saved_state { Tx }
 import ./labels

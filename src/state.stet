@@ -1,5 +1,6 @@
 // What the server saves. Rows are held in memory, and each change is synced to a log on disk before
-// the reply is sent. rules.stet has the rules that every change has to follow.
+// the reply is sent. Of this module's two parts, state_places.stet counts a mentor's places, and
+// state_rules.stet applies the rules that every change has to follow.
 import server/members
 import server/private_rows { Private }
 import server/saved_state
@@ -8,6 +9,8 @@ import ./careers { Career }
 import ./labels
 import ./roles { Role }
 import ./rules
+
+part state_places, state_rules
 
 // ## People
 
@@ -210,7 +213,9 @@ pub type State {
   pub readonly mentors: store.Table<Text, Mentor, store.InMemory, MentorIndexes> = store.Table(),
   pub requests: store.Table<Text, Request, store.InMemory, RequestIndexes> = store.Table(),
 
-  // Each row's key is the `unicode.name_key` of its name.
+  // Each row's key is the `unicode.name_key` of its name, since earlier releases saved them so.
+  // Names are now compared by the looser `labels.key`, so the index has that. Keying the rows by it
+  // would take a migration, in which two saved look-alikes would collide.
   pub suggestions: store.Table<Text, Suggestion, store.InMemory, SuggestionIndexes> = store.Table(),
 
   // Each row's key and owner are both the id of its request.
@@ -247,127 +252,6 @@ pub fn State.hide_mentor(edit self, id: Str) {
   _ = @mentors.update(id, mentor => { mentor.is_listed = false })
 }
 
-pub fn State.mentee_count(self, mentor_id: Str) -> Int {
-  // The index counts each request that this mentor has accepted, and no other. A store stops
-  // counting at 2^50.
-  claim result == min(@mentees_of(mentor_id), 1 << 50)
-
-  @requests.count_by(it => it.accepted_by, mentor_id)
-}
-
-pub spec fn State.mentees_of(self, mentor_id: Str) -> Int {
-  @requests.contents()
-    .filter((_, request) => request.mentor_id == mentor_id and request.status is :accepted)
-    .size()
-}
-
-pub proof fn only_accepting_adds_mentees(before: State, after: State, id: Str, mentor_id: Str) {
-  require after.requests.differs_only_at(before.requests, id)
-  require before.requests.row(id) is none and after.requests.row(id)?.status == :waiting
-  claim after.mentees_of(mentor_id) == before.mentees_of(mentor_id)
-
-  earlier = before.requests.contents()
-    .filter((_, request) => request.mentor_id == mentor_id and request.status is :accepted)
-  later = after.requests.contents()
-    .filter((_, request) => request.mentor_id == mentor_id and request.status is :accepted)
-  prove every key: Text { earlier.has(key) == later.has(key) }
-}
-
-pub proof fn one_request_adds_one_mentee(before: State, after: State, id: Str, mentor_id: Str) {
-  require after.requests.differs_only_at(before.requests, id)
-  claim after.mentees_of(mentor_id) <= before.mentees_of(mentor_id) + 1
-
-  earlier = before.requests.contents()
-    .filter((_, request) => request.mentor_id == mentor_id and request.status is :accepted)
-  later = after.requests.contents()
-    .filter((_, request) => request.mentor_id == mentor_id and request.status is :accepted)
-  prove every key: Text { earlier.without(id).get(key) == later.without(id).get(key) }
-  prove earlier.without(id).size() == later.without(id).size()
-}
-
-pub fn State.held_count(self, mentor_id: Str) -> Int {
-  claim result == min(@holds_with(mentor_id), 1 << 50)
-
-  @waits.count_by(it => it.held_by, mentor_id)
-}
-
-pub spec fn State.holds_with(self, mentor_id: Str) -> Int {
-  @waits.contents().filter((_, wait) => wait.hold?.mentor_id == mentor_id).size()
-}
-
-pub proof fn counted_hold_exists(db: State, mentor_id: Str) {
-  claim db.holds_with(mentor_id) == 0
-    or any id: Text { db.waits.row(id)?.hold?.mentor_id == mentor_id }
-}
-
-// The server saves every wait with this. It's a plain `put`, with what a proof needs to know about
-// the counts.
-pub fn State.put_wait(edit self, id: Str, take wait: Wait) {
-  claim @waits.differs_only_at(old @waits, id) and @waits.row(id) == wait
-  claim every mentor_id: Text { moves_by_one_wait(old self, self, id, mentor_id) }
-
-  @waits.put(id, wait)
-  prove every mentor_id: Text { moves_by_one_wait(old self, self, id, mentor_id) } by {
-    holds_follow_edit(old self, self, id, mentor_id)
-  }
-}
-
-spec fn moves_by_one_wait(before: State, after: State, id: Str, mentor_id: Str) -> Bool {
-  after.holds_with(mentor_id) - holds_in(after.waits.row(id), mentor_id)
-    == before.holds_with(mentor_id) - holds_in(before.waits.row(id), mentor_id)
-}
-
-proof fn holds_follow_edit(before: State, after: State, id: Str, mentor_id: Str) {
-  require after.waits.differs_only_at(before.waits, id)
-  claim moves_by_one_wait(before, after, id, mentor_id)
-
-  earlier = before.waits.contents().filter((_, wait) => wait.hold?.mentor_id == mentor_id)
-  later = after.waits.contents().filter((_, wait) => wait.hold?.mentor_id == mentor_id)
-  prove earlier.size() == earlier.without(id).size() + holds_in(before.waits.row(id), mentor_id)
-  prove later.size() == later.without(id).size() + holds_in(after.waits.row(id), mentor_id)
-  prove every key: Text { earlier.without(id).get(key) == later.without(id).get(key) }
-  prove earlier.without(id).size() == later.without(id).size()
-}
-
-spec fn holds_in(wait: Wait?, mentor_id: Str) -> Int {
-  if wait?.hold?.mentor_id == mentor_id { 1 } else { 0 }
-}
-
-pub fn State.is_held_for(self, member_id: Str, mentor_id: Str) -> Bool {
-  claim result == @has_hold(member_id, mentor_id)
-
-  @waits.count_by(it => it.held_pair, (member_id, mentor_id)) > 0
-}
-
-pub spec fn State.has_hold(self, member_id: Str, mentor_id: Str) -> Bool {
-  any id: Text {
-    @waits.row(id) is some(wait)
-      and wait.member_id == member_id
-      and wait.hold?.mentor_id == mentor_id
-  }
-}
-
-pub fn State.free_places(self, mentor_id: Str) -> Int {
-  claim result == @room(mentor_id)
-
-  places: Int = @mentors.read(mentor_id, mentor => Int(mentor.places)) else 0
-  places - @mentee_count(mentor_id) - @held_count(mentor_id)
-}
-
-// The places that are neither taken nor held.
-pub spec fn State.room(self, mentor_id: Str) -> Int {
-  (@mentors.row(mentor_id)?.places else 0)
-    - min(@mentees_of(mentor_id), 1 << 50)
-    - min(@holds_with(mentor_id), 1 << 50)
-}
-
-// A place that's held for a member is free to them.
-pub fn State.places_open_to(self, member_id: Str, mentor_id: Str) -> Int {
-  claim result == @room(mentor_id) + if @has_hold(member_id, mentor_id) { 1 } else { 0 }
-
-  @free_places(mentor_id) + if @is_held_for(member_id, mentor_id) { 1 } else { 0 }
-}
-
 pub fn State.wait_for(self, member_id: Str, from: Str, to: Str) -> (Text, Wait)? {
   @waits.find(it => it.member_move, (member_id, from, to))
 }
@@ -391,181 +275,4 @@ pub const store_options: saved_state.Options = saved_state.Options {
     names: :confirmed_emails,
     top_role: Role.admin.rank(),  // This lets one admin remove another who has left.
   },
-}
-
-pub State is saved_state.Stored {
-  keeps_members = true
-  keeps_jobs = true
-  staff_role = Role.coordinator.rank()  // The lowest rank for an export that takes `Staff`.
-
-  // This runs after every change. If a rule is broken, nothing is saved. Each `proved require` has
-  // `stet prove` show that no mutation can break its rule, including one that's added later.
-  fn rules(before: State, after: State, edit tx: saved_state.Tx) {
-    // A new table won't compile until it's listed here, as a reminder to give it a rule.
-    State {
-      names: _,
-      contacts: _,
-      job_types: _,
-      suggestions: _,
-      mentors: _,
-      requests: _,
-      messages: _,
-      confirmed_names: _,
-      waits: _,
-      offer_mails: _,
-    } = after
-
-    own_name = tx.keeps_rule(
-      "only an admin can set someone else's name",
-      rules.only_own_name(before, after, tx),
-    )
-    proved require own_name
-
-    confirmed_by_admin = tx.keeps_rule(
-      "only an admin confirms a name, or takes that back",
-      rules.names_confirmed_by_admin(before, after, tx),
-    )
-    proved require confirmed_by_admin
-
-    own_contact = tx.keeps_rule(
-      "only their owner changes contact details",
-      rules.only_own_contact(before, after, tx),
-    )
-    proved require own_contact
-
-    by_coordinator = tx.keeps_rule(
-      "only a coordinator changes the job types",
-      rules.types_by_coordinator(before, after, tx),
-    )
-    proved require by_coordinator
-
-    types_stay = tx.keeps_rule("a job type is never deleted", rules.no_type_deleted(before, after))
-    proved require types_stay
-
-    tx.guard_rule("no two job types have the same name", rules.type_names_differ(before, after))
-
-    own_suggestions = tx.keeps_rule(
-      "a member only adds suggestions, in their own name",
-      rules.only_own_suggestions(before, after, tx),
-    )
-    proved require own_suggestions
-
-    own_profile = tx.keeps_rule(
-      "only a mentor changes their own profile",
-      rules.only_own_profile(before, after, tx),
-    )
-    proved require own_profile
-
-    known_types = tx.keeps_rule(
-      "a career uses only job types from the list",
-      rules.careers_use_known_types(before, after),
-    )
-    proved require known_types
-
-    fair_asking = tx.keeps_rule(
-      "a member asks in their own name, of someone else who made the move",
-      rules.requests_begin_fairly(before, after, tx),
-    )
-    proved require fair_asking
-
-    mentor_available = tx.keeps_rule(
-      "a mentor isn't asked while on a break or full, or for a place that's held for another",
-      rules.only_available_mentors_asked(before, after),
-    )
-    proved require mentor_available
-
-    fair_changes = tx.keeps_rule(
-      "a request only moves forward, and by the right person, who may undo a finish once",
-      rules.requests_change_fairly(before, after, tx),
-    )
-    proved require fair_changes
-
-    last_word = tx.keeps_rule(
-      "an undo overrides no later request between the same two people",
-      rules.only_latest_resumed(before, after),
-    )
-    proved require last_word
-
-    true_times = tx.keeps_rule(
-      "a request has the times when it was made and last changed",
-      rules.requests_have_true_times(before, after, tx),
-    )
-    proved require true_times
-
-    own_messages = tx.keeps_rule(
-      "each person in a request writes their own message, once",
-      rules.only_own_messages(before, after, tx),
-    )
-    proved require own_messages
-
-    fair_joining = tx.keeps_rule(
-      "a member waits in their own name, for up to five moves between known jobs",
-      rules.waits_begin_fairly(before, after, tx),
-    )
-    proved require fair_joining
-
-    turns_kept = tx.keeps_rule(
-      "a wait keeps its turn until there's a reason for it to end",
-      rules.waits_keep_their_turn(before, after, tx),
-    )
-    proved require turns_kept
-
-    holds_fit = tx.keeps_rule(
-      "a mentor's mentees and held places together fit their number",
-      rules.holds_within_places(before, after),
-    )
-    proved require holds_fit
-
-    holds_respected = tx.keeps_rule(
-      "no member takes a place that's held for another",
-      rules.no_held_place_taken(before, after, tx),
-    )
-    proved require holds_respected
-
-    tx.guard_rule(
-      "the quiet time after an offer's mail is never cut short",
-      rules.quiet_times_last(before, after, tx),
-    )
-
-    // This needs no guard here, since `open_pair` is a unique index.
-    if not tx.skips_proof {
-      proved require if rules.one_open_request_each(before) { rules.one_open_request_each(after) }
-    }
-  }
-
-  // This runs after every change too, and a new release tests it on the rows that it starts with.
-  fn invariants(before: State, after: State, edit checks: saved_state.Checks) {
-    within_places = checks.keeps_rule(
-      "no mentor has more mentees than they stated",
-      rules.within_places(before, after),
-    )
-    proved require within_places
-
-    same_names = checks.keeps_rule(
-      "a confirmation is of the name that the account has now",
-      rules.confirmations_match_names(before, after),
-    )
-    proved require same_names
-
-    with_rows = checks.keeps_rule(
-      "a request comes with its messages, and with a way to reach each person",
-      rules.requests_come_with_rows(before, after),
-    )
-    proved require with_rows
-
-    rows_stay = checks.keeps_rule(
-      "a private row stays under its owner's id",
-      rules.private_rows_stay(before, after),
-    )
-    proved require rows_stay
-
-    // The first of these is only a step toward the second.
-    proved require if rules.are_under_owners(before) and checks.have_passed() {
-      rules.are_under_owners(after)
-    }
-
-    proved require if rules.has_rows_for_requests(before) and checks.have_passed() {
-      rules.has_rows_for_requests(after)
-    }
-  }
 }
